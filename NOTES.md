@@ -1,0 +1,18 @@
+# Notes
+
+## Open questions
+- **Is "most choices left" meant?** SPEC.md settles the square with the *most* choices first.
+  Programs of this kind usually take the one with the fewest, which meets fewer dead ends. The spec
+  says it twice over ("least certain"), so it's followed as written.
+- **Are 62 kinds of patch enough?** SPEC.md speaks of "a few dozen" and leaves the samples to the
+  builder. A patch is written as one letter or digit, so a square's choices fit in one 64-bit word.
+  More kinds would need longer names and a wider mask.
+
+## Rules that must always hold
+1. Every seam in my quilt is somewhere in my sample, the same way round.
+2. The lookup tables leave a square exactly the choices that checking patches one by one would.
+3. The same sample, options and seed always give me the same quilt.
+4. The square that's settled next has the most choices left, and patches that are common in my
+   sample are favoured.
+5. It never tries forever. I get a whole quilt of the size I asked for, or a failure and no quilt.
+6. It only tells me that a quilt is impossible when it is.
