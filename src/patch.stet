@@ -1,0 +1,27 @@
+// Patches, and sets of them as bitmasks.
+
+// A patch is written as one of these, and its number is its place here.
+const names = "abcdefghijklmnopqrstuvwxyzABCDEFGHIJKLMNOPQRSTUVWXYZ0123456789"
+
+pub const kinds = 62
+
+pub type Patch = u8 where it < kinds
+
+// A set of patches. Patch p is bit p.
+pub type Mask = u64
+
+pub fn named(letter: Char) -> Patch? {
+  place = try names.find(try u8.of(Int(letter)))
+  Patch(place)
+}
+
+pub fn name(patch: Patch) -> Char { Char(names[patch]) }
+
+pub inline fn only(patch: Patch) -> Mask { u64(1) << patch }
+
+test "each patch has a name of its own" {
+  patch = Patch(each(0..kinds))
+  expect named(name(patch)) == patch
+}
+
+expect named(each('.', ' ', 'é', '█')) is none
