@@ -5,6 +5,44 @@ import ./patch { Patch }
 pub data Grid { width: Size, height: Size, patches: List<Patch> }
   where width >= 1, height >= 1, patches.size == width * height
 
+// The four sides of a square, each with the step to the neighbour there.
+pub table Side | dx: Int | dy: Int {
+  right        | 1       | 0
+  below        | 0       | 1
+  left         | -1      | 0
+  above        | 0       | -1
+}
+
+// Returns none for a place that's off the grid.
+pub fn Grid.get(self, x: Int, y: Int) -> Patch? {
+  claim (result is not none) == (0 <= x < @width and 0 <= y < @height)
+  claim if result is some(found) { found == @patches[y * @width + x] }
+
+  if 0 <= x < @width and 0 <= y < @height { @patches[y * @width + x] } else { none }
+}
+
+// Whether the square at (x, y) is an `a` with a `b` on that side of it.
+pub spec fn Grid.is_seam(self, x: Size, y: Size, a: Int, side: Side, b: Int) -> Bool {
+  @get(x, y) is some(here)
+    and here == a
+    and @get(x + side.dx, y + side.dy) is some(next)
+    and next == b
+}
+
+pub spec fn Grid.has_seam(self, a: Int, side: Side, b: Int) -> Bool {
+  any y in 0..@height {
+    any x in 0..@width { @is_seam(x, y, a, side, b) }
+  }
+}
+
+pub spec fn Grid.seams_are_in(self, sample: Grid, side: Side) -> Bool {
+  every a in 0..64 {
+    every b in 0..64 {
+      if @has_seam(a, side, b) { sample.has_seam(a, side, b) }
+    }
+  }
+}
+
 pub fn Grid.row(self, y: Int) -> [Patch] {
   require 0 <= y < @height
 

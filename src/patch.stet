@@ -19,6 +19,19 @@ pub fn name(patch: Patch) -> Char { Char(names[patch]) }
 
 pub inline fn only(patch: Patch) -> Mask { u64(1) << patch }
 
+pub inline fn has(mask: Mask, bit: Int) -> Bool {
+  require 0 <= bit < 64
+  claim result == has_bit(mask, bit)
+
+  (mask >> bit) & 1 == 1
+}
+
+pub inline fn with_patch(mask: Mask, patch: Patch) -> Mask {
+  claim every bit in 0..64 { has_bit(result, bit) == (has_bit(mask, bit) or bit == patch) } by bits
+
+  mask | only(patch)
+}
+
 test "each patch has a name of its own" {
   patch = Patch(each(0..kinds))
   expect named(name(patch)) == patch
