@@ -1,0 +1,45 @@
+// The slow and obvious versions that the tests compare with. They check patches one by one, and use
+// no masks and no tables.
+import random
+import ./grid { Grid }
+import ./patch { Patch }
+
+// Each seam is a patch, the step to its neighbour, and that neighbour.
+pub type Seams = Set<(Patch, Int, Int, Patch)>
+
+const steps = [(1, 0), (0, 1), (-1, 0), (0, -1)]
+
+pub fn seams_of(grid: Grid) -> Seams {
+  var seams = Seams()
+  for index, here in grid.patches {
+    for (dx, dy) in steps {
+      x = index % grid.width + dx
+      y = index / grid.width + dy
+      if 0 <= x < grid.width and 0 <= y < grid.height {
+        seams.add((here, dx, dy, grid.patches[y * grid.width + x]))
+      }
+    }
+  }
+
+  seams
+}
+
+// Lists the patches in one of the fast code's masks.
+pub fn listed(mask: u64) -> List<Patch> {
+  var patches = List<Patch>()
+  for bit in 0..64 {
+    if (mask >> bit) % 2 == 1 { patches.push(Patch(bit)) }
+  }
+
+  patches
+}
+
+// Generated grids are seldom both varied and forgiving, so samples are made from a seed. Their
+// patches come from all over the mask.
+pub fn random_sample(edit rng: random.Rng, most_kinds: Int) -> Grid {
+  palette = rng.sample(List.filled_by(62, i => Patch(i)), rng.between(1, most_kinds))
+  width = rng.between(1, 3 + most_kinds / 3)
+  height = rng.between(1, 3 + most_kinds / 3)
+  patches = List.filled_by(width * height, _ => palette[rng.below(palette.size)])
+  Grid { width, height, patches }
+}
