@@ -1,5 +1,5 @@
 // A rectangle of patches. A sample is one, and so is a finished quilt.
-import ./patch { Patch }
+import ./patch { Mask, Patch }
 
 // The patches are in reading order.
 pub data Grid { width: Size, height: Size, patches: List<Patch> }
@@ -41,6 +41,12 @@ pub spec fn Grid.seams_are_in(self, sample: Grid, side: Side) -> Bool {
       if @has_seam(a, side, b) { sample.has_seam(a, side, b) }
     }
   }
+}
+
+pub fn Grid.patches_used(self) -> Mask {
+  var used: Mask = 0
+  for each_patch in @patches { used = patch.with_patch(used, each_patch) }
+  used
 }
 
 pub fn Grid.row(self, y: Int) -> [Patch] {

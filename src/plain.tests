@@ -43,3 +43,33 @@ pub fn random_sample(edit rng: random.Rng, most_kinds: Int) -> Grid {
   patches = List.filled_by(width * height, _ => palette[rng.below(palette.size)])
   Grid { width, height, patches }
 }
+
+// The patches that each square may still be, in reading order.
+pub type Choices = List<List<Patch>>
+
+pub fn every_choice(sample: Grid, squares: Size) -> Choices {
+  List.filled(squares, Set.of(sample.patches).keys().sorted())
+}
+
+// Crosses off each patch that has no partner in some neighbouring square, until there's no such
+// patch. Returns none if a square is left with nothing.
+pub fn propagate(take start: Choices, width: Int, seams: Seams) -> Choices? {
+  var choices = start, has_shrunk = true
+  height = choices.size / width
+  while has_shrunk {
+    has_shrunk = false
+    for index in 0..choices.size {
+      for (dx, dy) in steps {
+        x = index % width + dx
+        y = index / width + dy
+        if not (0 <= x < width and 0 <= y < height) { continue }
+        partners = choices[y * width + x]
+        kept = choices[index].filter(a => partners.any(b => seams.has((a, dx, dy, b))))
+        if kept.size < choices[index].size { has_shrunk = true }
+        choices[index] = kept
+      }
+    }
+  }
+
+  if choices.any(left => left.is_empty()) { none } else { choices }
+}

@@ -1,0 +1,98 @@
+// A quilt in the making: the choices that each square has left, and how a change spreads.
+import ./patch { Mask, Patch }
+import ./unions { Unions }
+
+// A square's place in the board's list. Squares are in reading order, with gaps between the rows.
+pub type Square = Size
+
+// The squares in columns `left..right` of rows `top..bottom`.
+pub data Area { left: Size, top: Size, right: Size, bottom: Size }
+
+// A square that has shrunk, and the choices that it had until then.
+data Change { square: Square, before: Mask }
+
+// There's a border of squares with no choices above, below and between the rows. They have nothing
+// to lose, so a change stops at them, and the hot loop needs no test for the quilt's edges.
+pub type Board {
+  pub readonly width: Size,
+  pub readonly height: Size,
+  pub readonly choices: List<Mask>,
+  // The changes that are being spread. It's both the queue of work and the log for undoing it.
+  trail: List<Change>,
+}
+
+// Returns a board on which each square has every patch of the sample that can fit there, or none if
+// that leaves a square with nothing.
+pub fn Board.open(width: Size, height: Size, unions: Unions) -> Board? {
+  choices = List.filled((width + 1) * (height + 2), Mask(0))
+  var board = Board { width, height, choices, trail: [] }
+  whole = Area { left: 0, top: 0, right: width, bottom: height }
+  board.fill(whole, unions.sample.patches_used())
+  if board.spread_from(whole, unions) { board } else { none }
+}
+
+pub fn Board.square_at(self, x: Size, y: Size) -> Square { (y + 1) * (@width + 1) + x }
+
+// Keeps only some of a square's choices, and spreads the change. At a dead end, where some square
+// would be left with nothing, it returns false and leaves the board as it was.
+pub fn Board.restrict(edit self, square: Square, allowed: Mask, unions: Unions) -> Bool {
+  @shrink(square, allowed) and @spread(unions)
+}
+
+fn Board.fill(edit self, area: Area, choices: Mask) {
+  for y in area.top..area.bottom {
+    start = @square_at(0, y)
+    @choices[start + area.left..start + area.right].fill(choices)
+  }
+}
+
+// Has every square of the area narrow its neighbours. Returns false at a dead end.
+fn Board.spread_from(edit self, area: Area, unions: Unions) -> Bool {
+  for y in area.top..area.bottom {
+    for x in area.left..area.right {
+      square = @square_at(x, y)
+      @trail.push(Change { square, before: @choices[square] })
+    }
+
+    if not @spread(unions) { return false }
+  }
+
+  true
+}
+
+// Spreads the changes on the trail until nothing shrinks, or undoes them all at a dead end.
+simd fn Board.spread(edit self, unions: Unions) -> Bool {
+  stride = @width + 1
+  var done = 0
+  while done < @trail.size {
+    square = @trail[done].square
+    done += 1
+    [right, below, left, above] = unions.around(@choices[square])
+    is_alive = @shrink(square + 1, right)
+      and @shrink(square + stride, below)
+      and @shrink(square - 1, left)
+      and @shrink(square - stride, above)
+    if not is_alive {
+      @undo()
+      return false
+    }
+  }
+
+  @trail.clear()
+  true
+}
+
+// Returns false, and changes nothing, if the square would lose its last choice.
+inline fn Board.shrink(edit self, square: Square, allowed: Mask) -> Bool {
+  before = @choices[square]
+  after = before & allowed
+  if after == before { return true }
+  if after == 0 { return false }
+  @choices[square] = after
+  @trail.push(Change { square, before })
+  true
+}
+
+fn Board.undo(edit self) {
+  while @trail.pop() is some(change) { @choices[change.square] = change.before }
+}

@@ -1,0 +1,62 @@
+import random
+import ./plain
+import ./sample
+
+fn Board.listed(self) -> plain.Choices {
+  List.filled_by(@width * @height, i => plain.listed(@choices[@square_at(i % @width, i / @width)]))
+}
+
+fn unions_of(rows: Str) -> Unions { Unions.new(sample.parse(rows).grid) }
+
+test "a patch that's only on the sample's edge can only be on the quilt's" {
+  expect Board.open(4, 1, unions_of("abbc"))?.listed() == [[0, 1], [1], [1], [1, 2]]
+  expect Board.open(3, 1, unions_of("ab")) is none
+  expect Board.open(1, 2, unions_of("aa")) is none
+}
+
+test "one choice can decide a whole board" {
+  unions = unions_of("ab\nba")
+  var board = Board.open(31, 20, unions) else panic("checks fit any board")
+  expect board.restrict(board.square_at(15, 10), 0b10, unions)
+  for index, choices in board.listed() { expect choices == [Patch((index % 31 + index / 31) % 2)] }
+}
+
+// Restricts random squares of a random board, and compares it with the plain version each time.
+// Returns how many dead ends there were.
+fn compare_with_plain(seed: u64, most_kinds: Int) -> Int {
+  var rng = random.new(seed), dead_ends = 0
+  given = plain.random_sample(edit rng, most_kinds)
+  (unions, seams) = (Unions.new(given), plain.seams_of(given))
+  (width, height) = (rng.between(1, 5), rng.between(1, 5))
+
+  opened = Board.open(width, height, unions)
+  expect opened?.listed()
+    == plain.propagate(plain.every_choice(given, width * height), width, seams)
+  var board = opened else return 0
+  for _ in 0..12 {
+    (x, y) = (rng.below(width), rng.below(height))
+    allowed = (rng.next() & rng.next()) >> 2
+    before = board.listed()
+    var restricted = copy before
+    restricted[y * width + x].retain(choice => plain.listed(allowed).has(choice))
+    expected = plain.propagate(restricted, width, seams)
+
+    expect board.restrict(board.square_at(x, y), allowed, unions) == (expected is not none)
+    expect board.listed() == (expected else before)
+
+    // A square that's emptied directly spreads nothing, so that doesn't count.
+    if expected is none and not restricted[y * width + x].is_empty() { dead_ends += 1 }
+  }
+
+  dead_ends
+}
+
+test "spreading leaves exactly the choices that checking one by one does" (seed: u64) {
+  _ = compare_with_plain(seed, if seed % 4 == 0 { 62 } else { 12 })
+}
+
+test "a dead end that's found while spreading is undone" {
+  var dead_ends = 0
+  for seed in 0..300 { dead_ends += compare_with_plain(u64(seed), 24) }
+  expect dead_ends >= 10
+}
