@@ -1,4 +1,5 @@
 // A quilt in the making: the choices that each square has left, and how a change spreads.
+import ./grid { Grid }
 import ./patch { Mask, Patch }
 import ./unions { Unions }
 
@@ -33,10 +34,31 @@ pub fn Board.open(width: Size, height: Size, unions: Unions) -> Board? {
 
 pub fn Board.square_at(self, x: Size, y: Size) -> Square { (y + 1) * (@width + 1) + x }
 
+// Returns a square's column and row.
+pub fn Board.place_of(self, square: Square) -> (Size, Size) {
+  (square % (@width + 1), square / (@width + 1) - 1)
+}
+
 // Keeps only some of a square's choices, and spreads the change. At a dead end, where some square
 // would be left with nothing, it returns false and leaves the board as it was.
 pub fn Board.restrict(edit self, square: Square, allowed: Mask, unions: Unions) -> Bool {
   @shrink(square, allowed) and @spread(unions)
+}
+
+// Returns the quilt, once every square is down to one choice.
+pub fn Board.quilt(self) -> Grid {
+  claim result.width == @width and result.height == @height
+
+  var patches = List<Patch>()
+  for y in 0..@height {
+    start = @square_at(0, y)
+    for mask in @choices[start..start + @width] {
+      if not mask.is_power_of_two() { panic("a square isn't settled") }
+      patches.push(Patch(mask.trailing_zeros()))
+    }
+  }
+
+  Grid { width: @width, height: @height, patches }
 }
 
 fn Board.fill(edit self, area: Area, choices: Mask) {

@@ -1,13 +1,22 @@
-// quilt SAMPLE
+// quilt SAMPLE [options]
 import cli
 import io
+import ./quilter { Length, Plan }
 import ./sample
 
-// Reads a sample of patchwork, and prints its patches.
-data Options { sample: cli.FileOrDash }
+// Grows a large quilt in the style of a small sample of patchwork.
+data Options {
+  sample: cli.FileOrDash,
+  width: Length = 32,  // squares across
+  height: Length = 32,  // squares down
+  seed: u64?,  // the same seed gives the same quilt (default: a new one, which is reported)
+} where quilter.can_be_held(width, height), "a quilt of that size can't be held in memory"
 
-Options is cli.Cli { sample as "SAMPLE" }
+Options is cli.Cli {
+  sample as "SAMPLE", width as "-W --width", height as "-H --height", seed as "-s --seed"
+}
 
+const no_quilt: u8 = 1
 const bad_input: u8 = 2
 const output_lost: u8 = 3
 
@@ -15,10 +24,19 @@ fn read_sample(file: cli.FileOrDash) -> sample.Sample {
   sample.parse(io.reader_or_stdin(file.path()).read_all().utf8_lossy())
 }
 
+// It's short, so that it's easy to type again.
+fn new_seed() -> u64 {
+  seed = u64(Random.below(1_000_000_000))
+  Log.line("quilt: using --seed {seed}")
+  seed
+}
+
 fn main() -> u8 {
   options = cli.read<Options>("quilt") catch e { return cli.report(e) }
   given = read_sample(options.sample) catch e { return io.report(bad_input, "quilt: {e}") }
-  io.write_stdout(given.grid.letters()) catch e { return io.report(output_lost, "quilt: {e}") }
+  plan = Plan { width: options.width, height: options.height, seed: options.seed else new_seed() }
+  quilt = quilter.grow(given.grid, plan) catch e { return io.report(no_quilt, "quilt: {e}") }
+  io.write_stdout(quilt.letters()) catch e { return io.report(output_lost, "quilt: {e}") }
 
   0
 }

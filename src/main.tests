@@ -11,8 +11,8 @@ fn refusal(exit_code: u8, message: Str) -> CommandResult {
 
 test "a sample comes from a file or from standard input" with scenarios {
   with_tool(() => {
-    expect run_command("checks") == CommandResult { stdout: "ab\nba\n" }
-    expect run_command("-", input: "xy") == CommandResult { stdout: "xy\n" }
+    expect run_command("checks -W 4 -H 2 --seed 1") == CommandResult { stdout: "baba\nabab\n" }
+    expect run_command("- -W 3 -H 1 -s 1", input: "xx") == CommandResult { stdout: "xxx\n" }
   })
 }
 
@@ -22,5 +22,32 @@ test "a sample that can't be read is refused" with scenarios {
     expect run_command("-", input: "") == refusal(2, "the sample has no rows of patches")
     expect run_command("-", input: "ab\nc")
       == refusal(2, "line 2 of the sample: this row isn't as long as the first")
+  })
+}
+
+test "a new seed is reported, and gives the same quilt again" with scenarios {
+  with_tool(() => {
+    rows = "aaaa\nabba\nabba\naaaa"
+    first = run_command("-", input: rows)
+    option = first.stderr.trim().trim_prefix("quilt: using ")
+    expect first.stdout.size == 32 * 33
+    expect run_command("- {option}", input: rows) == CommandResult { stdout: first.stdout }
+  })
+}
+
+test "an impossible quilt is a failure, and nothing is printed" with scenarios {
+  with_tool(() => {
+    expect run_command("- -s 1", input: "ab")
+      == refusal(1, "no quilt of that size can be made from this sample's seams")
+  })
+}
+
+test "a size or a seed that's out of range is refused" with scenarios {
+  with_tool(() => {
+    huge = Int.max_value()
+    for options in ["-W 0", "-H -1", "-s -1", "-W {huge}", "-W {huge} -H {huge}"] {
+      result = run_command("checks {options}")
+      expect (result.exit_code, result.stdout) == (2, "")
+    }
   })
 }

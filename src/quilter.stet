@@ -1,0 +1,66 @@
+// Grows a quilt from a sample, by settling one square at a time.
+import random
+import ./board { Board, Square }
+import ./grid { Grid, Side }
+import ./patch
+import ./ranking { Ranking }
+import ./seams
+import ./unions { Unions }
+import ./weights { Weights }
+
+pub type Length = Int where 1 <= it, "has to be at least 1"
+
+pub data Plan { width: Length, height: Length, seed: u64 } where can_be_held(width, height)
+
+pub type Failure =
+  | impossible                  // No quilt of this size has only the sample's seams.
+  | dead_end(x: Size, y: Size)  // The search gave up here. Another seed may do better.
+
+pub Failure is Shown {
+  fn text(self) -> LogLine {
+    match self {
+      :impossible => "no quilt of that size can be made from this sample's seams"
+      :dead_end(x, y) => "gave up at a dead end near row {y + 1}, column {x + 1}"
+    }
+  }
+}
+
+// Whether a list can be long enough for the board and its border. Memory runs out well before that.
+pub fn can_be_held(width: Length, height: Length) -> Bool {
+  (i128(width) + 1) * (i128(height) + 2) <= 1 << 48
+}
+
+// It uses no ports, so the quilt depends on nothing but the sample and the plan.
+pub fn grow(sample: Grid, plan: Plan) -> Grid uses nothing {
+  claim if succeeds { result.width == plan.width and result.height == plan.height }
+  claim if succeeds {
+    every side: Side { result.seams_are_in(sample, side) }
+  }
+
+  var quilter = Quilter.start(sample, plan)
+  while quilter.next_square() is some(square) { quilter.settle(square) }
+
+  quilt = quilter.board.quilt()
+  if quilt.width != plan.width or quilt.height != plan.height { panic("the board changed size") }
+  if not seams.all_in_sample(quilt, sample) { panic("a seam isn't in the sample") }
+  quilt
+}
+
+type Quilter { unions: Unions, weights: Weights, board: Board, ranking: Ranking, rng: random.Rng }
+
+fn Quilter.start(sample: Grid, plan: Plan) -> Quilter {
+  unions = Unions.new(sample)
+  board = Board.open(plan.width, plan.height, unions) else fail Failure.impossible
+  ranking = Ranking.new(board.choices.size)
+  Quilter { unions, weights: Weights.new(sample), board, ranking, rng: random.new(plan.seed) }
+}
+
+fn Quilter.next_square(edit self) -> Square? { @ranking.least_certain(@board.choices) }
+
+fn Quilter.settle(edit self, square: Square) {
+  picked = @weights.pick(@board.choices[square], edit @rng)
+  if @board.restrict(square, patch.only(picked), @unions) { return }
+
+  (x, y) = @board.place_of(square)
+  fail Failure.dead_end(x, y)
+}

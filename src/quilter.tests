@@ -1,0 +1,54 @@
+import ./plain
+import ./sample
+
+fn grid_of(rows: Str) -> Grid { sample.parse(rows).grid }
+
+// Every seam of a and b is here, and a is three times as common.
+const mostly_a = "aaaa\nabba\nabba\naaaa"
+
+// Tries every quilt that begins with these patches.
+fn can_finish(start: [u8], plan: Plan, kinds: [u8], seams: plain.Seams) -> Bool {
+  at = start.size
+  if at == plan.width * plan.height { return true }
+  kinds.any(next => {
+    (at % plan.width == 0 or seams.has((start[at - 1], 1, 0, next)))
+      and (at < plan.width or seams.has((start[at - plan.width], 0, 1, next)))
+      and can_finish(start + [next], plan, kinds, seams)
+  })
+}
+
+test "a quilt has only the sample's seams, and an impossible one really is" (seed: u64) {
+  var rng = random.new(seed)
+  given = plain.random_sample(edit rng, 10)
+  seams = plain.seams_of(given)
+  plan = Plan { width: rng.between(1, 4), height: rng.between(1, 4), seed }
+  quilt = grow(given, plan) catch failure {
+    if failure is :impossible {
+      expect not can_finish([], plan, Set.of(given.patches).keys(), seams)
+    }
+
+    return
+  }
+
+  expect (quilt.width, quilt.height) == (plan.width, plan.height)
+  expect seams.has_all(plain.seams_of(quilt))
+  expect quilt.patches.all(used => given.patches.has(used))
+}
+
+test "common patches are favoured in proportion" {
+  quilt = grow(grid_of(mostly_a), Plan { width: 100, height: 100, seed: each(1, 2) })
+  expect 7350 < quilt.patches.count(used => used == 0) < 7650
+}
+
+test "a seed always gives the same quilt, and another seed gives another" {
+  plan = Plan { width: 8, height: 3, seed: 7 }
+  expect grow(grid_of(mostly_a), plan).letters() == "aabbbbaa\naaaabbaa\naaaaaaaa\n"
+  expect grow(grid_of(mostly_a), Plan { ..plan, seed: 8 }) != grow(grid_of(mostly_a), plan)
+}
+
+test "the smallest samples and quilts" {
+  expect grow(grid_of("z"), Plan { width: 1, height: 1, seed: 0 }).letters() == "z\n"
+  expect grow(grid_of("z"), Plan { width: 2, height: 1, seed: 0 }) fails :impossible
+  expect grow(grid_of("9\n9"), Plan { width: 1, height: 3, seed: 0 }).letters() == "9\n9\n9\n"
+  expect grow(grid_of("ab\ncd"), Plan { width: 2, height: 2, seed: 0 }).letters() == "ab\ncd\n"
+}
