@@ -16,3 +16,11 @@
    sample are favoured.
 5. It never tries forever. I get a whole quilt of the size I asked for, or a failure and no quilt.
 6. It only tells me that a quilt is impossible when it is.
+
+## Other rules
+- A pick that leads to a dead end is crossed off, which doesn't count as a retry. Only unpicking
+  does, so `--retries 0` can still get past some dead ends.
+- A retry is counted against the 8 by 8 block that holds the square being settled. It unpicks 2
+  squares each way, but 3 on a block's every 8th retry, 4 on every 64th, and so on.
+- Squares outside an unpicked area keep the choices they had, even if they lost some to a square
+  that's now unpicked.

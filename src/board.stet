@@ -45,6 +45,28 @@ pub fn Board.restrict(edit self, square: Square, allowed: Mask, unions: Unions) 
   @shrink(square, allowed) and @spread(unions)
 }
 
+// Returns the squares of the quilt that are at most `radius` rows and columns from this one.
+pub fn Board.area_around(self, square: Square, radius: Size) -> Area {
+  (x, y) = @place_of(square)
+  Area {
+    left: max(x - radius, 0),
+    top: max(y - radius, 0),
+    right: min(x + radius + 1, @width),
+    bottom: min(y + radius + 1, @height),
+  }
+}
+
+// Gives the squares within a radius every choice that fits what's around them. The others don't
+// change.
+pub fn Board.unpick(edit self, center: Square, radius: Size, unions: Unions) {
+  @fill(@area_around(center, radius), unions.sample.patches_used())
+
+  // The choices that they had before fitted together, so those at least are left.
+  if not @spread_from(@area_around(center, radius + 1), unions) {
+    panic("unpicking led to a dead end")
+  }
+}
+
 // Returns the quilt, once every square is down to one choice.
 pub fn Board.quilt(self) -> Grid {
   claim result.width == @width and result.height == @height

@@ -60,3 +60,25 @@ test "a dead end that's found while spreading is undone" {
   for seed in 0..300 { dead_ends += compare_with_plain(u64(seed), 24) }
   expect dead_ends >= 10
 }
+
+test "unpicking gives back the choices that fit, and only within its radius" (seed: u64) {
+  var rng = random.new(seed)
+  given = plain.random_sample(edit rng, 12)
+  unions = Unions.new(given)
+  (width, height) = (rng.between(1, 7), rng.between(1, 7))
+  var board = Board.open(width, height, unions) else return
+  for _ in 0..60 {
+    _ = board.restrict(board.square_at(rng.below(width), rng.below(height)), rng.next(), unions)
+  }
+
+  (x, y, radius) = (rng.below(width), rng.below(height), rng.below(4))
+  var expected = board.listed()
+  for index, all_patches in plain.every_choice(given, width * height) {
+    if (index % width - x).abs() <= radius and (index / width - y).abs() <= radius {
+      expected[index] = all_patches
+    }
+  }
+
+  board.unpick(board.square_at(x, y), radius, unions)
+  expect board.listed() == plain.propagate(expected, width, plain.seams_of(given))
+}

@@ -10,6 +10,7 @@ data Options {
   width: Length = 32,  // squares across
   height: Length = 32,  // squares down
   seed: u64?,  // the same seed gives the same quilt (default: a new one, which is reported)
+  retries: Size = quilter.default_retries,  // how often any 8 by 8 block may be unpicked
 } where quilter.can_be_held(width, height), "a quilt of that size can't be held in memory"
 
 Options is cli.Cli {
@@ -34,7 +35,13 @@ fn new_seed() -> u64 {
 fn main() -> u8 {
   options = cli.read<Options>("quilt") catch e { return cli.report(e) }
   given = read_sample(options.sample) catch e { return io.report(bad_input, "quilt: {e}") }
-  plan = Plan { width: options.width, height: options.height, seed: options.seed else new_seed() }
+  plan = Plan {
+    width: options.width,
+    height: options.height,
+    seed: options.seed else new_seed(),
+    retries: options.retries,
+  }
+
   quilt = quilter.grow(given.grid, plan) catch e { return io.report(no_quilt, "quilt: {e}") }
   io.write_stdout(quilt.letters()) catch e { return io.report(output_lost, "quilt: {e}") }
 

@@ -51,3 +51,14 @@ test "a size or a seed that's out of range is refused" with scenarios {
     }
   })
 }
+
+test "running out of retries is a failure, and nothing is printed" with scenarios {
+  with_tool(() => {
+    awkward = "ffeae\negbbd\ndegba\ncfgag"
+    expect run_command("- -W 12 -H 12 -s 1", input: awkward).exit_code == 0
+    expect run_command("- -W 12 -H 12 -s 1 --retries 0", input: awkward) == refusal(
+      1,
+      "gave up at a dead end near row 3, column 3; try another --seed or more --retries",
+    )
+  })
+}

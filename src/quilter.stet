@@ -4,13 +4,18 @@ import ./board { Board, Square }
 import ./grid { Grid, Side }
 import ./patch
 import ./ranking { Ranking }
+import ./retries { Retries }
 import ./seams
 import ./unions { Unions }
 import ./weights { Weights }
 
 pub type Length = Int where 1 <= it, "has to be at least 1"
 
-pub data Plan { width: Length, height: Length, seed: u64 } where can_be_held(width, height)
+pub const default_retries = 1000
+
+// `retries` is how many times each block of the quilt may be unpicked.
+pub data Plan { width: Length, height: Length, seed: u64, retries: Size = default_retries }
+  where can_be_held(width, height)
 
 pub type Failure =
   | impossible                  // No quilt of this size has only the sample's seams.
@@ -20,7 +25,7 @@ pub Failure is Shown {
   fn text(self) -> LogLine {
     match self {
       :impossible => "no quilt of that size can be made from this sample's seams"
-      :dead_end(x, y) => "gave up at a dead end near row {y + 1}, column {x + 1}"
+      :dead_end(x, y) => "gave up at a dead end near row {y + 1}, column {x + 1}; try another --seed or more --retries"
     }
   }
 }
@@ -46,21 +51,53 @@ pub fn grow(sample: Grid, plan: Plan) -> Grid uses nothing {
   quilt
 }
 
-type Quilter { unions: Unions, weights: Weights, board: Board, ranking: Ranking, rng: random.Rng }
+type Quilter {
+  unions: Unions,
+  weights: Weights,
+  board: Board,
+  ranking: Ranking,
+  retries: Retries,
+  rng: random.Rng,
+}
 
 fn Quilter.start(sample: Grid, plan: Plan) -> Quilter {
   unions = Unions.new(sample)
   board = Board.open(plan.width, plan.height, unions) else fail Failure.impossible
   ranking = Ranking.new(board.choices.size)
-  Quilter { unions, weights: Weights.new(sample), board, ranking, rng: random.new(plan.seed) }
+  Quilter {
+    unions,
+    weights: Weights.new(sample),
+    board,
+    ranking,
+    retries: Retries.new(plan.retries),
+    rng: random.new(plan.seed),
+  }
 }
 
 fn Quilter.next_square(edit self) -> Square? { @ranking.least_certain(@board.choices) }
 
+// Each call takes a choice off the board or spends a retry, and only a retry puts choices back. So
+// the search ends.
 fn Quilter.settle(edit self, square: Square) {
-  picked = @weights.pick(@board.choices[square], edit @rng)
-  if @board.restrict(square, patch.only(picked), @unions) { return }
+  picked = patch.only(@weights.pick(@board.choices[square], edit @rng))
+  if @board.restrict(square, picked, @unions) { return }
 
+  // That patch leads to a dead end, so cross it off.
+  if @board.restrict(square, ~picked, @unions) { return }
+
+  // The others do too, so the mistake was made earlier, and probably nearby.
   (x, y) = @board.place_of(square)
-  fail Failure.dead_end(x, y)
+  radius = @retries.spend(x, y) else fail Failure.dead_end(x, y)
+  @unpick(square, radius)
+}
+
+fn Quilter.unpick(edit self, center: Square, radius: Size) {
+  @board.unpick(center, radius, @unions)
+  area = @board.area_around(center, radius)
+  for y in area.top..area.bottom {
+    for x in area.left..area.right {
+      square = @board.square_at(x, y)
+      @ranking.raise(square, @board.choices[square])
+    }
+  }
 }

@@ -52,3 +52,34 @@ test "the smallest samples and quilts" {
   expect grow(grid_of("9\n9"), Plan { width: 1, height: 3, seed: 0 }).letters() == "9\n9\n9\n"
   expect grow(grid_of("ab\ncd"), Plan { width: 2, height: 2, seed: 0 }).letters() == "ab\ncd\n"
 }
+
+// Quilts can be made from it, but only after many dead ends.
+const awkward = "ffeae\negbbd\ndegba\ncfgag"
+
+test "retries get past dead ends that would otherwise be the end" {
+  plan = Plan { width: 12, height: 12, seed: u64(each(0..4)) }
+  expect grow(grid_of(awkward), Plan { ..plan, retries: 0 }) fails :dead_end(_, _)
+  quilt = grow(grid_of(awkward), plan)
+  expect plain.seams_of(grid_of(awkward)).has_all(plain.seams_of(quilt))
+}
+
+test "a hopeless search gives up, and doesn't say that it's proved impossible" {
+  plan = Plan { width: 12, height: 12, seed: 1, retries: each(0, 1, 100) }
+  expect grow(grid_of("acdc\ndbca\ncfeb"), plan) fails :dead_end(_, _)
+}
+
+test "before each step, nothing more can shrink, and the next square has the most choices" {
+  given = grid_of(awkward)
+  var quilter = Quilter.start(given, Plan { width: 12, height: 12, seed: u64(each(0..2)) })
+  loop {
+    squares = List.filled_by(144, i => quilter.board.square_at(i % 12, i / 12))
+    choices = squares.map(square => plain.listed(quilter.board.choices[square]))
+    expect plain.propagate(choices, 12, plain.seams_of(given)) == choices
+
+    most = choices.map(left => left.size).max() else panic("there are squares")
+    first = choices.find_where(left => left.size == most and most > 1)
+    next = quilter.next_square()
+    expect next == first.map(index => squares[index])
+    quilter.settle(next else break)
+  }
+}
