@@ -3,6 +3,7 @@ import cli
 import io
 import ./quilter { Length, Plan }
 import ./sample
+import ./svg
 
 // Grows a large quilt in the style of a small sample of patchwork.
 data Options {
@@ -11,6 +12,7 @@ data Options {
   height: Length = 32,  // squares down
   seed: u64?,  // the same seed gives the same quilt (default: a new one, which is reported)
   retries: Size = quilter.default_retries,  // how often any 8 by 8 block may be unpicked
+  svg: Bool,  // print a picture, instead of a letter for each patch
 } where quilter.can_be_held(width, height), "a quilt of that size can't be held in memory"
 
 Options is cli.Cli {
@@ -43,7 +45,11 @@ fn main() -> u8 {
   }
 
   quilt = quilter.grow(given.grid, plan) catch e { return io.report(no_quilt, "quilt: {e}") }
-  io.write_stdout(quilt.letters()) catch e { return io.report(output_lost, "quilt: {e}") }
+  io.with_stdout(add => {
+    if options.svg { svg.draw(quilt, given, add) } else { add(quilt.letters()) }
+  }) catch e {
+    return io.report(output_lost, "quilt: {e}")
+  }
 
   0
 }

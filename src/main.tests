@@ -62,3 +62,11 @@ test "running out of retries is a failure, and nothing is printed" with scenario
     )
   })
 }
+
+test "the picture is of the same quilt as the letters" with scenarios {
+  with_tool(() => {
+    expect run_command("checks -W 3 -H 1 -s 1").stdout == "bab\n"
+    expect run_command("checks -W 3 -H 1 -s 1 --svg").stdout
+      .contains(`<use href="#p1" x="0"/><use href="#p0" x="24"/><use href="#p1" x="48"/></g>`)
+  })
+}
