@@ -1,7 +1,10 @@
 // A quilt in the making: the choices that each square has left, and how a change spreads.
-import ./grid { Grid }
+part proofs/board
+
+import ./fitting { fits, is_narrowing, is_stable, is_stable_at, is_subset, neighbour }
+import ./grid { Grid, Side }
 import ./patch { Mask, Patch }
-import ./unions { Unions }
+import ./unions { Unions, may_lie }
 
 // A square's place in the board's list. Squares are in reading order, with gaps between the rows.
 pub type Square = Size
@@ -42,6 +45,27 @@ pub fn Board.place_of(self, square: Square) -> (Size, Size) {
 // Keeps only some of a square's choices, and spreads the change. At a dead end, where some square
 // would be left with nothing, it returns false and leaves the board as it was.
 pub fn Board.restrict(edit self, square: Square, allowed: Mask, unions: Unions) -> Bool {
+  require @trail.is_empty()
+
+  // What's left is the old choices with some crossed off, and nothing more could be.
+  claim if result {
+    is_narrowing(@choices, old @choices) and is_subset(@choices[square], allowed)
+  }
+
+  claim if result and is_stable(old @choices, old @width + 1, unions.sample) {
+    is_stable(@choices, old @width + 1, unions.sample)
+  }
+
+  // Nothing is crossed off needlessly, and there's no false dead end. Whatever else crossing off
+  // could end with is still on the board.
+  claim every other: [Mask] {
+    if is_narrowing(other, old @choices)
+        and is_subset(other[square], allowed)
+        and is_stable(other, old @width + 1, unions.sample) {
+      result and is_narrowing(other, @choices)
+    }
+  }
+
   @shrink(square, allowed) and @spread(unions)
 }
 
@@ -106,30 +130,109 @@ fn Board.spread_from(edit self, area: Area, unions: Unions) -> Bool {
 
 // Spreads the changes on the trail until nothing shrinks, or undoes them all at a dead end.
 simd fn Board.spread(edit self, unions: Unions) -> Bool {
-  stride = @width + 1
+  claim if result { is_narrowing(@choices, old @choices) }
+  claim if result {
+    every square in 0..@choices.size {
+      if is_stable_at(old @choices, square, old @width + 1, unions.sample)
+          or is_queued(square, old @trail, 0) {
+        is_stable_at(@choices, square, old @width + 1, unions.sample)
+      }
+    }
+  }
+
+  claim every other: [Mask] {
+    if is_off_border(old @trail, old @choices)
+        and is_narrowing(other, old @choices)
+        and is_stable(other, old @width + 1, unions.sample) {
+      result and is_narrowing(other, @choices)
+    }
+  }
+
   var done = 0
   while done < @trail.size {
-    square = @trail[done].square
-    done += 1
-    [right, below, left, above] = unions.around(@choices[square])
-    is_alive = @shrink(square + 1, right)
-      and @shrink(square + stride, below)
-      and @shrink(square - 1, left)
-      and @shrink(square - stride, above)
-    if not is_alive {
+    invariant 0 <= done <= @trail.size and @width == old @width
+    invariant is_narrowing(@choices, old @choices)
+    invariant every square in 0..@choices.size {
+      if is_stable_at(old @choices, square, @width + 1, unions.sample)
+          or is_queued(square, old @trail, 0) {
+        is_stable_at(@choices, square, @width + 1, unions.sample) or is_queued(square, @trail, done)
+      }
+    }
+
+    invariant if is_off_border(old @trail, old @choices) { is_off_border(@trail, @choices) }
+    invariant every other: [Mask] {
+      if is_off_border(old @trail, old @choices)
+          and is_narrowing(other, old @choices)
+          and is_stable(other, @width + 1, unions.sample) {
+        is_narrowing(other, @choices)
+      }
+    }
+
+    if not @narrow_neighbours(@trail[done].square, unions) {
       @undo()
       return false
     }
+
+    done += 1
   }
 
   @trail.clear()
   true
 }
 
+// Leaves each neighbour only the choices that fit beside this square. Returns false at a dead end.
+inline fn Board.narrow_neighbours(edit self, square: Square, unions: Unions) -> Bool {
+  claim @follows(old self)
+  claim if result {
+    every side: Side {
+      next = neighbour(square, side, @width + 1)
+      0 <= next < @choices.size
+        and fits((old @choices)[square], side, @choices[next], unions.sample)
+    }
+  }
+
+  claim every other: [Mask] {
+    if (old @choices)[square] != 0
+        and is_narrowing(other, old @choices)
+        and is_stable_at(other, square, @width + 1, unions.sample) {
+      result and is_narrowing(other, @choices)
+    }
+  }
+
+  stride = @width + 1
+  here = @choices[square]
+  [right, below, left, above] = unions.around(here)
+  proof what_fits(here, :right, right, unions.sample)
+  proof what_fits(here, :below, below, unions.sample)
+  proof what_fits(here, :left, left, unions.sample)
+  proof what_fits(here, :above, above, unions.sample)
+  @shrink(square + 1, right)
+    and @shrink(square + stride, below)
+    and @shrink(square - 1, left)
+    and @shrink(square - stride, above)
+}
+
 // Returns false, and changes nothing, if the square would lose its last choice.
 inline fn Board.shrink(edit self, square: Square, allowed: Mask) -> Bool {
+  claim @follows(old self)
+  claim square < @choices.size
+  claim if result { is_subset(@choices[square], allowed) }
+  claim every other: [Mask] {
+    if is_narrowing(other, old @choices) and is_subset(other[square], allowed) {
+      result and is_narrowing(other, @choices)
+    }
+  }
+
+  prove every mask: Mask {
+    if is_subset(mask, 0) { mask == 0 }
+  } by {
+    empty_has_no_bits(mask)
+    zero_has_no_bits()
+  }
+
   before = @choices[square]
   after = before & allowed
+  proof bits_of_and(before, allowed)
   if after == before { return true }
   if after == 0 { return false }
   @choices[square] = after

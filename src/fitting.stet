@@ -1,0 +1,51 @@
+// What it means for a board's choices to fit together, said a patch at a time. Only claims use it.
+//
+// `choices` is in reading order, with `stride` places from one row to the next. A place with no
+// choices is part of the border.
+import ./grid { Grid, Side }
+import ./patch { Mask }
+import ./unions { may_lie }
+
+pub spec fn is_subset(some_patches: Mask, more_patches: Mask) -> Bool {
+  every bit in 0..64 {
+    if has_bit(some_patches, bit) { has_bit(more_patches, bit) }
+  }
+}
+
+pub spec fn neighbour(square: Int, side: Side, stride: Int) -> Int {
+  match side {
+    :right => square + 1
+    :below => square + stride
+    :left => square - 1
+    :above => square - stride
+  }
+}
+
+// Each choice of the square on that side has a partner here, with which it makes a sample's seam.
+pub spec fn fits(here: Mask, side: Side, there: Mask, sample: Grid) -> Bool {
+  every b in 0..64 {
+    if has_bit(there, b) { may_lie(b, side, here, sample) }
+  }
+}
+
+// This square gives no reason to cross off any choice of its neighbours.
+pub spec fn is_stable_at(choices: [Mask], square: Int, stride: Int, sample: Grid) -> Bool {
+  every side: Side {
+    next = neighbour(square, side, stride)
+    if 0 <= square < choices.size and 0 <= next < choices.size and choices[square] != 0 {
+      fits(choices[square], side, choices[next], sample)
+    }
+  }
+}
+
+// Checking patches one by one would find nothing to cross off.
+pub spec fn is_stable(choices: [Mask], stride: Int, sample: Grid) -> Bool {
+  every square in 0..choices.size { is_stable_at(choices, square, stride, sample) }
+}
+
+// `fewer` is `choices` with some crossed off, but never a square's last.
+pub spec fn is_narrowing(fewer: [Mask], choices: [Mask]) -> Bool {
+  fewer.size == choices.size and every square in 0..choices.size {
+    is_subset(fewer[square], choices[square]) and (fewer[square] == 0) == (choices[square] == 0)
+  }
+}

@@ -1,0 +1,50 @@
+// The terms and lemmas for the proof that spreading a change is exact.
+part of board
+
+// Whether the square is on the trail at `from` or later.
+spec fn is_queued(square: Int, trail: [Change], from: Int) -> Bool {
+  any at in 0..trail.size { at >= from and trail[at].square == square }
+}
+
+spec fn is_off_border(trail: [Change], choices: [Mask]) -> Bool {
+  every change in trail { change.square < choices.size and choices[change.square] != 0 }
+}
+
+// Squares have only shrunk since `earlier`, and each one that has was added to the trail.
+spec fn Board.follows(self, earlier: Board) -> Bool {
+  @width == earlier.width
+    and is_narrowing(@choices, earlier.choices)
+    and @trail.size >= earlier.trail.size
+    and (every at in 0..earlier.trail.size { @trail[at] == earlier.trail[at] })
+    and (every square in 0..@choices.size {
+      @choices[square] == earlier.choices[square] or is_queued(square, @trail, earlier.trail.size)
+    })
+    and (if is_off_border(earlier.trail, earlier.choices) {
+      is_off_border(@trail, @choices)
+    } else {
+      true
+    })
+}
+
+proof fn bits_of_and(a: Mask, b: Mask) {
+  claim every bit in 0..64 { has_bit(a & b, bit) == (has_bit(a, bit) and has_bit(b, bit)) } by bits
+}
+
+proof fn empty_has_no_bits(mask: Mask) {
+  claim (mask == 0) == every bit in 0..64 { not has_bit(mask, bit) } by bits
+}
+
+// Choices fit beside a square if they're within its lookup, and can't otherwise, however it
+// shrinks.
+proof fn what_fits(here: Mask, side: Side, allowed: Mask, sample: Grid) {
+  require every b in 0..64 { has_bit(allowed, b) == may_lie(b, side, here, sample) }
+  claim every there: Mask {
+    if is_subset(there, allowed) { fits(here, side, there, sample) }
+  }
+
+  claim every fewer: Mask {
+    every there: Mask {
+      if is_subset(fewer, here) and fits(fewer, side, there, sample) { is_subset(there, allowed) }
+    }
+  }
+}
