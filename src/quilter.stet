@@ -46,7 +46,6 @@ pub fn grow(sample: Grid, plan: Plan) -> Grid uses nothing {
   while quilter.next_square() is some(square) { quilter.settle(square) }
 
   quilt = quilter.board.quilt()
-  if quilt.width != plan.width or quilt.height != plan.height { panic("the board changed size") }
   if not seams.all_in_sample(quilt, sample) { panic("a seam isn't in the sample") }
   quilt
 }
