@@ -21,6 +21,7 @@ pub type Board {
   pub readonly width: Size,
   pub readonly height: Size,
   pub readonly choices: List<Mask>,
+  every_patch: Mask,  // all that are in the sample
   // The changes that are being spread. It's both the queue of work and the log for undoing it.
   trail: List<Change>,
 }
@@ -29,9 +30,9 @@ pub type Board {
 // that leaves a square with nothing.
 pub fn Board.open(width: Size, height: Size, unions: Unions) -> Board? {
   choices = List.filled((width + 1) * (height + 2), Mask(0))
-  var board = Board { width, height, choices, trail: [] }
+  var board = Board { width, height, choices, every_patch: unions.sample.patches_used(), trail: [] }
   whole = Area { left: 0, top: 0, right: width, bottom: height }
-  board.fill(whole, unions.sample.patches_used())
+  board.refill(whole)
   if board.spread_from(whole, unions) { board } else { none }
 }
 
@@ -83,7 +84,7 @@ pub fn Board.area_around(self, square: Square, radius: Size) -> Area {
 // Gives the squares within a radius every choice that fits what's around them. The others don't
 // change.
 pub fn Board.unpick(edit self, center: Square, radius: Size, unions: Unions) {
-  @fill(@area_around(center, radius), unions.sample.patches_used())
+  @refill(@area_around(center, radius))
 
   // The choices that they had before fitted together, so those at least are left.
   if not @spread_from(@area_around(center, radius + 1), unions) {
@@ -107,10 +108,10 @@ pub fn Board.quilt(self) -> Grid {
   Grid { width: @width, height: @height, patches }
 }
 
-fn Board.fill(edit self, area: Area, choices: Mask) {
+fn Board.refill(edit self, area: Area) {
   for y in area.top..area.bottom {
     start = @square_at(0, y)
-    @choices[start + area.left..start + area.right].fill(choices)
+    @choices[start + area.left..start + area.right].fill(@every_patch)
   }
 }
 
