@@ -24,3 +24,8 @@
   squares each way, but 3 on a block's every 8th retry, 4 on every 64th, and so on.
 - Squares outside an unpicked area keep the choices they had, even if they lost some to a square
   that's now unpicked.
+- A block of several patches can be cut off by the quilt's edge.
+- In a sample, a fabric is named before it's used, and nothing is described twice. A comment takes a
+  whole line.
+- A size is refused only if no list could hold it. A smaller one that memory can't hold ends the
+  program with exit code 102.
