@@ -151,7 +151,6 @@ simd fn Board.spread(edit self, unions: Unions) -> Bool {
 
   var done = 0
   while done < @trail.size {
-    invariant 0 <= done <= @trail.size and @width == old @width
     invariant is_narrowing(@choices, old @choices)
     invariant every square in 0..@choices.size {
       if is_stable_at(old @choices, square, @width + 1, unions.sample)
@@ -224,16 +223,8 @@ inline fn Board.shrink(edit self, square: Square, allowed: Mask) -> Bool {
     }
   }
 
-  prove every mask: Mask {
-    if is_subset(mask, 0) { mask == 0 }
-  } by {
-    empty_has_no_bits(mask)
-    zero_has_no_bits()
-  }
-
   before = @choices[square]
   after = before & allowed
-  proof bits_of_and(before, allowed)
   if after == before { return true }
   if after == 0 { return false }
   @choices[square] = after

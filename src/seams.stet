@@ -11,7 +11,6 @@ pub fn neighbours(sample: Grid, side: Side) -> Neighbours {
   }
 
   var found: Neighbours = [0; 64]
-  proof zero_has_no_bits()
   for y in 0..sample.height {
     invariant every a in 0..64 {
       every b in 0..64 {

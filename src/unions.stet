@@ -39,17 +39,7 @@ pub fn Unions.new(take sample: Grid) -> Unions {
   above = seams.neighbours(sample, :above)
   var entries = Box.of([[[Mask(0); 4]; 256]; 8])
   for byte in 0..8 {
-    invariant every done in 0..byte {
-      every value in 0..256 {
-        is_around(entries[done][value], in_place(u8(value), done), sample)
-      }
-    }
-
     for value in 0..256 {
-      invariant every done in 0..byte {
-        every v in 0..256 { is_around(entries[done][v], in_place(u8(v), done), sample) }
-      }
-
       invariant every v in 0..value { is_around(entries[byte][v], in_place(u8(v), byte), sample) }
 
       choices = in_place(u8(value), byte)
@@ -71,6 +61,7 @@ pub inline fn Unions.around(self, choices: Mask) -> Around {
 
   var around: Around = [0; 4]
   for byte in 0..8 {
+    // So far, it's the answer for just the choices in the bytes that have been looked up.
     invariant is_around(around, first_bytes(choices, byte), @sample)
 
     entry = @entries[byte][u8.wrap(choices >> (8 * byte))]
@@ -110,7 +101,6 @@ fn union(neighbours: Neighbours, choices: Mask) -> Mask {
       has_bit(found, b) == any a in 0..bit { has_bit(choices, a) and has_bit(neighbours[a], b) }
     }
 
-    proof bits_of_or(found, neighbours[bit])
     if patch.has(choices, bit) { found |= neighbours[bit] }
   }
 
@@ -124,9 +114,7 @@ spec fn first_bytes(mask: Mask, count: Int) -> Mask {
 proof fn one_more_byte(mask: Mask, byte: Int) {
   require 0 <= byte < 8
   claim first_bytes(mask, byte + 1)
-      == first_bytes(mask, byte) | in_place(u8.wrap(mask >> (8 * byte)), byte) by {
-    cases byte
-  }
+    == first_bytes(mask, byte) | in_place(u8.wrap(mask >> (8 * byte)), byte)
 }
 
 proof fn bits_of_or(a: Mask, b: Mask) {
@@ -139,8 +127,4 @@ proof fn unions_join(a: Around, a_choices: Mask, b: Around, b_choices: Mask, sam
   claim is_around(either(a, b), a_choices | b_choices, sample)
 
   bits_of_or(a_choices, b_choices)
-  bits_of_or(a[0], b[0])
-  bits_of_or(a[1], b[1])
-  bits_of_or(a[2], b[2])
-  bits_of_or(a[3], b[3])
 }

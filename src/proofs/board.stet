@@ -26,14 +26,6 @@ spec fn Board.follows(self, earlier: Board) -> Bool {
     })
 }
 
-proof fn bits_of_and(a: Mask, b: Mask) {
-  claim every bit in 0..64 { has_bit(a & b, bit) == (has_bit(a, bit) and has_bit(b, bit)) } by bits
-}
-
-proof fn empty_has_no_bits(mask: Mask) {
-  claim (mask == 0) == every bit in 0..64 { not has_bit(mask, bit) } by bits
-}
-
 // Choices fit beside a square if they're within its lookup, and can't otherwise, however it
 // shrinks.
 proof fn what_fits(here: Mask, side: Side, allowed: Mask, sample: Grid) {
