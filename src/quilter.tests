@@ -1,4 +1,5 @@
 import ./plain
+import ./plain_search { Outcome }
 import ./sample
 
 fn grid_of(rows: Str) -> Grid { sample.parse(rows).grid }
@@ -82,4 +83,44 @@ test "before each step, nothing more can shrink, and the next square has the mos
     expect next == first.map(index => squares[index])
     quilter.settle(next else break)
   }
+}
+
+fn outcome_of(given: Grid, plan: Plan) -> Outcome {
+  quilt = grow(given, plan) catch failure {
+    return match failure {
+      :impossible => :impossible
+      :dead_end(x, y) => :dead_end(x, y)
+    }
+  }
+
+  :finished(quilt)
+}
+
+fn compare_with_plain(given: Grid, plan: Plan) {
+  expect outcome_of(given, plan)
+    == plain_search.grow(given, plan.width, plan.height, plan.seed, plan.retries)
+}
+
+const samples = embed "../samples/"
+
+test "the samples give the plain search's quilts" {
+  (_, text) = samples[each(0..samples.size)]
+  (width, height) = each((22, 18), (3, 40), (40, 2))
+  compare_with_plain(grid_of(text.utf8_lossy()), Plan { width, height, seed: 1, retries: 70 })
+}
+
+// These show a quarter to a half of all possible seams, which is where dead ends are common.
+test "generated samples give the plain search's quilts" (seed: u64) {
+  var rng = random.new(seed)
+  palette = rng.sample(List.filled_by(62, i => u8(i)), rng.between(1, 62))
+  side = max(1, palette.size * rng.between(palette.size / 3, palette.size / 2 + 3)).isqrt()
+  patches = List.filled_by(side * side, _ => patch.Patch(palette[rng.below(palette.size)]))
+  plan = Plan {
+    width: rng.between(1, 14),
+    height: rng.between(1, 14),
+    seed,
+    retries: rng.below(10),
+  }
+
+  compare_with_plain(Grid { width: side, height: side, patches }, plan)
 }
