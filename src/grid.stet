@@ -43,7 +43,7 @@ pub spec fn Grid.seams_are_in(self, sample: Grid, side: Side) -> Bool {
   }
 }
 
-pub fn Grid.patches_used(self) -> Mask {
+pub simd fn Grid.patches_used(self) -> Mask {
   var used: Mask = 0
   for each_patch in @patches { used = patch.with_patch(used, each_patch) }
   used
@@ -55,15 +55,11 @@ pub fn Grid.row(self, y: Int) -> [Patch] {
   @patches[y * @width..(y + 1) * @width]
 }
 
-// Returns a line of names for each row, which can be read back as a sample.
-pub fn Grid.letters(self) -> Text {
-  var letters = ""
+// Passes `add` a line of names for each row, which can be read back as a sample.
+pub fn Grid.write_letters<E>(self, add: fn([u8]) fails E) {
+  var line = List.filled(@width + 1, u8('\n'))
   for y in 0..@height {
-    for each_patch in @row(y) { letters.push_char(patch.name(each_patch)) }
-    letters.push('\n')
+    patch.spell(@row(y), edit line[..@width])
+    add(line)
   }
-
-  letters
 }
-
-expect Grid { width: 2, height: 2, patches: [0, 1, 26, 61] }.letters() == "ab\nA9\n"

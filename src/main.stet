@@ -46,7 +46,7 @@ fn main() -> u8 {
 
   quilt = quilter.grow(given.grid, plan) catch e { return io.report(no_quilt, "quilt: {e}") }
   io.with_stdout(add => {
-    if options.svg { svg.draw(quilt, given, add) } else { add(quilt.letters()) }
+    if options.svg { svg.draw(quilt, given, add) } else { quilt.write_letters(add) }
   }) catch e {
     return io.report(output_lost, "quilt: {e}")
   }

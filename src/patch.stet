@@ -1,9 +1,13 @@
 // Patches, and sets of them as bitmasks.
+import arrays
 
 // A patch is written as one of these, and its number is its place here.
 const names = "abcdefghijklmnopqrstuvwxyzABCDEFGHIJKLMNOPQRSTUVWXYZ0123456789"
 
 pub const kinds = 62
+
+// As an array, it's looked up for a whole vector of patches at once.
+const name_table: [u8; kinds] = arrays.filled_by(place => names[place])
 
 pub type Patch = u8 where it < kinds
 
@@ -16,6 +20,13 @@ pub fn named(letter: Char) -> Patch? {
 }
 
 pub fn name(patch: Patch) -> Char { Char(names[patch]) }
+
+// Writes each patch's name.
+pub simd fn spell(patches: [Patch], edit letters: [u8]) {
+  require letters.size == patches.size
+
+  for at, patch in patches { letters[at] = name_table[patch] }
+}
 
 pub inline fn only(patch: Patch) -> Mask { u64(1) << patch }
 

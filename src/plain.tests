@@ -24,6 +24,16 @@ pub fn seams_of(grid: Grid) -> Seams {
   seams
 }
 
+pub fn letters(grid: Grid) -> Text {
+  var lines = ""
+  for y in 0..grid.height {
+    for each_patch in grid.row(y) { lines.push_char(patch.name(each_patch)) }
+    lines.push('\n')
+  }
+
+  lines
+}
+
 // Lists the patches in one of the fast code's masks.
 pub fn listed(mask: u64) -> List<Patch> {
   var patches = List<Patch>()

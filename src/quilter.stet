@@ -38,7 +38,7 @@ pub fn can_be_held(width: Length, height: Length) -> Bool {
 // It uses no ports, so the quilt depends on nothing but the sample and the plan.
 pub fn grow(sample: Grid, plan: Plan) -> Grid uses nothing {
   claim if succeeds { result.width == plan.width and result.height == plan.height }
-  claim if succeeds {
+  tested claim if succeeds {
     every side: Side { result.seams_are_in(sample, side) }
   }
 

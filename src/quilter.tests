@@ -1,4 +1,4 @@
-import ./plain
+import ./plain { letters }
 import ./plain_search { Outcome }
 import ./sample
 
@@ -43,15 +43,15 @@ test "common patches are favoured in proportion" {
 
 test "a seed always gives the same quilt, and another seed gives another" {
   plan = Plan { width: 8, height: 3, seed: 7 }
-  expect grow(grid_of(mostly_a), plan).letters() == "aabbbbaa\naaaabbaa\naaaaaaaa\n"
+  expect letters(grow(grid_of(mostly_a), plan)) == "aabbbbaa\naaaabbaa\naaaaaaaa\n"
   expect grow(grid_of(mostly_a), Plan { ..plan, seed: 8 }) != grow(grid_of(mostly_a), plan)
 }
 
 test "the smallest samples and quilts" {
-  expect grow(grid_of("z"), Plan { width: 1, height: 1, seed: 0 }).letters() == "z\n"
+  expect letters(grow(grid_of("z"), Plan { width: 1, height: 1, seed: 0 })) == "z\n"
   expect grow(grid_of("z"), Plan { width: 2, height: 1, seed: 0 }) fails :impossible
-  expect grow(grid_of("9\n9"), Plan { width: 1, height: 3, seed: 0 }).letters() == "9\n9\n9\n"
-  expect grow(grid_of("ab\ncd"), Plan { width: 2, height: 2, seed: 0 }).letters() == "ab\ncd\n"
+  expect letters(grow(grid_of("9\n9"), Plan { width: 1, height: 3, seed: 0 })) == "9\n9\n9\n"
+  expect letters(grow(grid_of("ab\ncd"), Plan { width: 2, height: 2, seed: 0 })) == "ab\ncd\n"
 }
 
 // Quilts can be made from it, but only after many dead ends.

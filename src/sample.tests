@@ -1,3 +1,5 @@
+import ./plain { letters }
+
 test "comments, blank lines, indentation and Windows line ends are passed over" {
   expect parse("\u{feff}# A comment\r\n\r\n  ab \r\nA9").grid
     == Grid { width: 2, height: 2, patches: [0, 1, 26, 61] }
@@ -16,7 +18,7 @@ test "a printed grid reads back the same" (first: Patch, rest: List<Patch>) {
   for width in 1..=patches.size {
     height = patches.size / width
     grid = Grid { width, height, patches: patches[..width * height] }
-    expect parse(grid.letters()).grid == grid
+    expect parse(letters(grid)).grid == grid
   }
 }
 
@@ -36,7 +38,7 @@ test "a patch is plain, shaped, or not described" {
   expect sample.look_of(3) == look.undescribed(3)
 }
 
-test "a keyword by itself is a row" { expect parse("patch").grid.letters() == "patch\n" }
+test "a keyword by itself is a row" { expect letters(parse("patch").grid) == "patch\n" }
 
 test "a mistake in a description is reported" {
   (line, problem) = each(

@@ -1,6 +1,6 @@
 // Learns which patches meet along each seam of a sample.
 import ./grid { Grid, Side }
-import ./patch { Mask }
+import ./patch { Mask, Patch }
 
 // For each bit of a mask, the patches that may lie on one side of that patch.
 pub type Neighbours = [Mask; 64]
@@ -38,25 +38,28 @@ pub fn neighbours(sample: Grid, side: Side) -> Neighbours {
   found
 }
 
-// Whether every seam of the quilt is in the sample.
+// Whether every seam of the quilt is in the sample. A seam on one square's left or top is on
+// another's right or bottom, so those two sides cover them all.
 pub fn all_in_sample(quilt: Grid, sample: Grid) -> Bool {
-  claim result == every side: Side { quilt.seams_are_in(sample, side) }
+  tested claim result == every side: Side { quilt.seams_are_in(sample, side) }
 
-  side_in_sample(quilt, sample, :right)
-    and side_in_sample(quilt, sample, :below)
-    and side_in_sample(quilt, sample, :left)
-    and side_in_sample(quilt, sample, :above)
+  right = neighbours(sample, :right)
+  below = neighbours(sample, :below)
+  for y in 0..quilt.height {
+    row = quilt.row(y)
+    if not all_meet(row[..row.size - 1], row[1..], right) { return false }
+    if y + 1 < quilt.height and not all_meet(row, quilt.row(y + 1), below) { return false }
+  }
+
+  true
 }
 
-fn side_in_sample(quilt: Grid, sample: Grid, side: Side) -> Bool {
-  claim result == quilt.seams_are_in(sample, side)
+// Whether each of the second patches may lie beside the first one that's in the same place.
+fn all_meet(firsts: [Patch], seconds: [Patch], allowed: Neighbours) -> Bool {
+  require firsts.size == seconds.size
 
-  used = neighbours(quilt, side)
-  allowed = neighbours(sample, side)
-  for a in 0..64 {
-    for b in 0..64 {
-      if patch.has(used[a], b) and not patch.has(allowed[a], b) { return false }
-    }
+  for at, first in firsts {
+    if not patch.has(allowed[first], seconds[at]) { return false }
   }
 
   true

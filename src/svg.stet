@@ -25,21 +25,58 @@ pub fn draw<E>(quilt: Grid, sample: Sample, add: fn([u8]) fails E) {
   height = quilt.height * side + 2 * binding
   add(`<svg xmlns="http://www.w3.org/2000/svg"`)
   add(" viewBox=\"{-binding} {-binding} {width} {height}\">\n<defs>\n")
-  for kind in Set.of(quilt.patches).keys().sorted() { add(definition(kind, sample.look_of(kind))) }
+  used = quilt.patches_used()
+  for kind in 0..patch.kinds {
+    if patch.has(used, kind) { add(definition(Patch(kind), sample.look_of(Patch(kind)))) }
+  }
+
   add("</defs>\n<rect x=\"{-binding}\" y=\"{-binding}\" width=\"{width}\" height=\"{height}\"")
   add(" rx=\"4\" fill=\"{hex(binding_colour)}\"/>\n")
 
-  var row = ""
+  // A square is written as two phrases, one for its patch and one for its column.
+  openings = List.filled_by(patch.kinds, kind => Phrase.of("<use href=\"#p{kind}\" x=\""))
+  closings = List.filled_by(quilt.width, x => Phrase.of("{x * side}\"/>"))
+  var squares = List.filled(quilt.width * 2 * phrase_room, u8(0))
   for y in 0..quilt.height {
-    row.clear()
-    row.add("<g transform=\"translate(0 {y * side})\">")
-    for x, kind in quilt.row(y) { row.add("<use href=\"#p{kind}\" x=\"{x * side}\"/>") }
-    row.add("</g>\n")
-    add(row)
+    add("<g transform=\"translate(0 {y * side})\">")
+    size = write_squares(quilt.row(y), openings, closings, edit squares)
+    add(squares[..size])
+    add("</g>\n")
   }
 
   add(stitches(quilt))
   add("</svg>\n")
+}
+
+// There's room for an opening, and for a closing with any Int in it.
+const phrase_room = 24
+
+// A short text that's padded to a fixed size, so that it's copied with no loop and no branch.
+data Phrase { padded: [u8; phrase_room], size: u8 }
+
+fn Phrase.of(text: Str) -> Phrase {
+  var padded = [u8(0); phrase_room]
+  padded[..text.size].copy_from(text.bytes)
+  Phrase { padded, size: u8(text.size) }
+}
+
+// Returns where the phrase ends. What's written next goes over its padding.
+inline fn Phrase.write(self, edit out: [u8], at: Size) -> Size {
+  out[at..at + phrase_room].copy_from(@padded)
+  at + @size
+}
+
+// Returns how many bytes it wrote.
+fn write_squares(row: [Patch], openings: [Phrase], closings: [Phrase], edit out: [u8]) -> Size {
+  require openings.size == patch.kinds, closings.size == row.size
+
+  var end: Size = 0
+  for x, kind in row {
+    end = openings[kind].write(edit out, end)
+    end = closings[x].write(edit out, end)
+  }
+
+  end
 }
 
 fn definition(kind: Patch, look: Look) -> Text {

@@ -1,3 +1,5 @@
+import random
+
 fn picture_of(text: Str) -> Text {
   given = sample.parse(text)
   var picture = List<u8>()
@@ -27,4 +29,12 @@ test "each patch that's used is defined once, and each square refers to its own"
     `<path d="M0 24H72M24 0V48M48 0V48" fill="none" stroke="#888888" stroke-opacity="0.4" stroke-dasharray="3 3"/>`,
     `</svg>`,
   ]
+}
+
+test "a row's squares are as they would be if they were formatted one by one" (seed: u64) {
+  var rng = random.new(seed)
+  row = List.filled_by(rng.between(1, 500), _ => Patch(rng.below(patch.kinds)))
+  var expected = "<g transform=\"translate(0 0)\">"
+  for x, kind in row { expected.add("<use href=\"#p{kind}\" x=\"{x * 24}\"/>") }
+  expect picture_of(row.map(kind => "{patch.name(kind)}").join("")).lines().has(expected + "</g>")
 }
