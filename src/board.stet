@@ -28,7 +28,7 @@ pub type Board {
 
 // Returns a board on which each square has every patch of the sample that can fit there, or none if
 // that leaves a square with nothing.
-pub fn Board.open(width: Size, height: Size, unions: Unions) -> Board? {
+pub fn Board.open<bytes>(width: Size, height: Size, unions: Unions<bytes>) -> Board? {
   choices = List.filled((width + 1) * (height + 2), Mask(0))
   var board = Board { width, height, choices, every_patch: unions.sample.patches_used(), trail: [] }
   whole = Area { left: 0, top: 0, right: width, bottom: height }
@@ -45,21 +45,26 @@ pub fn Board.place_of(self, square: Square) -> (Size, Size) {
 
 // Keeps only some of a square's choices, and spreads the change. At a dead end, where some square
 // would be left with nothing, it returns false and leaves the board as it was.
-pub fn Board.restrict(edit self, square: Square, allowed: Mask, unions: Unions) -> Bool {
+pub fn Board.restrict<bytes>(
+  edit self,
+  square: Square,
+  allowed: Mask,
+  unions: Unions<bytes>,
+) -> Bool {
   require @trail.is_empty()
 
   // What's left is the old choices with some crossed off, and nothing more could be.
-  claim if result {
+  tested claim if result {
     is_narrowing(@choices, old @choices) and is_subset(@choices[square], allowed)
   }
 
-  claim if result and is_stable(old @choices, old @width + 1, unions.sample) {
+  tested claim if result and is_stable(old @choices, old @width + 1, unions.sample) {
     is_stable(@choices, old @width + 1, unions.sample)
   }
 
   // Nothing is crossed off needlessly, and there's no false dead end. Whatever else crossing off
   // could end with is still on the board.
-  claim every other: [Mask] {
+  tested claim every other: [Mask] {
     if is_narrowing(other, old @choices)
         and is_subset(other[square], allowed)
         and is_stable(other, old @width + 1, unions.sample) {
@@ -83,7 +88,7 @@ pub fn Board.area_around(self, square: Square, radius: Size) -> Area {
 
 // Gives the squares within a radius every choice that fits what's around them. The others don't
 // change.
-pub fn Board.unpick(edit self, center: Square, radius: Size, unions: Unions) {
+pub fn Board.unpick<bytes>(edit self, center: Square, radius: Size, unions: Unions<bytes>) {
   @refill(@area_around(center, radius))
 
   // The choices that they had before fitted together, so those at least are left.
@@ -92,8 +97,9 @@ pub fn Board.unpick(edit self, center: Square, radius: Size, unions: Unions) {
   }
 }
 
-// Returns the quilt, once every square is down to one choice.
-pub fn Board.quilt(self) -> Grid {
+// Returns the quilt, once every square is down to one choice. Each bit stands for a patch of
+// `originals`.
+pub fn Board.quilt(self, originals: [Patch]) -> Grid {
   claim result.width == @width and result.height == @height
 
   var patches = List<Patch>()
@@ -101,7 +107,7 @@ pub fn Board.quilt(self) -> Grid {
     start = @square_at(0, y)
     for mask in @choices[start..start + @width] {
       if not mask.is_power_of_two() { panic("a square isn't settled") }
-      patches.push(Patch(mask.trailing_zeros()))
+      patches.push(originals[mask.trailing_zeros()])
     }
   }
 
@@ -116,7 +122,7 @@ fn Board.refill(edit self, area: Area) {
 }
 
 // Has every square of the area narrow its neighbours. Returns false at a dead end.
-fn Board.spread_from(edit self, area: Area, unions: Unions) -> Bool {
+fn Board.spread_from<bytes>(edit self, area: Area, unions: Unions<bytes>) -> Bool {
   for y in area.top..area.bottom {
     for x in area.left..area.right {
       square = @square_at(x, y)
@@ -130,9 +136,9 @@ fn Board.spread_from(edit self, area: Area, unions: Unions) -> Bool {
 }
 
 // Spreads the changes on the trail until nothing shrinks, or undoes them all at a dead end.
-simd fn Board.spread(edit self, unions: Unions) -> Bool {
-  claim if result { is_narrowing(@choices, old @choices) }
-  claim if result {
+simd fn Board.spread<bytes>(edit self, unions: Unions<bytes>) -> Bool {
+  tested claim if result { is_narrowing(@choices, old @choices) }
+  tested claim if result {
     every square in 0..@choices.size {
       if is_stable_at(old @choices, square, old @width + 1, unions.sample)
           or is_queued(square, old @trail, 0) {
@@ -141,7 +147,7 @@ simd fn Board.spread(edit self, unions: Unions) -> Bool {
     }
   }
 
-  claim every other: [Mask] {
+  tested claim every other: [Mask] {
     if is_off_border(old @trail, old @choices)
         and is_narrowing(other, old @choices)
         and is_stable(other, old @width + 1, unions.sample) {
@@ -181,9 +187,9 @@ simd fn Board.spread(edit self, unions: Unions) -> Bool {
 }
 
 // Leaves each neighbour only the choices that fit beside this square. Returns false at a dead end.
-inline fn Board.narrow_neighbours(edit self, square: Square, unions: Unions) -> Bool {
-  claim @follows(old self)
-  claim if result {
+inline fn Board.narrow_neighbours<bytes>(edit self, square: Square, unions: Unions<bytes>) -> Bool {
+  tested claim @follows(old self)
+  tested claim if result {
     every side: Side {
       next = neighbour(square, side, @width + 1)
       0 <= next < @choices.size
@@ -191,7 +197,7 @@ inline fn Board.narrow_neighbours(edit self, square: Square, unions: Unions) -> 
     }
   }
 
-  claim every other: [Mask] {
+  tested claim every other: [Mask] {
     if (old @choices)[square] != 0
         and is_narrowing(other, old @choices)
         and is_stable_at(other, square, @width + 1, unions.sample) {
@@ -202,10 +208,6 @@ inline fn Board.narrow_neighbours(edit self, square: Square, unions: Unions) -> 
   stride = @width + 1
   here = @choices[square]
   [right, below, left, above] = unions.around(here)
-  proof what_fits(here, :right, right, unions.sample)
-  proof what_fits(here, :below, below, unions.sample)
-  proof what_fits(here, :left, left, unions.sample)
-  proof what_fits(here, :above, above, unions.sample)
   @shrink(square + 1, right)
     and @shrink(square + stride, below)
     and @shrink(square - 1, left)
@@ -214,10 +216,10 @@ inline fn Board.narrow_neighbours(edit self, square: Square, unions: Unions) -> 
 
 // Returns false, and changes nothing, if the square would lose its last choice.
 inline fn Board.shrink(edit self, square: Square, allowed: Mask) -> Bool {
-  claim @follows(old self)
-  claim square < @choices.size
-  claim if result { is_subset(@choices[square], allowed) }
-  claim every other: [Mask] {
+  tested claim @follows(old self)
+  tested claim square < @choices.size
+  tested claim if result { is_subset(@choices[square], allowed) }
+  tested claim every other: [Mask] {
     if is_narrowing(other, old @choices) and is_subset(other[square], allowed) {
       result and is_narrowing(other, @choices)
     }

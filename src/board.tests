@@ -6,7 +6,7 @@ fn Board.listed(self) -> plain.Choices {
   List.filled_by(@width * @height, i => plain.listed(@choices[@square_at(i % @width, i / @width)]))
 }
 
-fn unions_of(rows: Str) -> Unions { Unions.new(sample.parse(rows).grid) }
+fn unions_of(rows: Str) -> Unions<8> { Unions.new<8>(sample.parse(rows).grid) }
 
 test "a patch that's only on the sample's edge can only be on the quilt's" {
   expect Board.open(4, 1, unions_of("abbc"))?.listed() == [[0, 1], [1], [1], [1, 2]]
@@ -26,7 +26,7 @@ test "one choice can decide a whole board" {
 fn compare_with_plain(seed: u64, most_kinds: Int) -> Int {
   var rng = random.new(seed), dead_ends = 0
   given = plain.random_sample(edit rng, most_kinds)
-  (unions, seams) = (Unions.new(given), plain.seams_of(given))
+  (unions, seams) = (Unions.new<8>(given), plain.seams_of(given))
   (width, height) = (rng.between(1, 5), rng.between(1, 5))
 
   opened = Board.open(width, height, unions)
@@ -64,7 +64,7 @@ test "a dead end that's found while spreading is undone" {
 test "unpicking gives back the choices that fit, and only within its radius" (seed: u64) {
   var rng = random.new(seed)
   given = plain.random_sample(edit rng, 12)
-  unions = Unions.new(given)
+  unions = Unions.new<8>(given)
   (width, height) = (rng.between(1, 7), rng.between(1, 7))
   var board = Board.open(width, height, unions) else return
   for _ in 0..60 {

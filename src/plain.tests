@@ -46,8 +46,8 @@ pub fn listed(mask: u64) -> List<Patch> {
 
 // Generated grids are seldom both varied and forgiving, so samples are made from a seed. Their
 // patches come from all over the mask.
-pub fn random_sample(edit rng: random.Rng, most_kinds: Int) -> Grid {
-  palette = rng.sample(List.filled_by(62, i => Patch(i)), rng.between(1, most_kinds))
+pub fn random_sample(edit rng: random.Rng, most_kinds: Int, below: Int = 62) -> Grid {
+  palette = rng.sample(List.filled_by(below, i => Patch(i)), rng.between(1, most_kinds))
   width = rng.between(1, 3 + most_kinds / 3)
   height = rng.between(1, 3 + most_kinds / 3)
   patches = List.filled_by(width * height, _ => palette[rng.below(palette.size)])

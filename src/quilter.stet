@@ -2,6 +2,7 @@
 import random
 import ./board { Board, Square }
 import ./grid { Grid, Side }
+import ./palette { Palette }
 import ./patch
 import ./ranking { Ranking }
 import ./retries { Retries }
@@ -42,16 +43,29 @@ pub fn grow(sample: Grid, plan: Plan) -> Grid uses nothing {
     every side: Side { result.seams_are_in(sample, side) }
   }
 
-  var quilter = Quilter.start(sample, plan)
-  while quilter.next_square() is some(square) { quilter.settle(square) }
+  palette = Palette.of(sample)
+  quilt = match palette.mask_bytes() {
+    1 | 2 => search<2>(palette, plan)
+    3 => search<3>(palette, plan)
+    4 => search<4>(palette, plan)
+    5 => search<5>(palette, plan)
+    else => search<8>(palette, plan)
+  }
 
-  quilt = quilter.board.quilt()
   if not seams.all_in_sample(quilt, sample) { panic("a seam isn't in the sample") }
   quilt
 }
 
-type Quilter {
-  unions: Unions,
+// It's compiled for each size of mask, so that the hot loops only look up the bytes that are in
+// use.
+simd fn search<bytes>(palette: Palette, plan: Plan) -> Grid {
+  var quilter = Quilter.start<bytes>(palette.sample, plan)
+  while quilter.next_square() is some(square) { quilter.settle(square) }
+  quilter.board.quilt(palette.originals)
+}
+
+type Quilter<bytes> {
+  unions: Unions<bytes>,
   weights: Weights,
   board: Board,
   ranking: Ranking,
@@ -59,8 +73,8 @@ type Quilter {
   rng: random.Rng,
 }
 
-fn Quilter.start(sample: Grid, plan: Plan) -> Quilter {
-  unions = Unions.new(sample)
+fn Quilter.start<bytes>(sample: Grid, plan: Plan) -> Quilter<bytes> {
+  unions = Unions.new<bytes>(sample)
   board = Board.open(plan.width, plan.height, unions) else fail Failure.impossible
   ranking = Ranking.new(board.choices.size)
   Quilter {

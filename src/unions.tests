@@ -1,10 +1,8 @@
 import random
 import ./plain
 
-test "a lookup gives what checking patches one by one does" (seed: u64) {
-  var rng = random.new(seed)
-  sample = plain.random_sample(edit rng, 62)
-  unions = Unions.new(sample)
+fn compare_with_plain<bytes>(sample: Grid, edit rng: random.Rng) {
+  unions = Unions.new<bytes>(sample)
   known = plain.seams_of(sample)
   everything = (u64(1) << 62) - 1
   for choices in [0, everything, rng.next() >> 2, rng.next() & rng.next() & everything] {
@@ -15,4 +13,17 @@ test "a lookup gives what checking patches one by one does" (seed: u64) {
       expect plain.listed(unions.around(choices)[Int(side)]) == expected
     }
   }
+}
+
+test "a lookup gives what checking patches one by one does" (seed: u64) {
+  var rng = random.new(seed)
+  compare_with_plain<8>(plain.random_sample(edit rng, 62), edit rng)
+}
+
+test "so does a lookup of fewer bytes" (seed: u64) {
+  var rng = random.new(seed)
+  compare_with_plain<2>(plain.random_sample(edit rng, 16, below: 16), edit rng)
+  compare_with_plain<3>(plain.random_sample(edit rng, 24, below: 24), edit rng)
+  compare_with_plain<4>(plain.random_sample(edit rng, 32, below: 32), edit rng)
+  compare_with_plain<5>(plain.random_sample(edit rng, 40, below: 40), edit rng)
 }

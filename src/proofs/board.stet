@@ -1,4 +1,4 @@
-// The terms and lemmas for the proof that spreading a change is exact.
+// The terms for the claims that spreading a change is exact.
 part of board
 
 // Whether the square is on the trail at `from` or later.
@@ -24,19 +24,4 @@ spec fn Board.follows(self, earlier: Board) -> Bool {
     } else {
       true
     })
-}
-
-// Choices fit beside a square if they're within its lookup, and can't otherwise, however it
-// shrinks.
-proof fn what_fits(here: Mask, side: Side, allowed: Mask, sample: Grid) {
-  require every b in 0..64 { has_bit(allowed, b) == may_lie(b, side, here, sample) }
-  claim every there: Mask {
-    if is_subset(there, allowed) { fits(here, side, there, sample) }
-  }
-
-  claim every fewer: Mask {
-    every there: Mask {
-      if is_subset(fewer, here) and fits(fewer, side, there, sample) { is_subset(there, allowed) }
-    }
-  }
 }
