@@ -21,7 +21,8 @@ pub type Board {
   pub readonly width: Size,
   pub readonly height: Size,
   pub readonly choices: List<Mask>,
-  every_patch: Mask,  // all that are in the sample
+  pub readonly counts: List<u8>,  // how many choices each square has
+  every_patch: Mask,              // all that are in the sample
   // The changes that are being spread. It's both the queue of work and the log for undoing it.
   trail: List<Change>,
 }
@@ -29,8 +30,16 @@ pub type Board {
 // Returns a board on which each square has every patch of the sample that can fit there, or none if
 // that leaves a square with nothing.
 pub fn Board.open<bytes>(width: Size, height: Size, unions: Unions<bytes>) -> Board? {
-  choices = List.filled((width + 1) * (height + 2), Mask(0))
-  var board = Board { width, height, choices, every_patch: unions.sample.patches_used(), trail: [] }
+  size = (width + 1) * (height + 2)
+  var board = Board {
+    width,
+    height,
+    choices: List.filled(size, Mask(0)),
+    counts: List.filled(size, u8(0)),
+    every_patch: unions.sample.patches_used(),
+    trail: [],
+  }
+
   whole = Area { left: 0, top: 0, right: width, bottom: height }
   board.refill(whole)
   if board.spread_from(whole, unions) { board } else { none }
@@ -118,6 +127,7 @@ fn Board.refill(edit self, area: Area) {
   for y in area.top..area.bottom {
     start = @square_at(0, y)
     @choices[start + area.left..start + area.right].fill(@every_patch)
+    @counts[start + area.left..start + area.right].fill(u8(@every_patch.count_ones()))
   }
 }
 
@@ -229,11 +239,16 @@ inline fn Board.shrink(edit self, square: Square, allowed: Mask) -> Bool {
   after = before & allowed
   if after == before { return true }
   if after == 0 { return false }
-  @choices[square] = after
+  @set(square, after)
   @trail.push(Change { square, before })
   true
 }
 
 fn Board.undo(edit self) {
-  while @trail.pop() is some(change) { @choices[change.square] = change.before }
+  while @trail.pop() is some(change) { @set(change.square, change.before) }
+}
+
+inline fn Board.set(edit self, square: Square, mask: Mask) {
+  @choices[square] = mask
+  @counts[square] = u8(mask.count_ones())
 }

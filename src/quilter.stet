@@ -76,7 +76,7 @@ type Quilter<bytes> {
 fn Quilter.start<bytes>(sample: Grid, plan: Plan) -> Quilter<bytes> {
   unions = Unions.new<bytes>(sample)
   board = Board.open(plan.width, plan.height, unions) else fail Failure.impossible
-  ranking = Ranking.new(board.choices.size)
+  ranking = Ranking.new(u8(sample.patches_used().count_ones()))
   Quilter {
     unions,
     weights: Weights.new(sample),
@@ -87,13 +87,16 @@ fn Quilter.start<bytes>(sample: Grid, plan: Plan) -> Quilter<bytes> {
   }
 }
 
-fn Quilter.next_square(edit self) -> Square? { @ranking.least_certain(@board.choices) }
+inline fn Quilter.next_square(edit self) -> Square? { @ranking.least_certain(@board.counts) }
 
 // Each call takes a choice off the board or spends a retry, and only a retry puts choices back. So
 // the search ends.
-fn Quilter.settle(edit self, square: Square) {
+inline fn Quilter.settle(edit self, square: Square) {
   picked = patch.only(@weights.pick(@board.choices[square], edit @rng))
-  if @board.restrict(square, picked, @unions) { return }
+  if @board.restrict(square, picked, @unions) {
+    @ranking.tidy(@board.counts)
+    return
+  }
 
   // That patch leads to a dead end, so cross it off.
   if @board.restrict(square, ~picked, @unions) { return }
@@ -104,13 +107,14 @@ fn Quilter.settle(edit self, square: Square) {
   @unpick(square, radius)
 }
 
-fn Quilter.unpick(edit self, center: Square, radius: Size) {
-  @board.unpick(center, radius, @unions)
+simd fn Quilter.unpick(edit self, center: Square, radius: Size) {
   area = @board.area_around(center, radius)
   for y in area.top..area.bottom {
-    for x in area.left..area.right {
-      square = @board.square_at(x, y)
-      @ranking.raise(square, @board.choices[square])
+    for square in @board.square_at(area.left, y)..@board.square_at(area.right, y) {
+      @ranking.watch(square, @board.counts[square])
     }
   }
+
+  @board.unpick(center, radius, @unions)
+  @ranking.tidy(@board.counts)
 }

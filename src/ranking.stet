@@ -1,69 +1,108 @@
 // Finds the least certain square: the first, in reading order, of those with the most choices.
 //
-// It's a tree in which each node has an upper bound on the choices of the squares below it. A
-// square that shrinks leaves every bound true, so spreading a change never touches the tree. A
-// search lowers the bounds that it finds are too high.
-import ./patch { Mask }
+// While squares only shrink, they come up in the order of a sweep: through the board for those with
+// the most choices, then through it again for those with one fewer, and so on. Unpicking can put a
+// few squares ahead of the sweep, and those are kept in a short list.
+//
+// `counts` has the number of choices at each square.
 
-const fan_out = 16
+// A square's count and place as one number, which is higher for the square that's to go first.
+type Rank = Int
 
-// A node of the first level is over `fan_out` squares, and the last level is just the root.
-pub type Ranking { levels: List<List<u8>> }
+const place_bits = 52  // A list has no more than 2^48 items.
 
-pub fn Ranking.new(squares: Size) -> Ranking {
-  require squares >= 1
+// The list is read for every pick, so past this size it's emptied into a heap.
+const most_recent = 128
 
-  var levels = List<List<u8>>(), nodes = squares
-  loop {
-    nodes = nodes.ceil_div(fan_out)
-    levels.push(List.filled(nodes, u8(patch.kinds)))
-    if nodes == 1 { return Ranking { levels } }
-  }
+// Each square that's ahead of the sweep is in `recent`, or in `waiting` with at least its own rank.
+pub type Ranking {
+  level: u8,     // The sweep is looking for this count,
+  cursor: Size,  // from this square on.
+  recent: List<Size>,
+  waiting: Heap<Rank>,
+  others: Rank,  // No square outside `recent` ranks above this.
+}
+
+// No square may have more than `most` choices.
+pub fn Ranking.new(most: u8) -> Ranking {
+  Ranking { level: most, cursor: 0, recent: [], waiting: Heap(), others: rank(most, 0) }
 }
 
 // Returns none when no square has more than one choice.
-pub simd fn Ranking.least_certain(edit self, choices: [Mask]) -> Size? {
-  top = @levels.size - 1
-  while @levels[top][0] > 1 {
-    most = @levels[top][0]
-    var level = top, node = 0
+pub inline fn Ranking.least_certain(edit self, counts: [u8]) -> Size? {
+  if not (@recent.is_empty() and @waiting.is_empty()) {
+    var best: Rank = 0
+    for square in @recent { best = max(best, rank(counts[square], square)) }
+    if best > @others { return square_of(best) }
+    if @best_waiting(counts) is some(square) { return square }
+  }
 
-    // Follow the first child that may have that many, as far as it goes.
-    while level > 0 and children(@levels[level - 1], node).find(most) is some(child) {
-      node = node * fan_out + child
-      level -= 1
+  while @level > 1 {
+    @cursor += counts[@cursor..].find_or_end(@level)
+    if @cursor < counts.size {
+      @others = @sweep()
+      return @cursor
     }
 
-    if level > 0 {
-      @levels[level][node] =
-        children(@levels[level - 1], node).max() else panic("a node has children")
-      continue
-    }
-
-    var highest = 0
-    for child, mask in children(choices, node) {
-      count = mask.count_ones()
-      if count == most { return node * fan_out + child }
-      highest = max(highest, count)
-    }
-
-    @levels[0][node] = u8(highest)
+    (@level, @cursor) = (@level - 1, 0)
   }
 
   none
 }
 
-// Has to be called for a square that has gained choices.
-pub fn Ranking.raise(edit self, square: Size, choices: Mask) {
-  count = u8(choices.count_ones())
-  var node = square
-  for edit level in @levels {
-    node /= fan_out
-    if level[node] >= count { return }
-    level[node] = count
-  }
+// Has to be called for each square that's about to gain choices, with the count that it has now.
+pub inline fn Ranking.watch(edit self, square: Size, count: u8) {
+  // One that ranks higher is in the list already.
+  is_new = rank(count, square) <= @others
+  @recent.push(square)
+  @recent.truncate(@recent.size - 1 + Int(is_new))
 }
 
-inline fn children<T>(level: [T], node: Size) -> [T] {
-  level[node * fan_out..].first_items(fan_out)
+// Keeps the list short. It changes no answer, so call it only when many counts have changed.
+pub inline fn Ranking.tidy(edit self, counts: [u8]) {
+  sweep = @sweep()
+  var kept = 0
+  for at in 0..@recent.size {
+    square = @recent[at]
+    @recent[kept] = square
+    kept += Int(rank(counts[square], square) > sweep)
+  }
+
+  @recent.truncate(kept)
+  if kept > most_recent { @set_aside(counts) }
 }
+
+fn Ranking.set_aside(edit self, counts: [u8]) {
+  while @recent.pop() is some(square) { @wait(rank(counts[square], square)) }
+  @others = @waiting.peek() else @sweep()
+}
+
+// Returns the best of the squares that are ahead of the sweep, and leaves only that one listed.
+fn Ranking.best_waiting(edit self, counts: [u8]) -> Size? {
+  @set_aside(counts)
+  while @waiting.pop(is_higher) is some(earlier) {
+    square = square_of(earlier)
+    now = rank(counts[square], square)
+    if now == earlier {
+      @recent.push(square)
+      @others = @waiting.peek() else @sweep()
+      return square
+    }
+
+    @wait(now)
+  }
+
+  none
+}
+
+fn Ranking.wait(edit self, now: Rank) {
+  if now > @sweep() { @waiting.push(now, is_higher) }
+}
+
+inline fn Ranking.sweep(self) -> Rank { rank(@level, @cursor) }
+
+fn is_higher(a: Rank, b: Rank) -> Bool { a > b }
+
+inline fn rank(count: u8, square: Size) -> Rank { (Int(count) << place_bits) - square }
+
+inline fn square_of(ranked: Rank) -> Size { (-ranked).floor_mod(1 << place_bits) }

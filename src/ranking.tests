@@ -1,35 +1,40 @@
 import random
 
-fn plain_least_certain(choices: [Mask]) -> Size? {
-  most = try choices.map(mask => mask.count_ones()).max()
+fn plain_least_certain(counts: [u8]) -> Size? {
+  most = try counts.max()
   if most <= 1 { return none }
-  try choices.find_where(mask => mask.count_ones() == most)
+  try counts.find(most)
 }
 
 test "the most choices win, and the first square wins a tie" {
-  var ranking = Ranking.new(5)
-  expect ranking.least_certain([0, 0b11, 0b1101, 0b1, 0b111]) == 2
-  expect ranking.least_certain([0, 0b11, 0b0001, 0b1, 0b111]) == 4
-  expect ranking.least_certain([0, 0b11, 0b0001, 0b1, 0b110]) == 1
-  expect ranking.least_certain([0, 0b10, 0b0001, 0b1, 0b100]) is none
+  var ranking = Ranking.new(62)
+  expect ranking.least_certain([0, 2, 3, 1, 3]) == 2
+  expect ranking.least_certain([0, 2, 1, 1, 3]) == 4
+  expect ranking.least_certain([0, 2, 1, 1, 2]) == 1
+  expect ranking.least_certain([0, 1, 1, 1, 1]) is none
 }
 
-// The sizes are on both sides of where the tree gets another level.
+// The sizes are on both sides of a vector's, and the large bursts overflow the list into the heap.
 test "it finds the square that a scan does, as squares lose and gain choices" {
   size = each(1, 15, 16, 17, 255, 256, 257, 700)
-  var rng = random.new(size), ranking = Ranking.new(size)
-  var choices = List.filled_by(size, _ => rng.next() >> rng.between(2, 63))
-  choices[size - 1] = u64.max_value() >> 2
+  var rng = random.new(size), ranking = Ranking.new(62), bursts = 4
+  var counts = List.filled_by(size, _ => u8(rng.between(0, 62)))
+  counts[size - 1] = 62
   loop {
-    found = ranking.least_certain(choices)
-    expect found == plain_least_certain(choices)
+    found = ranking.least_certain(counts)
+    expect found == plain_least_certain(counts)
     square = found else break
-    choices[square] = 1
-    choices[rng.below(size)] &= rng.next()
-    if rng.below(4) == 0 {
-      raised = rng.below(size)
-      choices[raised] |= rng.next() >> rng.between(2, 63)
-      ranking.raise(raised, choices[raised])
+    counts[square] = if rng.below(4) == 0 { counts[square] - 1 } else { 1 }
+    counts[rng.below(size)] /= 2
+
+    var raised = Int(rng.below(4) == 0)
+    if bursts > 0 and rng.below(100) == 0 { (raised, bursts) = (3 * most_recent, bursts - 1) }
+    for _ in 0..raised {
+      gaining = rng.below(size)
+      ranking.watch(gaining, counts[gaining])
+      counts[gaining] = u8(rng.between(counts[gaining], 62))
     }
+
+    if rng.below(2) == 0 { ranking.tidy(counts) }
   }
 }
