@@ -1,10 +1,12 @@
 // A quilt in the making: the choices that each square has left, and how a change spreads.
 part proofs/board
 
+import arrays
 import ./fitting { fits, is_narrowing, is_stable, is_stable_at, is_subset, neighbour }
 import ./grid { Grid, Side }
 import ./patch { Mask, Patch }
 import ./unions { Unions, may_lie }
+import ./window { Places, Window }
 
 // A square's place in the board's list. Squares are in reading order, with gaps between the rows.
 pub type Square = Size
@@ -14,6 +16,9 @@ pub data Area { left: Size, top: Size, right: Size, bottom: Size }
 
 // A square that has shrunk, and the choices that it had until then.
 data Change { square: Square, before: Mask }
+
+// The list has this many spare places at each end, where a window's row can overhang the border.
+const margin = 8
 
 // There's a border of squares with no choices above, below and between the rows. They have nothing
 // to lose, so a change stops at them, and the hot loop needs no test for the quilt's edges.
@@ -25,12 +30,15 @@ pub type Board {
   every_patch: Mask,              // all that are in the sample
   // The changes that are being spread. It's both the queue of work and the log for undoing it.
   trail: List<Change>,
+  window: Window,
+  offsets: [Int; 128],  // from the center of a window to each of its places
 }
 
 // Returns a board on which each square has every patch of the sample that can fit there, or none if
 // that leaves a square with nothing.
 pub fn Board.open<bytes>(width: Size, height: Size, unions: Unions<bytes>) -> Board? {
-  size = (width + 1) * (height + 2)
+  stride = width + 1
+  size = stride * (height + 2) + 2 * margin
   var board = Board {
     width,
     height,
@@ -38,6 +46,10 @@ pub fn Board.open<bytes>(width: Size, height: Size, unions: Unions<bytes>) -> Bo
     counts: List.filled(size, u8(0)),
     every_patch: unions.sample.patches_used(),
     trail: [],
+    window: Window {},
+    offsets: arrays.filled_by(place => {
+      (place / window.side - window.reach) * stride + place % window.side - window.reach
+    }),
   }
 
   whole = Area { left: 0, top: 0, right: width, bottom: height }
@@ -45,16 +57,16 @@ pub fn Board.open<bytes>(width: Size, height: Size, unions: Unions<bytes>) -> Bo
   if board.spread_from(whole, unions) { board } else { none }
 }
 
-pub fn Board.square_at(self, x: Size, y: Size) -> Square { (y + 1) * (@width + 1) + x }
+pub fn Board.square_at(self, x: Size, y: Size) -> Square { margin + (y + 1) * (@width + 1) + x }
 
 // Returns a square's column and row.
 pub fn Board.place_of(self, square: Square) -> (Size, Size) {
-  (square % (@width + 1), square / (@width + 1) - 1)
+  ((square - margin) % (@width + 1), (square - margin) / (@width + 1) - 1)
 }
 
 // Keeps only some of a square's choices, and spreads the change. At a dead end, where some square
 // would be left with nothing, it returns false and leaves the board as it was.
-pub fn Board.restrict<bytes>(
+pub inline fn Board.restrict<bytes>(
   edit self,
   square: Square,
   allowed: Mask,
@@ -81,7 +93,62 @@ pub fn Board.restrict<bytes>(
     }
   }
 
-  @shrink(square, allowed) and @spread(unions)
+  fewer = @choices[square] & allowed
+  if fewer == 0 { return false }
+  if @suits_neighbours(square, fewer, unions) {
+    @set(square, fewer)
+    return true
+  }
+
+  @copy_to_window(square)
+  :narrowed(inside, on_rim) = @window.narrow(fewer, unions) else return false
+  if not on_rim.is_empty() { return @spread_past_window(square, inside, on_rim, unions) }
+  inside.each(place => @set(square + @offsets[place], @window.masks[place]))
+  true
+}
+
+// Whether the square could have just these choices, and cost its neighbours none of theirs.
+inline fn Board.suits_neighbours<bytes>(
+  self,
+  square: Square,
+  mask: Mask,
+  unions: Unions<bytes>,
+) -> Bool {
+  stride = @width + 1
+  [right, below, left, above] = unions.around(mask)
+  lost = (@choices[square + 1] & ~right)
+    | (@choices[square + stride] & ~below)
+    | (@choices[square - 1] & ~left)
+    | (@choices[square - stride] & ~above)
+  lost == 0
+}
+
+// No change gets across the border, so it doesn't matter what the window holds beyond it.
+inline fn Board.copy_to_window(edit self, center: Square) {
+  stride = @width + 1
+  for row in 0..window.side {
+    start = center + (row - window.reach) * stride - window.reach
+    if 0 <= start <= @choices.size - window.row_room {
+      place = row * window.side
+      @window.masks[place..place + window.row_room].copy_from(
+        @choices[start..start + window.row_room]
+      )
+    }
+  }
+}
+
+// Carries on with a change that has reached the window's rim.
+simd fn Board.spread_past_window<bytes>(
+  edit self,
+  center: Square,
+  inside: Places,
+  on_rim: Places,
+  unions: Unions<bytes>,
+) -> Bool {
+  inside.each(place => @record(center + @offsets[place], @window.masks[place]))
+  done = @trail.size
+  on_rim.each(place => @record(center + @offsets[place], @window.masks[place]))
+  @spread(done, unions)
 }
 
 // Returns the squares of the quilt that are at most `radius` rows and columns from this one.
@@ -139,19 +206,20 @@ fn Board.spread_from<bytes>(edit self, area: Area, unions: Unions<bytes>) -> Boo
       @trail.push(Change { square, before: @choices[square] })
     }
 
-    if not @spread(unions) { return false }
+    if not @spread(0, unions) { return false }
   }
 
   true
 }
 
-// Spreads the changes on the trail until nothing shrinks, or undoes them all at a dead end.
-simd fn Board.spread<bytes>(edit self, unions: Unions<bytes>) -> Bool {
+// Spreads the changes on the trail until nothing shrinks, or undoes them all at a dead end. Those
+// before `from` have been spread already.
+simd fn Board.spread<bytes>(edit self, from: Size, unions: Unions<bytes>) -> Bool {
   tested claim if result { is_narrowing(@choices, old @choices) }
   tested claim if result {
     every square in 0..@choices.size {
       if is_stable_at(old @choices, square, old @width + 1, unions.sample)
-          or is_queued(square, old @trail, 0) {
+          or is_queued(square, old @trail, from) {
         is_stable_at(@choices, square, old @width + 1, unions.sample)
       }
     }
@@ -165,12 +233,12 @@ simd fn Board.spread<bytes>(edit self, unions: Unions<bytes>) -> Bool {
     }
   }
 
-  var done = 0
+  var done = from
   while done < @trail.size {
     invariant is_narrowing(@choices, old @choices)
     invariant every square in 0..@choices.size {
       if is_stable_at(old @choices, square, @width + 1, unions.sample)
-          or is_queued(square, old @trail, 0) {
+          or is_queued(square, old @trail, from) {
         is_stable_at(@choices, square, @width + 1, unions.sample) or is_queued(square, @trail, done)
       }
     }
@@ -239,9 +307,13 @@ inline fn Board.shrink(edit self, square: Square, allowed: Mask) -> Bool {
   after = before & allowed
   if after == before { return true }
   if after == 0 { return false }
-  @set(square, after)
-  @trail.push(Change { square, before })
+  @record(square, after)
   true
+}
+
+inline fn Board.record(edit self, square: Square, mask: Mask) {
+  @trail.push(Change { square, before: @choices[square] })
+  @set(square, mask)
 }
 
 fn Board.undo(edit self) {

@@ -1,10 +1,15 @@
 import random
 import ./plain
+import ./plain_search
 import ./sample
 
-fn Board.listed(self) -> plain.Choices {
-  List.filled_by(@width * @height, i => plain.listed(@choices[@square_at(i % @width, i / @width)]))
+const trails: [u8] = embed "../samples/trails.txt"
+
+fn Board.masks(self) -> List<Mask> {
+  List.filled_by(@width * @height, i => @choices[@square_at(i % @width, i / @width)])
 }
+
+fn Board.listed(self) -> plain.Choices { @masks().map(mask => plain.listed(mask)) }
 
 fn unions_of(rows: Str) -> Unions<8> { Unions.new<8>(sample.parse(rows).grid) }
 
@@ -59,6 +64,32 @@ test "a dead end that's found while spreading is undone" {
   var dead_ends = 0
   for seed in 0..300 { dead_ends += compare_with_plain(u64(seed), 24) }
   expect dead_ends >= 10
+}
+
+// Settles a board in a random order, which makes long chains of changes. The board is larger than a
+// window, so some of them pass its rim, and some of those then meet a dead end.
+test "a change that spreads past the window is exact, and is undone at a dead end" {
+  given = sample.parse(trails.utf8_lossy()).grid
+  (unions, rules) = (Unions.new<3>(given), plain_search.Rules.new(given, 15, 14))
+  var board = Board.open(15, 14, unions) else panic("trails fit any board")
+  var rng = random.new(1), far_dead_ends = 0, far_changes = 0
+  for step in 0..3000 {
+    (x, y) = (rng.below(15), rng.below(14))
+    square = board.square_at(x, y)
+    if step % 40 == 0 { board.unpick(square, 5, unions) }
+    before = board.masks()
+    picked = patch.only(rng.choice(plain.listed(before[y * 15 + x])) else panic("it has choices"))
+    board.copy_to_window(square)
+    is_far = board.window.narrow(picked, unions) is :narrowed(_, on_rim) and not on_rim.is_empty()
+
+    expected = rules.restrict(before, y * 15 + x, picked)
+    expect board.restrict(square, picked, unions) == (expected is not none)
+    expect board.masks() == (expected else before)
+    if is_far and expected is none { far_dead_ends += 1 }
+    if is_far and expected is not none { far_changes += 1 }
+  }
+
+  expect far_dead_ends >= 3 and far_changes >= 3
 }
 
 test "unpicking gives back the choices that fit, and only within its radius" (seed: u64) {

@@ -8,7 +8,7 @@ import ./plain
 pub type Outcome = finished(Grid) | impossible | dead_end(x: Size, y: Size)
 
 // `partners[side][a]` has a bit for each patch that may lie on that side of `a`.
-type Rules { width: Size, height: Size, partners: List<List<u64>> }
+pub type Rules { width: Size, height: Size, partners: List<List<u64>> }
 
 const steps = [(1, 0), (0, 1), (-1, 0), (0, -1)]
 
@@ -50,7 +50,7 @@ fn least_certain(choices: [u64]) -> Size? {
   found
 }
 
-fn Rules.new(sample: Grid, width: Size, height: Size) -> Rules {
+pub fn Rules.new(sample: Grid, width: Size, height: Size) -> Rules {
   var partners = List.filled(steps.size, List.filled(64, u64(0)))
   for (a, dx, dy, b) in plain.seams_of(sample) {
     partners[steps.find((dx, dy)) else panic("a seam is one step")][a] |= u64(1) << b
@@ -65,7 +65,7 @@ fn Rules.within(self, radius: Int, x: Int, y: Int) -> List<Int> {
   })
 }
 
-fn Rules.restrict(self, choices: [u64], square: Int, allowed: u64) -> List<u64>? {
+pub fn Rules.restrict(self, choices: [u64], square: Int, allowed: u64) -> List<u64>? {
   var fewer = copy choices
   fewer[square] &= allowed
   @spread(fewer, [square])

@@ -105,4 +105,4 @@ fn is_higher(a: Rank, b: Rank) -> Bool { a > b }
 
 inline fn rank(count: u8, square: Size) -> Rank { (Int(count) << place_bits) - square }
 
-inline fn square_of(ranked: Rank) -> Size { (-ranked).floor_mod(1 << place_bits) }
+inline fn square_of(ranked: Rank) -> Size { -ranked & ((1 << place_bits) - 1) }
