@@ -30,6 +30,8 @@ pub simd fn spell(patches: [Patch], edit letters: [u8]) {
 
 pub inline fn only(patch: Patch) -> Mask { u64(1) << patch }
 
+pub inline fn byte_of(mask: Mask, byte: Int) -> u8 { u8.wrap(mask >> (8 * byte)) }
+
 pub inline fn has(mask: Mask, bit: Int) -> Bool {
   require 0 <= bit < 64
   claim result == has_bit(mask, bit)

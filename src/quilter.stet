@@ -66,7 +66,7 @@ simd fn search<bytes>(palette: Palette, plan: Plan) -> Grid {
 
 type Quilter<bytes> {
   unions: Unions<bytes>,
-  weights: Weights,
+  weights: Weights<bytes>,
   board: Board,
   ranking: Ranking,
   retries: Retries,
@@ -79,7 +79,7 @@ fn Quilter.start<bytes>(sample: Grid, plan: Plan) -> Quilter<bytes> {
   ranking = Ranking.new(u8(sample.patches_used().count_ones()))
   Quilter {
     unions,
-    weights: Weights.new(sample),
+    weights: Weights.new<bytes>(sample),
     board,
     ranking,
     retries: Retries.new(plan.retries),

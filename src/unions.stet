@@ -69,7 +69,7 @@ inline fn look_up<bytes, count>(words: [[[u64; 256]; bytes]; count], choices: Ma
   var found = [u64(0); count]
   for word in 0..count {
     for byte in 0..bytes {
-      found[word] |= words[word][byte][u8.wrap(choices >> (8 * byte))]
+      found[word] |= words[word][byte][patch.byte_of(choices, byte)]
     }
   }
 

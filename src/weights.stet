@@ -3,38 +3,52 @@ import random
 import ./grid { Grid }
 import ./patch { Mask, Patch }
 
-// How many times each patch is in the sample.
-pub type Weights { counts: [Int; 64] }
+// For every value of each of a mask's bytes, how many times those patches are in the sample.
+pub type Weights<bytes> { totals: Box<[[Size; 256]; bytes]> }
 
-pub fn Weights.new(sample: Grid) -> Weights {
+pub fn Weights.new<bytes>(sample: Grid) -> Weights<bytes> {
   var counts = [0; 64]
   for each_patch in sample.patches { counts[each_patch] += 1 }
-  Weights { counts }
+
+  var totals = Box.of([[Size(0); 256]; bytes])
+  for byte in 0..bytes {
+    for value in 1..256 {
+      totals[byte][value] =
+        totals[byte][value & (value - 1)] + counts[8 * byte + value.trailing_zeros()]
+    }
+  }
+
+  Weights { totals }
 }
 
 // Each choice's chance is in proportion to its count. Some choice has to be in the sample.
-pub fn Weights.pick(self, choices: Mask, edit rng: random.Rng) -> Patch {
+pub inline fn Weights.pick<bytes>(self, choices: Mask, edit rng: random.Rng) -> Patch {
   @owner_of(rng.below(@total(choices)), choices)
 }
 
-fn Weights.total(self, choices: Mask) -> Int {
-  var total = 0, rest = choices
-  while rest != 0 {
-    total += @counts[rest.trailing_zeros()]
-    rest &= rest - 1  // This clears the lowest bit that's set.
-  }
-
+inline fn Weights.total<bytes>(self, choices: Mask) -> Int {
+  var total = 0
+  for byte in 0..bytes { total += @totals[byte][patch.byte_of(choices, byte)] }
   total
 }
 
-// The tickets from 0 to the total are dealt out in order, as many to each choice as its count.
-fn Weights.owner_of(self, ticket: Int, choices: Mask) -> Patch {
-  var dealt = 0, rest = choices
-  while rest != 0 {
-    dealt += @counts[rest.trailing_zeros()]
-    if ticket < dealt { return Patch(rest.trailing_zeros()) }
-    rest &= rest - 1
+// The tickets from 0 to the total are dealt out in order, as many to each choice as its count. The
+// ticket is random, so this counts the bytes and then the bits that it's past, and never branches.
+inline fn Weights.owner_of<bytes>(self, ticket: Int, choices: Mask) -> Patch {
+  var byte = 0, dealt = 0, passed = 0
+  for earlier in 0..bytes - 1 {
+    tickets = @totals[earlier][patch.byte_of(choices, earlier)]
+    dealt += tickets
+    is_past = Int(dealt <= ticket)
+    byte += is_past
+    passed += is_past * tickets
   }
 
-  panic("the ticket is below the total")
+  value = patch.byte_of(choices, byte)
+  var bit = 0
+  for lower_bits in 1..8 {
+    bit += Int(@totals[byte][value & u8((1 << lower_bits) - 1)] <= ticket - passed)
+  }
+
+  Patch(8 * byte + bit)
 }
