@@ -6,7 +6,7 @@ import ./fitting { fits, is_narrowing, is_stable, is_stable_at, is_subset, neigh
 import ./grid { Grid, Side }
 import ./patch { Mask, Patch }
 import ./unions { Unions, may_lie }
-import ./window { Places, Window }
+import ./window { Part, Places, Window }
 
 // A square's place in the board's list. Squares are in reading order, with gaps between the rows.
 pub type Square = Size
@@ -164,13 +164,33 @@ pub fn Board.area_around(self, square: Square, radius: Size) -> Area {
 
 // Gives the squares within a radius every choice that fits what's around them. The others don't
 // change.
-pub fn Board.unpick<bytes>(edit self, center: Square, radius: Size, unions: Unions<bytes>) {
-  @refill(@area_around(center, radius))
+pub inline fn Board.unpick<bytes>(edit self, center: Square, radius: Size, unions: Unions<bytes>) {
+  hole = @area_around(center, radius)
+  rimmed = @area_around(center, radius + 1)
 
   // The choices that they had before fitted together, so those at least are left.
-  if not @spread_from(@area_around(center, radius + 1), unions) {
-    panic("unpicking led to a dead end")
+  if radius >= window.reach {
+    @refill(hole)
+    if not @spread_from(rimmed, unions) { panic("unpicking led to a dead end") }
+    return
   }
+
+  (x, y) = @place_of(center)
+  part = hole.in_window_at(x, y)
+  @copy_to_window(center)
+  @window.refill(part, rimmed.in_window_at(x, y), @every_patch, unions)
+  for row in part.top..part.bottom {
+    for place in row * window.side + part.left..row * window.side + part.right {
+      if @window.masks[place] == 0 { panic("unpicking led to a dead end") }
+      @set(center + @offsets[place], @window.masks[place])
+    }
+  }
+}
+
+// Returns where the area is in a window that's centered on this column and row.
+inline fn Area.in_window_at(self, x: Size, y: Size) -> Part {
+  (left, top) = (x - window.reach, y - window.reach)
+  Part { left: @left - left, top: @top - top, right: @right - left, bottom: @bottom - top }
 }
 
 // Returns the quilt, once every square is down to one choice. Each bit stands for a patch of

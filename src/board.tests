@@ -113,3 +113,21 @@ test "unpicking gives back the choices that fit, and only within its radius" (se
   board.unpick(board.square_at(x, y), radius, unions)
   expect board.listed() == plain.propagate(expected, width, plain.seams_of(given))
 }
+
+test "so does unpicking a large board, whether or not the hole fits in a window" {
+  given = sample.parse(trails.utf8_lossy()).grid
+  (unions, rules) = (Unions.new<3>(given), plain_search.Rules.new(given, 15, 14))
+  var board = Board.open(15, 14, unions) else panic("trails fit any board")
+  var rng = random.new(1)
+  for step in 0..140 {
+    for _ in 0..50 {
+      _ = board.restrict(board.square_at(rng.below(15), rng.below(14)), rng.next(), unions)
+    }
+
+    (x, y, radius) = (rng.below(15), rng.below(14), step % 7)
+    var refilled = board.masks()
+    for near in rules.within(radius, x, y) { refilled[near] = given.patches_used() }
+    board.unpick(board.square_at(x, y), radius, unions)
+    expect board.masks() == rules.spread(refilled, rules.within(15, x, y))
+  }
+}

@@ -59,7 +59,7 @@ pub fn Rules.new(sample: Grid, width: Size, height: Size) -> Rules {
   Rules { width, height, partners }
 }
 
-fn Rules.within(self, radius: Int, x: Int, y: Int) -> List<Int> {
+pub fn Rules.within(self, radius: Int, x: Int, y: Int) -> List<Int> {
   List.filled_by(@width * @height, square => square).filter(square => {
     (square % @width - x).abs() <= radius and (square / @width - y).abs() <= radius
   })
@@ -71,7 +71,7 @@ pub fn Rules.restrict(self, choices: [u64], square: Int, allowed: u64) -> List<u
   @spread(fewer, [square])
 }
 
-fn Rules.spread(self, take start: List<u64>, changed: [Int]) -> List<u64>? {
+pub fn Rules.spread(self, take start: List<u64>, changed: [Int]) -> List<u64>? {
   var choices = start, waiting = copy changed
   while waiting.pop() is some(square) {
     for side, (dx, dy) in steps {

@@ -93,6 +93,71 @@ inline fn Window.shrink(edit self, place: Int, allowed: Mask) -> u64? {
   u64(after < before)
 }
 
+// A column or a row of the window, or the end of them.
+pub type Line = Int where 0 <= it <= side
+
+// The places in columns `left..right` of rows `top..bottom`.
+pub data Part { left: Line, top: Line, right: Line, bottom: Line }
+
+// Gives each place of the hole as many of these choices as fit. `rimmed` is the hole and the
+// squares of the quilt that are next to it, which can't shrink, since they fitted with fewer
+// choices.
+//
+// Nearly every place changes, so it's quicker to sweep them all than to keep track. A sweep forward
+// leaves nothing to spread right or down, and one backward leaves nothing to spread left or up.
+pub inline fn Window.refill<bytes>(
+  edit self,
+  hole: Part,
+  rimmed: Part,
+  choices: Mask,
+  unions: Unions<bytes>,
+) {
+  for y in hole.top..hole.bottom {
+    for x in hole.left..hole.right { @masks[y * side + x] = choices }
+  }
+
+  forward = Part { ..rimmed, right: hole.right, bottom: hole.bottom }
+  backward = Part { ..rimmed, left: hole.left, top: hole.top }
+  _ = @sweep_forward(forward, unions)
+  while @sweep_backward(backward, unions) and @sweep_forward(forward, unions) {}
+}
+
+// Returns whether anything shrank.
+inline fn Window.sweep_forward<bytes>(edit self, part: Part, unions: Unions<bytes>) -> Bool {
+  var lost: Mask = 0
+  for y in part.top..part.bottom {
+    var here = @masks[y * side + part.left]
+    for place in y * side + part.left..y * side + part.right {
+      [right, below, _, _] = unions.around(here)
+      here = @keep(place + 1, right, edit lost)
+      _ = @keep(place + side, below, edit lost)
+    }
+  }
+
+  lost != 0
+}
+
+inline fn Window.sweep_backward<bytes>(edit self, part: Part, unions: Unions<bytes>) -> Bool {
+  var lost: Mask = 0
+  for y in reverse part.top..part.bottom {
+    var here = @masks[y * side + part.right - 1]
+    for place in reverse y * side + part.left..y * side + part.right {
+      [_, _, left, above] = unions.around(here)
+      here = @keep(place - 1, left, edit lost)
+      _ = @keep(place - side, above, edit lost)
+    }
+  }
+
+  lost != 0
+}
+
+// Returns the choices that are kept, and adds the others to `lost`.
+inline fn Window.keep(edit self, place: Int, allowed: Mask, edit lost: Mask) -> Mask {
+  lost |= @masks[place] & ~allowed
+  @masks[place] &= allowed
+  @masks[place]
+}
+
 pub inline fn Places.is_empty(self) -> Bool { @even | @odd == 0 }
 
 pub inline fn Places.each(self, visit: fn(Int)) {
