@@ -5,7 +5,7 @@ import arrays
 import ./fitting { fits, is_narrowing, is_stable, is_stable_at, is_subset, neighbour }
 import ./grid { Grid, Side }
 import ./patch { Mask, Patch }
-import ./unions { Unions, may_lie }
+import ./unions { Around, Unions, may_lie }
 import ./window { Part, Places, Window }
 
 // A square's place in the board's list. Squares are in reading order, with gaps between the rows.
@@ -115,7 +115,7 @@ inline fn Board.suits_neighbours<bytes>(
   unions: Unions<bytes>,
 ) -> Bool {
   stride = @width + 1
-  [right, below, left, above] = unions.around(mask)
+  Around { right, below, left, above } = unions.around(mask)
   lost = (@choices[square + 1] & ~right)
     | (@choices[square + stride] & ~below)
     | (@choices[square - 1] & ~left)
@@ -305,7 +305,7 @@ inline fn Board.narrow_neighbours<bytes>(edit self, square: Square, unions: Unio
 
   stride = @width + 1
   here = @choices[square]
-  [right, below, left, above] = unions.around(here)
+  Around { right, below, left, above } = unions.around(here)
   @shrink(square + 1, right)
     and @shrink(square + stride, below)
     and @shrink(square - 1, left)

@@ -3,13 +3,12 @@
 // The patches that may lie beside a square are the union, over its choices, of those that may lie
 // beside each one. That union is worked out beforehand for every value of each of a mask's bytes,
 // so it takes one lookup for each byte however many choices there are.
-import arrays
 import ./grid { Grid, Side }
 import ./patch { Mask }
 import ./seams
 
-// A mask for each side, in the order of `Side`. One lookup answers for all four neighbours.
-pub type Around = [Mask; 4]
+// A mask for each side. As an array it would be put in a vector, and taking that apart is slow.
+pub data Around { right: Mask, below: Mask, left: Mask, above: Mask }
 
 // For a sample whose masks fit in that many `bytes`. An entry's four masks are packed into one,
 // two or four words, so that narrow masks take fewer loads.
@@ -30,10 +29,11 @@ pub spec fn may_lie(b: Int, side: Side, choices: Mask, sample: Grid) -> Bool {
 }
 
 pub spec fn is_around(around: Around, choices: Mask, sample: Grid) -> Bool {
-  every side: Side {
-    every b in 0..64 {
-      has_bit(around[Int(side)], b) == may_lie(b, side, choices, sample)
-    }
+  every b in 0..64 {
+    has_bit(around.right, b) == may_lie(b, :right, choices, sample)
+      and has_bit(around.below, b) == may_lie(b, :below, choices, sample)
+      and has_bit(around.left, b) == may_lie(b, :left, choices, sample)
+      and has_bit(around.above, b) == may_lie(b, :above, choices, sample)
   }
 }
 
@@ -66,17 +66,24 @@ pub inline fn Unions.around<bytes>(self, choices: Mask) -> Around {
 }
 
 inline fn look_up<bytes, count>(words: [[[u64; 256]; bytes]; count], choices: Mask) -> Around {
-  var found = [u64(0); count]
-  for word in 0..count {
-    for byte in 0..bytes {
-      found[word] |= words[word][byte][patch.byte_of(choices, byte)]
-    }
+  Around {
+    right: look_up_side(words, choices, :right),
+    below: look_up_side(words, choices, :below),
+    left: look_up_side(words, choices, :left),
+    above: look_up_side(words, choices, :above),
   }
+}
 
-  arrays.filled_by(side => {
-    (word, shift) = place_of<bytes>(side)
-    (found[word] >> shift) & (u64.max_value() >> (64 - packed_bits<bytes>()))
-  })
+// Sides that share a word share its loads, once this is inlined.
+inline fn look_up_side<bytes, count>(
+  words: [[[u64; 256]; bytes]; count],
+  choices: Mask,
+  side: Side,
+) -> Mask {
+  (word, shift) = place_of<bytes>(Int(side))
+  var found: u64 = 0
+  for byte in 0..bytes { found |= words[word][byte][patch.byte_of(choices, byte)] }
+  (found >> shift) & (u64.max_value() >> (64 - packed_bits<bytes>()))
 }
 
 // How much room an entry has for each side's mask.

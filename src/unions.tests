@@ -7,10 +7,11 @@ fn compare_with_plain<bytes>(sample: Grid, edit rng: random.Rng) {
   everything = (u64(1) << 62) - 1
   for choices in [0, everything, rng.next() >> 2, rng.next() & rng.next() & everything] {
     listed = plain.listed(choices)
+    Around { right, below, left, above } = unions.around(choices)
     for side in Side.all {
       expected =
         plain.listed(everything).filter(b => listed.any(a => known.has((a, side.dx, side.dy, b))))
-      expect plain.listed(unions.around(choices)[Int(side)]) == expected
+      expect plain.listed([right, below, left, above][Int(side)]) == expected
     }
   }
 }

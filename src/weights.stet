@@ -33,7 +33,7 @@ inline fn Weights.total<bytes>(self, choices: Mask) -> Int {
 }
 
 // The tickets from 0 to the total are dealt out in order, as many to each choice as its count. The
-// ticket is random, so this counts the bytes and then the bits that it's past, and never branches.
+// ticket is random, so this counts the bytes that it's past and then halves one, with no branch.
 inline fn Weights.owner_of<bytes>(self, ticket: Int, choices: Mask) -> Patch {
   var byte = 0, dealt = 0, passed = 0
   for earlier in 0..bytes - 1 {
@@ -46,8 +46,10 @@ inline fn Weights.owner_of<bytes>(self, ticket: Int, choices: Mask) -> Patch {
 
   value = patch.byte_of(choices, byte)
   var bit = 0
-  for lower_bits in 1..8 {
-    bit += Int(@totals[byte][value & u8((1 << lower_bits) - 1)] <= ticket - passed)
+  for halving in 0..3 {
+    step = 4 >> halving
+    lower_bits = u8((1 << (bit + step)) - 1)
+    bit += step * Int(@totals[byte][value & lower_bits] <= ticket - passed)
   }
 
   Patch(8 * byte + bit)

@@ -7,7 +7,7 @@
 // chessboard's, and a change spreads in waves from one kind to the other.
 import hint
 import ./patch { Mask }
-import ./unions { Unions }
+import ./unions { Around, Unions }
 
 pub const reach = 5
 pub const side = 2 * reach + 1
@@ -68,7 +68,7 @@ inline fn Window.wave<parity, bytes>(edit self, places: u64, unions: Unions<byte
     bit = rest.trailing_zeros()
     rest &= rest - 1
     place = first + 2 * bit
-    [right, below, left, above] = unions.around(@masks[place])
+    Around { right, below, left, above } = unions.around(@masks[place])
     var sides = try @shrink(place + side, below)
     sides = sides * 32 + try @shrink(place + 1, right)
     sides = sides * 2 + try @shrink(place - 1, left)
@@ -128,7 +128,7 @@ inline fn Window.sweep_forward<bytes>(edit self, part: Part, unions: Unions<byte
   for y in part.top..part.bottom {
     var here = @masks[y * side + part.left]
     for place in y * side + part.left..y * side + part.right {
-      [right, below, _, _] = unions.around(here)
+      Around { right, below, .. } = unions.around(here)
       here = @keep(place + 1, right, edit lost)
       _ = @keep(place + side, below, edit lost)
     }
@@ -142,7 +142,7 @@ inline fn Window.sweep_backward<bytes>(edit self, part: Part, unions: Unions<byt
   for y in reverse part.top..part.bottom {
     var here = @masks[y * side + part.right - 1]
     for place in reverse y * side + part.left..y * side + part.right {
-      [_, _, left, above] = unions.around(here)
+      Around { left, above, .. } = unions.around(here)
       here = @keep(place - 1, left, edit lost)
       _ = @keep(place - side, above, edit lost)
     }
