@@ -4,6 +4,7 @@ part proofs/board
 import arrays
 import ./fitting { fits, is_narrowing, is_stable, is_stable_at, is_subset, neighbour }
 import ./grid { Grid, Side }
+import ./packed { Packed }
 import ./patch { Mask, Patch }
 import ./unions { Around, Unions, may_lie }
 import ./window { Part, Places, Window }
@@ -22,31 +23,31 @@ const margin = 8
 
 // There's a border of squares with no choices above, below and between the rows. They have nothing
 // to lose, so a change stops at them, and the hot loop needs no test for the quilt's edges.
-pub type Board {
+pub type Board<bytes> {
   pub readonly width: Size,
   pub readonly height: Size,
-  pub readonly choices: List<Mask>,
+  masks: List<Packed<bytes>>,
   pub readonly counts: List<u8>,  // how many choices each square has
   every_patch: Mask,              // all that are in the sample
   // The changes that are being spread. It's both the queue of work and the log for undoing it.
   trail: List<Change>,
-  window: Window,
+  window: Window<bytes>,
   offsets: [Int; 128],  // from the center of a window to each of its places
 }
 
 // Returns a board on which each square has every patch of the sample that can fit there, or none if
 // that leaves a square with nothing.
-pub fn Board.open<bytes>(width: Size, height: Size, unions: Unions<bytes>) -> Board? {
+pub fn Board.open<bytes>(width: Size, height: Size, unions: Unions<bytes>) -> Board<bytes>? {
   stride = width + 1
   size = stride * (height + 2) + 2 * margin
   var board = Board {
     width,
     height,
-    choices: List.filled(size, Mask(0)),
+    masks: List.filled(size, Packed.of<bytes>(0)),
     counts: List.filled(size, u8(0)),
     every_patch: unions.sample.patches_used(),
     trail: [],
-    window: Window {},
+    window: Window.new<bytes>(),
     offsets: arrays.filled_by(place => {
       (place / window.side - window.reach) * stride + place % window.side - window.reach
     }),
@@ -58,6 +59,10 @@ pub fn Board.open<bytes>(width: Size, height: Size, unions: Unions<bytes>) -> Bo
 }
 
 pub fn Board.square_at(self, x: Size, y: Size) -> Square { margin + (y + 1) * (@width + 1) + x }
+
+pub inline fn Board.choices_at(self, square: Square) -> Mask { @masks[square].mask() }
+
+pub spec fn Board.choices(self) -> [Mask] { @masks.map(packed => packed.mask()) }
 
 // Returns a square's column and row.
 pub fn Board.place_of(self, square: Square) -> (Size, Size) {
@@ -76,24 +81,24 @@ pub inline fn Board.restrict<bytes>(
 
   // What's left is the old choices with some crossed off, and nothing more could be.
   tested claim if result {
-    is_narrowing(@choices, old @choices) and is_subset(@choices[square], allowed)
+    is_narrowing(@choices(), (old self).choices()) and is_subset(@choices_at(square), allowed)
   }
 
-  tested claim if result and is_stable(old @choices, old @width + 1, unions.sample) {
-    is_stable(@choices, old @width + 1, unions.sample)
+  tested claim if result and is_stable((old self).choices(), old @width + 1, unions.sample) {
+    is_stable(@choices(), old @width + 1, unions.sample)
   }
 
   // Nothing is crossed off needlessly, and there's no false dead end. Whatever else crossing off
   // could end with is still on the board.
   tested claim every other: [Mask] {
-    if is_narrowing(other, old @choices)
+    if is_narrowing(other, (old self).choices())
         and is_subset(other[square], allowed)
         and is_stable(other, old @width + 1, unions.sample) {
-      result and is_narrowing(other, @choices)
+      result and is_narrowing(other, @choices())
     }
   }
 
-  fewer = @choices[square] & allowed
+  fewer = @choices_at(square) & allowed
   if fewer == 0 { return false }
   if @suits_neighbours(square, fewer, unions) {
     @set(square, fewer)
@@ -103,7 +108,7 @@ pub inline fn Board.restrict<bytes>(
   @copy_to_window(square)
   :narrowed(inside, on_rim) = @window.narrow(fewer, unions) else return false
   if not on_rim.is_empty() { return @spread_past_window(square, inside, on_rim, unions) }
-  inside.each(place => @set(square + @offsets[place], @window.masks[place]))
+  inside.each(place => @set(square + @offsets[place], @window.masks[place].mask()))
   true
 }
 
@@ -116,10 +121,10 @@ inline fn Board.suits_neighbours<bytes>(
 ) -> Bool {
   stride = @width + 1
   Around { right, below, left, above } = unions.around(mask)
-  lost = (@choices[square + 1] & ~right)
-    | (@choices[square + stride] & ~below)
-    | (@choices[square - 1] & ~left)
-    | (@choices[square - stride] & ~above)
+  lost = (@choices_at(square + 1) & ~right)
+    | (@choices_at(square + stride) & ~below)
+    | (@choices_at(square - 1) & ~left)
+    | (@choices_at(square - stride) & ~above)
   lost == 0
 }
 
@@ -128,10 +133,10 @@ inline fn Board.copy_to_window(edit self, center: Square) {
   stride = @width + 1
   for row in 0..window.side {
     start = center + (row - window.reach) * stride - window.reach
-    if 0 <= start <= @choices.size - window.row_room {
+    if 0 <= start <= @masks.size - window.row_room {
       place = row * window.side
       @window.masks[place..place + window.row_room].copy_from(
-        @choices[start..start + window.row_room]
+        @masks[start..start + window.row_room]
       )
     }
   }
@@ -145,9 +150,9 @@ simd fn Board.spread_past_window<bytes>(
   on_rim: Places,
   unions: Unions<bytes>,
 ) -> Bool {
-  inside.each(place => @record(center + @offsets[place], @window.masks[place]))
+  inside.each(place => @record(center + @offsets[place], @window.masks[place].mask()))
   done = @trail.size
-  on_rim.each(place => @record(center + @offsets[place], @window.masks[place]))
+  on_rim.each(place => @record(center + @offsets[place], @window.masks[place].mask()))
   @spread(done, unions)
 }
 
@@ -181,8 +186,8 @@ pub inline fn Board.unpick<bytes>(edit self, center: Square, radius: Size, union
   @window.refill(part, rimmed.in_window_at(x, y), @every_patch, unions)
   for row in part.top..part.bottom {
     for place in row * window.side + part.left..row * window.side + part.right {
-      if @window.masks[place] == 0 { panic("unpicking led to a dead end") }
-      @set(center + @offsets[place], @window.masks[place])
+      if @window.masks[place].mask() == 0 { panic("unpicking led to a dead end") }
+      @set(center + @offsets[place], @window.masks[place].mask())
     }
   }
 }
@@ -201,7 +206,8 @@ pub fn Board.quilt(self, originals: [Patch]) -> Grid {
   var patches = List<Patch>()
   for y in 0..@height {
     start = @square_at(0, y)
-    for mask in @choices[start..start + @width] {
+    for packed in @masks[start..start + @width] {
+      mask = packed.mask()
       if not mask.is_power_of_two() { panic("a square isn't settled") }
       patches.push(originals[mask.trailing_zeros()])
     }
@@ -210,10 +216,10 @@ pub fn Board.quilt(self, originals: [Patch]) -> Grid {
   Grid { width: @width, height: @height, patches }
 }
 
-fn Board.refill(edit self, area: Area) {
+fn Board.refill<bytes>(edit self, area: Area) {
   for y in area.top..area.bottom {
     start = @square_at(0, y)
-    @choices[start + area.left..start + area.right].fill(@every_patch)
+    @masks[start + area.left..start + area.right].fill(Packed.of<bytes>(@every_patch))
     @counts[start + area.left..start + area.right].fill(u8(@every_patch.count_ones()))
   }
 }
@@ -223,7 +229,7 @@ fn Board.spread_from<bytes>(edit self, area: Area, unions: Unions<bytes>) -> Boo
   for y in area.top..area.bottom {
     for x in area.left..area.right {
       square = @square_at(x, y)
-      @trail.push(Change { square, before: @choices[square] })
+      @trail.push(Change { square, before: @choices_at(square) })
     }
 
     if not @spread(0, unions) { return false }
@@ -235,40 +241,44 @@ fn Board.spread_from<bytes>(edit self, area: Area, unions: Unions<bytes>) -> Boo
 // Spreads the changes on the trail until nothing shrinks, or undoes them all at a dead end. Those
 // before `from` have been spread already.
 simd fn Board.spread<bytes>(edit self, from: Size, unions: Unions<bytes>) -> Bool {
-  tested claim if result { is_narrowing(@choices, old @choices) }
+  tested claim if result { is_narrowing(@choices(), (old self).choices()) }
   tested claim if result {
-    every square in 0..@choices.size {
-      if is_stable_at(old @choices, square, old @width + 1, unions.sample)
+    every square in 0..@masks.size {
+      if is_stable_at((old self).choices(), square, old @width + 1, unions.sample)
           or is_queued(square, old @trail, from) {
-        is_stable_at(@choices, square, old @width + 1, unions.sample)
+        is_stable_at(@choices(), square, old @width + 1, unions.sample)
       }
     }
   }
 
   tested claim every other: [Mask] {
-    if is_off_border(old @trail, old @choices)
-        and is_narrowing(other, old @choices)
+    if is_off_border(old @trail, (old self).choices())
+        and is_narrowing(other, (old self).choices())
         and is_stable(other, old @width + 1, unions.sample) {
-      result and is_narrowing(other, @choices)
+      result and is_narrowing(other, @choices())
     }
   }
 
   var done = from
   while done < @trail.size {
-    invariant is_narrowing(@choices, old @choices)
-    invariant every square in 0..@choices.size {
-      if is_stable_at(old @choices, square, @width + 1, unions.sample)
+    invariant is_narrowing(@choices(), (old self).choices())
+    invariant every square in 0..@masks.size {
+      if is_stable_at((old self).choices(), square, @width + 1, unions.sample)
           or is_queued(square, old @trail, from) {
-        is_stable_at(@choices, square, @width + 1, unions.sample) or is_queued(square, @trail, done)
+        is_stable_at(@choices(), square, @width + 1, unions.sample)
+          or is_queued(square, @trail, done)
       }
     }
 
-    invariant if is_off_border(old @trail, old @choices) { is_off_border(@trail, @choices) }
+    invariant if is_off_border(old @trail, (old self).choices()) {
+      is_off_border(@trail, @choices())
+    }
+
     invariant every other: [Mask] {
-      if is_off_border(old @trail, old @choices)
-          and is_narrowing(other, old @choices)
+      if is_off_border(old @trail, (old self).choices())
+          and is_narrowing(other, (old self).choices())
           and is_stable(other, @width + 1, unions.sample) {
-        is_narrowing(other, @choices)
+        is_narrowing(other, @choices())
       }
     }
 
@@ -290,21 +300,21 @@ inline fn Board.narrow_neighbours<bytes>(edit self, square: Square, unions: Unio
   tested claim if result {
     every side: Side {
       next = neighbour(square, side, @width + 1)
-      0 <= next < @choices.size
-        and fits((old @choices)[square], side, @choices[next], unions.sample)
+      0 <= next < @masks.size
+        and fits((old self).choices_at(square), side, @choices_at(next), unions.sample)
     }
   }
 
   tested claim every other: [Mask] {
-    if (old @choices)[square] != 0
-        and is_narrowing(other, old @choices)
+    if (old self).choices_at(square) != 0
+        and is_narrowing(other, (old self).choices())
         and is_stable_at(other, square, @width + 1, unions.sample) {
-      result and is_narrowing(other, @choices)
+      result and is_narrowing(other, @choices())
     }
   }
 
   stride = @width + 1
-  here = @choices[square]
+  here = @choices_at(square)
   Around { right, below, left, above } = unions.around(here)
   @shrink(square + 1, right)
     and @shrink(square + stride, below)
@@ -315,15 +325,15 @@ inline fn Board.narrow_neighbours<bytes>(edit self, square: Square, unions: Unio
 // Returns false, and changes nothing, if the square would lose its last choice.
 inline fn Board.shrink(edit self, square: Square, allowed: Mask) -> Bool {
   tested claim @follows(old self)
-  tested claim square < @choices.size
-  tested claim if result { is_subset(@choices[square], allowed) }
+  tested claim square < @masks.size
+  tested claim if result { is_subset(@choices_at(square), allowed) }
   tested claim every other: [Mask] {
-    if is_narrowing(other, old @choices) and is_subset(other[square], allowed) {
-      result and is_narrowing(other, @choices)
+    if is_narrowing(other, (old self).choices()) and is_subset(other[square], allowed) {
+      result and is_narrowing(other, @choices())
     }
   }
 
-  before = @choices[square]
+  before = @choices_at(square)
   after = before & allowed
   if after == before { return true }
   if after == 0 { return false }
@@ -332,7 +342,7 @@ inline fn Board.shrink(edit self, square: Square, allowed: Mask) -> Bool {
 }
 
 inline fn Board.record(edit self, square: Square, mask: Mask) {
-  @trail.push(Change { square, before: @choices[square] })
+  @trail.push(Change { square, before: @choices_at(square) })
   @set(square, mask)
 }
 
@@ -341,6 +351,6 @@ fn Board.undo(edit self) {
 }
 
 inline fn Board.set(edit self, square: Square, mask: Mask) {
-  @choices[square] = mask
+  @masks[square].set(mask)
   @counts[square] = u8(mask.count_ones())
 }

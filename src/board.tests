@@ -6,7 +6,7 @@ import ./sample
 const trails: [u8] = embed "../samples/trails.txt"
 
 fn Board.masks(self) -> List<Mask> {
-  List.filled_by(@width * @height, i => @choices[@square_at(i % @width, i / @width)])
+  List.filled_by(@width * @height, i => @choices_at(@square_at(i % @width, i / @width)))
 }
 
 fn Board.listed(self) -> plain.Choices { @masks().map(mask => plain.listed(mask)) }

@@ -67,7 +67,7 @@ simd fn search<bytes>(palette: Palette, plan: Plan) -> Grid {
 type Quilter<bytes> {
   unions: Unions<bytes>,
   weights: Weights<bytes>,
-  board: Board,
+  board: Board<bytes>,
   ranking: Ranking,
   retries: Retries,
   rng: random.Rng,
@@ -92,7 +92,7 @@ inline fn Quilter.next_square(edit self) -> Square? { @ranking.least_certain(@bo
 // Each call takes a choice off the board or spends a retry, and only a retry puts choices back. So
 // the search ends.
 inline fn Quilter.settle(edit self, square: Square) {
-  picked = patch.only(@weights.pick(@board.choices[square], edit @rng))
+  picked = patch.only(@weights.pick(@board.choices_at(square), edit @rng))
   if @board.restrict(square, picked, @unions) {
     @ranking.tidy(@board.counts)
     return

@@ -74,7 +74,7 @@ test "before each step, nothing more can shrink, and the next square has the mos
   var quilter = Quilter.start<2>(given, Plan { width: 12, height: 12, seed: u64(each(0..2)) })
   loop {
     squares = List.filled_by(144, i => quilter.board.square_at(i % 12, i / 12))
-    choices = squares.map(square => plain.listed(quilter.board.choices[square]))
+    choices = squares.map(square => plain.listed(quilter.board.choices_at(square)))
     expect plain.propagate(choices, 12, plain.seams_of(given)) == choices
 
     most = choices.map(left => left.size).max() else panic("there are squares")

@@ -6,6 +6,7 @@
 // The copy's places are in reading order. Its side is odd, so even and odd places alternate like a
 // chessboard's, and a change spreads in waves from one kind to the other.
 import hint
+import ./packed { Packed }
 import ./patch { Mask }
 import ./unions { Around, Unions }
 
@@ -25,7 +26,9 @@ pub type Outcome =
   | narrowed(inside: Places, on_rim: Places)
 
 // It's long enough for the neighbours of any bit, so that the hot loop's indexes need no guards.
-pub type Window { pub masks: [Mask; 160] = [0; 160] }
+pub type Window<bytes> { pub masks: [Packed<bytes>; 160] }
+
+pub fn Window.new<bytes>() -> Window<bytes> { Window { masks: [Packed.of<bytes>(0); 160] } }
 
 const rim = Places { even: rim_bits(0), odd: rim_bits(1) }
 
@@ -41,14 +44,14 @@ fn rim_bits(parity: Int) -> u64 {
 
 // Gives the center fewer choices, and spreads that as far as the rim.
 pub inline fn Window.narrow<bytes>(edit self, fewer: Mask, unions: Unions<bytes>) -> Outcome {
-  @masks[center] = fewer
+  @masks[center].set(fewer)
   var shrunk = u64(1) << (center / 2), even = shrunk, odd = u64(0)
   loop {
-    shrunk = @wave<0, bytes>(shrunk & ~rim.even, unions) else return :dead_end
+    shrunk = @wave<0>(shrunk & ~rim.even, unions) else return :dead_end
     odd |= shrunk
     if shrunk & ~rim.odd == 0 { break }
 
-    shrunk = @wave<1, bytes>(shrunk & ~rim.odd, unions) else return :dead_end
+    shrunk = @wave<1>(shrunk & ~rim.odd, unions) else return :dead_end
     even |= shrunk
     if shrunk & ~rim.even == 0 { break }
   }
@@ -60,15 +63,19 @@ pub inline fn Window.narrow<bytes>(edit self, fewer: Mask, unions: Unions<bytes>
 }
 
 // Has each of these places narrow its neighbours. Returns those that shrank, or none at a dead end.
-inline fn Window.wave<parity, bytes>(edit self, places: u64, unions: Unions<bytes>) -> u64? {
+inline fn Window.wave<bytes, parity>(edit self, places: u64, unions: Unions<bytes>) -> u64? {
+  require places < 1 << 55
+
   // Bits are counted from the first place inside the rim, so that no neighbour's is negative.
   first = side + 1 + parity
   var rest = places >> (first / 2), shrunk = u64(0)
   while rest != 0 {
+    invariant rest < 1 << 49 and shrunk < 1 << 62
+
     bit = rest.trailing_zeros()
     rest &= rest - 1
     place = first + 2 * bit
-    Around { right, below, left, above } = unions.around(@masks[place])
+    Around { right, below, left, above } = unions.around(@masks[place].mask())
     var sides = try @shrink(place + side, below)
     sides = sides * 32 + try @shrink(place + 1, right)
     sides = sides * 2 + try @shrink(place - 1, left)
@@ -82,14 +89,14 @@ inline fn Window.wave<parity, bytes>(edit self, places: u64, unions: Unions<byte
 // Returns 1 if the place lost choices and 0 if not, which is too hard to predict to branch on. It
 // returns none if it lost its last. The board's border has none to lose.
 inline fn Window.shrink(edit self, place: Int, allowed: Mask) -> u64? {
-  before = @masks[place]
+  before = @masks[place].mask()
   after = before & allowed
   if after == 0 {
     hint.cold_path()
     if before != 0 { return none }
   }
 
-  @masks[place] = after
+  @masks[place].set(after)
   u64(after < before)
 }
 
@@ -113,7 +120,7 @@ pub inline fn Window.refill<bytes>(
   unions: Unions<bytes>,
 ) {
   for y in hole.top..hole.bottom {
-    for x in hole.left..hole.right { @masks[y * side + x] = choices }
+    for x in hole.left..hole.right { @masks[y * side + x].set(choices) }
   }
 
   forward = Part { ..rimmed, right: hole.right, bottom: hole.bottom }
@@ -126,7 +133,7 @@ pub inline fn Window.refill<bytes>(
 inline fn Window.sweep_forward<bytes>(edit self, part: Part, unions: Unions<bytes>) -> Bool {
   var lost: Mask = 0
   for y in part.top..part.bottom {
-    var here = @masks[y * side + part.left]
+    var here = @masks[y * side + part.left].mask()
     for place in y * side + part.left..y * side + part.right {
       Around { right, below, .. } = unions.around(here)
       here = @keep(place + 1, right, edit lost)
@@ -140,7 +147,7 @@ inline fn Window.sweep_forward<bytes>(edit self, part: Part, unions: Unions<byte
 inline fn Window.sweep_backward<bytes>(edit self, part: Part, unions: Unions<bytes>) -> Bool {
   var lost: Mask = 0
   for y in reverse part.top..part.bottom {
-    var here = @masks[y * side + part.right - 1]
+    var here = @masks[y * side + part.right - 1].mask()
     for place in reverse y * side + part.left..y * side + part.right {
       Around { left, above, .. } = unions.around(here)
       here = @keep(place - 1, left, edit lost)
@@ -153,9 +160,10 @@ inline fn Window.sweep_backward<bytes>(edit self, part: Part, unions: Unions<byt
 
 // Returns the choices that are kept, and adds the others to `lost`.
 inline fn Window.keep(edit self, place: Int, allowed: Mask, edit lost: Mask) -> Mask {
-  lost |= @masks[place] & ~allowed
-  @masks[place] &= allowed
-  @masks[place]
+  lost |= @masks[place].mask() & ~allowed
+  kept = @masks[place].mask() & allowed
+  @masks[place].set(kept)
+  kept
 }
 
 pub inline fn Places.is_empty(self) -> Bool { @even | @odd == 0 }

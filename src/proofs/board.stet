@@ -11,16 +11,17 @@ spec fn is_off_border(trail: [Change], choices: [Mask]) -> Bool {
 }
 
 // Squares have only shrunk since `earlier`, and each one that has was added to the trail.
-spec fn Board.follows(self, earlier: Board) -> Bool {
+spec fn Board.follows<bytes>(self, earlier: Board<bytes>) -> Bool {
   @width == earlier.width
-    and is_narrowing(@choices, earlier.choices)
+    and is_narrowing(@choices(), earlier.choices())
     and @trail.size >= earlier.trail.size
     and (every at in 0..earlier.trail.size { @trail[at] == earlier.trail[at] })
-    and (every square in 0..@choices.size {
-      @choices[square] == earlier.choices[square] or is_queued(square, @trail, earlier.trail.size)
+    and (every square in 0..@masks.size {
+      @choices_at(square) == earlier.choices_at(square)
+        or is_queued(square, @trail, earlier.trail.size)
     })
-    and (if is_off_border(earlier.trail, earlier.choices) {
-      is_off_border(@trail, @choices)
+    and (if is_off_border(earlier.trail, earlier.choices()) {
+      is_off_border(@trail, @choices())
     } else {
       true
     })
