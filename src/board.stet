@@ -128,6 +128,18 @@ inline fn Board.suits_neighbours<bytes>(
   lost == 0
 }
 
+// Starts to fetch what settling this square will need, since a large board is far from the cache.
+pub inline fn Board.prefetch_around(self, center: Square) {
+  stride = @width + 1
+  for row in 0..window.side {
+    start = center + (row - window.reach) * stride - window.reach
+    @masks.prefetch(start)
+    @masks.prefetch(start + window.side)
+  }
+
+  for row in 1..4 { @counts.prefetch(center + row * stride) }
+}
+
 // No change gets across the border, so it doesn't matter what the window holds beyond it.
 inline fn Board.copy_to_window(edit self, center: Square) {
   stride = @width + 1

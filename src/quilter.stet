@@ -87,7 +87,13 @@ fn Quilter.start<bytes>(sample: Grid, plan: Plan) -> Quilter<bytes> {
   }
 }
 
-inline fn Quilter.next_square(edit self) -> Square? { @ranking.least_certain(@board.counts) }
+inline fn Quilter.next_square(edit self) -> Square? {
+  square = try @ranking.least_certain(@board.counts)
+
+  // Where picks are close together, each finds its squares in the cache already.
+  if @ranking.coming_up() is some(later) and later - square > 32 { @board.prefetch_around(later) }
+  square
+}
 
 // Each call takes a choice off the board or spends a retry, and only a retry puts choices back. So
 // the search ends.

@@ -5,6 +5,7 @@
 // few squares ahead of the sweep, and those are kept in a short list.
 //
 // `counts` has the number of choices at each square.
+import masks
 
 // A square's count and place as one number, which is higher for the square that's to go first.
 type Rank = Int
@@ -14,10 +15,18 @@ const place_bits = 52  // A list has no more than 2^48 items.
 // The list is read for every pick, so past this size it's emptied into a heap.
 const most_recent = 128
 
+// The sweep finds about this many squares at a time, so that their memory can be fetched early.
+const batch = 32
+
 // Each square that's ahead of the sweep is in `recent`, or in `waiting` with at least its own rank.
 pub type Ranking {
   level: u8,     // The sweep is looking for this count,
   cursor: Size,  // from this square on.
+  // `found[next..count]` were at that level when the sweep read them. It has read up to `read_to`.
+  found: [Size; batch + 64] = [0; batch + 64],
+  next: Size = 0,
+  count: Size = 0,
+  read_to: Size = 0,
   recent: List<Size>,
   waiting: Heap<Rank>,
   others: Rank,  // No square outside `recent` ranks above this.
@@ -28,7 +37,8 @@ pub fn Ranking.new(most: u8) -> Ranking {
   Ranking { level: most, cursor: 0, recent: [], waiting: Heap(), others: rank(most, 0) }
 }
 
-// Returns none when no square has more than one choice.
+// Returns none when no square has more than one choice. The square that it returns has to lose a
+// choice, or be watched, before the next call.
 pub inline fn Ranking.least_certain(edit self, counts: [u8]) -> Size? {
   if not (@recent.is_empty() and @waiting.is_empty()) {
     var best: Rank = 0
@@ -37,21 +47,56 @@ pub inline fn Ranking.least_certain(edit self, counts: [u8]) -> Size? {
     if @best_waiting(counts) is some(square) { return square }
   }
 
-  while @level > 1 {
-    @cursor += counts[@cursor..].find_or_end(@level)
-    if @cursor < counts.size {
-      @others = @sweep()
-      return @cursor
+  loop {
+    while @next < @count {
+      square = @found[@next]
+      @next += 1
+      if counts[square] == @level {
+        @cursor = square
+        @others = @sweep()
+        return square
+      }
     }
 
-    (@level, @cursor) = (@level - 1, 0)
+    if @read_to == counts.size { (@level, @cursor, @read_to) = (@level - 1, 0, 0) }
+    if @level <= 1 { return none }
+    @read_batch(counts)
+  }
+}
+
+// Returns a square that the sweep will probably come to soon.
+pub inline fn Ranking.coming_up(self) -> Size? {
+  if @next + 1 < @count { @found[@next + 1] } else { none }
+}
+
+simd fn Ranking.read_batch(edit self, counts: [u8]) {
+  var at = @read_to, count: Size = 0
+  level = @level
+  while count < batch and at + 64 <= counts.size {
+    var matches = masks.bitmask_x64(k => counts[at + k] == level)
+    while matches != 0 {
+      @found[count] = at + matches.trailing_zeros()
+      count += 1
+      matches &= matches - 1
+    }
+
+    at += 64
   }
 
-  none
+  while count < batch and at < counts.size {
+    @found[count] = at
+    count += Int(counts[at] == level)
+    at += 1
+  }
+
+  (@next, @count, @read_to) = (0, count, at)
 }
 
 // Has to be called for each square that's about to gain choices, with the count that it has now.
 pub inline fn Ranking.watch(edit self, square: Size, count: u8) {
+  // It may rise to the sweep's level in a part that has been read.
+  (@count, @read_to) = (0, @cursor)
+
   // One that ranks higher is in the list already.
   is_new = rank(count, square) <= @others
   @recent.push(square)

@@ -16,9 +16,10 @@ test "the most choices win, and the first square wins a tie" {
 
 // The sizes are on both sides of a vector's, and the large bursts overflow the list into the heap.
 test "it finds the square that a scan does, as squares lose and gain choices" {
-  size = each(1, 15, 16, 17, 255, 256, 257, 700)
+  size = each(1, 15, 16, 17, 63, 64, 65, 255, 256, 257, 700)
+  lowest = each(0, 61)  // With many ties, the sweep reads a level in several batches.
   var rng = random.new(size), ranking = Ranking.new(62), bursts = 4
-  var counts = List.filled_by(size, _ => u8(rng.between(0, 62)))
+  var counts = List.filled_by(size, _ => u8(rng.between(lowest, 62)))
   counts[size - 1] = 62
   loop {
     found = ranking.least_certain(counts)
