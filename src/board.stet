@@ -53,9 +53,47 @@ pub fn Board.open<bytes>(width: Size, height: Size, unions: Unions<bytes>) -> Bo
     }),
   }
 
-  whole = Area { left: 0, top: 0, right: width, bottom: height }
-  board.refill(whole)
-  if board.spread_from(whole, unions) { board } else { none }
+  if board.lay_out(unions) { board } else { none }
+}
+
+// Away from the edges every square is left with the same choices, so only a frame has to spread.
+fn Board.lay_out<bytes>(edit self, unions: Unions<bytes>) -> Bool {
+  whole = Area { left: 0, top: 0, right: @width, bottom: @height }
+  @refill(whole, @every_patch)
+  (inland, depth) = inland_choices(@every_patch, unions)
+  thickness = depth + 1
+  if min(@width, @height) <= 2 * thickness { return @spread_from(whole, unions) }
+  if inland == 0 { return false }
+  if depth > 0 {
+    @refill(
+      Area { left: depth, top: depth, right: @width - depth, bottom: @height - depth },
+      inland,
+    )
+  }
+
+  frame = [
+    Area { ..whole, bottom: thickness },
+    Area { ..whole, right: thickness },
+    Area { ..whole, left: @width - thickness },
+    Area { ..whole, top: @height - thickness },
+  ]
+  for strip in frame {
+    if not @spread_from(strip, unions) { return false }
+  }
+
+  true
+}
+
+// Returns the patches that can have others of them on every side, and how many squares it takes
+// between a square and the edge to rule out all the rest.
+fn inland_choices<bytes>(every_patch: Mask, unions: Unions<bytes>) -> (Mask, Size) {
+  var inland = every_patch, depth: Size = 0
+  loop {
+    Around { right, below, left, above } = unions.around(inland)
+    fewer = inland & right & below & left & above
+    if fewer == inland { return (inland, depth) }
+    (inland, depth) = (fewer, depth + 1)
+  }
 }
 
 pub fn Board.square_at(self, x: Size, y: Size) -> Square { margin + (y + 1) * (@width + 1) + x }
@@ -187,7 +225,7 @@ pub inline fn Board.unpick<bytes>(edit self, center: Square, radius: Size, union
 
   // The choices that they had before fitted together, so those at least are left.
   if radius >= window.reach {
-    @refill(hole)
+    @refill(hole, @every_patch)
     if not @spread_from(rimmed, unions) { panic("unpicking led to a dead end") }
     return
   }
@@ -212,27 +250,29 @@ inline fn Area.in_window_at(self, x: Size, y: Size) -> Part {
 
 // Returns the quilt, once every square is down to one choice. Each bit stands for a patch of
 // `originals`.
-pub fn Board.quilt(self, originals: [Patch]) -> Grid {
-  claim result.width == @width and result.height == @height
+pub simd fn Board.into_quilt(take self, originals: [Patch]) -> Grid {
+  claim result.width == (old self).width and result.height == (old self).height
 
-  var patches = List<Patch>()
+  @counts = []  // The quilt is as large, so this keeps it from adding to the peak.
+  var patches = List.filled(@width * @height, Patch(0))
   for y in 0..@height {
     start = @square_at(0, y)
-    for packed in @masks[start..start + @width] {
+    edit row = patches[y * @width..(y + 1) * @width]
+    for x, packed in @masks[start..start + @width] {
       mask = packed.mask()
       if not mask.is_power_of_two() { panic("a square isn't settled") }
-      patches.push(originals[mask.trailing_zeros()])
+      row[x] = originals[mask.trailing_zeros()]
     }
   }
 
   Grid { width: @width, height: @height, patches }
 }
 
-fn Board.refill<bytes>(edit self, area: Area) {
+fn Board.refill<bytes>(edit self, area: Area, choices: Mask) {
   for y in area.top..area.bottom {
     start = @square_at(0, y)
-    @masks[start + area.left..start + area.right].fill(Packed.of<bytes>(@every_patch))
-    @counts[start + area.left..start + area.right].fill(u8(@every_patch.count_ones()))
+    @masks[start + area.left..start + area.right].fill(Packed.of<bytes>(choices))
+    @counts[start + area.left..start + area.right].fill(u8(choices.count_ones()))
   }
 }
 

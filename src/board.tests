@@ -19,6 +19,16 @@ test "a patch that's only on the sample's edge can only be on the quilt's" {
   expect Board.open(1, 2, unions_of("aa")) is none
 }
 
+test "a board that's large enough to have a middle opens as the plain one does" (seed: u64) {
+  var rng = random.new(seed)
+  given = plain.random_sample(edit rng, 12)
+  (width, height) = (rng.between(3, 11), rng.between(3, 11))
+  rules = plain_search.Rules.new(given, width, height)
+  full = List.filled(width * height, given.patches_used())
+  expect Board.open(width, height, Unions.new<8>(given))?.masks()
+    == rules.spread(full, rules.within(11, 0, 0))
+}
+
 test "one choice can decide a whole board" {
   unions = unions_of("ab\nba")
   var board = Board.open(31, 20, unions) else panic("checks fit any board")

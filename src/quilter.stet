@@ -61,7 +61,7 @@ pub fn grow(sample: Grid, plan: Plan) -> Grid uses nothing {
 simd fn search<bytes>(palette: Palette, plan: Plan) -> Grid {
   var quilter = Quilter.start<bytes>(palette.sample, plan)
   while quilter.next_square() is some(square) { quilter.settle(square) }
-  quilter.board.quilt(palette.originals)
+  (take quilter.board).into_quilt(palette.originals)
 }
 
 type Quilter<bytes> {
