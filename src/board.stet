@@ -6,8 +6,9 @@ import ./fitting { fits, is_narrowing, is_stable, is_stable_at, is_subset, neigh
 import ./grid { Grid, Side }
 import ./packed { Packed }
 import ./patch { Mask, Patch }
+import ./places { Part, Places }
 import ./unions { Around, Unions, may_lie }
-import ./window { Part, Places, Window }
+import ./window { Window }
 
 // A square's place in the board's list. Squares are in reading order, with gaps between the rows.
 pub type Square = Size
@@ -17,6 +18,10 @@ pub data Area { left: Size, top: Size, right: Size, bottom: Size }
 
 // A square that has shrunk, and the choices that it had until then.
 data Change { square: Square, before: Mask }
+
+// The patches that can have others of them on every side. They're all that a square can be if it
+// has `depth` or more squares between it and each edge of the quilt.
+data Inland { choices: Mask, depth: Size }
 
 // The list has this many spare places at each end, where a window's row can overhang the border.
 const margin = 8
@@ -29,6 +34,7 @@ pub type Board<bytes> {
   masks: List<Packed<bytes>>,
   pub readonly counts: List<u8>,  // how many choices each square has
   every_patch: Mask,              // all that are in the sample
+  inland: Inland,
   // The changes that are being spread. It's both the queue of work and the log for undoing it.
   trail: List<Change>,
   window: Window<bytes>,
@@ -40,16 +46,18 @@ pub type Board<bytes> {
 pub fn Board.open<bytes>(width: Size, height: Size, unions: Unions<bytes>) -> Board<bytes>? {
   stride = width + 1
   size = stride * (height + 2) + 2 * margin
+  every_patch = unions.sample.patches_used()
   var board = Board {
     width,
     height,
     masks: List.filled(size, Packed.of<bytes>(0)),
     counts: List.filled(size, u8(0)),
-    every_patch: unions.sample.patches_used(),
+    every_patch,
+    inland: Inland.of(every_patch, unions),
     trail: [],
     window: Window.new<bytes>(),
     offsets: arrays.filled_by(place => {
-      (place / window.side - window.reach) * stride + place % window.side - window.reach
+      (place / places.side - places.reach) * stride + place % places.side - places.reach
     }),
   }
 
@@ -60,7 +68,7 @@ pub fn Board.open<bytes>(width: Size, height: Size, unions: Unions<bytes>) -> Bo
 fn Board.lay_out<bytes>(edit self, unions: Unions<bytes>) -> Bool {
   whole = Area { left: 0, top: 0, right: @width, bottom: @height }
   @refill(whole, @every_patch)
-  (inland, depth) = inland_choices(@every_patch, unions)
+  Inland { choices: inland, depth } = @inland
   thickness = depth + 1
   if min(@width, @height) <= 2 * thickness { return @spread_from(whole, unions) }
   if inland == 0 { return false }
@@ -84,14 +92,12 @@ fn Board.lay_out<bytes>(edit self, unions: Unions<bytes>) -> Bool {
   true
 }
 
-// Returns the patches that can have others of them on every side, and how many squares it takes
-// between a square and the edge to rule out all the rest.
-fn inland_choices<bytes>(every_patch: Mask, unions: Unions<bytes>) -> (Mask, Size) {
+fn Inland.of<bytes>(every_patch: Mask, unions: Unions<bytes>) -> Inland {
   var inland = every_patch, depth: Size = 0
   loop {
     Around { right, below, left, above } = unions.around(inland)
     fewer = inland & right & below & left & above
-    if fewer == inland { return (inland, depth) }
+    if fewer == inland { return Inland { choices: inland, depth } }
     (inland, depth) = (fewer, depth + 1)
   }
 }
@@ -146,7 +152,7 @@ pub inline fn Board.restrict<bytes>(
   @copy_to_window(square)
   :narrowed(inside, on_rim) = @window.narrow(fewer, unions) else return false
   if not on_rim.is_empty() { return @spread_past_window(square, inside, on_rim, unions) }
-  inside.each(place => @set(square + @offsets[place], @window.masks[place].mask()))
+  @copy_from_window(square, inside)
   true
 }
 
@@ -169,10 +175,10 @@ inline fn Board.suits_neighbours<bytes>(
 // Starts to fetch what settling this square will need, since a large board is far from the cache.
 pub inline fn Board.prefetch_around(self, center: Square) {
   stride = @width + 1
-  for row in 0..window.side {
-    start = center + (row - window.reach) * stride - window.reach
+  for row in 0..places.side {
+    start = center + (row - places.reach) * stride - places.reach
     @masks.prefetch(start)
-    @masks.prefetch(start + window.side)
+    @masks.prefetch(start + places.side)
   }
 
   for row in 1..4 { @counts.prefetch(center + row * stride) }
@@ -181,15 +187,19 @@ pub inline fn Board.prefetch_around(self, center: Square) {
 // No change gets across the border, so it doesn't matter what the window holds beyond it.
 inline fn Board.copy_to_window(edit self, center: Square) {
   stride = @width + 1
-  for row in 0..window.side {
-    start = center + (row - window.reach) * stride - window.reach
+  for row in 0..places.side {
+    start = center + (row - places.reach) * stride - places.reach
     if 0 <= start <= @masks.size - window.row_room {
-      place = row * window.side
+      place = row * places.side
       @window.masks[place..place + window.row_room].copy_from(
         @masks[start..start + window.row_room]
       )
     }
   }
+}
+
+inline fn Board.copy_from_window(edit self, center: Square, changed: Places) {
+  changed.each(place => @set(center + @offsets[place], @window.masks[place].mask()))
 }
 
 // Carries on with a change that has reached the window's rim.
@@ -224,27 +234,31 @@ pub inline fn Board.unpick<bytes>(edit self, center: Square, radius: Size, union
   rimmed = @area_around(center, radius + 1)
 
   // The choices that they had before fitted together, so those at least are left.
-  if radius >= window.reach {
+  if radius + 1 >= places.reach {
     @refill(hole, @every_patch)
     if not @spread_from(rimmed, unions) { panic("unpicking led to a dead end") }
     return
   }
 
   (x, y) = @place_of(center)
-  part = hole.in_window_at(x, y)
-  @copy_to_window(center)
-  @window.refill(part, rimmed.in_window_at(x, y), @every_patch, unions)
-  for row in part.top..part.bottom {
-    for place in row * window.side + part.left..row * window.side + part.right {
-      if @window.masks[place].mask() == 0 { panic("unpicking led to a dead end") }
-      @set(center + @offsets[place], @window.masks[place].mask())
-    }
+  refilled = Places.of(hole.in_window_at(x, y))
+  var from = Places.of(rimmed.in_window_at(x, y)), choices = @every_patch
+
+  // The inland choices fit beside each other, so then only the hole's surroundings have to spread.
+  if min(min(hole.left, @width - hole.right), min(hole.top, @height - hole.bottom))
+      >= @inland.depth {
+    (from, choices) = (from.without(refilled), @inland.choices)
   }
+
+  @copy_to_window(center)
+  refilled.each(place => @window.masks[place].set(choices))
+  if @window.spread(from, unions) is :dead_end { panic("unpicking led to a dead end") }
+  @copy_from_window(center, refilled)
 }
 
 // Returns where the area is in a window that's centered on this column and row.
 inline fn Area.in_window_at(self, x: Size, y: Size) -> Part {
-  (left, top) = (x - window.reach, y - window.reach)
+  (left, top) = (x - places.reach, y - places.reach)
   Part { left: @left - left, top: @top - top, right: @right - left, bottom: @bottom - top }
 }
 
