@@ -95,7 +95,7 @@ fn Board.lay_out<bytes>(edit self, unions: Unions<bytes>) -> Bool {
 fn Inland.of<bytes>(every_patch: Mask, unions: Unions<bytes>) -> Inland {
   var inland = every_patch, depth: Size = 0
   loop {
-    Around { right, below, left, above } = unions.around(inland)
+    Around { right, below, left, above } = unions.around(Packed.of<bytes>(inland))
     fewer = inland & right & below & left & above
     if fewer == inland { return Inland { choices: inland, depth } }
     (inland, depth) = (fewer, depth + 1)
@@ -164,7 +164,7 @@ inline fn Board.suits_neighbours<bytes>(
   unions: Unions<bytes>,
 ) -> Bool {
   stride = @width + 1
-  Around { right, below, left, above } = unions.around(mask)
+  Around { right, below, left, above } = unions.around(Packed.of<bytes>(mask))
   lost = (@choices_at(square + 1) & ~right)
     | (@choices_at(square + stride) & ~below)
     | (@choices_at(square - 1) & ~left)
@@ -380,8 +380,7 @@ inline fn Board.narrow_neighbours<bytes>(edit self, square: Square, unions: Unio
   }
 
   stride = @width + 1
-  here = @choices_at(square)
-  Around { right, below, left, above } = unions.around(here)
+  Around { right, below, left, above } = unions.around(@masks[square])
   @shrink(square + 1, right)
     and @shrink(square + stride, below)
     and @shrink(square - 1, left)
@@ -401,9 +400,11 @@ inline fn Board.shrink(edit self, square: Square, allowed: Mask) -> Bool {
 
   before = @choices_at(square)
   after = before & allowed
-  if after == before { return true }
-  if after == 0 { return false }
+  if after == 0 { return before == 0 }
+
+  // Whether it shrinks is hard to predict, so it's always recorded, and then kept or not.
   @record(square, after)
+  @trail.truncate(@trail.size - Int(after == before))
   true
 }
 

@@ -37,6 +37,8 @@ pub inline fn Packed.mask<bytes>(self) -> Mask {
   }
 }
 
+pub inline fn Packed.byte(self, at: Int) -> u8 { @stored[at] }
+
 test "a mask that fits reads back the same" (mask: Mask) {
   expect Packed.of<2>(mask >> 48).mask() == mask >> 48
   expect Packed.of<3>(mask >> 40).mask() == mask >> 40

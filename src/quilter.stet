@@ -113,7 +113,7 @@ inline fn Quilter.settle(edit self, square: Square) {
   @unpick(square, radius)
 }
 
-simd fn Quilter.unpick(edit self, center: Square, radius: Size) {
+inline fn Quilter.unpick(edit self, center: Square, radius: Size) {
   area = @board.area_around(center, radius)
   for y in area.top..area.bottom {
     for square in @board.square_at(area.left, y)..@board.square_at(area.right, y) {

@@ -42,7 +42,13 @@ pub fn Ranking.new(most: u8) -> Ranking {
 pub inline fn Ranking.least_certain(edit self, counts: [u8]) -> Size? {
   if not (@recent.is_empty() and @waiting.is_empty()) {
     var best: Rank = 0
-    for square in @recent { best = max(best, rank(counts[square], square)) }
+
+    // It takes two at a time, from both ends, to halve the chain of comparisons.
+    for at in 0..(@recent.size + 1) / 2 {
+      (a, b) = (@recent[at], @recent[@recent.size - 1 - at])
+      best = max(best, max(rank(counts[a], a), rank(counts[b], b)))
+    }
+
     if best > @others { return square_of(best) }
     if @best_waiting(counts) is some(square) { return square }
   }

@@ -4,6 +4,7 @@
 // beside each one. That union is worked out beforehand for every value of each of a mask's bytes,
 // so it takes one lookup for each byte however many choices there are.
 import ./grid { Grid, Side }
+import ./packed { Packed }
 import ./patch { Mask }
 import ./seams
 
@@ -19,7 +20,7 @@ pub type Unions<bytes> {
   tested claim every byte in 0..bytes {
     every value in 0..256 {
       choices = u64(value) << (8 * byte)
-      is_around(look_up(@words, choices), choices, @sample)
+      is_around(look_up(@words, Packed.of<bytes>(choices)), choices, @sample)
     }
   }
 
@@ -59,13 +60,16 @@ pub fn Unions.new<bytes>(take sample: Grid) -> Unions<bytes> {
 }
 
 // Returns what may lie on each side of a square that has these choices.
-pub inline fn Unions.around<bytes>(self, choices: Mask) -> Around {
-  tested claim is_around(result, choices, @sample)
+pub inline fn Unions.around<bytes>(self, choices: Packed<bytes>) -> Around {
+  tested claim is_around(result, choices.mask(), @sample)
 
   look_up(@words, choices)
 }
 
-inline fn look_up<bytes, count>(words: [[[u64; 256]; bytes]; count], choices: Mask) -> Around {
+inline fn look_up<bytes, count>(
+  words: [[[u64; 256]; bytes]; count],
+  choices: Packed<bytes>,
+) -> Around {
   Around {
     right: look_up_side(words, choices, :right),
     below: look_up_side(words, choices, :below),
@@ -77,12 +81,12 @@ inline fn look_up<bytes, count>(words: [[[u64; 256]; bytes]; count], choices: Ma
 // Sides that share a word share its loads, once this is inlined.
 inline fn look_up_side<bytes, count>(
   words: [[[u64; 256]; bytes]; count],
-  choices: Mask,
+  choices: Packed<bytes>,
   side: Side,
 ) -> Mask {
   (word, shift) = place_of<bytes>(Int(side))
   var found: u64 = 0
-  for byte in 0..bytes { found |= words[word][byte][patch.byte_of(choices, byte)] }
+  for byte in 0..bytes { found |= words[word][byte][choices.byte(byte)] }
   (found >> shift) & (u64.max_value() >> (64 - packed_bits<bytes>()))
 }
 

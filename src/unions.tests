@@ -7,7 +7,7 @@ fn compare_with_plain<bytes>(sample: Grid, edit rng: random.Rng) {
   everything = (u64(1) << 62) - 1
   for choices in [0, everything, rng.next() >> 2, rng.next() & rng.next() & everything] {
     listed = plain.listed(choices)
-    Around { right, below, left, above } = unions.around(choices)
+    Around { right, below, left, above } = unions.around(Packed.of<bytes>(choices))
     for side in Side.all {
       expected =
         plain.listed(everything).filter(b => listed.any(a => known.has((a, side.dx, side.dy, b))))

@@ -45,12 +45,10 @@ inline fn Weights.owner_of<bytes>(self, ticket: Int, choices: Mask) -> Patch {
   }
 
   value = patch.byte_of(choices, byte)
-  var bit = 0
-  for halving in 0..3 {
-    step = 4 >> halving
-    lower_bits = u8((1 << (bit + step)) - 1)
-    bit += step * Int(@totals[byte][value & lower_bits] <= ticket - passed)
-  }
-
+  rest = ticket - passed
+  quarter = Int(@totals[byte][value & 3] <= rest)
+    + Int(@totals[byte][value & 15] <= rest)
+    + Int(@totals[byte][value & 63] <= rest)
+  bit = 2 * quarter + Int(@totals[byte][value & u8((2 << (2 * quarter)) - 1)] <= rest)
   Patch(8 * byte + bit)
 }

@@ -65,7 +65,7 @@ inline fn Window.wave<bytes, parity>(edit self, places: u64, unions: Unions<byte
     bit = rest.trailing_zeros()
     rest &= rest - 1
     place = first + 2 * bit
-    Around { right, below, left, above } = unions.around(@masks[place].mask())
+    Around { right, below, left, above } = unions.around(@masks[place])
     var sides = try @shrink(place + side, below)
     sides = sides * 32 + try @shrink(place + 1, right)
     sides = sides * 2 + try @shrink(place - 1, left)
