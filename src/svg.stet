@@ -33,19 +33,37 @@ pub fn draw<E>(quilt: Grid, sample: Sample, add: fn([u8]) fails E) {
   add("</defs>\n<rect x=\"{-binding}\" y=\"{-binding}\" width=\"{width}\" height=\"{height}\"")
   add(" rx=\"4\" fill=\"{hex(binding_colour)}\"/>\n")
 
-  // A square is written as two phrases, one for its patch and one for its column.
-  openings = List.filled_by(patch.kinds, kind => Phrase.of("<use href=\"#p{kind}\" x=\""))
-  closings = List.filled_by(quilt.width, x => Phrase.of("{x * side}\"/>"))
-  var squares = List.filled(quilt.width * 2 * phrase_room, u8(0))
-  for y in 0..quilt.height {
-    add("<g transform=\"translate(0 {y * side})\">")
-    size = write_squares(quilt.row(y), openings, closings, edit squares)
-    add(squares[..size])
-    add("</g>\n")
-  }
-
+  draw_squares(quilt, add)
   add(stitches(quilt))
   add("</svg>\n")
+}
+
+// Each call of `add` may be a write of its own, so it gets about this many bytes at once.
+const batch_size = 1 << 16
+const squares_in_a_run = 256
+
+// A square is written as two phrases, one for its patch and one for its column.
+fn draw_squares<E>(quilt: Grid, add: fn([u8]) fails E) {
+  openings = List.filled_by(patch.kinds, kind => Phrase.of("<use href=\"#p{kind}\" x=\""))
+  closings = List.filled_by(quilt.width, x => Phrase.of("{x * side}\"/>"))
+  var batch = List<u8>(), run = [u8(0); squares_in_a_run * 2 * phrase_room]
+  batch.reserve(batch_size + run.size)
+  for y in 0..quilt.height {
+    batch.extend("<g transform=\"translate(0 {y * side})\">")
+    for left in 0..quilt.width by squares_in_a_run {
+      right = min(left + squares_in_a_run, quilt.width)
+      size = write_squares(quilt.row(y)[left..right], openings, closings[left..right], edit run)
+      batch.extend(run[..size])
+      if batch.size >= batch_size {
+        add(batch)
+        batch.clear()
+      }
+    }
+
+    batch.extend("</g>\n")
+  }
+
+  add(batch)
 }
 
 // There's room for an opening, and for a closing with any Int in it.

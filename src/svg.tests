@@ -33,7 +33,10 @@ test "each patch that's used is defined once, and each square refers to its own"
 
 test "a row's squares are as they would be if they were formatted one by one" (seed: u64) {
   var rng = random.new(seed)
-  row = List.filled_by(rng.between(1, 500), _ => Patch(rng.below(patch.kinds)))
+  row = List.filled_by(
+    rng.between(1, if seed % 16 == 0 { 3000 } else { 300 }),
+    _ => Patch(rng.below(patch.kinds)),
+  )
   var expected = "<g transform=\"translate(0 0)\">"
   for x, kind in row { expected.add("<use href=\"#p{kind}\" x=\"{x * 24}\"/>") }
   expect picture_of(row.map(kind => "{patch.name(kind)}").join("")).lines().has(expected + "</g>")
