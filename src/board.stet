@@ -7,7 +7,7 @@ import ./grid { Grid, Side }
 import ./packed { Packed }
 import ./patch { Mask, Patch }
 import ./places { Part, Places }
-import ./unions { Around, Unions, may_lie }
+import ./unions { Around, Unions, is_around, may_lie }
 import ./window { Window }
 
 // A square's place in the board's list. Squares are in reading order, with gaps between the rows.
@@ -106,7 +106,12 @@ pub fn Board.square_at(self, x: Size, y: Size) -> Square { margin + (y + 1) * (@
 
 pub inline fn Board.choices_at(self, square: Square) -> Mask { @masks[square].mask() }
 
-pub spec fn Board.choices(self) -> [Mask] { @masks.map(packed => packed.mask()) }
+pub spec fn Board.choices(self) -> [Mask] {
+  claim result.size == @masks.size
+  claim every square in 0..@masks.size { result[square] == @masks[square].mask() }
+
+  @masks.map(packed => packed.mask())
+}
 
 // Returns a square's column and row.
 pub fn Board.place_of(self, square: Square) -> (Size, Size) {
@@ -307,8 +312,8 @@ fn Board.spread_from<bytes>(edit self, area: Area, unions: Unions<bytes>) -> Boo
 // Spreads the changes on the trail until nothing shrinks, or undoes them all at a dead end. Those
 // before `from` have been spread already.
 simd fn Board.spread<bytes>(edit self, from: Size, unions: Unions<bytes>) -> Bool {
-  tested claim if result { is_narrowing(@choices(), (old self).choices()) }
-  tested claim if result {
+  claim if result { is_narrowing(@choices(), (old self).choices()) }
+  claim if result {
     every square in 0..@masks.size {
       if is_stable_at((old self).choices(), square, old @width + 1, unions.sample)
           or is_queued(square, old @trail, from) {
@@ -317,7 +322,7 @@ simd fn Board.spread<bytes>(edit self, from: Size, unions: Unions<bytes>) -> Boo
     }
   }
 
-  tested claim every other: [Mask] {
+  claim every other: [Mask] {
     if is_off_border(old @trail, (old self).choices())
         and is_narrowing(other, (old self).choices())
         and is_stable(other, old @width + 1, unions.sample) {
@@ -362,17 +367,17 @@ simd fn Board.spread<bytes>(edit self, from: Size, unions: Unions<bytes>) -> Boo
 
 // Leaves each neighbour only the choices that fit beside this square. Returns false at a dead end.
 inline fn Board.narrow_neighbours<bytes>(edit self, square: Square, unions: Unions<bytes>) -> Bool {
-  tested claim @follows(old self)
-  tested claim if result {
+  claim @follows(old self)
+  claim if result {
     every side: Side {
       next = neighbour(square, side, @width + 1)
       0 <= next < @masks.size
-        and fits((old self).choices_at(square), side, @choices_at(next), unions.sample)
+        and fits((old self).choices()[square], side, @choices()[next], unions.sample)
     }
   }
 
-  tested claim every other: [Mask] {
-    if (old self).choices_at(square) != 0
+  claim every other: [Mask] {
+    if (old self).choices()[square] != 0
         and is_narrowing(other, (old self).choices())
         and is_stable_at(other, square, @width + 1, unions.sample) {
       result and is_narrowing(other, @choices())
@@ -381,18 +386,74 @@ inline fn Board.narrow_neighbours<bytes>(edit self, square: Square, unions: Unio
 
   stride = @width + 1
   Around { right, below, left, above } = unions.around(@masks[square])
-  @shrink(square + 1, right)
-    and @shrink(square + stride, below)
-    and @shrink(square - 1, left)
-    and @shrink(square - stride, above)
+  spec here = @choices()[square]
+  prove is_around(Around { right, below, left, above }, here, unions.sample)
+  proof what_fits(here, :right, right, unions.sample)
+  proof what_fits(here, :below, below, unions.sample)
+  proof what_fits(here, :left, left, unions.sample)
+  proof what_fits(here, :above, above, unions.sample)
+  spec start = @choices()
+  prove every other: [Mask] {
+    if here != 0
+        and is_narrowing(other, start)
+        and is_stable_at(other, square, stride, unions.sample) {
+      (if square + 1 < start.size { is_subset(other[square + 1], right) } else { true })
+        and (if square + stride < start.size {
+          is_subset(other[square + stride], below)
+        } else {
+          true
+        })
+        and (if square >= 1 { is_subset(other[square - 1], left) } else { true })
+        and (if square >= stride { is_subset(other[square - stride], above) } else { true })
+    }
+  }
+
+  if not @shrink(square + 1, right) { return false }
+  spec first = @choices()
+  prove every other: [Mask] {
+    if here != 0
+        and is_narrowing(other, start)
+        and is_stable_at(other, square, stride, unions.sample) {
+      is_narrowing(other, first)
+    }
+  }
+
+  if not @shrink(square + stride, below) { return false }
+  spec second = @choices()
+  prove every other: [Mask] {
+    if here != 0
+        and is_narrowing(other, start)
+        and is_stable_at(other, square, stride, unions.sample) {
+      is_narrowing(other, second)
+    }
+  }
+
+  if not @shrink(square - 1, left) { return false }
+  spec third = @choices()
+  prove every other: [Mask] {
+    if here != 0
+        and is_narrowing(other, start)
+        and is_stable_at(other, square, stride, unions.sample) {
+      is_narrowing(other, third)
+    }
+  }
+
+  if not @shrink(square - stride, above) { return false }
+  prove is_narrowing(@choices(), third) and is_narrowing(@choices(), second)
+  prove is_narrowing(@choices(), first) and is_narrowing(@choices(), start)
+  prove fits(here, :right, @choices()[square + 1], unions.sample)
+  prove fits(here, :below, @choices()[square + stride], unions.sample)
+  prove fits(here, :left, @choices()[square - 1], unions.sample)
+  prove fits(here, :above, @choices()[square - stride], unions.sample)
+  true
 }
 
 // Returns false, and changes nothing, if the square would lose its last choice.
 inline fn Board.shrink(edit self, square: Square, allowed: Mask) -> Bool {
-  tested claim @follows(old self)
-  tested claim square < @masks.size
-  tested claim if result { is_subset(@choices_at(square), allowed) }
-  tested claim every other: [Mask] {
+  claim @follows(old self)
+  claim square < @masks.size
+  claim if result { is_subset(@choices()[square], allowed) }
+  claim every other: [Mask] {
     if is_narrowing(other, (old self).choices()) and is_subset(other[square], allowed) {
       result and is_narrowing(other, @choices())
     }

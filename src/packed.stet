@@ -37,7 +37,12 @@ pub inline fn Packed.mask<bytes>(self) -> Mask {
   }
 }
 
-pub inline fn Packed.byte(self, at: Int) -> u8 { @stored[at] }
+pub inline fn Packed.byte<bytes>(self, at: Int) -> u8 {
+  require 0 <= at < bytes
+  claim result == u8.wrap(@mask() >> (8 * at))
+
+  @stored[at]
+}
 
 test "a mask that fits reads back the same" (mask: Mask) {
   expect Packed.of<2>(mask >> 48).mask() == mask >> 48

@@ -39,7 +39,7 @@ pub fn can_be_held(width: Length, height: Length) -> Bool {
 // It uses no ports, so the quilt depends on nothing but the sample and the plan.
 pub fn grow(sample: Grid, plan: Plan) -> Grid uses nothing {
   claim if succeeds { result.width == plan.width and result.height == plan.height }
-  tested claim if succeeds {
+  claim if succeeds {
     every side: Side { result.seams_are_in(sample, side) }
   }
 
@@ -59,6 +59,8 @@ pub fn grow(sample: Grid, plan: Plan) -> Grid uses nothing {
 // It's compiled for each size of mask, so that the hot loops only look up the bytes that are in
 // use.
 simd fn search<bytes>(palette: Palette, plan: Plan) -> Grid {
+  claim if succeeds { result.width == plan.width and result.height == plan.height }
+
   var quilter = Quilter.start<bytes>(palette.sample, plan)
   while quilter.next_square() is some(square) { quilter.settle(square) }
   (take quilter.board).into_quilt(palette.originals)

@@ -1,6 +1,6 @@
 // Learns which patches meet along each seam of a sample.
 import ./grid { Grid, Side }
-import ./patch { Mask, Patch }
+import ./patch { Mask }
 
 // For each bit of a mask, the patches that may lie on one side of that patch.
 pub type Neighbours = [Mask; 64]
@@ -38,29 +38,55 @@ pub fn neighbours(sample: Grid, side: Side) -> Neighbours {
   found
 }
 
-// Whether every seam of the quilt is in the sample. A seam on one square's left or top is on
-// another's right or bottom, so those two sides cover them all.
+// Whether every seam of the quilt is in the sample.
 pub fn all_in_sample(quilt: Grid, sample: Grid) -> Bool {
-  tested claim result == every side: Side { quilt.seams_are_in(sample, side) }
+  claim result == every side: Side { quilt.seams_are_in(sample, side) }
 
-  right = neighbours(sample, :right)
-  below = neighbours(sample, :below)
-  for y in 0..quilt.height {
-    row = quilt.row(y)
-    if not all_meet(row[..row.size - 1], row[1..], right) { return false }
-    if y + 1 < quilt.height and not all_meet(row, quilt.row(y + 1), below) { return false }
+  // A seam on one square's left or top is on another's right or bottom.
+  proof seen_from_both_sides(quilt)
+  proof seen_from_both_sides(sample)
+  side_in_sample(quilt, sample, :right) and side_in_sample(quilt, sample, :below)
+}
+
+fn side_in_sample(quilt: Grid, sample: Grid, side: Side) -> Bool {
+  require side is :right | :below
+  claim result == quilt.seams_are_in(sample, side)
+
+  allowed = neighbours(sample, side)
+  for y in 0..quilt.height - side.dy {
+    invariant every v in 0..y { is_row_allowed(quilt, v, side, allowed) }
+
+    if not row_is_allowed(quilt, y, side, allowed) { return false }
   }
 
   true
 }
 
-// Whether each of the second patches may lie beside the first one that's in the same place.
-fn all_meet(firsts: [Patch], seconds: [Patch], allowed: Neighbours) -> Bool {
-  require firsts.size == seconds.size
+spec fn is_row_allowed(quilt: Grid, y: Size, side: Side, allowed: Neighbours) -> Bool {
+  every x in 0..quilt.width {
+    if quilt.get(x, y) is some(here) and quilt.get(x + side.dx, y + side.dy) is some(next) {
+      has_bit(allowed[here], next)
+    }
+  }
+}
 
-  for at, first in firsts {
-    if not patch.has(allowed[first], seconds[at]) { return false }
+fn row_is_allowed(quilt: Grid, y: Size, side: Side, allowed: Neighbours) -> Bool {
+  require side is :right | :below, y + side.dy < quilt.height
+  claim result == is_row_allowed(quilt, y, side, allowed)
+
+  (row, next_row) = (quilt.row(y), quilt.row(y + side.dy)[side.dx..])
+  for x, next in next_row {
+    if not patch.has(allowed[row[x]], next) { return false }
   }
 
   true
+}
+
+proof fn seen_from_both_sides(grid: Grid) {
+  claim every a in 0..64 {
+    every b in 0..64 {
+      grid.has_seam(a, :left, b) == grid.has_seam(b, :right, a)
+        and grid.has_seam(a, :above, b) == grid.has_seam(b, :below, a)
+    }
+  }
 }

@@ -3,10 +3,12 @@
 // The patches that may lie beside a square are the union, over its choices, of those that may lie
 // beside each one. That union is worked out beforehand for every value of each of a mask's bytes,
 // so it takes one lookup for each byte however many choices there are.
+part proofs/unions
+
 import ./grid { Grid, Side }
 import ./packed { Packed }
 import ./patch { Mask }
-import ./seams
+import ./seams { Neighbours }
 
 // A mask for each side. As an array it would be put in a vector, and taking that apart is slow.
 pub data Around { right: Mask, below: Mask, left: Mask, above: Mask }
@@ -17,11 +19,9 @@ pub type Unions<bytes> {
   pub readonly sample: Grid,
   words: Box<[[[u64; 256]; bytes]; 1 << min((bytes - 1) / 2, 2)]>,
 }
-  tested claim every byte in 0..bytes {
-    every value in 0..256 {
-      choices = u64(value) << (8 * byte)
-      is_around(look_up(@words, Packed.of<bytes>(choices)), choices, @sample)
-    }
+  claim has_only_patches_below(8 * bytes, @sample)
+  claim every byte in 0..bytes {
+    every value in 0..256 { is_right_entry(@words, byte, value, @sample) }
   }
 
 // The rule, a patch at a time: `b` may lie on a side if the sample has it there beside a choice.
@@ -29,72 +29,149 @@ pub spec fn may_lie(b: Int, side: Side, choices: Mask, sample: Grid) -> Bool {
   any a in 0..64 { has_bit(choices, a) and sample.has_seam(a, side, b) }
 }
 
+pub spec fn is_beside(found: Mask, side: Side, choices: Mask, sample: Grid) -> Bool {
+  every b in 0..64 { has_bit(found, b) == may_lie(b, side, choices, sample) }
+}
+
 pub spec fn is_around(around: Around, choices: Mask, sample: Grid) -> Bool {
-  every b in 0..64 {
-    has_bit(around.right, b) == may_lie(b, :right, choices, sample)
-      and has_bit(around.below, b) == may_lie(b, :below, choices, sample)
-      and has_bit(around.left, b) == may_lie(b, :left, choices, sample)
-      and has_bit(around.above, b) == may_lie(b, :above, choices, sample)
-  }
+  is_beside(around.right, :right, choices, sample)
+    and is_beside(around.below, :below, choices, sample)
+    and is_beside(around.left, :left, choices, sample)
+    and is_beside(around.above, :above, choices, sample)
 }
 
 pub fn Unions.new<bytes>(take sample: Grid) -> Unions<bytes> {
-  require sample.patches_used().bit_width() <= 8 * bytes
+  require sample.patches.all(each_patch => each_patch < 8 * bytes)
   claim result.sample == old sample
 
+  right = seams.neighbours(sample, :right)
+  below = seams.neighbours(sample, :below)
+  left = seams.neighbours(sample, :left)
+  above = seams.neighbours(sample, :above)
   var words = Box.of([[[u64(0); 256]; bytes]; 1 << min((bytes - 1) / 2, 2)])
-  for side in Side.all {
-    neighbours = seams.neighbours(sample, side)
-    (word, shift) = place_of<bytes>(Int(side))
-    for byte in 0..bytes {
-      // A value's union is that of its lowest bit and of the rest, which came earlier.
-      var unions = [Mask(0); 256]
-      for value in 1..256 {
-        unions[value] = unions[value & (value - 1)] | neighbours[8 * byte + value.trailing_zeros()]
-        words[word][byte][value] |= unions[value] << shift
+  for byte in 0..bytes {
+    invariant every earlier in 0..byte {
+      every v in 0..256 { is_right_entry(words, earlier, v, sample) }
+    }
+
+    (rights, belows) = (unions_of(right, byte), unions_of(below, byte))
+    (lefts, aboves) = (unions_of(left, byte), unions_of(above, byte))
+    for value in 0..256 {
+      invariant every earlier in 0..byte {
+        every v in 0..256 { is_right_entry(words, earlier, v, sample) }
       }
+
+      invariant every v in 0..value { is_right_entry(words, byte, v, sample) }
+
+      around = Around {
+        right: rights[value],
+        below: belows[value],
+        left: lefts[value],
+        above: aboves[value],
+      }
+
+      prove is_around(around, in_place(value, byte), sample)
+      proof all_fit(around, in_place(value, byte), 8 * bytes, sample)
+      store(edit words, byte, value, around)
     }
   }
 
   Unions { sample, words }
 }
 
-// Returns what may lie on each side of a square that has these choices.
-pub inline fn Unions.around<bytes>(self, choices: Packed<bytes>) -> Around {
-  tested claim is_around(result, choices.mask(), @sample)
+// Returns the union for every value of one byte of a mask.
+fn unions_of(neighbours: Neighbours, byte: Int) -> [Mask; 256] {
+  require 0 <= byte < 8
+  claim every value in 0..256 { is_union(result[value], neighbours, in_place(value, byte)) }
 
-  look_up(@words, choices)
+  var unions = [Mask(0); 256]
+  proof no_bits(byte)
+  for value in 1..256 {
+    invariant every v in 0..value { is_union(unions[v], neighbours, in_place(v, byte)) }
+
+    // A value's union is that of its highest bit and of the rest, which came earlier.
+    bit = u8(value).bit_width() - 1
+    rest = value - (1 << bit)
+    proof one_more_bit(value, rest, bit, byte)
+    proof bits_of_or(unions[rest], neighbours[8 * byte + bit])
+    unions[value] = unions[rest] | neighbours[8 * byte + bit]
+  }
+
+  unions
 }
 
-inline fn look_up<bytes, count>(
-  words: [[[u64; 256]; bytes]; count],
-  choices: Packed<bytes>,
-) -> Around {
+inline fn store<bytes, count>(
+  edit words: [[[u64; 256]; bytes]; count],
+  byte: Int,
+  value: Int,
+  around: Around,
+) {
+  if count == 1 {
+    words[0][byte][value] =
+      around.right | (around.below << 16) | (around.left << 32) | (around.above << 48)
+  } else if count == 2 {
+    words[0][byte][value] = around.right | (around.below << 32)
+    words[1][byte][value] = around.left | (around.above << 32)
+  } else {
+    words[0][byte][value] = around.right
+    words[1][byte][value] = around.below
+    words[2][byte][value] = around.left
+    words[3][byte][value] = around.above
+  }
+}
+
+// Returns what may lie on each side of a square that has these choices.
+pub inline fn Unions.around<bytes>(self, choices: Packed<bytes>) -> Around {
+  claim is_around(result, choices.mask(), @sample)
+
   Around {
-    right: look_up_side(words, choices, :right),
-    below: look_up_side(words, choices, :below),
-    left: look_up_side(words, choices, :left),
-    above: look_up_side(words, choices, :above),
+    right: @beside(choices, :right),
+    below: @beside(choices, :below),
+    left: @beside(choices, :left),
+    above: @beside(choices, :above),
   }
 }
 
 // Sides that share a word share its loads, once this is inlined.
-inline fn look_up_side<bytes, count>(
-  words: [[[u64; 256]; bytes]; count],
-  choices: Packed<bytes>,
-  side: Side,
-) -> Mask {
-  (word, shift) = place_of<bytes>(Int(side))
+inline fn Unions.beside<bytes>(self, choices: Packed<bytes>, side: Side) -> Mask {
+  claim is_beside(result, side, choices.mask(), @sample)
+
   var found: u64 = 0
-  for byte in 0..bytes { found |= words[word][byte][choices.byte(byte)] }
-  (found >> shift) & (u64.max_value() >> (64 - packed_bits<bytes>()))
+  for byte in 0..bytes {
+    // So far, it's the answer for just the choices in the bytes that have been looked up.
+    invariant is_beside(
+      unpack<bytes>(found, side),
+      side,
+      first_bytes(choices.mask(), byte),
+      @sample,
+    )
+
+    entry = @words[word_of<bytes>(side)][byte][choices.byte(byte)]
+    prove is_right_entry(@words, byte, choices.byte(byte), @sample)
+    proof one_more_byte(choices.mask(), byte, choices.byte(byte))
+    proof unpacks_or<bytes>(found, entry, side)
+    proof unions_join(
+      unpack<bytes>(found, side),
+      first_bytes(choices.mask(), byte),
+      unpack<bytes>(entry, side),
+      in_place(choices.byte(byte), byte),
+      side,
+      @sample,
+    )
+    found |= entry
+  }
+
+  proof other_bytes_add_nothing(unpack<bytes>(found, side), side, choices.mask(), bytes, @sample)
+  unpack<bytes>(found, side)
 }
 
-// How much room an entry has for each side's mask.
+// How many bits an entry has for each side's mask.
 inline fn packed_bits<bytes>() -> Int { 16 << min((bytes - 1) / 2, 2) }
 
-// Returns the word of an entry that has this side's mask, and the bit where it starts.
-inline fn place_of<bytes>(side: Int) -> (Int, Int) {
-  start = side * packed_bits<bytes>()
-  (start / 64, start % 64)
+// Which of an entry's words has this side's mask.
+inline fn word_of<bytes>(side: Side) -> Int { Int(side) * packed_bits<bytes>() / 64 }
+
+inline fn unpack<bytes>(word: u64, side: Side) -> Mask {
+  (word >> (Int(side) * packed_bits<bytes>() % 64))
+    & (u64.max_value() >> (64 - packed_bits<bytes>()))
 }

@@ -1,4 +1,4 @@
-// The terms for the claims that spreading a change is exact.
+// The terms and lemmas for the proof that spreading a change is exact.
 part of board
 
 // Whether the square is on the trail at `from` or later.
@@ -17,7 +17,7 @@ spec fn Board.follows<bytes>(self, earlier: Board<bytes>) -> Bool {
     and @trail.size >= earlier.trail.size
     and (every at in 0..earlier.trail.size { @trail[at] == earlier.trail[at] })
     and (every square in 0..@masks.size {
-      @choices_at(square) == earlier.choices_at(square)
+      @choices()[square] == earlier.choices()[square]
         or is_queued(square, @trail, earlier.trail.size)
     })
     and (if is_off_border(earlier.trail, earlier.choices()) {
@@ -25,4 +25,19 @@ spec fn Board.follows<bytes>(self, earlier: Board<bytes>) -> Bool {
     } else {
       true
     })
+}
+
+// Choices fit beside a square if they're within its lookup, and can't otherwise, however it
+// shrinks.
+proof fn what_fits(here: Mask, side: Side, allowed: Mask, sample: Grid) {
+  require every b in 0..64 { has_bit(allowed, b) == may_lie(b, side, here, sample) }
+  claim every there: Mask {
+    if is_subset(there, allowed) { fits(here, side, there, sample) }
+  }
+
+  claim every fewer: Mask {
+    every there: Mask {
+      if is_subset(fewer, here) and fits(fewer, side, there, sample) { is_subset(there, allowed) }
+    }
+  }
 }
