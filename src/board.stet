@@ -1,7 +1,6 @@
 // A quilt in the making: the choices that each square has left, and how a change spreads.
 part proofs/board
 
-import arrays
 import ./fitting { fits, is_narrowing, is_stable, is_stable_at, is_subset, neighbour }
 import ./grid { Grid, Side }
 import ./packed { Packed }
@@ -56,12 +55,20 @@ pub fn Board.open<bytes>(width: Size, height: Size, unions: Unions<bytes>) -> Bo
     inland: Inland.of(every_patch, unions),
     trail: [],
     window: Window.new<bytes>(),
-    offsets: arrays.filled_by(place => {
-      (place / places.side - places.reach) * stride + place % places.side - places.reach
-    }),
+    offsets: window_offsets(stride),
   }
 
   if board.lay_out(unions) { board } else { none }
+}
+
+fn window_offsets(stride: Size) -> [Int; 128] {
+  var offsets = [0; 128]
+  for place in 0..offsets.size {
+    (x, y) = (place % places.side, place / places.side)
+    offsets[place] = (y - places.reach) * stride + x - places.reach
+  }
+
+  offsets
 }
 
 // Away from the edges every square is left with the same choices, so only a frame has to spread.

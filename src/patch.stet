@@ -1,5 +1,4 @@
 // Patches, and sets of them as bitmasks.
-import arrays
 
 // A patch is written as one of these, and its number is its place here.
 const names = "abcdefghijklmnopqrstuvwxyzABCDEFGHIJKLMNOPQRSTUVWXYZ0123456789"
@@ -7,7 +6,13 @@ const names = "abcdefghijklmnopqrstuvwxyzABCDEFGHIJKLMNOPQRSTUVWXYZ0123456789"
 pub const kinds = 62
 
 // As an array, it's looked up for a whole vector of patches at once.
-const name_table: [u8; kinds] = arrays.filled_by(place => names[place])
+const name_table: [u8; kinds] = names_as_array()
+
+fn names_as_array() -> [u8; kinds] {
+  var letters = [u8(0); kinds]
+  letters.copy_from(names.bytes)
+  letters
+}
 
 pub type Patch = u8 where it < kinds
 

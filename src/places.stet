@@ -2,7 +2,6 @@
 //
 // The places are in reading order. The side is odd, so even and odd places alternate as the squares
 // of a chessboard do, and all of a place's neighbours are in the other word.
-import arrays
 
 pub const reach = 5
 pub const side = 2 * reach + 1
@@ -16,8 +15,24 @@ pub type Line = Int where 0 <= it <= side
 // The places in columns `left..right` of rows `top..bottom`.
 pub data Part { left: Line, top: Line, right: Line, bottom: Line }
 
-const left_of: [Places; side + 1] = arrays.filled_by(x => select(place => place % side < x))
-const above: [Places; side + 1] = arrays.filled_by(y => select(place => place / side < y))
+const left_of = before_each_line(:column)
+const above = before_each_line(:row)
+
+type Direction = column | row
+
+fn before_each_line(direction: Direction) -> [Places; side + 1] {
+  var before = [Places { even: 0, odd: 0 }; side + 1]
+  for line in 0..=side {
+    before[line] = select(
+      place => line > match direction {
+        :column => place % side
+        :row => place / side
+      }
+    )
+  }
+
+  before
+}
 
 fn select(is_chosen: fn(Int) -> Bool) -> Places {
   var even: u64 = 0, odd: u64 = 0

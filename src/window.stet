@@ -3,7 +3,6 @@
 // On an unforgiving sample most picks lead to a dead end a few squares away. In a copy there's then
 // nothing to undo, and the squares that have to be looked at fit in two words, in place of a queue.
 // A change spreads in waves, from the even places to the odd ones and back.
-import hint
 import ./packed { Packed }
 import ./patch { Mask }
 import ./places { Part, Places, reach, side }
@@ -81,11 +80,7 @@ inline fn Window.wave<bytes, parity>(edit self, places: u64, unions: Unions<byte
 inline fn Window.shrink(edit self, place: Int, allowed: Mask) -> u64? {
   before = @masks[place].mask()
   after = before & allowed
-  if after == 0 {
-    hint.cold_path()
-    if before != 0 { return none }
-  }
-
+  if after == 0 and before != 0 { return none }
   @masks[place].set(after)
   u64(after < before)
 }
