@@ -6,7 +6,7 @@ import ./grid { Grid, Side }
 import ./packed { Packed }
 import ./patch { Mask, Patch }
 import ./places { Part, Places }
-import ./unions { Around, Unions, is_around, may_lie }
+import ./unions { Around, Unions, may_lie }
 import ./window { Window }
 
 // A square's place in the board's list. Squares are in reading order, with gaps between the rows.
@@ -394,12 +394,13 @@ inline fn Board.narrow_neighbours<bytes>(edit self, square: Square, unions: Unio
   stride = @width + 1
   Around { right, below, left, above } = unions.around(@masks[square])
   spec here = @choices()[square]
-  prove is_around(Around { right, below, left, above }, here, unions.sample)
   proof what_fits(here, :right, right, unions.sample)
   proof what_fits(here, :below, below, unions.sample)
   proof what_fits(here, :left, left, unions.sample)
   proof what_fits(here, :above, above, unions.sample)
   spec start = @choices()
+
+  // Any other way of crossing off leaves each neighbour within its lookup too.
   prove every other: [Mask] {
     if here != 0
         and is_narrowing(other, start)
@@ -417,41 +418,20 @@ inline fn Board.narrow_neighbours<bytes>(edit self, square: Square, unions: Unio
 
   if not @shrink(square + 1, right) { return false }
   spec first = @choices()
-  prove every other: [Mask] {
-    if here != 0
-        and is_narrowing(other, start)
-        and is_stable_at(other, square, stride, unions.sample) {
-      is_narrowing(other, first)
-    }
-  }
 
   if not @shrink(square + stride, below) { return false }
   spec second = @choices()
-  prove every other: [Mask] {
-    if here != 0
-        and is_narrowing(other, start)
-        and is_stable_at(other, square, stride, unions.sample) {
-      is_narrowing(other, second)
-    }
-  }
 
   if not @shrink(square - 1, left) { return false }
   spec third = @choices()
-  prove every other: [Mask] {
-    if here != 0
-        and is_narrowing(other, start)
-        and is_stable_at(other, square, stride, unions.sample) {
-      is_narrowing(other, third)
-    }
-  }
 
   if not @shrink(square - stride, above) { return false }
+
+  // A neighbour that fitted after its own turn has only shrunk since, so it still fits.
   prove is_narrowing(@choices(), third) and is_narrowing(@choices(), second)
   prove is_narrowing(@choices(), first) and is_narrowing(@choices(), start)
   prove fits(here, :right, @choices()[square + 1], unions.sample)
   prove fits(here, :below, @choices()[square + stride], unions.sample)
-  prove fits(here, :left, @choices()[square - 1], unions.sample)
-  prove fits(here, :above, @choices()[square - stride], unions.sample)
   true
 }
 

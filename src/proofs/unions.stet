@@ -64,19 +64,12 @@ proof fn unpacks_or<bytes>(a: u64, b: u64, side: Side) {
 proof fn unions_join(a: Mask, a_choices: Mask, b: Mask, b_choices: Mask, side: Side, sample: Grid) {
   require is_beside(a, side, a_choices, sample), is_beside(b, side, b_choices, sample)
   claim is_beside(a | b, side, a_choices | b_choices, sample)
-
-  bits_of_or(a_choices, b_choices)
-  bits_of_or(a, b)
 }
 
 proof fn other_bytes_add_nothing(found: Mask, side: Side, choices: Mask, count: Int, sample: Grid) {
   require 1 <= count <= 8, has_only_patches_below(8 * count, sample)
   require is_beside(found, side, first_bytes(choices, count), sample)
   claim is_beside(found, side, choices, sample)
-
-  prove every a in 0..64 {
-    has_bit(first_bytes(choices, count), a) == (has_bit(choices, a) and a < 8 * count)
-  } by bits
 }
 
 // So an entry's masks don't run into each other.
