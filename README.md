@@ -62,10 +62,10 @@ build on the three samples, run `bench/load.py tmp/quilt`.
 - The seams that it learns are exactly the sample's.
 - A table lookup gives exactly the patches that checking them one by one would, for every mask. The
   tables are of the sample with its patches renumbered, and renumbering is only tested.
-- The queue spreads the changes that it's given exactly. When it's done, the squares that it was
-  given or that it changed give no reason to cross off any more. No choice is lost that checking one
-  by one would keep, and no dead end is reported that it wouldn't meet. Most picks never reach the
-  queue, and **spreading in the window is only tested**.
+- The queue spreads the changes that it's given exactly. When it's done, there's nothing to cross off
+  around any square that it was given, or that had nothing before. No choice is lost that checking
+  one by one would keep, and no dead end is reported that it wouldn't meet. Most picks never reach
+  the queue, and **spreading in the window is only tested**.
 - A finished quilt has the size that was asked for.
 
 The compiler also makes sure that growing a quilt reads no clock or outside randomness, so it
