@@ -43,9 +43,22 @@ pub spec fn Grid.seams_are_in(self, sample: Grid, side: Side) -> Bool {
   }
 }
 
+pub spec fn Grid.has_patch(self, kind: Int) -> Bool {
+  any each_patch in @patches { each_patch == kind }
+}
+
 pub simd fn Grid.patches_used(self) -> Mask {
+  claim every bit in 0..64 { has_bit(result, bit) == @has_patch(bit) }
+
   var used: Mask = 0
-  for each_patch in @patches { used = patch.with_patch(used, each_patch) }
+  for done, each_patch in @patches {
+    invariant every bit in 0..64 {
+      has_bit(used, bit) == any at in 0..done { @patches[at] == bit }
+    }
+
+    used = patch.with_patch(used, each_patch)
+  }
+
   used
 }
 
