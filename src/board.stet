@@ -3,7 +3,8 @@ part proofs/board
 
 import ./fitting { fits, is_narrowing, is_stable, is_stable_at, is_subset, neighbour }
 import ./grid { Grid, Side }
-import ./packed { Packed }
+import ./layout { Area, Layout, margin }
+import ./packed { Packed, can_hold }
 import ./patch { Mask, Patch }
 import ./places { Part, Places }
 import ./unions { Around, Unions, may_lie }
@@ -12,18 +13,12 @@ import ./window { Window }
 // A square's place in the board's list. Squares are in reading order, with gaps between the rows.
 pub type Square = Size
 
-// The squares in columns `left..right` of rows `top..bottom`.
-pub data Area { left: Size, top: Size, right: Size, bottom: Size }
-
 // A square that has shrunk, and the choices that it had until then.
 data Change { square: Square, before: Mask }
 
 // The patches that can have others of them on every side. They're all that a square can be if it
 // has `depth` or more squares between it and each edge of the quilt.
 data Inland { choices: Mask, depth: Size }
-
-// The list has this many spare places at each end, where a window's row can overhang the border.
-const margin = 8
 
 // There's a border of squares with no choices above, below and between the rows. They have nothing
 // to lose, so a change stops at them, and the hot loop needs no test for the quilt's edges.
@@ -39,6 +34,16 @@ pub type Board<bytes> {
   window: Window<bytes>,
   offsets: [Int; 128],  // from the center of a window to each of its places
 }
+  claim @masks.size == Layout { width: @width, height: @height }.size()
+  claim is_counted(@counts, packed.unpacked(@masks))
+  // No mask that's put on the board is cut short.
+  claim can_hold<bytes>(@every_patch) and can_hold<bytes>(@inland.choices)
+  claim every change in @trail { can_hold<bytes>(change.before) }
+
+pub spec fn is_counted(counts: [u8], choices: [Mask]) -> Bool {
+  counts.size == choices.size
+    and every square in 0..choices.size { counts[square] == choices[square].count_ones() }
+}
 
 // Returns a board on which each square has every patch of the sample that can fit there, or none if
 // that leaves a square with nothing.
@@ -46,6 +51,7 @@ pub fn Board.open<bytes>(width: Size, height: Size, unions: Unions<bytes>) -> Bo
   stride = width + 1
   size = stride * (height + 2) + 2 * margin
   every_patch = unions.sample.patches_used()
+  proof can_hold_patches<bytes>(every_patch, unions)
   var board = Board {
     width,
     height,
@@ -100,8 +106,12 @@ fn Board.lay_out<bytes>(edit self, unions: Unions<bytes>) -> Bool {
 }
 
 fn Inland.of<bytes>(every_patch: Mask, unions: Unions<bytes>) -> Inland {
+  claim result.choices <= every_patch
+
   var inland = every_patch, depth: Size = 0
   loop {
+    invariant inland <= every_patch
+
     Around { right, below, left, above } = unions.around(Packed.of<bytes>(inland))
     fewer = inland & right & below & left & above
     if fewer == inland { return Inland { choices: inland, depth } }
@@ -109,16 +119,17 @@ fn Inland.of<bytes>(every_patch: Mask, unions: Unions<bytes>) -> Inland {
   }
 }
 
-pub fn Board.square_at(self, x: Size, y: Size) -> Square { margin + (y + 1) * (@width + 1) + x }
+pub spec fn Board.layout(self) -> Layout { Layout { width: @width, height: @height } }
+
+pub fn Board.square_at(self, x: Size, y: Size) -> Square {
+  claim result == @layout().square_at(x, y)
+
+  margin + (y + 1) * (@width + 1) + x
+}
 
 pub inline fn Board.choices_at(self, square: Square) -> Mask { @masks[square].mask() }
 
-pub spec fn Board.choices(self) -> [Mask] {
-  claim result.size == @masks.size
-  claim every square in 0..@masks.size { result[square] == @masks[square].mask() }
-
-  @masks.map(packed => packed.mask())
-}
+pub spec fn Board.choices(self) -> [Mask] { packed.unpacked(@masks) }
 
 // Returns a square's column and row.
 pub fn Board.place_of(self, square: Square) -> (Size, Size) {
@@ -253,8 +264,8 @@ pub inline fn Board.unpick<bytes>(edit self, center: Square, radius: Size, union
   }
 
   (x, y) = @place_of(center)
-  refilled = Places.of(hole.in_window_at(x, y))
-  var from = Places.of(rimmed.in_window_at(x, y)), choices = @every_patch
+  refilled = Places.of(in_window(hole, x, y))
+  var from = Places.of(in_window(rimmed, x, y)), choices = @every_patch
 
   // The inland choices fit beside each other, so then only the hole's surroundings have to spread.
   if min(min(hole.left, @width - hole.right), min(hole.top, @height - hole.bottom))
@@ -269,9 +280,14 @@ pub inline fn Board.unpick<bytes>(edit self, center: Square, radius: Size, union
 }
 
 // Returns where the area is in a window that's centered on this column and row.
-inline fn Area.in_window_at(self, x: Size, y: Size) -> Part {
+inline fn in_window(area: Area, x: Size, y: Size) -> Part {
   (left, top) = (x - places.reach, y - places.reach)
-  Part { left: @left - left, top: @top - top, right: @right - left, bottom: @bottom - top }
+  Part {
+    left: area.left - left,
+    top: area.top - top,
+    right: area.right - left,
+    bottom: area.bottom - top,
+  }
 }
 
 // Returns the quilt, once every square is down to one choice. Each bit stands for a patch of
@@ -279,22 +295,28 @@ inline fn Area.in_window_at(self, x: Size, y: Size) -> Part {
 pub simd fn Board.into_quilt(take self, originals: [Patch]) -> Grid {
   claim result.width == (old self).width and result.height == (old self).height
 
-  @counts = []  // The quilt is as large, so this keeps it from adding to the peak.
-  var patches = List.filled(@width * @height, Patch(0))
-  for y in 0..@height {
-    start = @square_at(0, y)
-    edit row = patches[y * @width..(y + 1) * @width]
-    for x, packed in @masks[start..start + @width] {
-      mask = packed.mask()
+  // The counts are dropped first. The quilt is as large, so that keeps it from adding to the peak.
+  (width, height) = (@width, @height)
+  masks = (take self).into_masks()
+  var patches = List.filled(width * height, Patch(0))
+  for y in 0..height {
+    start = margin + (y + 1) * (width + 1)
+    edit row = patches[y * width..(y + 1) * width]
+    for x, stored in masks[start..start + width] {
+      mask = stored.mask()
       if not mask.is_power_of_two() { panic("a square isn't settled") }
       row[x] = originals[mask.trailing_zeros()]
     }
   }
 
-  Grid { width: @width, height: @height, patches }
+  Grid { width, height, patches }
 }
 
+fn Board.into_masks<bytes>(take self) -> List<Packed<bytes>> { take @masks }
+
 fn Board.refill<bytes>(edit self, area: Area, choices: Mask) {
+  proved require can_hold<bytes>(choices)
+
   for y in area.top..area.bottom {
     start = @square_at(0, y)
     @masks[start + area.left..start + area.right].fill(Packed.of<bytes>(choices))
@@ -456,7 +478,9 @@ inline fn Board.shrink(edit self, square: Square, allowed: Mask) -> Bool {
   true
 }
 
-inline fn Board.record(edit self, square: Square, mask: Mask) {
+inline fn Board.record<bytes>(edit self, square: Square, mask: Mask) {
+  proved require can_hold<bytes>(mask)
+
   @trail.push(Change { square, before: @choices_at(square) })
   @set(square, mask)
 }
@@ -465,7 +489,10 @@ fn Board.undo(edit self) {
   while @trail.pop() is some(change) { @set(change.square, change.before) }
 }
 
-inline fn Board.set(edit self, square: Square, mask: Mask) {
+inline fn Board.set<bytes>(edit self, square: Square, mask: Mask) {
+  proved require can_hold<bytes>(mask)
+  claim square < @masks.size and @choices() == (old self).choices().with_item_at(square, mask)
+
   @masks[square].set(mask)
   @counts[square] = u8(mask.count_ones())
 }

@@ -4,7 +4,22 @@ import ./patch { Mask }
 // For masks that fit in 2, 3, 4, 5 or 8 `bytes`. Three are stored as four, which take one load.
 pub type Packed<bytes> { stored: [u8; max(bytes, min(2 * bytes - 2, 4))] }
 
+pub spec fn can_hold<bytes>(mask: Mask) -> Bool {
+  mask < 1 << (8 * max(bytes, min(2 * bytes - 2, 4)))
+}
+
+pub spec fn unpacked<bytes>(masks: [Packed<bytes>]) -> [Mask] {
+  opaque
+
+  claim result.size == masks.size
+  claim every at in 0..masks.size { result[at] == masks[at].mask() }
+
+  masks.map(packed => packed.mask())
+}
+
 pub inline fn Packed.of<bytes>(mask: Mask) -> Packed<bytes> {
+  claim if can_hold<bytes>(mask) { result.mask() == mask }
+
   var packed = Packed<bytes> { stored: [0; max(bytes, min(2 * bytes - 2, 4))] }
   packed.set(mask)
   packed
@@ -12,6 +27,8 @@ pub inline fn Packed.of<bytes>(mask: Mask) -> Packed<bytes> {
 
 // It keeps only those bytes, since the rest of a sample's masks are zero.
 pub inline fn Packed.set<bytes>(edit self, mask: Mask) {
+  claim if can_hold<bytes>(mask) { @mask() == mask }
+
   if bytes == 2 {
     @stored.store_le16(0, u16.wrap(mask))
   } else if bytes <= 4 {
@@ -26,6 +43,8 @@ pub inline fn Packed.set<bytes>(edit self, mask: Mask) {
 
 // Each load matches one of `set`'s stores, or it would have to wait for them to reach the cache.
 pub inline fn Packed.mask<bytes>(self) -> Mask {
+  claim can_hold<bytes>(result)
+
   if bytes == 2 {
     @stored.load_le16(0)
   } else if bytes <= 4 {

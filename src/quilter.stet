@@ -76,6 +76,10 @@ type Quilter<bytes> {
 }
 
 fn Quilter.start<bytes>(sample: Grid, plan: Plan) -> Quilter<bytes> {
+  claim if succeeds {
+    result.board.width == plan.width and result.board.height == plan.height
+  }
+
   unions = Unions.new<bytes>(sample)
   board = Board.open(plan.width, plan.height, unions) else fail Failure.impossible
   ranking = Ranking.new(u8(sample.patches_used().count_ones()))
@@ -100,6 +104,8 @@ inline fn Quilter.next_square(edit self) -> Square? {
 // Each call takes a choice off the board or spends a retry, and only a retry puts choices back. So
 // the search ends.
 inline fn Quilter.settle(edit self, square: Square) {
+  claim @board.layout() == (old self).board.layout()
+
   picked = patch.only(@weights.pick(@board.choices_at(square), edit @rng))
   if @board.restrict(square, picked, @unions) {
     @ranking.tidy(@board.counts)

@@ -54,6 +54,7 @@ pub inline fn Window.spread<bytes>(edit self, from: Places, unions: Unions<bytes
 // Has each of these places narrow its neighbours. Returns those that shrank, or none at a dead end.
 inline fn Window.wave<bytes, parity>(edit self, places: u64, unions: Unions<bytes>) -> u64? {
   require places < 1 << 55
+  proved require places < 1 << 55
 
   // Bits are counted from the first place inside the rim, so that no neighbour's is negative.
   first = side + 1 + parity
@@ -78,6 +79,8 @@ inline fn Window.wave<bytes, parity>(edit self, places: u64, unions: Unions<byte
 // Returns 1 if the place lost choices and 0 if not, which is too hard to predict to branch on. It
 // returns none if it lost its last. The board's border has none to lose.
 inline fn Window.shrink(edit self, place: Int, allowed: Mask) -> u64? {
+  claim if result is some(bit) { bit <= 1 }
+
   before = @masks[place].mask()
   after = before & allowed
   if after == 0 and before != 0 { return none }

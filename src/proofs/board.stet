@@ -41,3 +41,12 @@ proof fn what_fits(here: Mask, side: Side, allowed: Mask, sample: Grid) {
     }
   }
 }
+
+proof fn can_hold_patches<bytes>(every_patch: Mask, unions: Unions<bytes>) {
+  require every bit in 0..64 { has_bit(every_patch, bit) == unions.sample.has_patch(bit) }
+  claim can_hold<bytes>(every_patch)
+
+  prove every bit in 0..64 {
+    if has_bit(every_patch, bit) { bit < 8 * bytes }
+  }
+}
