@@ -341,6 +341,8 @@ fn Board.spread_from<bytes>(edit self, area: Area, unions: Unions<bytes>) -> Boo
 // Spreads the changes on the trail until nothing shrinks, or undoes them all at a dead end. Those
 // before `from` have been spread already.
 simd fn Board.spread<bytes>(edit self, from: Size, unions: Unions<bytes>) -> Bool {
+  claim @trail.is_empty()
+  claim if not result { @choices() == (old self).undone() }
   claim if result { is_narrowing(@choices(), (old self).choices()) }
   claim if result {
     every square in 0..@masks.size {
@@ -361,6 +363,7 @@ simd fn Board.spread<bytes>(edit self, from: Size, unions: Unions<bytes>) -> Boo
 
   var done = from
   while done < @trail.size {
+    invariant @undone() == (old self).undone()
     invariant is_narrowing(@choices(), (old self).choices())
     invariant every square in 0..@masks.size {
       if is_stable_at((old self).choices(), square, @width + 1, unions.sample)
@@ -397,6 +400,7 @@ simd fn Board.spread<bytes>(edit self, from: Size, unions: Unions<bytes>) -> Boo
 // Leaves each neighbour only the choices that fit beside this square. Returns false at a dead end.
 inline fn Board.narrow_neighbours<bytes>(edit self, square: Square, unions: Unions<bytes>) -> Bool {
   claim @follows(old self)
+  claim @undone() == (old self).undone()
   claim if result {
     every side: Side {
       next = neighbour(square, side, @width + 1)
@@ -460,6 +464,7 @@ inline fn Board.narrow_neighbours<bytes>(edit self, square: Square, unions: Unio
 // Returns false, and changes nothing, if the square would lose its last choice.
 inline fn Board.shrink(edit self, square: Square, allowed: Mask) -> Bool {
   claim @follows(old self)
+  claim @undone() == (old self).undone()
   claim square < @masks.size
   claim if result { is_subset(@choices()[square], allowed) }
   claim every other: [Mask] {
@@ -475,18 +480,29 @@ inline fn Board.shrink(edit self, square: Square, allowed: Mask) -> Bool {
   // Whether it shrinks is hard to predict, so it's always recorded, and then kept or not.
   @record(square, after)
   @trail.truncate(@trail.size - Int(after == before))
+  prove if after == before { @trail == old @trail and @choices() == (old self).choices() }
   true
 }
 
 inline fn Board.record<bytes>(edit self, square: Square, mask: Mask) {
   proved require can_hold<bytes>(mask)
+  claim square < @masks.size and @choices() == (old self).choices().with_item_at(square, mask)
+  claim @trail == old @trail + [Change { square, before: (old self).choices()[square] }]
+  claim @undone() == (old self).undone()
 
   @trail.push(Change { square, before: @choices_at(square) })
+  proof undoes_last(@choices(), old @trail, square, mask)
   @set(square, mask)
 }
 
 fn Board.undo(edit self) {
-  while @trail.pop() is some(change) { @set(change.square, change.before) }
+  claim @trail.is_empty() and @choices() == (old self).undone()
+
+  while @trail.pop() is some(change) {
+    invariant @undone() == (old self).undone()
+
+    @set(change.square, change.before)
+  }
 }
 
 inline fn Board.set<bytes>(edit self, square: Square, mask: Mask) {

@@ -10,6 +10,30 @@ spec fn is_off_border(trail: [Change], choices: [Mask]) -> Bool {
   every change in trail { change.square < choices.size and choices[change.square] != 0 }
 }
 
+// What the choices were before the changes on the trail.
+spec fn Board.undone(self) -> [Mask] { undone(@choices(), @trail) }
+
+spec fn undone(choices: [Mask], trail: [Change]) -> [Mask] {
+  opaque
+
+  decreases trail.size
+
+  last = trail.last() else return choices
+  if last.square >= choices.size { return choices }
+  undone(choices.with_item_at(last.square, last.before), trail[..trail.size - 1])
+}
+
+proof fn undoes_last(choices: [Mask], trail: [Change], square: Square, mask: Mask) {
+  require square < choices.size
+
+  spec longer = trail + [Change { square, before: choices[square] }]
+  claim undone(choices.with_item_at(square, mask), longer) == undone(choices, trail)
+
+  prove choices.with_item_at(square, mask).with_item_at(square, choices[square]) == choices
+  prove longer[..longer.size - 1] == trail
+  unfold undone(choices.with_item_at(square, mask), longer)
+}
+
 // Squares have only shrunk since `earlier`, and each one that has was added to the trail.
 spec fn Board.follows<bytes>(self, earlier: Board<bytes>) -> Bool {
   @width == earlier.width
