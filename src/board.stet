@@ -1,5 +1,5 @@
 // A quilt in the making: the choices that each square has left, and how a change spreads.
-part proofs/board
+part proofs/board, proofs/inland
 
 import ./fitting { fits, is_narrowing, is_stable, is_stable_at, is_subset, neighbour }
 import ./grid { Grid, Side }
@@ -7,7 +7,7 @@ import ./layout { Area, Layout, margin }
 import ./packed { Packed, can_hold }
 import ./patch { Mask, Patch }
 import ./places { Part, Places }
-import ./unions { Around, Unions, may_lie }
+import ./unions { Around, Unions, is_around, may_lie }
 import ./window { Window }
 
 // A square's place in the board's list. Squares are in reading order, with gaps between the rows.
@@ -40,6 +40,18 @@ pub type Board<bytes> {
   claim can_hold<bytes>(@every_patch) and can_hold<bytes>(@inland.choices)
   claim every change in @trail { can_hold<bytes>(change.before) }
 
+// The board is between changes, each square has some of the sample's patches, and checking them one
+// by one would find nothing to cross off.
+pub spec fn Board.is_ready(self, sample: Grid) -> Bool {
+  @trail.is_empty()
+    and @is_for(sample)
+    and is_narrowing(@choices(), @full())
+    and is_stable(@choices(), @width + 1, sample)
+}
+
+// The choices before any were crossed off.
+pub spec fn Board.full(self) -> [Mask] { @layout().filled(@every_patch) }
+
 pub spec fn is_counted(counts: [u8], choices: [Mask]) -> Bool {
   counts.size == choices.size
     and every square in 0..choices.size { counts[square] == choices[square].count_ones() }
@@ -48,17 +60,30 @@ pub spec fn is_counted(counts: [u8], choices: [Mask]) -> Bool {
 // Returns a board on which each square has every patch of the sample that can fit there, or none if
 // that leaves a square with nothing.
 pub fn Board.open<bytes>(width: Size, height: Size, unions: Unions<bytes>) -> Board<bytes>? {
+  spec layout = Layout { width, height }
+  claim if result is some(board) { board.layout() == layout and board.is_ready(unions.sample) }
+
+  // Whatever crossing off could end with is on the board. So if there's no board, it can't end
+  // well.
+  claim every other: [Mask] {
+    if is_narrowing(other, layout.filled(unions.sample.patches_used()))
+        and is_stable(other, width + 1, unions.sample) {
+      result is some(board) and is_narrowing(other, board.choices())
+    }
+  }
+
   stride = width + 1
   size = stride * (height + 2) + 2 * margin
   every_patch = unions.sample.patches_used()
   proof can_hold_patches<bytes>(every_patch, unions)
+  prove has_bit(every_patch, unions.sample.patches[0])
   var board = Board {
     width,
     height,
     masks: List.filled(size, Packed.of<bytes>(0)),
     counts: List.filled(size, u8(0)),
     every_patch,
-    inland: Inland.of(every_patch, unions),
+    inland: Inland.of(every_patch, unions, proof_only(layout)),
     trail: [],
     window: Window.new<bytes>(),
     offsets: window_offsets(stride),
@@ -79,11 +104,27 @@ fn window_offsets(stride: Size) -> [Int; 128] {
 
 // Away from the edges every square is left with the same choices, so only a frame has to spread.
 fn Board.lay_out<bytes>(edit self, unions: Unions<bytes>) -> Bool {
+  proved require @trail.is_empty() and @is_for(unions.sample)
+  proved require every square in 0..@masks.size { @choices()[square] == 0 }
+  claim if result { @is_ready(unions.sample) }
+  claim every other: [Mask] {
+    if is_narrowing(other, @full()) and is_stable(other, @width + 1, unions.sample) {
+      result and is_narrowing(other, @choices())
+    }
+  }
+
   whole = Area { left: 0, top: 0, right: @width, bottom: @height }
   @refill(whole, @every_patch)
+  prove @choices() == @full()
   Inland { choices: inland, depth } = @inland
   thickness = depth + 1
   if min(@width, @height) <= 2 * thickness { return @spread_from(whole, unions) }
+  proof @layout().places(depth, depth)
+  proof unfold @inland.is_right(@every_patch, @layout(), unions.sample)
+  proof if inland == 0 {
+    no_room_inland(@every_patch, depth, @layout(), unions.sample)
+  }
+
   if inland == 0 { return false }
   if depth > 0 {
     @refill(
@@ -92,28 +133,58 @@ fn Board.lay_out<bytes>(edit self, unions: Unions<bytes>) -> Bool {
     )
   }
 
+  spec start = @choices()
+  proof only_frame_spreads(start, @inland, @every_patch, @layout(), unions.sample)
+
   frame = [
     Area { ..whole, bottom: thickness },
     Area { ..whole, right: thickness },
     Area { ..whole, left: @width - thickness },
     Area { ..whole, top: @height - thickness },
   ]
-  for strip in frame {
+  for done, strip in frame {
+    invariant @trail.is_empty() and is_narrowing(@choices(), start)
+    invariant every square in 0..@masks.size {
+      if is_stable_at(start, square, @width + 1, unions.sample)
+          or any earlier in 0..done { @layout().is_in(square, frame[earlier]) } {
+        is_stable_at(@choices(), square, @width + 1, unions.sample)
+      }
+    }
+
+    invariant every other: [Mask] {
+      if is_narrowing(other, start) and is_stable(other, @width + 1, unions.sample) {
+        is_narrowing(other, @choices())
+      }
+    }
+
     if not @spread_from(strip, unions) { return false }
   }
 
   true
 }
 
-fn Inland.of<bytes>(every_patch: Mask, unions: Unions<bytes>) -> Inland {
+fn Inland.of<bytes>(every_patch: Mask, unions: Unions<bytes>, layout: ProofOnly<Layout>) -> Inland {
+  proved require can_hold<bytes>(every_patch) and every_patch != 0
   claim result.choices <= every_patch
+  claim result.is_right(every_patch, layout, unions.sample)
 
   var inland = every_patch, depth: Size = 0
   loop {
-    invariant inland <= every_patch
+    invariant inland <= every_patch and is_subset(inland, every_patch)
+    invariant depth > 0 or inland == every_patch
+    invariant is_all_inland(inland, depth, every_patch, layout, unions.sample)
 
     Around { right, below, left, above } = unions.around(Packed.of<bytes>(inland))
     fewer = inland & right & below & left & above
+    proof one_deeper(
+      inland,
+      fewer,
+      Around { right, below, left, above },
+      depth,
+      every_patch,
+      layout,
+      unions.sample,
+    )
     if fewer == inland { return Inland { choices: inland, depth } }
     (inland, depth) = (fewer, depth + 1)
   }
@@ -315,9 +386,23 @@ pub simd fn Board.into_quilt(take self, originals: [Patch]) -> Grid {
 fn Board.into_masks<bytes>(take self) -> List<Packed<bytes>> { take @masks }
 
 fn Board.refill<bytes>(edit self, area: Area, choices: Mask) {
-  proved require can_hold<bytes>(choices)
+  proved require can_hold<bytes>(choices) and @layout().has_area(area)
+  claim every square in 0..@masks.size {
+    @choices()[square]
+      == if @layout().is_in(square, area) { choices } else { (old self).choices()[square] }
+  }
 
   for y in area.top..area.bottom {
+    invariant every square in 0..@masks.size {
+      @choices()[square]
+        == if @layout().is_in(square, area) and @layout().row(square) < y {
+          choices
+        } else {
+          (old self).choices()[square]
+        }
+    }
+
+    proof @layout().has_run(area.left, area.right, y)
     start = @square_at(0, y)
     @masks[start + area.left..start + area.right].fill(Packed.of<bytes>(choices))
     @counts[start + area.left..start + area.right].fill(u8(choices.count_ones()))
@@ -326,10 +411,59 @@ fn Board.refill<bytes>(edit self, area: Area, choices: Mask) {
 
 // Has every square of the area narrow its neighbours. Returns false at a dead end.
 fn Board.spread_from<bytes>(edit self, area: Area, unions: Unions<bytes>) -> Bool {
+  proved require @trail.is_empty() and @layout().has_area(area) and @layout().borders(@choices())
+  claim @trail.is_empty()
+  claim if result { is_narrowing(@choices(), (old self).choices()) }
+  claim if result {
+    every square in 0..@masks.size {
+      if is_stable_at((old self).choices(), square, @width + 1, unions.sample)
+          or @layout().is_in(square, area) {
+        is_stable_at(@choices(), square, @width + 1, unions.sample)
+      }
+    }
+  }
+
+  claim every other: [Mask] {
+    if is_narrowing(other, (old self).choices()) and is_stable(other, @width + 1, unions.sample) {
+      result and is_narrowing(other, @choices())
+    }
+  }
+
   for y in area.top..area.bottom {
+    invariant @trail.is_empty() and is_narrowing(@choices(), (old self).choices())
+    invariant every square in 0..@masks.size {
+      if is_stable_at((old self).choices(), square, @width + 1, unions.sample)
+          or (@layout().is_in(square, area) and @layout().row(square) < y) {
+        is_stable_at(@choices(), square, @width + 1, unions.sample)
+      }
+    }
+
+    invariant every other: [Mask] {
+      if is_narrowing(other, (old self).choices()) and is_stable(other, @width + 1, unions.sample) {
+        is_narrowing(other, @choices())
+      }
+    }
+
     for x in area.left..area.right {
+      invariant @trail.size == x - area.left and is_off_border(@trail, @choices())
+      invariant every at in 0..@trail.size {
+        @trail[at].square == @layout().square_at(area.left + at, y)
+      }
+
+      proof @layout().places(x, y)
       square = @square_at(x, y)
       @trail.push(Change { square, before: @choices_at(square) })
+    }
+
+    prove every square in 0..@masks.size {
+      if @layout().is_in(square, area) and @layout().row(square) == y {
+        is_queued(square, @trail, 0)
+      }
+    } by {
+      @layout().finds(square)
+      if @layout().is_in(square, area) and @layout().row(square) == y {
+        prove @trail[@layout().column(square) - area.left].square == square
+      }
     }
 
     if not @spread(0, unions) { return false }

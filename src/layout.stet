@@ -5,6 +5,7 @@
 // multiplying and dividing for them.
 import ./fitting { neighbour }
 import ./grid { Side }
+import ./patch { Mask }
 
 // The list has this many spare places at each end, where a window's row can overhang the border.
 pub const margin = 8
@@ -54,6 +55,29 @@ pub spec fn Layout.has_area(self, area: Area) -> Bool {
 
 pub spec fn Layout.is_in(self, square: Int, area: Area) -> Bool {
   area.left <= @column(square) < area.right and area.top <= @row(square) < area.bottom
+}
+
+// Whether there are `depth` or more squares between this one and each edge of the quilt.
+pub spec fn Layout.is_inland(self, square: Int, depth: Size) -> Bool {
+  depth <= @column(square) < @width - depth and depth <= @row(square) < @height - depth
+}
+
+// The board on which every square of the quilt has these choices.
+pub spec fn Layout.filled(self, choices: Mask) -> [Mask] {
+  opaque
+
+  claim result.size == @size()
+  claim every square in 0..@size() {
+    result[square] == if @has(square) { choices } else { 0 }
+  }
+
+  range_list(0, @size()).map(square => if @has(square) { choices } else { Mask(0) })
+}
+
+// Each square of the quilt has a choice, and the border has none.
+pub spec fn Layout.borders(self, choices: [Mask]) -> Bool {
+  choices.size == @size()
+    and every square in 0..choices.size { (choices[square] != 0) == @has(square) }
 }
 
 // A square is at its own column and row.
