@@ -61,6 +61,7 @@ pub spec fn is_counted(counts: [u8], choices: [Mask]) -> Bool {
 // that leaves a square with nothing.
 pub fn Board.open<bytes>(width: Size, height: Size, unions: Unions<bytes>) -> Board<bytes>? {
   spec layout = Layout { width, height }
+  claim layout.size() <= 1 << 48
   claim if result is some(board) { board.layout() == layout and board.is_ready(unions.sample) }
 
   // Whatever crossing off could end with is on the board. So if there's no board, it can't end

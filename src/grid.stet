@@ -47,6 +47,12 @@ pub spec fn Grid.has_patch(self, kind: Int) -> Bool {
   any each_patch in @patches { each_patch == kind }
 }
 
+// It has only the sample's patches and seams.
+pub spec fn Grid.is_in_style_of(self, sample: Grid) -> Bool {
+  (every each_patch in @patches { sample.has_patch(each_patch) })
+    and every side: Side { @seams_are_in(sample, side) }
+}
+
 pub simd fn Grid.patches_used(self) -> Mask {
   claim every bit in 0..64 { has_bit(result, bit) == @has_patch(bit) }
 

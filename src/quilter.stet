@@ -1,9 +1,13 @@
 // Grows a quilt from a sample, by settling one square at a time.
+part proofs/quilter
+
 import random
 import ./board { Board, Square }
+import ./fitting { fits, is_narrowing, is_stable, is_stable_at, is_subset, neighbour }
 import ./grid { Grid, Side }
+import ./layout { Layout }
 import ./palette { Palette }
-import ./patch
+import ./patch { Mask }
 import ./ranking { Ranking }
 import ./retries { Retries }
 import ./seams
@@ -36,6 +40,15 @@ pub fn can_be_held(width: Length, height: Length) -> Bool {
   (i128(width) + 1) * (i128(height) + 2) <= 1 << 48
 }
 
+// No quilt of the plan's size has only the sample's patches and seams.
+pub spec fn is_impossible(plan: Plan, sample: Grid) -> Bool {
+  every quilt: Grid {
+    if quilt.width == plan.width and quilt.height == plan.height {
+      not quilt.is_in_style_of(sample)
+    }
+  }
+}
+
 // It uses no ports, so the quilt depends on nothing but the sample and the plan.
 pub fn grow(sample: Grid, plan: Plan) -> Grid uses nothing {
   claim if succeeds { result.width == plan.width and result.height == plan.height }
@@ -43,7 +56,10 @@ pub fn grow(sample: Grid, plan: Plan) -> Grid uses nothing {
     every side: Side { result.seams_are_in(sample, side) }
   }
 
+  claim if fails :impossible { is_impossible(plan, sample) }
+
   palette = Palette.of(sample)
+  proof no_board_no_quilt(plan, palette, sample)
   quilt = match palette.mask_bytes() {
     1 | 2 => search<2>(palette, plan)
     3 => search<3>(palette, plan)
@@ -60,6 +76,7 @@ pub fn grow(sample: Grid, plan: Plan) -> Grid uses nothing {
 // use.
 simd fn search<bytes>(palette: Palette, plan: Plan) -> Grid {
   claim if succeeds { result.width == plan.width and result.height == plan.height }
+  claim if fails :impossible { has_no_board(plan, palette.sample) }
 
   var quilter = Quilter.start<bytes>(palette.sample, plan)
   while quilter.next_square() is some(square) { quilter.settle(square) }
@@ -79,6 +96,8 @@ fn Quilter.start<bytes>(sample: Grid, plan: Plan) -> Quilter<bytes> {
   claim if succeeds {
     result.board.width == plan.width and result.board.height == plan.height
   }
+
+  claim if fails { has_no_board(plan, sample) }
 
   unions = Unions.new<bytes>(sample)
   board = Board.open(plan.width, plan.height, unions) else fail Failure.impossible
@@ -105,6 +124,7 @@ inline fn Quilter.next_square(edit self) -> Square? {
 // the search ends.
 inline fn Quilter.settle(edit self, square: Square) {
   claim @board.layout() == (old self).board.layout()
+  claim never fails :impossible
 
   picked = patch.only(@weights.pick(@board.choices_at(square), edit @rng))
   if @board.restrict(square, picked, @unions) {

@@ -1,0 +1,147 @@
+// How boards and quilts stand for each other.
+part of quilter
+
+spec fn Plan.layout(self) -> Layout { Layout { width: @width, height: @height } }
+
+// Crossing off from a full board always leaves some square with nothing.
+spec fn has_no_board(plan: Plan, sample: Grid) -> Bool {
+  opaque
+  plan.layout().size() <= 1 << 48 and every other: [Mask] {
+    not (is_narrowing(other, plan.layout().filled(sample.patches_used()))
+      and is_stable(other, plan.width + 1, sample))
+  }
+}
+
+// A quilt would be a stable board, with one choice for each square.
+proof fn no_board_no_quilt(plan: Plan, palette: Palette, sample: Grid) {
+  require palette.renumbers(sample), palette.has_seams_of(sample)
+  claim if has_no_board(plan, palette.sample) { is_impossible(plan, sample) }
+
+  if has_no_board(plan, palette.sample) {
+    unfold has_no_board(plan, palette.sample)
+    prove every quilt: Grid {
+      if quilt.width == plan.width and quilt.height == plan.height {
+        not quilt.is_in_style_of(sample)
+      }
+    } by {
+      if quilt.width == plan.width
+          and quilt.height == plan.height
+          and quilt.is_in_style_of(sample) {
+        quilt_is_stable(quilt, plan.layout(), palette, sample)
+      }
+    }
+  }
+}
+
+// The new number of the patch that the quilt has at a square.
+spec fn number_at(quilt: Grid, layout: Layout, palette: Palette, square: Int) -> Int {
+  opaque
+  if not layout.has(square) { return 0 }
+  kind = quilt.get(layout.column(square), layout.row(square)) else return 0
+  palette.originals.find_where(original => original == kind) else 0
+}
+
+spec fn just(number: Int) -> Mask {
+  opaque
+
+  claim every bit in 0..64 { has_bit(result, bit) == (bit == number) }
+  claim (result != 0) == (0 <= number < 64)
+
+  if 0 <= number < 64 { u64(1) << number } else { 0 }
+}
+
+spec fn as_board(quilt: Grid, layout: Layout, palette: Palette) -> [Mask] {
+  opaque
+
+  claim result.size == layout.size()
+  claim every square in 0..result.size {
+    result[square]
+      == if layout.has(square) { just(number_at(quilt, layout, palette, square)) } else { 0 }
+  }
+
+  range_list(0, layout.size()).map(square => {
+    if layout.has(square) { just(number_at(quilt, layout, palette, square)) } else { Mask(0) }
+  })
+}
+
+proof fn has_a_number(quilt: Grid, layout: Layout, palette: Palette, sample: Grid, square: Int) {
+  require palette.renumbers(sample), quilt.is_in_style_of(sample)
+  require layout.width == quilt.width, layout.height == quilt.height, layout.has(square)
+
+  spec number = number_at(quilt, layout, palette, square)
+  claim 0 <= number < palette.originals.size and number < 64 and palette.sample.has_patch(number)
+  claim quilt.get(layout.column(square), layout.row(square)) == palette.originals[number]
+
+  unfold number_at(quilt, layout, palette, square)
+  if quilt.get(layout.column(square), layout.row(square)) is some(kind) {
+    prove sample.has_patch(kind)
+    if sample.patches.find_where(each_patch => each_patch == kind) is some(at) {
+      prove palette.originals[palette.sample.patches[at]] == kind
+      prove number == palette.sample.patches[at]
+    }
+  }
+}
+
+proof fn quilt_is_stable(quilt: Grid, layout: Layout, palette: Palette, sample: Grid) {
+  require palette.renumbers(sample), palette.has_seams_of(sample), quilt.is_in_style_of(sample)
+  require layout.width == quilt.width, layout.height == quilt.height
+
+  spec choices = as_board(quilt, layout, palette)
+  claim is_narrowing(choices, layout.filled(palette.sample.patches_used()))
+  claim is_stable(choices, layout.stride(), palette.sample)
+
+  prove every square in 0..choices.size {
+    is_subset(choices[square], layout.filled(palette.sample.patches_used())[square])
+      and (choices[square] != 0) == layout.has(square)
+  } by {
+    if layout.has(square) { has_a_number(quilt, layout, palette, sample, square) }
+  }
+
+  prove has_bit(palette.sample.patches_used(), palette.sample.patches[0])
+  prove every square in 0..choices.size {
+    is_stable_at(choices, square, layout.stride(), palette.sample)
+  } by {
+    if layout.has(square) {
+      prove every side: Side {
+        next = neighbour(square, side, layout.stride())
+        if 0 <= next < choices.size { fits(choices[square], side, choices[next], palette.sample) }
+      } by {
+        seam_fits(quilt, layout, palette, sample, square, side)
+      }
+    }
+  }
+}
+
+proof fn seam_fits(
+  quilt: Grid,
+  layout: Layout,
+  palette: Palette,
+  sample: Grid,
+  square: Int,
+  side: Side,
+) {
+  require palette.renumbers(sample), palette.has_seams_of(sample), quilt.is_in_style_of(sample)
+  require layout.width == quilt.width, layout.height == quilt.height, layout.has(square)
+
+  spec choices = as_board(quilt, layout, palette)
+  spec next = neighbour(square, side, layout.stride())
+  claim 0 <= square < choices.size
+    and 0 <= next < choices.size
+    and fits(choices[square], side, choices[next], palette.sample)
+
+  layout.steps(square, side)
+  if layout.has(next) {
+    has_a_number(quilt, layout, palette, sample, square)
+    has_a_number(quilt, layout, palette, sample, next)
+    (a, b) = (number_at(quilt, layout, palette, square), number_at(quilt, layout, palette, next))
+    prove quilt.is_seam(
+      layout.column(square),
+      layout.row(square),
+      palette.originals[a],
+      side,
+      palette.originals[b],
+    )
+    prove quilt.has_seam(palette.originals[a], side, palette.originals[b])
+    prove palette.sample.has_seam(a, side, b)
+  }
+}
