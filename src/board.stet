@@ -294,7 +294,16 @@ inline fn Board.copy_to_window(edit self, center: Square) {
 }
 
 inline fn Board.copy_from_window(edit self, center: Square, changed: Places) {
-  changed.each(place => @set(center + @offsets[place], @window.masks[place].mask()))
+  var rest = changed
+  while rest.pop() is some(place) { @set(center + @offsets[place], @window.masks[place].mask()) }
+}
+
+// Does the same, and adds the changes to the trail.
+inline fn Board.record_from_window(edit self, center: Square, changed: Places) {
+  var rest = changed
+  while rest.pop() is some(place) {
+    @record(center + @offsets[place], @window.masks[place].mask())
+  }
 }
 
 // Carries on with a change that has reached the window's rim.
@@ -305,9 +314,9 @@ simd fn Board.spread_past_window<bytes>(
   on_rim: Places,
   unions: Unions<bytes>,
 ) -> Bool {
-  inside.each(place => @record(center + @offsets[place], @window.masks[place].mask()))
+  @record_from_window(center, inside)
   done = @trail.size
-  on_rim.each(place => @record(center + @offsets[place], @window.masks[place].mask()))
+  @record_from_window(center, on_rim)
   @spread(done, unions)
 }
 
@@ -346,7 +355,7 @@ pub inline fn Board.unpick<bytes>(edit self, center: Square, radius: Size, union
   }
 
   @copy_to_window(center)
-  refilled.each(place => @window.masks[place].set(choices))
+  @window.refill(refilled, choices)
   if @window.spread(from, unions) is :dead_end { panic("unpicking led to a dead end") }
   @copy_from_window(center, refilled)
 }

@@ -9,11 +9,24 @@ pub const side = 2 * reach + 1
 // Bit b of `even` is place 2b, and that of `odd` is the place after it.
 pub data Places { even: u64, odd: u64 }
 
+// Whether a word has this place, if its bits stand for every second place from `first` on.
+pub spec fn has_place(word: u64, first: Int, place: Int) -> Bool {
+  place >= first and (place - first) % 2 == 0 and has_bit(word, (place - first) / 2)
+}
+
+pub spec fn Places.has(self, place: Int) -> Bool {
+  has_place(@even, 0, place) or has_place(@odd, 1, place)
+}
+
 // A column or a row of the window, or the end of them.
 pub type Line = Int where 0 <= it <= side
 
 // The places in columns `left..right` of rows `top..bottom`.
 pub data Part { left: Line, top: Line, right: Line, bottom: Line }
+
+pub spec fn Part.has(self, place: Int) -> Bool {
+  place >= 0 and @left <= place % side < @right and @top <= place / side < @bottom
+}
 
 const left_of = before_each_line(:column)
 const above = before_each_line(:row)
@@ -48,36 +61,72 @@ fn select(is_chosen: fn(Int) -> Bool) -> Places {
 pub fn Places.all() -> Places { select(_ => true) }
 
 pub inline fn Places.of(part: Part) -> Places {
+  claim every place in 0..128 { result.has(place) == part.has(place) }
+
+  prove every place in 0..128 {
+    left_of[part.left].has(place) == (place % side < part.left)
+  } by bits
+
+  prove every place in 0..128 {
+    left_of[part.right].has(place) == (place % side < part.right)
+  } by bits
+
+  prove every place in 0..128 { above[part.top].has(place) == (place / side < part.top) } by bits
+  prove every place in 0..128 {
+    above[part.bottom].has(place) == (place / side < part.bottom)
+  } by bits
+
   columns = left_of[part.right].without(left_of[part.left])
   columns.within(above[part.bottom]).without(above[part.top])
 }
 
 pub inline fn Places.within(self, other: Places) -> Places {
+  claim every place in 0..128 { result.has(place) == (@has(place) and other.has(place)) } by bits
+
   Places { even: @even & other.even, odd: @odd & other.odd }
 }
 
 pub inline fn Places.without(self, other: Places) -> Places {
+  claim every place in 0..128 {
+    result.has(place) == (@has(place) and not other.has(place))
+  } by bits
+
   Places { even: @even & ~other.even, odd: @odd & ~other.odd }
 }
 
-pub inline fn Places.is_empty(self) -> Bool { @even | @odd == 0 }
+pub inline fn Places.is_empty(self) -> Bool {
+  claim result == every place in 0..128 { not @has(place) } by bits
 
-pub inline fn Places.each(self, visit: fn(Int)) {
-  each_bit(@even, bit => visit(2 * bit))
-  each_bit(@odd, bit => visit(2 * bit + 1))
+  @even | @odd == 0
 }
 
-inline fn each_bit(bits: u64, visit: fn(Int)) {
-  var rest = bits
-  while rest != 0 {
-    visit(rest.trailing_zeros())
-    rest &= rest - 1
-  }
+// Takes out one of the places, the even ones first.
+pub inline fn Places.pop(edit self) -> Int? {
+  claim if result is some(popped) { 0 <= popped < 128 and (old self).has(popped) }
+  claim every place in 0..128 { @has(place) == ((old self).has(place) and result != place) }
+  claim if result is none { @is_empty() }
+
+  if @even != 0 { return 2 * pop_bit(edit @even) }
+  if @odd != 0 { return 2 * pop_bit(edit @odd) + 1 }
+  none
+}
+
+// Clears the lowest bit that's set, and returns which it was.
+pub inline fn pop_bit(edit word: u64) -> Int {
+  require word != 0
+  claim 0 <= result < 64 and has_bit(old word, result) and word < old word
+  claim every bit in 0..64 {
+    has_bit(word, bit) == (has_bit(old word, bit) and bit != result)
+  } by bits
+
+  bit = word.trailing_zeros()
+  word &= word - 1
+  bit
 }
 
 test "a part has just the places in its rows and columns" (part: Part) {
-  var listed = List<Int>()
-  Places.of(part).each(place => listed.push(place))
+  var listed = List<Int>(), rest = Places.of(part)
+  while rest.pop() is some(place) { listed.push(place) }
   expect listed.sorted() == List.filled_by(side * side, place => place).filter(place => {
     part.left <= place % side < part.right and part.top <= place / side < part.bottom
   })

@@ -26,6 +26,36 @@ pub fn Window.new<bytes>() -> Window<bytes> { Window { masks: [Packed.of<bytes>(
 const rim =
   Places.all().without(Places.of(Part { left: 1, top: 1, right: side - 1, bottom: side - 1 }))
 
+pub spec fn Window.choices(self) -> [Mask] { packed.unpacked(@masks) }
+
+pub inline fn Window.refill<bytes>(edit self, hole: Places, choices: Mask) {
+  claim if packed.can_hold<bytes>(choices) {
+    every place in 0..160 {
+      @choices()[place] == if hole.has(place) { choices } else { (old self).choices()[place] }
+    }
+  }
+
+  var rest = hole
+  while rest.pop() is some(popped) {
+    invariant every place in 0..128 {
+      if rest.has(place) { hole.has(place) }
+    }
+
+    invariant if packed.can_hold<bytes>(choices) {
+      every place in 0..160 {
+        @choices()[place]
+          == if hole.has(place) and not rest.has(place) {
+            choices
+          } else {
+            (old self).choices()[place]
+          }
+      }
+    }
+
+    @masks[popped].set(choices)
+  }
+}
+
 // Gives the center fewer choices, and spreads that as far as the rim.
 pub inline fn Window.narrow<bytes>(edit self, fewer: Mask, unions: Unions<bytes>) -> Outcome {
   @masks[center].set(fewer)
