@@ -1,5 +1,5 @@
 // A quilt in the making: the choices that each square has left, and how a change spreads.
-part proofs/board, proofs/inland
+part proofs/board, proofs/inland, proofs/view
 
 import ./fitting { fits, is_narrowing, is_stable, is_stable_at, is_subset, neighbour }
 import ./grid { Grid, Side }
@@ -245,7 +245,8 @@ pub inline fn Board.restrict<bytes>(
   }
 
   @copy_to_window(square)
-  :narrowed(inside, on_rim) = @window.narrow(fewer, unions) else return false
+  :narrowed(inside, on_rim) =
+    @window.narrow(fewer, unions, proof_only(@view(square).live())) else return false
   if not on_rim.is_empty() { return @spread_past_window(square, inside, on_rim, unions) }
   @copy_from_window(square, inside)
   true
@@ -356,7 +357,10 @@ pub inline fn Board.unpick<bytes>(edit self, center: Square, radius: Size, union
 
   @copy_to_window(center)
   @window.refill(refilled, choices)
-  if @window.spread(from, unions) is :dead_end { panic("unpicking led to a dead end") }
+  if @window.spread(from, unions, proof_only(@view(center).live())) is :dead_end {
+    panic("unpicking led to a dead end")
+  }
+
   @copy_from_window(center, refilled)
 }
 

@@ -90,7 +90,9 @@ test "a change that spreads past the window is exact, and is undone at a dead en
     before = board.masks()
     picked = patch.only(rng.choice(plain.listed(before[y * 15 + x])) else panic("it has choices"))
     board.copy_to_window(square)
-    is_far = board.window.narrow(picked, unions) is :narrowed(_, on_rim) and not on_rim.is_empty()
+    is_far = board.window.narrow(picked, unions, proof_only(board.view(square).live()))
+        is :narrowed(_, on_rim)
+      and not on_rim.is_empty()
 
     expected = rules.restrict(before, y * 15 + x, picked)
     expect board.restrict(square, picked, unions) == (expected is not none)

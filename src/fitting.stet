@@ -4,7 +4,7 @@
 // choices is part of the border.
 import ./grid { Grid, Side }
 import ./patch { Mask }
-import ./unions { may_lie }
+import ./unions { is_beside, may_lie }
 
 pub spec fn is_subset(some_patches: Mask, more_patches: Mask) -> Bool {
   every bit in 0..64 {
@@ -47,5 +47,46 @@ pub spec fn is_stable(choices: [Mask], stride: Int, sample: Grid) -> Bool {
 pub spec fn is_narrowing(fewer: [Mask], choices: [Mask]) -> Bool {
   fewer.size == choices.size and every square in 0..choices.size {
     is_subset(fewer[square], choices[square]) and (fewer[square] == 0) == (choices[square] == 0)
+  }
+}
+
+// Crossing off what's not in a lookup leaves choices that fit, and takes none that could ever fit.
+pub proof fn keeps_what_fits(here: Mask, side: Side, allowed: Mask, there: Mask, sample: Grid) {
+  require is_beside(allowed, side, here, sample)
+  claim is_subset(there & allowed, there) and fits(here, side, there & allowed, sample)
+  claim every fewer_here: Mask {
+    every fewer_there: Mask {
+      if is_subset(fewer_here, here)
+          and is_subset(fewer_there, there)
+          and fits(fewer_here, side, fewer_there, sample) {
+        is_subset(fewer_there, there & allowed)
+      }
+    }
+  }
+}
+
+pub proof fn narrows_twice(fewest: [Mask], fewer: [Mask], choices: [Mask]) {
+  require is_narrowing(fewest, fewer), is_narrowing(fewer, choices)
+  claim is_narrowing(fewest, choices)
+  claim every square in 0..choices.size {
+    (fewest[square] == choices[square])
+      == (fewest[square] == fewer[square] and fewer[square] == choices[square])
+  } by {
+    subset_is_smaller(fewest[square], fewer[square])
+    subset_is_smaller(fewer[square], choices[square])
+  }
+}
+
+pub proof fn subset_is_smaller(some_patches: Mask, more_patches: Mask) {
+  claim if is_subset(some_patches, more_patches) { some_patches <= more_patches } by bits
+}
+
+// Only a square's own loss can give it a reason to cross off its neighbours' choices.
+pub proof fn stays_stable(fewer: [Mask], choices: [Mask], stride: Int, sample: Grid) {
+  require is_narrowing(fewer, choices)
+  claim every square in 0..choices.size {
+    if fewer[square] == choices[square] and is_stable_at(choices, square, stride, sample) {
+      is_stable_at(fewer, square, stride, sample)
+    }
   }
 }

@@ -3,12 +3,16 @@
 // On an unforgiving sample most picks lead to a dead end a few squares away. In a copy there's then
 // nothing to undo, and the squares that have to be looked at fit in two words, in place of a queue.
 // A change spreads in waves, from the even places to the odd ones and back.
+part proofs/window
+
+import ./fitting { fits, is_narrowing, is_stable_at, is_subset, neighbour }
+import ./grid { Grid, Side }
 import ./packed { Packed }
 import ./patch { Mask }
-import ./places { Part, Places, reach, side }
-import ./unions { Around, Unions }
+import ./places { Part, Places, has_place, pop_bit, reach, side }
+import ./unions { Around, Unions, is_around }
 
-const center = reach * side + reach
+pub const center = reach * side + reach
 
 // Rows are copied in whole vectors, so each takes one square too many.
 pub const row_room = side + 1
@@ -27,6 +31,74 @@ const rim =
   Places.all().without(Places.of(Part { left: 1, top: 1, right: side - 1, bottom: side - 1 }))
 
 pub spec fn Window.choices(self) -> [Mask] { packed.unpacked(@masks) }
+
+// Whether the place is inside the rim, so that all its neighbours are in the window.
+pub spec fn is_inner(place: Int) -> Bool {
+  side <= place < side * (side - 1) and 1 <= place % side < side - 1
+}
+
+// In claims, a place is `live` if it holds a square of the quilt, and not its border or whatever is
+// beyond that. The live places have choices, and a change can't get from them to any other place.
+pub spec fn is_fenced(choices: [Mask], live: [Bool]) -> Bool {
+  choices.size == 160 and live.size == 160 and every place in 0..160 {
+    if live[place] {
+      place < side * side
+        and choices[place] != 0
+        and (not is_inner(place) or every to: Side {
+          live[neighbour(place, to, side)] or choices[neighbour(place, to, side)] == 0
+        })
+    }
+  }
+}
+
+pub spec fn are_live(some_places: Places, live: [Bool]) -> Bool {
+  live.size == 160 and every place in 0..128 {
+    if some_places.has(place) { live[place] }
+  }
+}
+
+// No live place inside the rim gives a reason to cross anything off.
+pub spec fn is_stable_inside(choices: [Mask], live: [Bool], sample: Grid) -> Bool {
+  every place in 0..live.size {
+    if live[place] and is_inner(place) { is_stable_at(choices, place, side, sample) }
+  }
+}
+
+// Spreading from these places took the window from `before` to `after` exactly, as far as the rim.
+pub spec fn has_spread(
+  outcome: Outcome,
+  before: [Mask],
+  after: [Mask],
+  from: Places,
+  live: [Bool],
+  sample: Grid,
+) -> Bool {
+  opaque
+  match outcome {
+    :dead_end => every other: [Mask] {
+      not (is_narrowing(other, before) and is_stable_inside(other, live, sample))
+    }
+    :narrowed(inside, on_rim) => is_narrowing(after, before)
+      and are_live(inside, live)
+      and are_live(on_rim, live)
+      and (every place in 0..before.size {
+        if from.has(place) or after[place] != before[place] {
+          inside.has(place) or on_rim.has(place)
+        }
+      })
+      and (every place in 0..128 {
+        if inside.has(place) { is_stable_at(after, place, side, sample) }
+      })
+      and (every place in 0..128 {
+        not (if is_inner(place) { on_rim } else { inside }).has(place)
+      })
+      and (every other: [Mask] {
+        if is_narrowing(other, before) and is_stable_inside(other, live, sample) {
+          is_narrowing(other, after)
+        }
+      })
+  }
+}
 
 pub inline fn Window.refill<bytes>(edit self, hole: Places, choices: Mask) {
   claim if packed.can_hold<bytes>(choices) {
@@ -57,59 +129,142 @@ pub inline fn Window.refill<bytes>(edit self, hole: Places, choices: Mask) {
 }
 
 // Gives the center fewer choices, and spreads that as far as the rim.
-pub inline fn Window.narrow<bytes>(edit self, fewer: Mask, unions: Unions<bytes>) -> Outcome {
+pub inline fn Window.narrow<bytes>(
+  edit self,
+  fewer: Mask,
+  unions: Unions<bytes>,
+  live: ProofOnly<List<Bool>>,
+) -> Outcome {
+  proved require is_fenced(@choices(), live) and live[center]
+  proved require fewer != 0 and packed.can_hold<bytes>(fewer)
+  claim has_spread(
+    result,
+    (old self).choices().with_item_at(center, fewer),
+    @choices(),
+    only_center(),
+    live,
+    unions.sample,
+  )
+
   @masks[center].set(fewer)
-  @spread(Places { even: u64(1) << (center / 2), odd: 0 }, unions)
+  prove @choices() == (old self).choices().with_item_at(center, fewer)
+  @spread(only_center(), unions, live)
+}
+
+pub inline fn only_center() -> Places {
+  claim every place in 0..160 { result.has(place) == (place == center) } by bits
+
+  Places { even: u64(1) << (center / 2), odd: 0 }
 }
 
 // Has these places narrow their neighbours, and so on, as far as the rim.
-pub inline fn Window.spread<bytes>(edit self, from: Places, unions: Unions<bytes>) -> Outcome {
-  var even = from.even, odd = from.odd
-  var next_even = from.even, next_odd = from.odd
-  loop {
-    next_odd |= @wave<0>(next_even & ~rim.even, unions) else return :dead_end
-    odd |= next_odd
-    if next_odd & ~rim.odd == 0 { break }
+pub inline fn Window.spread<bytes>(
+  edit self,
+  from: Places,
+  unions: Unions<bytes>,
+  live: ProofOnly<List<Bool>>,
+) -> Outcome {
+  proved require is_fenced(@choices(), live) and are_live(from, live)
+  claim has_spread(result, (old self).choices(), @choices(), from, live, unions.sample)
 
-    next_even = @wave<1>(next_odd & ~rim.odd, unions) else return :dead_end
-    even |= next_even
-    next_odd = 0
-    if next_even & ~rim.even == 0 { break }
+  spec start = @choices()
+  var changed = from, next = from
+  proof starts_spreading(start, from, live, unions.sample)
+  loop {
+    invariant is_spreading(@choices(), changed, next, start, from, live, unions.sample)
+
+    spec before = @choices()
+    odd = @wave<0>(next.even & ~rim.even, unions, live)
+    proof after_wave(0, odd, before, @choices(), changed, next, start, from, live, unions.sample)
+    next = Places { even: 0, odd: next.odd | (odd else return :dead_end) }
+    changed.odd |= next.odd
+    if next.odd & ~rim.odd == 0 { break }
+
+    spec between = @choices()
+    even = @wave<1>(next.odd & ~rim.odd, unions, live)
+    proof after_wave(1, even, between, @choices(), changed, next, start, from, live, unions.sample)
+    next = Places { even: even else return :dead_end, odd: 0 }
+    changed.even |= next.even
+    if next.even & ~rim.even == 0 { break }
   }
 
-  changed = Places { even, odd }
-  :narrowed(changed.without(rim), changed.within(rim))
+  (inside, on_rim) = (changed.without(rim), changed.within(rim))
+  proof ends_spreading(@choices(), changed, next, start, from, live, unions.sample)
+  :narrowed(inside, on_rim)
 }
 
 // Has each of these places narrow its neighbours. Returns those that shrank, or none at a dead end.
-inline fn Window.wave<bytes, parity>(edit self, places: u64, unions: Unions<bytes>) -> u64? {
+inline fn Window.wave<bytes, parity>(
+  edit self,
+  places: u64,
+  unions: Unions<bytes>,
+  live: ProofOnly<List<Bool>>,
+) -> u64? {
   require places < 1 << 55
-  proved require places < 1 << 55
+  proved require places < 1 << 55 and is_fenced(@choices(), live) and can_go(places, parity, live)
+  claim is_wave(parity, places, result, (old self).choices(), @choices(), live, unions.sample)
 
   // Bits are counted from the first place inside the rim, so that no neighbour's is negative.
   first = side + 1 + parity
   var rest = places >> (first / 2), shrunk = u64(0)
+  spec start = @choices()
+  proof starts_wave(parity, places, start, live, unions.sample)
   while rest != 0 {
     invariant rest < 1 << 49 and shrunk < 1 << 62
+    invariant is_midway(parity, places, rest, shrunk, start, @choices(), live, unions.sample)
 
-    bit = rest.trailing_zeros()
-    rest &= rest - 1
-    place = first + 2 * bit
-    Around { right, below, left, above } = unions.around(@masks[place])
-    var sides = try @shrink(place + side, below)
-    sides = sides * 32 + try @shrink(place + 1, right)
-    sides = sides * 2 + try @shrink(place - 1, left)
-    sides = sides * 32 + try @shrink(place - side, above)
-    shrunk |= sides << bit
+    spec before = @choices()
+    spec waiting = rest
+    bit = pop_bit(edit rest)
+    sides = @narrow_neighbours(first + 2 * bit, unions)
+    proof after_place(
+      parity,
+      places,
+      waiting,
+      rest,
+      bit,
+      sides,
+      shrunk,
+      start,
+      before,
+      @choices(),
+      live,
+      unions.sample,
+    )
+    shrunk |= (try sides) << bit
   }
 
+  proof ends_wave(parity, places, shrunk, start, @choices(), live, unions.sample)
   shrunk << parity
+}
+
+// Returns a bit for each neighbour that shrank, counted from the one above, or none at a dead end.
+inline fn Window.narrow_neighbours<bytes>(edit self, place: Int, unions: Unions<bytes>) -> u64? {
+  proved require side < place < side * side
+  claim if result is some(sides) { sides < 1 << 12 }
+  claim is_step(place, result, (old self).choices(), @choices(), unions.sample)
+
+  Around { right, below, left, above } = unions.around(@masks[place])
+  proof step_by_lookup(place, @choices(), Around { right, below, left, above }, unions.sample)
+  var sides = try @shrink(place + side, below)
+  sides = sides * 32 + try @shrink(place + 1, right)
+  sides = sides * 2 + try @shrink(place - 1, left)
+  sides = sides * 32 + try @shrink(place - side, above)
+  prove @choices() == narrowed(place, (old self).choices(), Around { right, below, left, above })
+  sides
 }
 
 // Returns 1 if the place lost choices and 0 if not, which is too hard to predict to branch on. It
 // returns none if it lost its last. The board's border has none to lose.
 inline fn Window.shrink(edit self, place: Int, allowed: Mask) -> u64? {
+  proved require 0 <= place < 160
+  spec had = (old self).choices()[place]
+  claim (result is none) == is_emptied(had, allowed)
   claim if result is some(bit) { bit <= 1 }
+  claim if result is some(bit) {
+    bit == loses(had, allowed)
+      and @choices() == (old self).choices().with_item_at(place, had & allowed)
+  }
 
   before = @masks[place].mask()
   after = before & allowed
