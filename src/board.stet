@@ -8,7 +8,7 @@ import ./packed { Packed, can_hold }
 import ./patch { Mask, Patch }
 import ./places { Part, Places }
 import ./unions { Around, Unions, is_around, may_lie }
-import ./window { Window }
+import ./window { Window, are_live, has_spread, is_fenced, is_inner, is_stable_inside }
 
 // A square's place in the board's list. Squares are in reading order, with gaps between the rows.
 pub type Square = Size
@@ -35,6 +35,7 @@ pub type Board<bytes> {
   offsets: [Int; 128],  // from the center of a window to each of its places
 }
   claim @masks.size == Layout { width: @width, height: @height }.size()
+  claim are_offsets(@offsets, @width + 1)
   claim is_counted(@counts, packed.unpacked(@masks))
   // No mask that's put on the board is cut short.
   claim can_hold<bytes>(@every_patch) and can_hold<bytes>(@inland.choices)
@@ -94,8 +95,13 @@ pub fn Board.open<bytes>(width: Size, height: Size, unions: Unions<bytes>) -> Bo
 }
 
 fn window_offsets(stride: Size) -> [Int; 128] {
+  claim are_offsets(result, stride)
+
   var offsets = [0; 128]
   for place in 0..offsets.size {
+    invariant every earlier in 0..place { offsets[earlier] == offset(earlier, stride) }
+
+    proof unfold offset(place, stride)
     (x, y) = (place % places.side, place / places.side)
     offsets[place] = (y - places.reach) * stride + x - places.reach
   }
@@ -282,8 +288,14 @@ pub inline fn Board.prefetch_around(self, center: Square) {
 
 // No change gets across the border, so it doesn't matter what the window holds beyond it.
 inline fn Board.copy_to_window(edit self, center: Square) {
+  proved require @layout().has(center)
+  claim @view(center).shows(@window.choices(), @choices())
+
   stride = @width + 1
   for row in 0..places.side {
+    invariant @view(center).shows_up_to(row * places.side, @window.choices(), @choices())
+
+    proof @view(center).has_row(row)
     start = center + (row - places.reach) * stride - places.reach
     if 0 <= start <= @masks.size - window.row_room {
       place = row * places.side
@@ -295,14 +307,47 @@ inline fn Board.copy_to_window(edit self, center: Square) {
 }
 
 inline fn Board.copy_from_window(edit self, center: Square, changed: Places) {
+  spec view = (old self).view(center)
+  proved require @layout().has(center) and are_live(changed, view.live())
+  claim @choices() == view.pasted((old self).choices(), @window.choices(), changed)
+
   var rest = changed
-  while rest.pop() is some(place) { @set(center + @offsets[place], @window.masks[place].mask()) }
+  while rest.pop() is some(place) {
+    invariant view.is_pasting(@choices(), rest, (old self).choices(), @window.choices(), changed)
+
+    proof view.pastes(place, @offsets)
+    @set(center + @offsets[place], @window.masks[place].mask())
+  }
 }
 
 // Does the same, and adds the changes to the trail.
 inline fn Board.record_from_window(edit self, center: Square, changed: Places) {
+  spec view = (old self).view(center)
+  proved require @layout().has(center)
+    and are_live(changed, view.live())
+    and is_in_quilt(@trail, @layout())
+  claim @choices() == view.pasted((old self).choices(), @window.choices(), changed)
+  claim @undone() == (old self).undone() and is_in_quilt(@trail, @layout())
+  claim every square in 0..@masks.size {
+    if view.is_at(square, changed) { is_queued(square, @trail, old @trail.size) }
+  }
+
   var rest = changed
   while rest.pop() is some(place) {
+    invariant view.is_pasting(@choices(), rest, (old self).choices(), @window.choices(), changed)
+    invariant @undone() == (old self).undone() and is_in_quilt(@trail, @layout())
+    invariant @trail.size >= old @trail.size and every square in 0..@masks.size {
+      if view.is_at(square, changed) and not view.is_at(square, rest) {
+        is_queued(square, @trail, old @trail.size)
+      }
+    }
+
+    proof view.pastes(place, @offsets)
+    proof stays_queued(
+      @trail,
+      Change { square: view.square(place), before: @choices()[view.square(place)] },
+      old @trail.size,
+    )
     @record(center + @offsets[place], @window.masks[place].mask())
   }
 }

@@ -57,6 +57,13 @@ pub spec fn Layout.is_in(self, square: Int, area: Area) -> Bool {
   area.left <= @column(square) < area.right and area.top <= @row(square) < area.bottom
 }
 
+// Whether it's a square of the quilt that's at most `radius` rows and columns from the center.
+pub spec fn Layout.is_near(self, square: Int, center: Int, radius: Int) -> Bool {
+  @has(square)
+    and -radius <= @column(square) - @column(center) <= radius
+    and -radius <= @row(square) - @row(center) <= radius
+}
+
 // Whether there are `depth` or more squares between this one and each edge of the quilt.
 pub spec fn Layout.is_inland(self, square: Int, depth: Size) -> Bool {
   depth <= @column(square) < @width - depth and depth <= @row(square) < @height - depth

@@ -94,6 +94,14 @@ pub inline fn Places.without(self, other: Places) -> Places {
   Places { even: @even & ~other.even, odd: @odd & ~other.odd }
 }
 
+pub spec fn Places.joined(self, other: Places) -> Places {
+  opaque
+
+  claim every place in 0..160 { result.has(place) == (@has(place) or other.has(place)) } by bits
+
+  Places { even: @even | other.even, odd: @odd | other.odd }
+}
+
 pub inline fn Places.is_empty(self) -> Bool {
   claim result == every place in 0..128 { not @has(place) } by bits
 

@@ -74,3 +74,17 @@ proof fn can_hold_patches<bytes>(every_patch: Mask, unions: Unions<bytes>) {
     if has_bit(every_patch, bit) { bit < 8 * bytes }
   }
 }
+
+spec fn is_in_quilt(trail: [Change], layout: Layout) -> Bool {
+  every change in trail { change.square < layout.size() and layout.has(change.square) }
+}
+
+proof fn stays_queued(trail: [Change], change: Change, from: Int) {
+  require from <= trail.size
+  claim is_queued(change.square, trail + [change], from)
+  claim every square: Int {
+    if is_queued(square, trail, from) { is_queued(square, trail + [change], from) }
+  }
+
+  prove (trail + [change])[trail.size] == change
+}

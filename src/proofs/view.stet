@@ -25,3 +25,410 @@ spec fn View.live(self) -> [Bool] {
 
   range_list(0, 160).map(place => place < 121 and @layout.has_place(@x(place), @y(place)))
 }
+
+spec fn offset(place: Int, stride: Int) -> Int {
+  opaque
+  (place / places.side - places.reach) * stride + place % places.side - places.reach
+}
+
+spec fn are_offsets(offsets: [Int], stride: Int) -> Bool {
+  opaque
+  offsets.size == 128 and every place in 0..128 { offsets[place] == offset(place, stride) }
+}
+
+spec fn View.square(self, place: Int) -> Int { @center + offset(place, @layout.stride()) }
+
+// Whether the square is in the window. Only then does it have a place there.
+spec fn View.covers(self, square: Int) -> Bool { @layout.is_near(square, @center, places.reach) }
+
+spec fn View.place(self, square: Int) -> Int {
+  (@layout.row(square) - @layout.row(@center) + places.reach) * places.side
+    + (@layout.column(square) - @layout.column(@center) + places.reach)
+}
+
+// Whether the square is at one of these places.
+spec fn View.is_at(self, square: Int, some_places: Places) -> Bool {
+  @covers(square) and some_places.has(@place(square))
+}
+
+// Whether the place has a square of the quilt, or of the border that's next to it.
+spec fn View.matters(self, place: Int) -> Bool {
+  0 <= place < 121 and -1 <= @x(place) <= @layout.width and -1 <= @y(place) <= @layout.height
+}
+
+spec fn View.shows(self, copied: [Mask], choices: [Mask]) -> Bool {
+  opaque
+  copied.size == 160 and @shows_up_to(121, copied, choices)
+}
+
+spec fn View.shows_up_to(self, end: Int, copied: [Mask], choices: [Mask]) -> Bool {
+  every place in 0..end {
+    if @matters(place) {
+      place < copied.size
+        and 0 <= @square(place) < choices.size
+        and copied[place] == choices[@square(place)]
+    }
+  }
+}
+
+// The board's choices, with the window's at these places.
+spec fn View.pasted(self, choices: [Mask], copied: [Mask], changed: Places) -> [Mask] {
+  opaque
+
+  require copied.size == 160
+  claim result.size == choices.size
+  claim every square in 0..choices.size {
+    result[square] == if @is_at(square, changed) { copied[@place(square)] } else { choices[square] }
+  }
+
+  range_list(0, choices.size).map(square => {
+    if @is_at(square, changed) { copied[@place(square)] } else { choices[square] }
+  })
+}
+
+// Live places and the squares that are covered stand for each other, one to one.
+proof fn View.from_place(self, place: Int) {
+  require @layout.has(@center), @matters(place)
+
+  spec square = @square(place)
+  claim 0 <= square < @layout.size()
+  claim @layout.has(square) == @live()[place]
+  claim if @live()[place] { @covers(square) and @place(square) == place }
+
+  @layout.finds(@center)
+  @layout.places(@x(place), @y(place))
+  unfold offset(place, @layout.stride())
+  prove square == @layout.square_at(@x(place), @y(place))
+}
+
+proof fn View.from_square(self, square: Int) {
+  require @layout.has(@center), @covers(square)
+
+  spec place = @place(square)
+  claim @matters(place) and @live()[place] and @square(place) == square
+  claim @x(place) == @layout.column(square) and @y(place) == @layout.row(square)
+
+  @layout.finds(@center)
+  @layout.finds(square)
+  prove @x(place) == @layout.column(square) and @y(place) == @layout.row(square)
+  unfold offset(place, @layout.stride())
+  prove @square(place) == @layout.square_at(@x(place), @y(place))
+}
+
+// Inside the rim, neighbours in the window are neighbours on the board.
+proof fn View.steps(self, place: Int, side: Side) {
+  require is_inner(place), @live()[place]
+
+  spec next = neighbour(place, side, places.side)
+  claim @matters(next) and @square(next) == neighbour(@square(place), side, @layout.stride())
+
+  prove next / 11 == place / 11 + side.dy and next % 11 == place % 11 + side.dx
+  unfold offset(place, @layout.stride())
+  unfold offset(next, @layout.stride())
+  cases side
+}
+
+// A row of the window is a run of the list, and the margin leaves room for each one that matters.
+proof fn View.has_row(self, row: Int) {
+  require @layout.has(@center), 0 <= row < places.side
+
+  spec start = @center + (row - places.reach) * @layout.stride() - places.reach
+  claim every place in row * places.side..(row + 1) * places.side {
+    if @matters(place) {
+      0 <= start <= @layout.size() - window.row_room
+        and @square(place) == start + place - row * places.side
+    }
+  } by {
+    prove place / 11 == row and place % 11 == place - row * 11
+    unfold offset(place, @layout.stride())
+  }
+
+  @layout.finds(@center)
+  (x, y) = (@layout.column(@center), @layout.row(@center) + row - places.reach)
+  if -1 <= y <= @layout.height {
+    @layout.places(x, y)
+    prove start == @layout.square_at(x, y) - places.reach
+  }
+}
+
+// The border keeps a change among the live places.
+proof fn View.is_fenced(self, copied: [Mask], choices: [Mask]) {
+  require @layout.has(@center), @layout.borders(choices), @shows(copied, choices)
+  claim is_fenced(copied, @live())
+
+  unfold @shows(copied, choices)
+  prove every place in 0..160 {
+    if @matters(place) { (copied[place] != 0) == @live()[place] }
+  } by {
+    if @matters(place) { @from_place(place) }
+  }
+
+  prove every place in 0..160 {
+    every side: Side {
+      if @live()[place] and is_inner(place) { @matters(neighbour(place, side, places.side)) }
+    }
+  } by {
+    if @live()[place] and is_inner(place) {
+      @steps(place, :right)
+      @steps(place, :below)
+      @steps(place, :left)
+      @steps(place, :above)
+    }
+  }
+}
+
+// A change to a square and to its place leaves the window showing the board.
+proof fn View.shows_pasted(self, before: [Mask], after: [Mask], changed: Places, choices: [Mask]) {
+  require @layout.has(@center), @shows(before, choices), choices.size == @layout.size()
+  require are_live(changed, @live()), after.size == 160, before.size == 160
+  require every place in 0..160 { changed.has(place) or after[place] == before[place] }
+  claim @shows(after, @pasted(choices, after, changed))
+
+  unfold @shows(before, choices)
+  prove every place in 0..121 {
+    if @matters(place) {
+      0 <= @square(place) < choices.size
+        and after[place] == @pasted(choices, after, changed)[@square(place)]
+    }
+  } by {
+    if @matters(place) { @from_place(place) }
+  }
+
+  unfold @shows(after, @pasted(choices, after, changed))
+}
+
+// A live place inside the rim is stable just when its square is.
+proof fn View.is_as_stable(self, place: Int, copied: [Mask], choices: [Mask], sample: Grid) {
+  require @shows(copied, choices), is_inner(place), @live()[place]
+  claim is_stable_at(copied, place, places.side, sample)
+    == is_stable_at(choices, @square(place), @layout.stride(), sample)
+
+  unfold @shows(copied, choices)
+  prove @matters(place)
+  prove every side: Side {
+    next = neighbour(@square(place), side, @layout.stride())
+    0 <= next < choices.size and choices[next] == copied[neighbour(place, side, places.side)]
+  } by {
+    @steps(place, side)
+  }
+}
+
+// A window onto `other`, with `copied` left in the places that aren't live.
+spec fn View.onto(self, other: [Mask], copied: [Mask]) -> [Mask] {
+  opaque
+
+  require copied.size == 160
+  claim result.size == 160
+  claim every place in 0..160 {
+    result[place]
+      == if @live()[place] and 0 <= @square(place) < other.size {
+        other[@square(place)]
+      } else {
+        copied[place]
+      }
+  }
+
+  range_list(0, 160).map(place => {
+    if @live()[place] and 0 <= @square(place) < other.size {
+      other[@square(place)]
+    } else {
+      copied[place]
+    }
+  })
+}
+
+// Any way for crossing off to end on the board is a way for it to end in the window.
+proof fn View.shows_other(self, other: [Mask], copied: [Mask], choices: [Mask], sample: Grid) {
+  require @layout.has(@center),
+    @layout.borders(choices),
+    @shows(copied, choices),
+    copied.size == 160
+  require is_narrowing(other, choices), is_stable(other, @layout.stride(), sample)
+
+  spec seen = @onto(other, copied)
+  claim @shows(seen, other)
+    and is_narrowing(seen, copied)
+    and is_stable_inside(seen, @live(), sample)
+
+  unfold @shows(copied, choices)
+  prove every place in 0..121 {
+    if @matters(place) {
+      0 <= @square(place) < other.size and seen[place] == other[@square(place)]
+    }
+  } by {
+    if @matters(place) { @from_place(place) }
+  }
+
+  unfold @shows(seen, other)
+  prove @shows(seen, other)
+  prove every place in 0..160 {
+    is_subset(seen[place], copied[place]) and (seen[place] == 0) == (copied[place] == 0)
+  } by {
+    if @live()[place] { prove @matters(place) }
+  }
+
+  prove every place in 0..160 {
+    if @live()[place] and is_inner(place) { is_stable_at(seen, place, places.side, sample) }
+  } by {
+    if @live()[place] and is_inner(place) {
+      prove @matters(place)
+      @is_as_stable(place, seen, other, sample)
+    }
+  }
+}
+
+// A dead end in the window is a dead end on the board.
+proof fn View.meets_dead_end(
+  self,
+  before: [Mask],
+  after: [Mask],
+  from: Places,
+  choices: [Mask],
+  sample: Grid,
+) {
+  require @layout.has(@center),
+    @layout.borders(choices),
+    @shows(before, choices),
+    before.size == 160
+  require has_spread(:dead_end, before, after, from, @live(), sample)
+  claim every other: [Mask] {
+    not (is_narrowing(other, choices) and is_stable(other, @layout.stride(), sample))
+  } by {
+    unfold has_spread(:dead_end, before, after, from, @live(), sample)
+    if is_narrowing(other, choices) and is_stable(other, @layout.stride(), sample) {
+      @shows_other(other, before, choices, sample)
+    }
+  }
+}
+
+// Spreading in the window is spreading on the board, but for the squares on the rim.
+proof fn View.spreads(
+  self,
+  inside: Places,
+  on_rim: Places,
+  before: [Mask],
+  after: [Mask],
+  from: Places,
+  choices: [Mask],
+  sample: Grid,
+) {
+  require @layout.has(@center),
+    @layout.borders(choices),
+    @shows(before, choices),
+    before.size == 160,
+    after.size == 160
+  require has_spread(:narrowed(inside, on_rim), before, after, from, @live(), sample)
+
+  spec spread = @pasted(choices, after, inside.joined(on_rim))
+  claim are_live(inside, @live()) and are_live(on_rim, @live())
+  claim every place in 0..128 {
+    if from.has(place) { inside.has(place) or on_rim.has(place) }
+  }
+
+  claim @shows(after, spread) and is_narrowing(spread, choices)
+  claim every square in 0..choices.size {
+    if is_stable_at(choices, square, @layout.stride(), sample) or @is_at(square, from) {
+      is_stable_at(spread, square, @layout.stride(), sample)
+        or (@is_at(square, on_rim) and not is_inner(@place(square)))
+    }
+  }
+
+  claim every other: [Mask] {
+    if is_narrowing(other, choices) and is_stable(other, @layout.stride(), sample) {
+      is_narrowing(other, spread)
+    }
+  }
+
+  unfold has_spread(:narrowed(inside, on_rim), before, after, from, @live(), sample)
+  @shows_pasted(before, after, inside.joined(on_rim), choices)
+  @narrows(after, before, spread, choices)
+  fitting.stays_stable(spread, choices, @layout.stride(), sample)
+  prove every square in 0..choices.size {
+    if @is_at(square, inside) { is_stable_at(spread, square, @layout.stride(), sample) }
+  } by {
+    if @is_at(square, inside) {
+      @from_square(square)
+      @is_as_stable(@place(square), after, spread, sample)
+    }
+  }
+
+  prove every other: [Mask] {
+    if is_narrowing(other, choices) and is_stable(other, @layout.stride(), sample) {
+      is_narrowing(other, spread)
+    }
+  } by {
+    if is_narrowing(other, choices) and is_stable(other, @layout.stride(), sample) {
+      @shows_other(other, before, choices, sample)
+      prove is_narrowing(@onto(other, before), after)
+      @narrows(@onto(other, before), after, other, spread)
+    }
+  }
+}
+
+// A board narrows another if it does so both in the window and outside it.
+proof fn View.narrows(self, fewer_copied: [Mask], copied: [Mask], fewer: [Mask], choices: [Mask]) {
+  require @layout.has(@center), @shows(fewer_copied, fewer), @shows(copied, choices)
+  require is_narrowing(fewer_copied, copied), fewer.size == choices.size
+  require every square in 0..choices.size {
+    @covers(square)
+      or (is_subset(fewer[square], choices[square])
+        and (fewer[square] == 0) == (choices[square] == 0))
+  }
+
+  claim is_narrowing(fewer, choices)
+
+  unfold @shows(fewer_copied, fewer)
+  unfold @shows(copied, choices)
+  prove every square in 0..choices.size {
+    is_subset(fewer[square], choices[square]) and (fewer[square] == 0) == (choices[square] == 0)
+  } by {
+    if @covers(square) {
+      @from_square(square)
+      prove fewer[square] == fewer_copied[@place(square)]
+        and choices[square] == copied[@place(square)]
+    }
+  }
+}
+
+// The changed places have been pasted, but for the `rest`.
+spec fn View.is_pasting(
+  self,
+  now: [Mask],
+  rest: Places,
+  choices: [Mask],
+  copied: [Mask],
+  changed: Places,
+) -> Bool {
+  now.size == choices.size
+    and copied.size == 160
+    and (every place in 0..128 {
+      if rest.has(place) { changed.has(place) }
+    })
+    and every square in 0..now.size {
+      now[square]
+        == if @is_at(square, changed) and not @is_at(square, rest) {
+          copied[@place(square)]
+        } else {
+          choices[square]
+        }
+    }
+}
+
+// A live place's offset leads to its square, and no other square has that place.
+proof fn View.pastes(self, place: Int, offsets: [Int]) {
+  require @layout.has(@center),
+    0 <= place < 128,
+    @live()[place],
+    are_offsets(offsets, @layout.stride())
+  claim offsets.size == 128 and @center + offsets[place] == @square(place)
+  claim 0 <= @square(place) < @layout.size() and @layout.has(@square(place))
+  claim every square in 0..@layout.size() {
+    (@covers(square) and @place(square) == place) == (square == @square(place))
+  } by {
+    @from_place(place)
+    if @covers(square) { @from_square(square) }
+  }
+
+  @from_place(place)
+  unfold are_offsets(offsets, @layout.stride())
+}
