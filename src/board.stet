@@ -1,5 +1,5 @@
 // A quilt in the making: the choices that each square has left, and how a change spreads.
-part proofs/board, proofs/inland, proofs/view
+part proofs/board, proofs/inland, proofs/unpick, proofs/view
 
 import ./fitting { fits, is_narrowing, is_stable, is_stable_at, is_subset, neighbour }
 import ./grid { Grid, Side }
@@ -8,7 +8,7 @@ import ./packed { Packed, can_hold }
 import ./patch { Mask, Patch }
 import ./places { Part, Places }
 import ./unions { Around, Unions, is_around, may_lie }
-import ./window { Window, are_live, has_spread, is_fenced, is_inner, is_stable_inside }
+import ./window { Outcome, Window, are_live, has_spread, is_fenced, is_inner, is_stable_inside }
 
 // A square's place in the board's list. Squares are in reading order, with gaps between the rows.
 pub type Square = Size
@@ -211,6 +211,10 @@ pub spec fn Board.choices(self) -> [Mask] { packed.unpacked(@masks) }
 
 // Returns a square's column and row.
 pub fn Board.place_of(self, square: Square) -> (Size, Size) {
+  claim if @layout().has(square) {
+    result.0 == @layout().column(square) and result.1 == @layout().row(square)
+  }
+
   ((square - margin) % (@width + 1), (square - margin) / (@width + 1) - 1)
 }
 
@@ -223,19 +227,22 @@ pub inline fn Board.restrict<bytes>(
   unions: Unions<bytes>,
 ) -> Bool {
   require @trail.is_empty()
+  proved require @layout().borders(@choices()) and @layout().has(square)
+  claim @trail.is_empty()
+  claim if not result { @choices() == (old self).choices() }
 
   // What's left is the old choices with some crossed off, and nothing more could be.
-  tested claim if result {
+  claim if result {
     is_narrowing(@choices(), (old self).choices()) and is_subset(@choices_at(square), allowed)
   }
 
-  tested claim if result and is_stable((old self).choices(), old @width + 1, unions.sample) {
+  claim if result and is_stable((old self).choices(), old @width + 1, unions.sample) {
     is_stable(@choices(), old @width + 1, unions.sample)
   }
 
   // Nothing is crossed off needlessly, and there's no false dead end. Whatever else crossing off
   // could end with is still on the board.
-  tested claim every other: [Mask] {
+  claim every other: [Mask] {
     if is_narrowing(other, (old self).choices())
         and is_subset(other[square], allowed)
         and is_stable(other, old @width + 1, unions.sample) {
@@ -244,6 +251,10 @@ pub inline fn Board.restrict<bytes>(
   }
 
   fewer = @choices_at(square) & allowed
+  spec view = @view(square)
+  spec before = @choices()
+  proof @layout().finds(square)
+  proof keeps_allowed(before, square, allowed, @width + 1, unions.sample)
   if fewer == 0 { return false }
   if @suits_neighbours(square, fewer, unions) {
     @set(square, fewer)
@@ -251,10 +262,25 @@ pub inline fn Board.restrict<bytes>(
   }
 
   @copy_to_window(square)
-  :narrowed(inside, on_rim) =
-    @window.narrow(fewer, unions, proof_only(@view(square).live())) else return false
-  if not on_rim.is_empty() { return @spread_past_window(square, inside, on_rim, unions) }
+  spec copied = @window.choices()
+  proof view.is_fenced(copied, before)
+  outcome = @window.narrow(fewer, unions, proof_only(view.live()))
+  proof view.narrows_center(outcome, fewer, copied, @window.choices(), before, unions.sample)
+  :narrowed(inside, on_rim) = outcome else return false
+  spec start = before.with_item_at(square, fewer)
+  spec pasted = view.pasted(before, @window.choices(), inside.joined(on_rim))
+  if not on_rim.is_empty() {
+    has_settled = @spread_past_window(square, inside, on_rim, unions)
+    proof if has_settled {
+      restricts(@choices(), pasted, start, before, view, on_rim, allowed, unions.sample)
+    }
+
+    return has_settled
+  }
+
   @copy_from_window(square, inside)
+  prove @choices() == pasted
+  proof restricts(pasted, pasted, start, before, view, on_rim, allowed, unions.sample)
   true
 }
 
@@ -265,12 +291,26 @@ inline fn Board.suits_neighbours<bytes>(
   mask: Mask,
   unions: Unions<bytes>,
 ) -> Bool {
+  proved require can_hold<bytes>(mask) and square < @masks.size
+  claim if result {
+    is_stable_at(@choices().with_item_at(square, mask), square, @width + 1, unions.sample)
+  }
+
   stride = @width + 1
   Around { right, below, left, above } = unions.around(Packed.of<bytes>(mask))
   lost = (@choices_at(square + 1) & ~right)
     | (@choices_at(square + stride) & ~below)
     | (@choices_at(square - 1) & ~left)
     | (@choices_at(square - stride) & ~above)
+  proof loses_nothing(
+    lost,
+    @choices(),
+    square,
+    mask,
+    Around { right, below, left, above },
+    stride,
+    unions.sample,
+  )
   lost == 0
 }
 
@@ -360,14 +400,43 @@ simd fn Board.spread_past_window<bytes>(
   on_rim: Places,
   unions: Unions<bytes>,
 ) -> Bool {
+  spec pasted = (old self).view(center)
+    .pasted((old self).choices(), (old self).window.choices(), inside.joined(on_rim))
+  proved require @trail.is_empty() and @layout().has(center) and @layout().borders(pasted)
+  proved require are_live(inside, @view(center).live()) and are_live(on_rim, @view(center).live())
+  claim @trail.is_empty()
+  claim if not result { @choices() == (old self).choices() }
+  claim if result { is_narrowing(@choices(), pasted) }
+  claim if result {
+    every square in 0..@masks.size {
+      if is_stable_at(pasted, square, @width + 1, unions.sample)
+          or @view(center).is_at(square, on_rim) {
+        is_stable_at(@choices(), square, @width + 1, unions.sample)
+      }
+    }
+  }
+
+  claim every other: [Mask] {
+    if is_narrowing(other, pasted) and is_stable(other, @width + 1, unions.sample) {
+      result and is_narrowing(other, @choices())
+    }
+  }
+
   @record_from_window(center, inside)
   done = @trail.size
   @record_from_window(center, on_rim)
+  prove @choices() == pasted and is_off_border(@trail, @choices())
   @spread(done, unions)
 }
 
 // Returns the squares of the quilt that are at most `radius` rows and columns from this one.
 pub fn Board.area_around(self, square: Square, radius: Size) -> Area {
+  proved require @layout().has(square)
+  claim @layout().has_area(result)
+  claim every near in 0..@layout().size() {
+    @layout().is_in(near, result) == @layout().is_near(near, square, radius)
+  }
+
   (x, y) = @place_of(square)
   Area {
     left: max(x - radius, 0),
@@ -377,35 +446,113 @@ pub fn Board.area_around(self, square: Square, radius: Size) -> Area {
   }
 }
 
+// Squares outside the hole are as they were, and none has lost a choice. Any stable board that
+// gives those squares no more than they had is within this one, so the hole has all that can fit
+// there.
+pub spec fn is_unpicked(
+  after: [Mask],
+  before: [Mask],
+  layout: Layout,
+  center: Int,
+  radius: Int,
+  full: [Mask],
+  sample: Grid,
+) -> Bool {
+  is_narrowing(before, after)
+    and (every square in 0..before.size {
+      layout.is_near(square, center, radius) or after[square] == before[square]
+    })
+    and every other: [Mask] {
+      if could_fill(other, before, layout, center, radius, full, sample) {
+        is_narrowing(other, after)
+      }
+    }
+}
+
+spec fn could_fill(
+  other: [Mask],
+  before: [Mask],
+  layout: Layout,
+  center: Int,
+  radius: Int,
+  full: [Mask],
+  sample: Grid,
+) -> Bool {
+  is_narrowing(other, full)
+    and is_stable(other, layout.stride(), sample)
+    and other.size == before.size
+    and every square in 0..before.size {
+      layout.is_near(square, center, radius) or is_subset(other[square], before[square])
+    }
+}
+
 // Gives the squares within a radius every choice that fits what's around them. The others don't
 // change.
 pub inline fn Board.unpick<bytes>(edit self, center: Square, radius: Size, unions: Unions<bytes>) {
+  proved require @is_ready(unions.sample) and @layout().has(center)
+  claim @is_ready(unions.sample)
+  claim is_unpicked(
+    @choices(),
+    (old self).choices(),
+    @layout(),
+    center,
+    radius,
+    @full(),
+    unions.sample,
+  )
+
   hole = @area_around(center, radius)
   rimmed = @area_around(center, radius + 1)
+  spec view = @view(center)
+  spec before = @choices()
 
   // The choices that they had before fitted together, so those at least are left.
   if radius + 1 >= places.reach {
     @refill(hole, @every_patch)
-    if not @spread_from(rimmed, unions) { panic("unpicking led to a dead end") }
+    spec start = @choices()
+    proof refills(start, before, view, radius, @every_patch, @every_patch, @inland, unions.sample)
+    has_settled = @spread_from(rimmed, unions)
+    prove has_settled
+    if not has_settled { panic("unpicking led to a dead end") }
+    proof unpicks(@choices(), start, before, view, radius, @every_patch, unions.sample)
     return
   }
 
   (x, y) = @place_of(center)
   refilled = Places.of(in_window(hole, x, y))
   var from = Places.of(in_window(rimmed, x, y)), choices = @every_patch
+  prove view.holds_near(refilled, radius) and view.holds_near(from, radius + 1)
+  spec around = from
 
   // The inland choices fit beside each other, so then only the hole's surroundings have to spread.
   if min(min(hole.left, @width - hole.right), min(hole.top, @height - hole.bottom))
       >= @inland.depth {
     (from, choices) = (from.without(refilled), @inland.choices)
+    prove is_inland_hole(view, radius, @inland.depth)
   }
 
   @copy_to_window(center)
+  spec copied = @window.choices()
   @window.refill(refilled, choices)
-  if @window.spread(from, unions, proof_only(@view(center).live())) is :dead_end {
-    panic("unpicking led to a dead end")
-  }
-
+  spec filled = @window.choices()
+  proof refills_in_window(
+    refilled, around, from, choices, copied, filled, before, view, radius, @every_patch, @inland,
+    unions.sample,
+  )
+  outcome = @window.spread(from, unions, proof_only(view.live()))
+  proof unpicks_in_window(
+    outcome,
+    refilled,
+    from,
+    filled,
+    @window.choices(),
+    before,
+    view,
+    radius,
+    @every_patch,
+    unions.sample,
+  )
+  if outcome is :dead_end { panic("unpicking led to a dead end") }
   @copy_from_window(center, refilled)
 }
 

@@ -88,3 +88,58 @@ proof fn stays_queued(trail: [Change], change: Change, from: Int) {
 
   prove (trail + [change])[trail.size] == change
 }
+
+// Keeping only the allowed choices of a square is the first step of a restriction.
+proof fn keeps_allowed(choices: [Mask], square: Int, allowed: Mask, stride: Int, sample: Grid) {
+  require 0 <= square < choices.size, choices[square] != 0
+
+  spec fewer = choices[square] & allowed
+  spec start = choices.with_item_at(square, fewer)
+  claim is_subset(fewer, allowed) and fewer <= choices[square]
+  claim if fewer != 0 { is_narrowing(start, choices) }
+  claim if fewer != 0 and is_stable(choices, stride, sample) {
+    every other in 0..choices.size {
+      other == square or is_stable_at(start, other, stride, sample)
+    }
+  }
+
+  claim every other: [Mask] {
+    if is_narrowing(other, choices) and is_subset(other[square], allowed) {
+      fewer != 0 and is_narrowing(other, start)
+    }
+  } by {
+    if is_narrowing(other, choices) and is_subset(other[square], allowed) {
+      prove is_subset(other[square], fewer)
+      fitting.subset_is_smaller(other[square], fewer)
+    }
+  }
+
+  if fewer != 0 { fitting.stays_stable(start, choices, stride, sample) }
+}
+
+proof fn loses_nothing(
+  lost: Mask,
+  choices: [Mask],
+  square: Int,
+  mask: Mask,
+  around: Around,
+  stride: Int,
+  sample: Grid,
+) {
+  require 1 <= stride <= square < choices.size - stride, is_around(around, mask, sample)
+  require lost
+    == (choices[square + 1] & ~around.right)
+      | (choices[square + stride] & ~around.below)
+      | (choices[square - 1] & ~around.left)
+      | (choices[square - stride] & ~around.above)
+  claim if lost == 0 {
+    is_stable_at(choices.with_item_at(square, mask), square, stride, sample)
+  }
+
+  if lost == 0 {
+    prove is_subset(choices[square + 1], around.right)
+      and is_subset(choices[square + stride], around.below) by bits
+    prove is_subset(choices[square - 1], around.left)
+      and is_subset(choices[square - stride], around.above) by bits
+  }
+}

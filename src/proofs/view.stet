@@ -432,3 +432,104 @@ proof fn View.pastes(self, place: Int, offsets: [Int]) {
   @from_place(place)
   unfold are_offsets(offsets, @layout.stride())
 }
+
+// The same, for a change that starts at the center.
+proof fn View.narrows_center(
+  self,
+  outcome: Outcome,
+  fewer: Mask,
+  copied: [Mask],
+  after: [Mask],
+  choices: [Mask],
+  sample: Grid,
+) {
+  require @layout.has(@center),
+    @layout.borders(choices),
+    @shows(copied, choices),
+    0 <= @center < choices.size
+  require fewer != 0, copied.size == 160, after.size == 160
+  require has_spread(
+    outcome,
+    copied.with_item_at(window.center, fewer),
+    after,
+    window.only_center(),
+    @live(),
+    sample,
+  )
+
+  spec start = choices.with_item_at(@center, fewer)
+  claim every other: [Mask] {
+    if is_narrowing(other, start) and is_stable(other, @layout.stride(), sample) {
+      outcome is :narrowed(inside, on_rim)
+        and is_narrowing(other, @pasted(choices, after, inside.joined(on_rim)))
+    }
+  }
+
+  claim if outcome is :narrowed(inside, on_rim) {
+    spread = @pasted(choices, after, inside.joined(on_rim))
+    are_live(inside, @live())
+      and are_live(on_rim, @live())
+      and is_narrowing(spread, start)
+      and @layout.borders(spread)
+      and every square in 0..choices.size {
+        if square == @center or is_stable_at(start, square, @layout.stride(), sample) {
+          is_stable_at(spread, square, @layout.stride(), sample) or @is_at(square, on_rim)
+        }
+      }
+  }
+
+  before = copied.with_item_at(window.center, fewer)
+  @from_square(@center)
+  @shows_pasted(copied, before, window.only_center(), choices)
+  prove every square in 0..choices.size {
+    @is_at(square, window.only_center()) == (square == @center)
+  } by {
+    if @covers(square) { @from_square(square) }
+  }
+
+  prove @pasted(choices, before, window.only_center()) == start
+  if outcome is :narrowed(inside, on_rim) {
+    @spreads(inside, on_rim, before, after, window.only_center(), start, sample)
+    prove @pasted(choices, after, inside.joined(on_rim))
+      == @pasted(start, after, inside.joined(on_rim))
+  } else {
+    @meets_dead_end(before, after, window.only_center(), start, sample)
+  }
+}
+
+// Once the squares on the rim have spread too, the whole restriction is done.
+proof fn restricts(
+  after: [Mask],
+  pasted: [Mask],
+  start: [Mask],
+  before: [Mask],
+  view: View,
+  on_rim: Places,
+  allowed: Mask,
+  sample: Grid,
+) {
+  spec stride = view.layout.stride()
+
+  require 0 <= view.center < before.size, before[view.center] & allowed != 0
+  require start == before.with_item_at(view.center, before[view.center] & allowed)
+  require is_narrowing(pasted, start), is_narrowing(after, pasted)
+  require every square in 0..before.size {
+    if square == view.center or is_stable_at(start, square, stride, sample) {
+      is_stable_at(pasted, square, stride, sample) or view.is_at(square, on_rim)
+    }
+  }
+
+  require every square in 0..before.size {
+    if is_stable_at(pasted, square, stride, sample) or view.is_at(square, on_rim) {
+      is_stable_at(after, square, stride, sample)
+    }
+  }
+
+  claim is_narrowing(after, before) and is_subset(after[view.center], allowed)
+  claim if is_stable(before, stride, sample) { is_stable(after, stride, sample) }
+
+  keeps_allowed(before, view.center, allowed, stride, sample)
+  fitting.narrows_twice(after, pasted, start)
+  fitting.narrows_twice(after, start, before)
+  prove is_subset(after[view.center], start[view.center])
+}
