@@ -123,6 +123,7 @@ pub inline fn Places.pop(edit self) -> Int? {
 pub inline fn pop_bit(edit word: u64) -> Int {
   require word != 0
   claim 0 <= result < 64 and has_bit(old word, result) and word < old word
+  claim every bit in 0..result { not has_bit(old word, bit) }
   claim every bit in 0..64 {
     has_bit(word, bit) == (has_bit(old word, bit) and bit != result)
   } by bits

@@ -79,7 +79,12 @@ simd fn search<bytes>(palette: Palette, plan: Plan) -> Grid {
   claim if fails :impossible { has_no_board(plan, palette.sample) }
 
   var quilter = Quilter.start<bytes>(palette.sample, plan)
-  while quilter.next_square() is some(square) { quilter.settle(square) }
+  while quilter.next_square() is some(square) {
+    invariant quilter.is_ready() and quilter.board.layout() == plan.layout()
+
+    quilter.settle(square)
+  }
+
   (take quilter.board).into_quilt(palette.originals)
 }
 
@@ -92,9 +97,27 @@ type Quilter<bytes> {
   rng: random.Rng,
 }
 
+// The square isn't settled, no square has more choices, and no earlier one has as many.
+spec fn has_most_choices(square: Int, choices: [Mask]) -> Bool {
+  0 <= square < choices.size and choices[square].count_ones() > 1 and every other, mask in choices {
+    mask.count_ones() + Int(other < square) <= choices[square].count_ones()
+  }
+}
+
+// This holds before every step of the search.
+spec fn Quilter.is_ready(self) -> Bool {
+  @board.is_ready(@unions.sample) and @ranking.tracks(@board.counts)
+}
+
 fn Quilter.start<bytes>(sample: Grid, plan: Plan) -> Quilter<bytes> {
   claim if succeeds {
     result.board.width == plan.width and result.board.height == plan.height
+  }
+
+  claim if succeeds {
+    result.is_ready()
+      and result.unions.sample == sample
+      and result.weights.patches == sample.patches
   }
 
   claim if fails { has_no_board(plan, sample) }
@@ -102,6 +125,7 @@ fn Quilter.start<bytes>(sample: Grid, plan: Plan) -> Quilter<bytes> {
   unions = Unions.new<bytes>(sample)
   board = Board.open(plan.width, plan.height, unions) else fail Failure.impossible
   ranking = Ranking.new(u8(sample.patches_used().count_ones()))
+  proof counts_fall(board.choices(), board.full())
   Quilter {
     unions,
     weights: Weights.new<bytes>(sample),
@@ -113,6 +137,15 @@ fn Quilter.start<bytes>(sample: Grid, plan: Plan) -> Quilter<bytes> {
 }
 
 inline fn Quilter.next_square(edit self) -> Square? {
+  proved require @is_ready()
+  claim if result is some(square) {
+    has_most_choices(square, @board.choices())
+  } else {
+    every mask in @board.choices() { mask.count_ones() <= 1 }
+  }
+
+  claim if result is some(square) { @ranking.has_given(square, @board.counts) }
+
   square = try @ranking.least_certain(@board.counts)
 
   // Where picks are close together, each finds its squares in the cache already.
@@ -123,17 +156,23 @@ inline fn Quilter.next_square(edit self) -> Square? {
 // Each call takes a choice off the board or spends a retry, and only a retry puts choices back. So
 // the search ends.
 inline fn Quilter.settle(edit self, square: Square) {
+  proved require @board.is_ready(@unions.sample) and @ranking.has_given(square, @board.counts)
+
+  // The square that's settled has the most choices left.
+  proved require has_most_choices(square, @board.choices())
   claim @board.layout() == (old self).board.layout()
+  claim if succeeds { @is_ready() }
   claim never fails :impossible
 
   picked = patch.only(@weights.pick(@board.choices_at(square), edit @rng))
-  if @board.restrict(square, picked, @unions) {
+  proof splits(@board.choices()[square], picked)
+  if @keep(square, picked) {
     @ranking.tidy(@board.counts)
     return
   }
 
   // That patch leads to a dead end, so cross it off.
-  if @board.restrict(square, ~picked, @unions) { return }
+  if @keep(square, ~picked) { return }
 
   // The others do too, so the mistake was made earlier, and probably nearby.
   (x, y) = @board.place_of(square)
@@ -141,14 +180,59 @@ inline fn Quilter.settle(edit self, square: Square) {
   @unpick(square, radius)
 }
 
+// Keeps only some of the square's choices. Returns false, and changes nothing, at a dead end.
+inline fn Quilter.keep(edit self, square: Square, allowed: Mask) -> Bool {
+  proved require @board.is_ready(@unions.sample) and @ranking.has_given(square, @board.counts)
+  proved require square < @board.choices().size and not is_subset(@board.choices()[square], allowed)
+  claim @board.layout() == (old self).board.layout() and @board.is_ready(@unions.sample)
+  claim if result {
+    @ranking.tracks(@board.counts)
+  } else {
+    @board.choices() == (old self).board.choices() and @board.counts == (old self).board.counts
+  }
+
+  spec before = @board
+  proof @board.has_its_border(@unions.sample)
+  is_kept = @board.restrict(square, allowed, @unions)
+  proof if is_kept {
+    fitting.narrows_twice(@board.choices(), before.choices(), @board.full())
+    counts_fall(@board.choices(), before.choices())
+    @ranking.follows_losses(square, before.counts, @board.counts)
+  }
+
+  is_kept
+}
+
 inline fn Quilter.unpick(edit self, center: Square, radius: Size) {
+  proved require @board.is_ready(@unions.sample) and @ranking.can_watch(@board.counts)
+  proved require @board.layout().has(center)
+  claim @board.layout() == (old self).board.layout() and @is_ready()
+
+  spec layout = @board.layout()
+  spec before = @board.counts
   area = @board.area_around(center, radius)
   for y in area.top..area.bottom {
+    invariant @ranking.can_watch(before)
+    invariant every near in 0..before.size {
+      if layout.is_in(near, area) and layout.row(near) < y { @ranking.watches(near) }
+    }
+
+    proof layout.has_run(area.left, area.right, y)
     for square in @board.square_at(area.left, y)..@board.square_at(area.right, y) {
-      @ranking.watch(square, @board.counts[square])
+      invariant @ranking.can_watch(before)
+      invariant every near in 0..before.size {
+        if layout.is_in(near, area)
+            and (layout.row(near) < y or (layout.row(near) == y and near < square)) {
+          @ranking.watches(near)
+        }
+      }
+
+      @ranking.watch(square, @board.counts)
     }
   }
 
   @board.unpick(center, radius, @unions)
+  proof layout.finds(center)
+  proof @ranking.follows_gains(center, before, @board.counts)
   @ranking.tidy(@board.counts)
 }

@@ -32,7 +32,7 @@ test "it finds the square that a scan does, as squares lose and gain choices" {
     if bursts > 0 and rng.below(100) == 0 { (raised, bursts) = (3 * most_recent, bursts - 1) }
     for _ in 0..raised {
       gaining = rng.below(size)
-      ranking.watch(gaining, counts[gaining])
+      ranking.watch(gaining, counts)
       counts[gaining] = u8(rng.between(counts[gaining], 62))
     }
 

@@ -143,3 +143,8 @@ proof fn loses_nothing(
       and is_subset(choices[square - stride], around.above) by bits
   }
 }
+
+pub proof fn Board.has_its_border(self, sample: Grid) {
+  require @is_ready(sample)
+  claim @layout().borders(@choices())
+}

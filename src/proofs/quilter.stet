@@ -145,3 +145,26 @@ proof fn seam_fits(
     prove palette.sample.has_seam(a, side, b)
   }
 }
+
+proof fn counts_fall(fewer: [Mask], choices: [Mask]) {
+  require is_narrowing(fewer, choices)
+  claim every square in 0..choices.size {
+    fewer[square] == choices[square] or fewer[square].count_ones() < choices[square].count_ones()
+  } by {
+    subset_counts_less(fewer[square], choices[square])
+  }
+}
+
+proof fn subset_counts_less(some_patches: Mask, more_patches: Mask) {
+  require is_subset(some_patches, more_patches)
+  claim some_patches == more_patches
+    or some_patches.count_ones() < more_patches.count_ones() by bits
+
+  prove some_patches & ~more_patches == 0 by bits
+}
+
+// Both keeping a pick and crossing it off take a choice from an unsettled square.
+proof fn splits(choices: Mask, picked: Mask) {
+  require choices.count_ones() > 1, picked.is_power_of_two(), choices & picked != 0
+  claim not is_subset(choices, picked) and not is_subset(choices, ~picked) by bits
+}
