@@ -1,7 +1,7 @@
 // A quilt in the making: the choices that each square has left, and how a change spreads.
 part proofs/board, proofs/inland, proofs/unpick, proofs/view
 
-import ./fitting { fits, is_narrowing, is_stable, is_stable_at, is_subset, neighbour }
+import ./fitting { fits, is_narrowing, is_stable, is_stable_at, is_subset, neighbour, weight }
 import ./grid { Grid, Side }
 import ./layout { Area, Layout, margin }
 import ./packed { Packed, can_hold }
@@ -177,6 +177,7 @@ fn Inland.of<bytes>(every_patch: Mask, unions: Unions<bytes>, layout: ProofOnly<
 
   var inland = every_patch, depth: Size = 0
   loop {
+    decreases inland
     invariant inland <= every_patch and is_subset(inland, every_patch)
     invariant depth > 0 or inland == every_patch
     invariant is_all_inland(inland, depth, every_patch, layout, unions.sample)
@@ -353,6 +354,7 @@ inline fn Board.copy_from_window(edit self, center: Square, changed: Places) {
 
   var rest = changed
   while rest.pop() is some(place) {
+    decreases (rest.even, rest.odd)
     invariant view.is_pasting(@choices(), rest, (old self).choices(), @window.choices(), changed)
 
     proof view.pastes(place, @offsets)
@@ -374,6 +376,7 @@ inline fn Board.record_from_window(edit self, center: Square, changed: Places) {
 
   var rest = changed
   while rest.pop() is some(place) {
+    decreases (rest.even, rest.odd)
     invariant view.is_pasting(@choices(), rest, (old self).choices(), @window.choices(), changed)
     invariant @undone() == (old self).undone() and is_in_quilt(@trail, @layout())
     invariant @trail.size >= old @trail.size and every square in 0..@masks.size {
@@ -703,6 +706,7 @@ simd fn Board.spread<bytes>(edit self, from: Size, unions: Unions<bytes>) -> Boo
 
   var done = from
   while done < @trail.size {
+    decreases @work_left() - done
     invariant @undone() == (old self).undone()
     invariant is_narrowing(@choices(), (old self).choices())
     invariant every square in 0..@masks.size {
@@ -741,6 +745,7 @@ simd fn Board.spread<bytes>(edit self, from: Size, unions: Unions<bytes>) -> Boo
 inline fn Board.narrow_neighbours<bytes>(edit self, square: Square, unions: Unions<bytes>) -> Bool {
   claim @follows(old self)
   claim @undone() == (old self).undone()
+  claim @work_left() <= (old self).work_left()
   claim if result {
     every side: Side {
       next = neighbour(square, side, @width + 1)
@@ -805,6 +810,7 @@ inline fn Board.narrow_neighbours<bytes>(edit self, square: Square, unions: Unio
 inline fn Board.shrink(edit self, square: Square, allowed: Mask) -> Bool {
   claim @follows(old self)
   claim @undone() == (old self).undone()
+  claim @work_left() <= (old self).work_left()
   claim square < @masks.size
   claim if result { is_subset(@choices()[square], allowed) }
   claim every other: [Mask] {
@@ -820,6 +826,7 @@ inline fn Board.shrink(edit self, square: Square, allowed: Mask) -> Bool {
   // Whether it shrinks is hard to predict, so it's always recorded, and then kept or not.
   @record(square, after)
   @trail.truncate(@trail.size - Int(after == before))
+  proof fitting.weighs_less(@choices(), (old self).choices())
   prove if after == before { @trail == old @trail and @choices() == (old self).choices() }
   true
 }

@@ -90,3 +90,29 @@ pub proof fn stays_stable(fewer: [Mask], choices: [Mask], stride: Int, sample: G
     }
   }
 }
+
+// A number that falls whenever a choice is crossed off, which shows that crossing off ends.
+pub spec fn weight(choices: [Mask]) -> Int {
+  opaque
+
+  claim result >= 0
+
+  choices.sum(mask => Int(mask))
+}
+
+pub proof fn weighs_less(fewer: [Mask], choices: [Mask]) {
+  require is_narrowing(fewer, choices)
+  decreases choices.size
+  claim weight(fewer) <= weight(choices)
+  claim every square in 0..choices.size {
+    fewer[square] == choices[square] or weight(fewer) < weight(choices)
+  }
+
+  if choices.size > 0 {
+    last = choices.size - 1
+    weighs_less(fewer[..last], choices[..last])
+    subset_is_smaller(fewer[last], choices[last])
+    prove weight(fewer) == weight(fewer[..last]) + fewer[last]
+    prove weight(choices) == weight(choices[..last]) + choices[last]
+  }
+}

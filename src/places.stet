@@ -112,7 +112,11 @@ pub inline fn Places.is_empty(self) -> Bool {
 pub inline fn Places.pop(edit self) -> Int? {
   claim if result is some(popped) { 0 <= popped < 128 and (old self).has(popped) }
   claim every place in 0..128 { @has(place) == ((old self).has(place) and result != place) }
-  claim if result is none { @is_empty() }
+  claim if result is none {
+    @is_empty()
+  } else {
+    @even < old @even or (@even == old @even and @odd < old @odd)
+  }
 
   if @even != 0 { return 2 * pop_bit(edit @even) }
   if @odd != 0 { return 2 * pop_bit(edit @odd) + 1 }

@@ -3,7 +3,7 @@ part proofs/quilter
 
 import random
 import ./board { Board, Square }
-import ./fitting { fits, is_narrowing, is_stable, is_stable_at, is_subset, neighbour }
+import ./fitting { fits, is_narrowing, is_stable, is_stable_at, is_subset, neighbour, weight }
 import ./grid { Grid, Side }
 import ./layout { Layout }
 import ./palette { Palette }
@@ -51,6 +51,7 @@ pub spec fn is_impossible(plan: Plan, sample: Grid) -> Bool {
 
 // It uses no ports, so the quilt depends on nothing but the sample and the plan.
 pub fn grow(sample: Grid, plan: Plan) -> Grid uses nothing {
+  claim terminates
   claim if succeeds { result.width == plan.width and result.height == plan.height }
   claim if succeeds {
     every side: Side { result.seams_are_in(sample, side) }
@@ -80,6 +81,7 @@ simd fn search<bytes>(palette: Palette, plan: Plan) -> Grid {
 
   var quilter = Quilter.start<bytes>(palette.sample, plan)
   while quilter.next_square() is some(square) {
+    decreases (quilter.retries_left(), weight(quilter.board.choices()))
     invariant quilter.is_ready() and quilter.board.layout() == plan.layout()
 
     quilter.settle(square)
@@ -153,8 +155,6 @@ inline fn Quilter.next_square(edit self) -> Square? {
   square
 }
 
-// Each call takes a choice off the board or spends a retry, and only a retry puts choices back. So
-// the search ends.
 inline fn Quilter.settle(edit self, square: Square) {
   proved require @board.is_ready(@unions.sample) and @ranking.has_given(square, @board.counts)
 
@@ -163,6 +163,14 @@ inline fn Quilter.settle(edit self, square: Square) {
   claim @board.layout() == (old self).board.layout()
   claim if succeeds { @is_ready() }
   claim never fails :impossible
+
+  // Each call takes a choice off the board or spends a retry, and only a retry puts choices back.
+  // So the search ends.
+  claim if succeeds {
+    @retries_left() < (old self).retries_left()
+      or (@retries_left() == (old self).retries_left()
+        and weight(@board.choices()) < weight((old self).board.choices()))
+  }
 
   picked = patch.only(@weights.pick(@board.choices_at(square), edit @rng))
   proof splits(@board.choices()[square], picked)
@@ -177,6 +185,7 @@ inline fn Quilter.settle(edit self, square: Square) {
   // The others do too, so the mistake was made earlier, and probably nearby.
   (x, y) = @board.place_of(square)
   radius = @retries.spend(x, y) else fail Failure.dead_end(x, y)
+  proof spends_one(@retries, (old self).retries, @board.layout(), square)
   @unpick(square, radius)
 }
 
@@ -186,7 +195,7 @@ inline fn Quilter.keep(edit self, square: Square, allowed: Mask) -> Bool {
   proved require square < @board.choices().size and not is_subset(@board.choices()[square], allowed)
   claim @board.layout() == (old self).board.layout() and @board.is_ready(@unions.sample)
   claim if result {
-    @ranking.tracks(@board.counts)
+    @ranking.tracks(@board.counts) and weight(@board.choices()) < weight((old self).board.choices())
   } else {
     @board.choices() == (old self).board.choices() and @board.counts == (old self).board.counts
   }
@@ -197,6 +206,7 @@ inline fn Quilter.keep(edit self, square: Square, allowed: Mask) -> Bool {
   proof if is_kept {
     fitting.narrows_twice(@board.choices(), before.choices(), @board.full())
     counts_fall(@board.choices(), before.choices())
+    fitting.weighs_less(@board.choices(), before.choices())
     @ranking.follows_losses(square, before.counts, @board.counts)
   }
 

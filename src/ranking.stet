@@ -136,6 +136,7 @@ inline fn Ranking.sweep_on(edit self, counts: [u8]) -> Size? {
   claim if result is some(square) { @has_given(square, counts) }
 
   loop {
+    decreases (@level, counts.size - @read_to)
     invariant is_behind(counts, @level, @cursor) and @has_read(counts, -1)
 
     while @next < @count {
@@ -177,6 +178,7 @@ simd fn Ranking.read_batch(edit self, counts: [u8]) {
     var matches = masks.bitmask_x64(k => counts[at + k] == level)
     spec var done = 0
     while matches != 0 {
+      decreases matches
       invariant 0 <= done <= 64 and has_found(@found, count, counts, level, @read_to, at + done)
       invariant every k in 0..64 {
         has_bit(matches, k) == (k >= done and counts[at + k] == level)
@@ -299,6 +301,7 @@ fn Ranking.best_waiting(edit self, counts: [u8]) -> Size? {
 
   @set_aside(counts)
   loop {
+    decreases total(@waiting.items())
     invariant @covers_ahead(counts) and @recent.is_empty() and @others >= @sweep()
 
     spec before = @waiting.items()
@@ -315,6 +318,7 @@ fn Ranking.best_waiting(edit self, counts: [u8]) -> Size? {
       return square
     }
 
+    prove now < earlier
     @wait(now, proof_only(counts))
   }
 }
@@ -323,6 +327,8 @@ fn Ranking.wait(edit self, now: Rank, counts: ProofOnly<List<u8>>) {
   proved require are_entries(@waiting.items(), @sweep(), counts) and square_of(now) < counts.size
   proved require now < 1 << 62 and (@level > 1 or now <= @sweep()) and @cursor <= 1 << 48
   claim are_entries(@waiting.items(), @sweep(), counts)
+  claim total(@waiting.items())
+    == total((old @waiting).items()) + if now > @sweep() { now } else { 0 }
   claim now <= @sweep() or has_entry(@waiting.items(), square_of(now), now)
   claim every square in 0..counts.size {
     if has_entry((old @waiting).items(), square, rank_at(square, counts)) {

@@ -6,12 +6,36 @@
 const block_side = 8
 
 pub type Retries { limit: Size, used: Map<(Size, Size), Size> }
+  claim every _, spent in @used { spent <= @limit }
 
-pub fn Retries.new(limit: Size) -> Retries { Retries { limit, used: Map() } }
+// How many retries are left to the block that has this column and row.
+pub spec fn Retries.left_at(self, x: Size, y: Size) -> Int {
+  claim result >= 0
+
+  @limit - (@used.get((x / block_side, y / block_side)) else 0)
+}
+
+pub fn Retries.new(limit: Size) -> Retries {
+  claim every x: Size {
+    every y: Size { result.left_at(x, y) == limit }
+  }
+
+  Retries { limit, used: Map() }
+}
 
 // Spends a retry on a dead end at this column and row, and returns the radius to unpick. Returns
 // none if its block has no retries left.
 pub fn Retries.spend(edit self, x: Size, y: Size) -> Size? {
+  claim (result is none) == ((old self).left_at(x, y) == 0)
+
+  // It's counted against this 8 by 8 block, and no other.
+  claim every column: Size {
+    every row: Size {
+      is_counted = result is not none and column / 8 == x / 8 and row / 8 == y / 8
+      @left_at(column, row) == (old self).left_at(column, row) - Int(is_counted)
+    }
+  }
+
   edit used = @used.get_or_insert((x / block_side, y / block_side), 0)
   if used >= @limit { return none }
   used += 1

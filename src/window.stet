@@ -5,7 +5,7 @@
 // A change spreads in waves, from the even places to the odd ones and back.
 part proofs/window
 
-import ./fitting { fits, is_narrowing, is_stable_at, is_subset, neighbour }
+import ./fitting { fits, is_narrowing, is_stable_at, is_subset, neighbour, weight }
 import ./grid { Grid, Side }
 import ./packed { Packed }
 import ./patch { Mask }
@@ -109,6 +109,7 @@ pub inline fn Window.refill<bytes>(edit self, hole: Places, choices: Mask) {
 
   var rest = hole
   while rest.pop() is some(popped) {
+    decreases (rest.even, rest.odd)
     invariant every place in 0..128 {
       if rest.has(place) { hole.has(place) }
     }
@@ -171,6 +172,7 @@ pub inline fn Window.spread<bytes>(
   var changed = from, next = from
   proof starts_spreading(start, from, live, unions.sample)
   loop {
+    decreases weight(@choices())
     invariant is_spreading(@choices(), changed, next, start, from, live, unions.sample)
 
     spec before = @choices()
@@ -210,6 +212,7 @@ inline fn Window.wave<bytes, parity>(
   spec start = @choices()
   proof starts_wave(parity, places, start, live, unions.sample)
   while rest != 0 {
+    decreases rest
     invariant rest < 1 << 49 and shrunk < 1 << 62
     invariant is_midway(parity, places, rest, shrunk, start, @choices(), live, unions.sample)
 

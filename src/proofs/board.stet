@@ -148,3 +148,6 @@ pub proof fn Board.has_its_border(self, sample: Grid) {
   require @is_ready(sample)
   claim @layout().borders(@choices())
 }
+
+// A square only joins the trail when it loses a choice, so this never rises.
+spec fn Board.work_left(self) -> Int { weight(@choices()) + @trail.size }

@@ -168,3 +168,37 @@ proof fn splits(choices: Mask, picked: Mask) {
   require choices.count_ones() > 1, picked.is_power_of_two(), choices & picked != 0
   claim not is_subset(choices, picked) and not is_subset(choices, ~picked) by bits
 }
+
+spec fn Quilter.retries_left(self) -> Int { retries_left(@retries, @board.layout()) }
+
+// It counts each block's retries once for each of its squares, which doesn't matter to its use.
+spec fn retries_left(retries: Retries, layout: Layout) -> Int {
+  opaque
+
+  claim result >= 0
+
+  range_list(0, layout.size()).sum(square => left_to(square, retries, layout))
+}
+
+spec fn left_to(square: Int, retries: Retries, layout: Layout) -> Int {
+  if layout.has(square) { retries.left_at(layout.column(square), layout.row(square)) } else { 0 }
+}
+
+proof fn spends_one(after: Retries, before: Retries, layout: Layout, spent_at: Int) {
+  require 0 <= spent_at < layout.size(),
+    left_to(spent_at, after, layout) < left_to(spent_at, before, layout)
+  require every square in 0..layout.size() {
+    left_to(square, after, layout) <= left_to(square, before, layout)
+  }
+
+  claim retries_left(after, layout) < retries_left(before, layout)
+
+  squares = range_list(0, layout.size())
+  sum_without(squares, spent_at, square => left_to(square, after, layout))
+  sum_without(squares, spent_at, square => left_to(square, before, layout))
+  sum_le(
+    squares.without(spent_at),
+    square => left_to(square, after, layout),
+    square => left_to(square, before, layout),
+  )
+}

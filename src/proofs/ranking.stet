@@ -22,6 +22,13 @@ spec fn are_entries(entries: [Rank], sweep: Int, counts: [u8]) -> Bool {
   }
 }
 
+// It falls when an entry is put back with the lower rank that its square now has.
+spec fn total(entries: [Rank]) -> Int {
+  claim result >= 0
+
+  entries.sum(entry => max(entry, 0))
+}
+
 // Each square that's ahead of the sweep is in the list or the heap.
 spec fn Ranking.covers_ahead(self, counts: [u8]) -> Bool {
   counts.size <= 1 << 48
@@ -143,6 +150,7 @@ proof fn same_members(a: [Rank], b: [Rank]) {
 
 proof fn pops_entry(before: [Rank], after: [Rank], popped: Rank) {
   require is_permutation(after + [popped], before)
+  claim total(before) == total(after) + max(popped, 0)
   claim every entry in before {
     entry == popped or any kept in after { kept == entry }
   }

@@ -379,6 +379,7 @@ proof fn after_wave(
     live,
     sample,
   )
+  claim if shrunk is some(bits) { weight(after) + Int(bits != 0) <= weight(before) }
   claim if shrunk is none { has_spread(:dead_end, start, after, from, live, sample) }
   claim if shrunk is some(bits) and parity == 0 {
     is_spreading(
@@ -412,6 +413,11 @@ proof fn after_wave(
   if shrunk is some(bits) {
     fitting.narrows_twice(after, before, start)
     fitting.stays_stable(after, before, side, sample)
+    fitting.weighs_less(after, before)
+    if bits != 0 {
+      prove has_place(bits, 1 - parity, 2 * bits.trailing_zeros() + 1 - parity)
+    }
+
     if parity == 0 {
       joined_places(next.odd, bits, 1)
       joined_places(changed.odd, next.odd | bits, 1)
