@@ -2,7 +2,7 @@
 part proofs/quilter
 
 import random
-import ./board { Board, Square }
+import ./board { Board, Square, is_quilt_of, is_settled }
 import ./fitting { fits, is_narrowing, is_stable, is_stable_at, is_subset, neighbour, weight }
 import ./grid { Grid, Side }
 import ./layout { Layout }
@@ -57,6 +57,8 @@ pub fn grow(sample: Grid, plan: Plan) -> Grid uses nothing {
     every side: Side { result.seams_are_in(sample, side) }
   }
 
+  claim if succeeds { result.is_in_style_of(sample) }
+
   claim if fails :impossible { is_impossible(plan, sample) }
 
   palette = Palette.of(sample)
@@ -69,6 +71,8 @@ pub fn grow(sample: Grid, plan: Plan) -> Grid uses nothing {
     else => search<8>(palette, plan)
   }
 
+  // The proof doesn't rest on this check. It's cheap, and would catch a fault in the build.
+  prove quilt.is_in_style_of(sample)
   if not seams.all_in_sample(quilt, sample) { panic("a seam isn't in the sample") }
   quilt
 }
@@ -78,16 +82,23 @@ pub fn grow(sample: Grid, plan: Plan) -> Grid uses nothing {
 simd fn search<bytes>(palette: Palette, plan: Plan) -> Grid {
   claim if succeeds { result.width == plan.width and result.height == plan.height }
   claim if fails :impossible { has_no_board(plan, palette.sample) }
+  claim if succeeds { is_from_palette(result, palette) }
 
   var quilter = Quilter.start<bytes>(palette.sample, plan)
   while quilter.next_square() is some(square) {
     decreases (quilter.retries_left(), weight(quilter.board.choices()))
     invariant quilter.is_ready() and quilter.board.layout() == plan.layout()
+    invariant quilter.unions.sample == palette.sample
 
     quilter.settle(square)
   }
 
-  (take quilter.board).into_quilt(palette.originals)
+  spec choices = quilter.board.choices()
+  proof quilter.board.has_its_border(palette.sample)
+  proof is_finished(choices, plan.layout(), palette)
+  quilt = (take quilter.board).into_quilt(palette.originals)
+  proof board_is_a_quilt(quilt, choices, plan.layout(), palette)
+  quilt
 }
 
 type Quilter<bytes> {

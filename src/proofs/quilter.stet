@@ -202,3 +202,131 @@ proof fn spends_one(after: Retries, before: Retries, layout: Layout, spent_at: I
     square => left_to(square, before, layout),
   )
 }
+
+// The quilt is in the style of whichever sample the palette was made from.
+spec fn is_from_palette(quilt: Grid, palette: Palette) -> Bool {
+  every sample: Grid {
+    if palette.renumbers(sample) and palette.has_seams_of(sample) { quilt.is_in_style_of(sample) }
+  }
+}
+
+// The board is stable, and each square of the quilt is down to one of the palette's patches.
+spec fn is_whole(choices: [Mask], layout: Layout, palette: Palette) -> Bool {
+  choices.size == layout.size()
+    and is_stable(choices, layout.stride(), palette.sample)
+    and every square in 0..choices.size {
+      if layout.has(square) {
+        is_settled(choices[square], palette.originals)
+          and palette.sample.has_patch(choices[square].trailing_zeros())
+      }
+    }
+}
+
+proof fn is_finished(choices: [Mask], layout: Layout, palette: Palette) {
+  require layout.borders(choices),
+    is_narrowing(choices, layout.filled(palette.sample.patches_used()))
+  require is_stable(choices, layout.stride(), palette.sample),
+    every mask in choices { mask.count_ones() <= 1 }
+  claim is_whole(choices, layout, palette)
+
+  prove every square in 0..choices.size {
+    if layout.has(square) {
+      is_settled(choices[square], palette.originals)
+        and palette.sample.has_patch(choices[square].trailing_zeros())
+    }
+  } by {
+    if layout.has(square) {
+      has_one_bit(choices[square])
+      prove has_bit(palette.sample.patches_used(), choices[square].trailing_zeros())
+    }
+  }
+}
+
+proof fn has_one_bit(mask: Mask) {
+  require mask.is_power_of_two() or (mask != 0 and mask.count_ones() <= 1)
+  claim mask.is_power_of_two() and has_bit(mask, mask.trailing_zeros()) by bits
+  claim every bit in 0..64 { has_bit(mask, bit) == (bit == mask.trailing_zeros()) } by bits
+}
+
+// On a stable board, two neighbours with one choice each make one of the sample's seams.
+proof fn board_is_a_quilt(quilt: Grid, choices: [Mask], layout: Layout, palette: Palette) {
+  require is_whole(choices, layout, palette), is_quilt_of(quilt, choices, layout, palette.originals)
+  claim is_from_palette(quilt, palette)
+
+  prove every sample: Grid {
+    if palette.renumbers(sample) and palette.has_seams_of(sample) { quilt.is_in_style_of(sample) }
+  } by {
+    if palette.renumbers(sample) and palette.has_seams_of(sample) {
+      prove every at in 0..quilt.patches.size { sample.has_patch(quilt.patches[at]) } by {
+        (x, y) = (at % quilt.width, at / quilt.width)
+        prove y < quilt.height and at == y * quilt.width + x
+        reads_square(quilt, choices, layout, palette, x, y)
+        prove palette.sample.has_patch(choices[layout.square_at(x, y)].trailing_zeros())
+      }
+
+      has_only_its_seams(quilt, choices, layout, palette, sample, :right)
+      has_only_its_seams(quilt, choices, layout, palette, sample, :below)
+      has_only_its_seams(quilt, choices, layout, palette, sample, :left)
+      has_only_its_seams(quilt, choices, layout, palette, sample, :above)
+    }
+  }
+}
+
+proof fn reads_square(
+  quilt: Grid,
+  choices: [Mask],
+  layout: Layout,
+  palette: Palette,
+  x: Int,
+  y: Int,
+) {
+  require is_whole(choices, layout, palette),
+    is_quilt_of(quilt, choices, layout, palette.originals),
+    layout.has_place(x, y)
+
+  spec square = layout.square_at(x, y)
+  claim 0 <= square < choices.size
+    and layout.has(square)
+    and is_settled(choices[square], palette.originals)
+  claim quilt.get(x, y) == palette.originals[choices[square].trailing_zeros()]
+
+  layout.places(x, y)
+}
+
+proof fn has_only_its_seams(
+  quilt: Grid,
+  choices: [Mask],
+  layout: Layout,
+  palette: Palette,
+  sample: Grid,
+  side: Side,
+) {
+  require is_whole(choices, layout, palette),
+    is_quilt_of(quilt, choices, layout, palette.originals),
+    palette.has_seams_of(sample)
+  claim quilt.seams_are_in(sample, side)
+
+  prove every y in 0..quilt.height {
+    every x in 0..quilt.width {
+      if quilt.get(x, y) is some(a) and quilt.get(x + side.dx, y + side.dy) is some(b) {
+        sample.has_seam(a, side, b)
+      }
+    }
+  } by {
+    if layout.has_place(x + side.dx, y + side.dy) {
+      (square, next) = (layout.square_at(x, y), layout.square_at(x + side.dx, y + side.dy))
+      reads_square(quilt, choices, layout, palette, x, y)
+      reads_square(quilt, choices, layout, palette, x + side.dx, y + side.dy)
+      has_one_bit(choices[square])
+      has_one_bit(choices[next])
+      prove next == neighbour(square, side, layout.stride())
+      prove is_stable_at(choices, square, layout.stride(), palette.sample)
+      prove fits(choices[square], side, choices[next], palette.sample)
+      prove palette.sample.has_seam(
+        choices[square].trailing_zeros(),
+        side,
+        choices[next].trailing_zeros(),
+      )
+    }
+  }
+}
