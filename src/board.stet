@@ -39,7 +39,9 @@ pub type Board<bytes> {
   claim is_counted(@counts, packed.unpacked(@masks))
   // No mask that's put on the board is cut short.
   claim can_hold<bytes>(@every_patch) and can_hold<bytes>(@inland.choices)
-  claim every change in @trail { can_hold<bytes>(change.before) }
+  claim every change in @trail {
+    can_hold<bytes>(change.before) and change.square < @masks.size
+  }
 
 // The board is between changes, each square has some of the sample's patches, and checking them one
 // by one would find nothing to cross off.
@@ -62,6 +64,8 @@ pub spec fn is_counted(counts: [u8], choices: [Mask]) -> Bool {
 // that leaves a square with nothing.
 pub fn Board.open<bytes>(width: Size, height: Size, unions: Unions<bytes>) -> Board<bytes>? {
   spec layout = Layout { width, height }
+  proved require (width + 1) * (height + 2) <= 1 << 48
+  claim never panics
   claim layout.size() <= 1 << 48
   claim if result is some(board) { board.layout() == layout and board.is_ready(unions.sample) }
 
@@ -113,6 +117,7 @@ fn window_offsets(stride: Size) -> [Int; 128] {
 fn Board.lay_out<bytes>(edit self, unions: Unions<bytes>) -> Bool {
   proved require @trail.is_empty() and @is_for(unions.sample)
   proved require every square in 0..@masks.size { @choices()[square] == 0 }
+  claim never panics
   claim if result { @is_ready(unions.sample) }
   claim every other: [Mask] {
     if is_narrowing(other, @full()) and is_stable(other, @width + 1, unions.sample) {
@@ -172,6 +177,7 @@ fn Board.lay_out<bytes>(edit self, unions: Unions<bytes>) -> Bool {
 
 fn Inland.of<bytes>(every_patch: Mask, unions: Unions<bytes>, layout: ProofOnly<Layout>) -> Inland {
   proved require can_hold<bytes>(every_patch) and every_patch != 0
+  claim never panics
   claim result.choices <= every_patch
   claim result.is_right(every_patch, layout, unions.sample)
 
@@ -180,6 +186,7 @@ fn Inland.of<bytes>(every_patch: Mask, unions: Unions<bytes>, layout: ProofOnly<
     decreases inland
     invariant inland <= every_patch and is_subset(inland, every_patch)
     invariant depth > 0 or inland == every_patch
+    invariant depth + inland.count_ones() <= 64
     invariant is_all_inland(inland, depth, every_patch, layout, unions.sample)
 
     Around { right, below, left, above } = unions.around(Packed.of<bytes>(inland))
@@ -193,6 +200,7 @@ fn Inland.of<bytes>(every_patch: Mask, unions: Unions<bytes>, layout: ProofOnly<
       layout,
       unions.sample,
     )
+    proof fitting.subset_counts_less(fewer, inland)
     if fewer == inland { return Inland { choices: inland, depth } }
     (inland, depth) = (fewer, depth + 1)
   }
@@ -201,8 +209,12 @@ fn Inland.of<bytes>(every_patch: Mask, unions: Unions<bytes>, layout: ProofOnly<
 pub spec fn Board.layout(self) -> Layout { Layout { width: @width, height: @height } }
 
 pub fn Board.square_at(self, x: Size, y: Size) -> Square {
+  proved require x <= @width and y < @height
+  claim never panics
   claim result == @layout().square_at(x, y)
 
+  proof @layout().places(x, y)
+  proof unfold @layout().square_at(x, y)
   margin + (y + 1) * (@width + 1) + x
 }
 
@@ -212,9 +224,9 @@ pub spec fn Board.choices(self) -> [Mask] { packed.unpacked(@masks) }
 
 // Returns a square's column and row.
 pub fn Board.place_of(self, square: Square) -> (Size, Size) {
-  claim if @layout().has(square) {
-    result.0 == @layout().column(square) and result.1 == @layout().row(square)
-  }
+  proved require @layout().has(square)
+  claim never panics
+  claim result.0 == @layout().column(square) and result.1 == @layout().row(square)
 
   ((square - margin) % (@width + 1), (square - margin) / (@width + 1) - 1)
 }
@@ -229,6 +241,7 @@ pub inline fn Board.restrict<bytes>(
 ) -> Bool {
   require @trail.is_empty()
   proved require @layout().borders(@choices()) and @layout().has(square)
+  claim never panics
   claim @trail.is_empty()
   claim if not result { @choices() == (old self).choices() }
 
@@ -292,7 +305,8 @@ inline fn Board.suits_neighbours<bytes>(
   mask: Mask,
   unions: Unions<bytes>,
 ) -> Bool {
-  proved require can_hold<bytes>(mask) and square < @masks.size
+  proved require can_hold<bytes>(mask) and @width + 1 <= square < @masks.size - (@width + 1)
+  claim never panics
   claim if result {
     is_stable_at(@choices().with_item_at(square, mask), square, @width + 1, unions.sample)
   }
@@ -317,6 +331,8 @@ inline fn Board.suits_neighbours<bytes>(
 
 // Starts to fetch what settling this square will need, since a large board is far from the cache.
 pub inline fn Board.prefetch_around(self, center: Square) {
+  claim never panics
+
   stride = @width + 1
   for row in 0..places.side {
     start = center + (row - places.reach) * stride - places.reach
@@ -330,6 +346,7 @@ pub inline fn Board.prefetch_around(self, center: Square) {
 // No change gets across the border, so it doesn't matter what the window holds beyond it.
 inline fn Board.copy_to_window(edit self, center: Square) {
   proved require @layout().has(center)
+  claim never panics
   claim @view(center).shows(@window.choices(), @choices())
 
   stride = @width + 1
@@ -350,6 +367,7 @@ inline fn Board.copy_to_window(edit self, center: Square) {
 inline fn Board.copy_from_window(edit self, center: Square, changed: Places) {
   spec view = (old self).view(center)
   proved require @layout().has(center) and are_live(changed, view.live())
+  claim never panics
   claim @choices() == view.pasted((old self).choices(), @window.choices(), changed)
 
   var rest = changed
@@ -368,6 +386,7 @@ inline fn Board.record_from_window(edit self, center: Square, changed: Places) {
   proved require @layout().has(center)
     and are_live(changed, view.live())
     and is_in_quilt(@trail, @layout())
+  claim never panics
   claim @choices() == view.pasted((old self).choices(), @window.choices(), changed)
   claim @undone() == (old self).undone() and is_in_quilt(@trail, @layout())
   claim every square in 0..@masks.size {
@@ -407,6 +426,7 @@ simd fn Board.spread_past_window<bytes>(
     .pasted((old self).choices(), (old self).window.choices(), inside.joined(on_rim))
   proved require @trail.is_empty() and @layout().has(center) and @layout().borders(pasted)
   proved require are_live(inside, @view(center).live()) and are_live(on_rim, @view(center).live())
+  claim never panics
   claim @trail.is_empty()
   claim if not result { @choices() == (old self).choices() }
   claim if result { is_narrowing(@choices(), pasted) }
@@ -434,7 +454,8 @@ simd fn Board.spread_past_window<bytes>(
 
 // Returns the squares of the quilt that are at most `radius` rows and columns from this one.
 pub fn Board.area_around(self, square: Square, radius: Size) -> Area {
-  proved require @layout().has(square)
+  proved require @layout().has(square) and radius <= 1 << 48
+  claim never panics
   claim @layout().has_area(result)
   claim every near in 0..@layout().size() {
     @layout().is_in(near, result) == @layout().is_near(near, square, radius)
@@ -492,7 +513,8 @@ spec fn could_fill(
 // Gives the squares within a radius every choice that fits what's around them. The others don't
 // change.
 pub inline fn Board.unpick<bytes>(edit self, center: Square, radius: Size, unions: Unions<bytes>) {
-  proved require @is_ready(unions.sample) and @layout().has(center)
+  proved require @is_ready(unions.sample) and @layout().has(center) and radius < 1 << 48
+  claim never panics
   claim @is_ready(unions.sample)
   claim is_unpicked(
     @choices(),
@@ -607,10 +629,12 @@ pub spec fn has_rows(
 pub simd fn Board.into_quilt(take self, originals: [Patch]) -> Grid {
   spec layout = (old self).layout()
   spec choices = (old self).choices()
+  proved require @width >= 1 and @height >= 1
   proved require every square in 0..choices.size {
     if layout.has(square) { is_settled(choices[square], originals) }
   }
 
+  claim never panics
   claim is_quilt_of(result, choices, layout, originals)
 
   // The counts are dropped first. The quilt is as large, so that keeps it from adding to the peak.
@@ -633,6 +657,7 @@ pub simd fn Board.into_quilt(take self, originals: [Patch]) -> Grid {
 inline fn read_row<bytes>(masks: [Packed<bytes>], originals: [Patch], edit row: [Patch]) {
   proved require row.size == masks.size
   proved require every stored in masks { is_settled(stored.mask(), originals) }
+  claim never panics
   claim every x in 0..row.size { row[x] == patch_of(masks[x].mask(), originals) }
 
   for x, stored in masks {
@@ -648,6 +673,7 @@ fn Board.into_masks<bytes>(take self) -> List<Packed<bytes>> { take @masks }
 
 fn Board.refill<bytes>(edit self, area: Area, choices: Mask) {
   proved require can_hold<bytes>(choices) and @layout().has_area(area)
+  claim never panics
   claim every square in 0..@masks.size {
     @choices()[square]
       == if @layout().is_in(square, area) { choices } else { (old self).choices()[square] }
@@ -673,6 +699,7 @@ fn Board.refill<bytes>(edit self, area: Area, choices: Mask) {
 // Has every square of the area narrow its neighbours. Returns false at a dead end.
 fn Board.spread_from<bytes>(edit self, area: Area, unions: Unions<bytes>) -> Bool {
   proved require @trail.is_empty() and @layout().has_area(area) and @layout().borders(@choices())
+  claim never panics
   claim @trail.is_empty()
   claim if result { is_narrowing(@choices(), (old self).choices()) }
   claim if result {
@@ -736,6 +763,8 @@ fn Board.spread_from<bytes>(edit self, area: Area, unions: Unions<bytes>) -> Boo
 // Spreads the changes on the trail until nothing shrinks, or undoes them all at a dead end. Those
 // before `from` have been spread already.
 simd fn Board.spread<bytes>(edit self, from: Size, unions: Unions<bytes>) -> Bool {
+  proved require @layout().borders(@choices()) and is_off_border(@trail, @choices())
+  claim never panics
   claim @trail.is_empty()
   claim if not result { @choices() == (old self).undone() }
   claim if result { is_narrowing(@choices(), (old self).choices()) }
@@ -781,6 +810,7 @@ simd fn Board.spread<bytes>(edit self, from: Size, unions: Unions<bytes>) -> Boo
       }
     }
 
+    proof @layout().finds(@trail[done].square)
     if not @narrow_neighbours(@trail[done].square, unions) {
       @undo()
       return false
@@ -795,6 +825,8 @@ simd fn Board.spread<bytes>(edit self, from: Size, unions: Unions<bytes>) -> Boo
 
 // Leaves each neighbour only the choices that fit beside this square. Returns false at a dead end.
 inline fn Board.narrow_neighbours<bytes>(edit self, square: Square, unions: Unions<bytes>) -> Bool {
+  proved require @width + 1 <= square < @masks.size - (@width + 1)
+  claim never panics
   claim @follows(old self)
   claim @undone() == (old self).undone()
   claim @work_left() <= (old self).work_left()
@@ -860,6 +892,8 @@ inline fn Board.narrow_neighbours<bytes>(edit self, square: Square, unions: Unio
 
 // Returns false, and changes nothing, if the square would lose its last choice.
 inline fn Board.shrink(edit self, square: Square, allowed: Mask) -> Bool {
+  proved require square < @masks.size
+  claim never panics
   claim @follows(old self)
   claim @undone() == (old self).undone()
   claim @work_left() <= (old self).work_left()
@@ -895,6 +929,7 @@ inline fn Board.record<bytes>(edit self, square: Square, mask: Mask) {
 }
 
 fn Board.undo(edit self) {
+  claim never panics
   claim @trail.is_empty() and @choices() == (old self).undone()
 
   while @trail.pop() is some(change) {

@@ -116,3 +116,11 @@ pub proof fn weighs_less(fewer: [Mask], choices: [Mask]) {
     prove weight(choices) == weight(choices[..last]) + choices[last]
   }
 }
+
+pub proof fn subset_counts_less(some_patches: Mask, more_patches: Mask) {
+  require is_subset(some_patches, more_patches)
+  claim some_patches == more_patches
+    or some_patches.count_ones() < more_patches.count_ones() by bits
+
+  prove some_patches & ~more_patches == 0 by bits
+}

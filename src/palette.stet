@@ -11,6 +11,7 @@ pub type Palette {
   claim every number in @sample.patches { number < @originals.size }
 
 pub fn Palette.of(sample: Grid) -> Palette {
+  claim never panics
   claim result.renumbers(sample)
 
   // So the copy has the sample's seams, and no others.

@@ -51,6 +51,7 @@ pub spec fn is_impossible(plan: Plan, sample: Grid) -> Bool {
 
 // It uses no ports, so the quilt depends on nothing but the sample and the plan.
 pub fn grow(sample: Grid, plan: Plan) -> Grid uses nothing {
+  claim never panics
   claim terminates
   claim if succeeds { result.width == plan.width and result.height == plan.height }
   claim if succeeds {
@@ -80,6 +81,8 @@ pub fn grow(sample: Grid, plan: Plan) -> Grid uses nothing {
 // It's compiled for each size of mask, so that the hot loops only look up the bytes that are in
 // use.
 simd fn search<bytes>(palette: Palette, plan: Plan) -> Grid {
+  proved require palette.originals.size <= 8 * bytes
+  claim never panics
   claim if succeeds { result.width == plan.width and result.height == plan.height }
   claim if fails :impossible { has_no_board(plan, palette.sample) }
   claim if succeeds { is_from_palette(result, palette) }
@@ -109,6 +112,7 @@ type Quilter<bytes> {
   retries: Retries,
   rng: random.Rng,
 }
+  claim @weights.patches == @unions.sample.patches
 
 // The square isn't settled, no square has more choices, and no earlier one has as many.
 spec fn has_most_choices(square: Int, choices: [Mask]) -> Bool {
@@ -123,6 +127,8 @@ spec fn Quilter.is_ready(self) -> Bool {
 }
 
 fn Quilter.start<bytes>(sample: Grid, plan: Plan) -> Quilter<bytes> {
+  proved require every each_patch in sample.patches { each_patch < 8 * bytes }
+  claim never panics
   claim if succeeds {
     result.board.width == plan.width and result.board.height == plan.height
   }
@@ -151,6 +157,7 @@ fn Quilter.start<bytes>(sample: Grid, plan: Plan) -> Quilter<bytes> {
 
 inline fn Quilter.next_square(edit self) -> Square? {
   proved require @is_ready()
+  claim never panics
   claim if result is some(square) {
     has_most_choices(square, @board.choices())
   } else {
@@ -171,6 +178,7 @@ inline fn Quilter.settle(edit self, square: Square) {
 
   // The square that's settled has the most choices left.
   proved require has_most_choices(square, @board.choices())
+  claim never panics
   claim @board.layout() == (old self).board.layout()
   claim if succeeds { @is_ready() }
   claim never fails :impossible
@@ -183,6 +191,8 @@ inline fn Quilter.settle(edit self, square: Square) {
         and weight(@board.choices()) < weight((old self).board.choices()))
   }
 
+  proof @board.has_its_border(@unions.sample)
+  proof has_a_patch(@board.choices()[square], @unions.sample)
   picked = patch.only(@weights.pick(@board.choices_at(square), edit @rng))
   proof splits(@board.choices()[square], picked)
   if @keep(square, picked) {
@@ -204,6 +214,7 @@ inline fn Quilter.settle(edit self, square: Square) {
 inline fn Quilter.keep(edit self, square: Square, allowed: Mask) -> Bool {
   proved require @board.is_ready(@unions.sample) and @ranking.has_given(square, @board.counts)
   proved require square < @board.choices().size and not is_subset(@board.choices()[square], allowed)
+  claim never panics
   claim @board.layout() == (old self).board.layout() and @board.is_ready(@unions.sample)
   claim if result {
     @ranking.tracks(@board.counts) and weight(@board.choices()) < weight((old self).board.choices())
@@ -226,7 +237,8 @@ inline fn Quilter.keep(edit self, square: Square, allowed: Mask) -> Bool {
 
 inline fn Quilter.unpick(edit self, center: Square, radius: Size) {
   proved require @board.is_ready(@unions.sample) and @ranking.can_watch(@board.counts)
-  proved require @board.layout().has(center)
+  proved require @board.layout().has(center) and radius < 1 << 48
+  claim never panics
   claim @board.layout() == (old self).board.layout() and @is_ready()
 
   spec layout = @board.layout()

@@ -71,6 +71,7 @@ pub spec fn Ranking.watches(self, square: Int) -> Bool {
 }
 
 pub fn Ranking.new(most: u8) -> Ranking {
+  proved require most >= 1
   claim every counts: [u8] {
     if every count in counts { count <= most } { result.tracks(counts) }
   }
@@ -81,6 +82,7 @@ pub fn Ranking.new(most: u8) -> Ranking {
 // The square that it returns has to lose a choice, or be watched, before the next call.
 pub inline fn Ranking.least_certain(edit self, counts: [u8]) -> Size? {
   proved require @tracks(counts)
+  claim never panics
   claim is_least_certain(result, counts)
   claim if result is some(square) { @has_given(square, counts) }
 
@@ -104,6 +106,7 @@ pub inline fn Ranking.least_certain(edit self, counts: [u8]) -> Size? {
 // Returns the highest rank in the list, or 0 if it's empty.
 inline fn Ranking.best_recent(self, counts: [u8]) -> Rank {
   proved require every square in @recent { square < counts.size }
+  claim never panics
   claim every square in @recent { rank_at(square, counts) <= result }
   claim result == 0
     or (is_listed(square_of(result), @recent) and rank_at(square_of(result), counts) == result)
@@ -132,6 +135,7 @@ inline fn Ranking.sweep_on(edit self, counts: [u8]) -> Size? {
     and @has_read(counts, -1)
     and @recent.is_empty()
     and @waiting.is_empty()
+  claim never panics
   claim is_least_certain(result, counts)
   claim if result is some(square) { @has_given(square, counts) }
 
@@ -166,6 +170,7 @@ pub inline fn Ranking.coming_up(self) -> Size? {
 
 simd fn Ranking.read_batch(edit self, counts: [u8]) {
   proved require @read_to <= counts.size
+  claim never panics
   claim @next == 0 and min(old @read_to + 1, counts.size) <= @read_to <= counts.size
   claim has_found(@found, @count, counts, @level, old @read_to, @read_to)
 
@@ -210,7 +215,8 @@ simd fn Ranking.read_batch(edit self, counts: [u8]) {
 
 // Has to be called for each square that's about to gain choices.
 pub inline fn Ranking.watch(edit self, square: Size, counts: [u8]) {
-  proved require @can_watch(counts)
+  proved require @can_watch(counts) and square < counts.size
+  claim never panics
   claim @can_watch(counts) and @watches(square)
   claim every other in 0..counts.size {
     if (old self).watches(other) { @watches(other) }
@@ -233,6 +239,7 @@ pub inline fn Ranking.watch(edit self, square: Size, counts: [u8]) {
 // Keeps the list short. It changes no answer, so call it only when many counts have changed.
 pub inline fn Ranking.tidy(edit self, counts: [u8]) {
   proved require @tracks(counts)
+  claim never panics
   claim @tracks(counts)
 
   proof unfold @tracks(counts)
@@ -244,6 +251,7 @@ pub inline fn Ranking.tidy(edit self, counts: [u8]) {
 // Takes the squares that are no longer ahead of the sweep off the list.
 inline fn Ranking.drop_overtaken(edit self, counts: [u8]) {
   proved require @knows_ahead(counts)
+  claim never panics
   claim @knows_ahead(counts)
 
   sweep = @sweep()
@@ -273,6 +281,7 @@ inline fn Ranking.drop_overtaken(edit self, counts: [u8]) {
 
 fn Ranking.set_aside(edit self, counts: [u8]) {
   proved require @knows_ahead(counts)
+  claim never panics
   claim @knows_ahead(counts) and @recent.is_empty()
 
   while @recent.pop() is some(square) {
@@ -289,6 +298,7 @@ fn Ranking.set_aside(edit self, counts: [u8]) {
 // Returns the best of the squares that are ahead of the sweep, and leaves only that one listed.
 fn Ranking.best_waiting(edit self, counts: [u8]) -> Size? {
   proved require @knows_ahead(counts)
+  claim never panics
   claim @knows_ahead(counts)
   claim if result is some(square) {
     square < counts.size
@@ -326,6 +336,7 @@ fn Ranking.best_waiting(edit self, counts: [u8]) -> Size? {
 fn Ranking.wait(edit self, now: Rank, counts: ProofOnly<List<u8>>) {
   proved require are_entries(@waiting.items(), @sweep(), counts) and square_of(now) < counts.size
   proved require now < 1 << 62 and (@level > 1 or now <= @sweep()) and @cursor <= 1 << 48
+  claim never panics
   claim are_entries(@waiting.items(), @sweep(), counts)
   claim total(@waiting.items())
     == total((old @waiting).items()) + if now > @sweep() { now } else { 0 }

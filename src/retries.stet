@@ -26,6 +26,8 @@ pub fn Retries.new(limit: Size) -> Retries {
 // Spends a retry on a dead end at this column and row, and returns the radius to unpick. Returns
 // none if its block has no retries left.
 pub fn Retries.spend(edit self, x: Size, y: Size) -> Size? {
+  claim never panics
+  claim if result is some(radius) { 2 <= radius < 24 }
   claim (result is none) == ((old self).left_at(x, y) == 0)
 
   // It's counted against this 8 by 8 block, and no other.

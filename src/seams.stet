@@ -40,6 +40,7 @@ pub fn neighbours(sample: Grid, side: Side) -> Neighbours {
 
 // Whether every seam of the quilt is in the sample.
 pub fn all_in_sample(quilt: Grid, sample: Grid) -> Bool {
+  claim never panics
   claim result == every side: Side { quilt.seams_are_in(sample, side) }
 
   // A seam on one square's left or top is on another's right or bottom.

@@ -42,6 +42,7 @@ pub spec fn is_around(around: Around, choices: Mask, sample: Grid) -> Bool {
 
 pub fn Unions.new<bytes>(take sample: Grid) -> Unions<bytes> {
   require sample.patches.all(each_patch => each_patch < 8 * bytes)
+  claim never panics
   claim result.sample == old sample
 
   right = seams.neighbours(sample, :right)
@@ -122,6 +123,7 @@ inline fn store<bytes, count>(
 
 // Returns what may lie on each side of a square that has these choices.
 pub inline fn Unions.around<bytes>(self, choices: Packed<bytes>) -> Around {
+  claim never panics
   claim is_around(result, choices.mask(), @sample)
 
   Around {

@@ -32,6 +32,7 @@ pub spec fn holds_ticket(owner: Patch, ticket: Int, choices: Mask, patches: [Pat
 
 pub fn Weights.new<bytes>(sample: Grid) -> Weights<bytes> {
   proved require every each_patch in sample.patches { each_patch < 8 * bytes }
+  claim never panics
   claim result.patches == sample.patches
 
   var counts = [0; 64]
@@ -76,6 +77,9 @@ pub fn Weights.new<bytes>(sample: Grid) -> Weights<bytes> {
 
 // Each choice's chance is in proportion to its count. Some choice has to be in the sample.
 pub inline fn Weights.pick<bytes>(self, choices: Mask, edit rng: random.Rng) -> Patch {
+  proved require any each_patch in @patches { has_bit(choices, each_patch) }
+  claim never panics
+
   // It draws one of all the choices' tickets, and returns the patch that holds it.
   claim any random.Rng.below(_, total) returned ticket {
     total == tickets_below(64, choices, @patches)
@@ -88,6 +92,7 @@ pub inline fn Weights.pick<bytes>(self, choices: Mask, edit rng: random.Rng) -> 
 }
 
 inline fn Weights.total<bytes>(self, choices: Mask) -> Int {
+  claim never panics
   claim result == tickets_below(64, choices, @patches)
 
   var total = 0
@@ -106,6 +111,7 @@ inline fn Weights.total<bytes>(self, choices: Mask) -> Int {
 // ticket is random, so this counts the bytes that it's past and then halves one, with no branch.
 inline fn Weights.owner_of<bytes>(self, ticket: Int, choices: Mask) -> Patch {
   proved require 0 <= ticket < tickets_below(64, choices, @patches)
+  claim never panics
   claim holds_ticket(result, ticket, choices, @patches)
 
   var byte = 0, dealt = 0, passed = 0

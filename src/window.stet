@@ -101,6 +101,7 @@ pub spec fn has_spread(
 }
 
 pub inline fn Window.refill<bytes>(edit self, hole: Places, choices: Mask) {
+  claim never panics
   claim if packed.can_hold<bytes>(choices) {
     every place in 0..160 {
       @choices()[place] == if hole.has(place) { choices } else { (old self).choices()[place] }
@@ -138,6 +139,7 @@ pub inline fn Window.narrow<bytes>(
 ) -> Outcome {
   proved require is_fenced(@choices(), live) and live[center]
   proved require fewer != 0 and packed.can_hold<bytes>(fewer)
+  claim never panics
   claim has_spread(
     result,
     (old self).choices().with_item_at(center, fewer),
@@ -166,6 +168,7 @@ pub inline fn Window.spread<bytes>(
   live: ProofOnly<List<Bool>>,
 ) -> Outcome {
   proved require is_fenced(@choices(), live) and are_live(from, live)
+  claim never panics
   claim has_spread(result, (old self).choices(), @choices(), from, live, unions.sample)
 
   spec start = @choices()
@@ -204,6 +207,7 @@ inline fn Window.wave<bytes, parity>(
 ) -> u64? {
   require places < 1 << 55
   proved require places < 1 << 55 and is_fenced(@choices(), live) and can_go(places, parity, live)
+  claim never panics
   claim is_wave(parity, places, result, (old self).choices(), @choices(), live, unions.sample)
 
   // Bits are counted from the first place inside the rim, so that no neighbour's is negative.
@@ -244,6 +248,7 @@ inline fn Window.wave<bytes, parity>(
 // Returns a bit for each neighbour that shrank, counted from the one above, or none at a dead end.
 inline fn Window.narrow_neighbours<bytes>(edit self, place: Int, unions: Unions<bytes>) -> u64? {
   proved require side < place < side * side
+  claim never panics
   claim if result is some(sides) { sides < 1 << 12 }
   claim is_step(place, result, (old self).choices(), @choices(), unions.sample)
 

@@ -151,16 +151,8 @@ proof fn counts_fall(fewer: [Mask], choices: [Mask]) {
   claim every square in 0..choices.size {
     fewer[square] == choices[square] or fewer[square].count_ones() < choices[square].count_ones()
   } by {
-    subset_counts_less(fewer[square], choices[square])
+    fitting.subset_counts_less(fewer[square], choices[square])
   }
-}
-
-proof fn subset_counts_less(some_patches: Mask, more_patches: Mask) {
-  require is_subset(some_patches, more_patches)
-  claim some_patches == more_patches
-    or some_patches.count_ones() < more_patches.count_ones() by bits
-
-  prove some_patches & ~more_patches == 0 by bits
 }
 
 // Both keeping a pick and crossing it off take a choice from an unsettled square.
@@ -329,4 +321,11 @@ proof fn has_only_its_seams(
       )
     }
   }
+}
+
+proof fn has_a_patch(choices: Mask, sample: Grid) {
+  require choices != 0, is_subset(choices, sample.patches_used())
+  claim any each_patch in sample.patches { has_bit(choices, each_patch) }
+
+  prove has_bit(choices, choices.trailing_zeros()) and sample.has_patch(choices.trailing_zeros())
 }

@@ -32,6 +32,7 @@ spec fn total(entries: [Rank]) -> Int {
 // Each square that's ahead of the sweep is in the list or the heap.
 spec fn Ranking.covers_ahead(self, counts: [u8]) -> Bool {
   counts.size <= 1 << 48
+    and @level >= 1
     and @cursor <= counts.size
     and (@level > 1 or (@recent.is_empty() and @waiting.is_empty()))
     and (every square in @recent { square < counts.size })
@@ -56,7 +57,8 @@ spec fn is_behind(counts: [u8], level: Int, cursor: Int) -> Bool {
 
 // In the part that the sweep has read, each square at its level is still to come, but for `given`.
 spec fn Ranking.has_read(self, counts: [u8], given: Int) -> Bool {
-  @cursor <= @read_to <= counts.size
+  @level >= 1
+    and @cursor <= @read_to <= counts.size
     and @count <= @found.size
     and (@level > 1 or @next >= @count)
     and (every at in @next..@count { @cursor <= @found[at] < @read_to })
