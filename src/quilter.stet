@@ -182,6 +182,7 @@ inline fn Quilter.settle(edit self, square: Square) {
   claim @board.layout() == (old self).board.layout()
   claim if succeeds { @is_ready() }
   claim never fails :impossible
+  claim if fails :dead_end(x, y) { (old self).retries.left_at(x, y) == 0 }
 
   // Each call takes a choice off the board or spends a retry, and only a retry puts choices back.
   // So the search ends.

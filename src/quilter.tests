@@ -36,6 +36,73 @@ test "a quilt has only the sample's seams, and an impossible one really is" (see
   expect quilt.patches.all(used => given.patches.has(used))
 }
 
+// Whether any quilt of this size has only these seams. It keeps every way that the last `width`
+// squares could be, so it can go further than trying every quilt does.
+fn has_a_quilt(width: Int, height: Int, given: Grid) -> Bool {
+  (seams, kinds) = (plain.seams_of(given), Set.of(given.patches).keys())
+  var endings = Set.of([List<u8>()])
+  for at in 0..width * height {
+    var longer = Set<List<u8>>()
+    for ending in endings {
+      for next in kinds {
+        if at % width > 0 and not seams.has((ending[ending.size - 1], 1, 0, next)) { continue }
+        if at >= width and not seams.has((ending[0], 0, 1, next)) { continue }
+        longer.add(ending.last_items(width - 1) + [next])
+      }
+    }
+
+    endings = longer
+  }
+
+  not endings.is_empty()
+}
+
+// A small sample with many kinds shows few seams, so many sizes are impossible. These are large
+// enough for the board to fill its inland, and spread only a frame.
+test "a larger quilt that's called impossible really is" {
+  var rng = random.new(each(0..4)), impossible = 0, finished = 0
+  for seed in 0..60 {
+    patches = List.filled_by(9, _ => patch.Patch(rng.below(7)))
+    given = Grid { width: 3, height: 3, patches }
+    plan = Plan {
+      width: rng.between(5, 9),
+      height: rng.between(5, 12),
+      seed: u64(seed),
+      retries: 5,
+    }
+
+    outcome = outcome_of(given, plan)
+    if outcome is :impossible {
+      expect not has_a_quilt(plan.width, plan.height, given)
+      impossible += 1
+    } else if outcome is :finished(_) {
+      expect has_a_quilt(plan.width, plan.height, given)
+      finished += 1
+    }
+  }
+
+  expect impossible >= 10 and finished >= 5
+}
+
+// No patch of this sample can be more than two squares from an edge.
+test "a sample with no repeats makes quilts up to its own size, and no larger" {
+  given = grid_of("abcde\nfghij\nklmno\npqrst\nuvwxy")
+  (width, height) = (each(1..=10), each(1..=10))
+  outcome = outcome_of(given, Plan { width, height, seed: 1 })
+  if width <= 5 and height <= 5 {
+    expect outcome is :finished(_)
+  } else {
+    expect outcome is :impossible
+  }
+}
+
+// Only the middle of this one can repeat, so a large quilt's inland has one choice.
+test "a sample with a deep border makes quilts of any size" {
+  given = grid_of("abccde\nfghhij\nklmmno\nklmmno\npqrrst\nuvwwxy")
+  plan = Plan { width: each(1, 5, 6, 7, 8, 30), height: each(1, 5, 6, 7, 8, 30), seed: 1 }
+  expect plain.seams_of(given).has_all(plain.seams_of(grow(given, plan)))
+}
+
 test "common patches are favoured in proportion" {
   quilt = grow(grid_of(mostly_a), Plan { width: 100, height: 100, seed: each(1, 2) })
   expect 7350 < quilt.patches.count(used => used == 0) < 7650
