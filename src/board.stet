@@ -103,9 +103,6 @@ fn window_offsets(stride: Size) -> [Int; 128] {
 
   var offsets = [0; 128]
   for place in 0..offsets.size {
-    invariant every earlier in 0..place { offsets[earlier] == offset(earlier, stride) }
-
-    proof unfold offset(place, stride)
     (x, y) = (place % places.side, place / places.side)
     offsets[place] = (y - places.reach) * stride + x - places.reach
   }
@@ -132,7 +129,6 @@ fn Board.lay_out<bytes>(edit self, unions: Unions<bytes>) -> Bool {
   thickness = depth + 1
   if min(@width, @height) <= 2 * thickness { return @spread_from(whole, unions) }
   proof @layout().places(depth, depth)
-  proof unfold @inland.is_right(@every_patch, @layout(), unions.sample)
   proof if inland == 0 {
     no_room_inland(@every_patch, depth, @layout(), unions.sample)
   }
@@ -163,12 +159,6 @@ fn Board.lay_out<bytes>(edit self, unions: Unions<bytes>) -> Bool {
       }
     }
 
-    invariant every other: [Mask] {
-      if is_narrowing(other, start) and is_stable(other, @width + 1, unions.sample) {
-        is_narrowing(other, @choices())
-      }
-    }
-
     if not @spread_from(strip, unions) { return false }
   }
 
@@ -187,6 +177,8 @@ fn Inland.of<bytes>(every_patch: Mask, unions: Unions<bytes>, layout: ProofOnly<
     invariant inland <= every_patch and is_subset(inland, every_patch)
     invariant depth > 0 or inland == every_patch
     invariant depth + inland.count_ones() <= 64
+
+    // However crossing off ends, a square at this depth has no other choices.
     invariant is_all_inland(inland, depth, every_patch, layout, unions.sample)
 
     Around { right, below, left, above } = unions.around(Packed.of<bytes>(inland))
@@ -214,7 +206,6 @@ pub fn Board.square_at(self, x: Size, y: Size) -> Square {
   claim result == @layout().square_at(x, y)
 
   proof @layout().places(x, y)
-  proof unfold @layout().square_at(x, y)
   margin + (y + 1) * (@width + 1) + x
 }
 
@@ -317,15 +308,6 @@ inline fn Board.suits_neighbours<bytes>(
     | (@choices_at(square + stride) & ~below)
     | (@choices_at(square - 1) & ~left)
     | (@choices_at(square - stride) & ~above)
-  proof loses_nothing(
-    lost,
-    @choices(),
-    square,
-    mask,
-    Around { right, below, left, above },
-    stride,
-    unions.sample,
-  )
   lost == 0
 }
 
@@ -537,7 +519,6 @@ pub inline fn Board.unpick<bytes>(edit self, center: Square, radius: Size, union
     spec start = @choices()
     proof refills(start, before, view, radius, @every_patch, @every_patch, @inland, unions.sample)
     has_settled = @spread_from(rimmed, unions)
-    prove has_settled
     if not has_settled { panic("unpicking led to a dead end") }
     proof unpicks(@choices(), start, before, view, radius, @every_patch, unions.sample)
     return
@@ -553,7 +534,6 @@ pub inline fn Board.unpick<bytes>(edit self, center: Square, radius: Size, union
   if min(min(hole.left, @width - hole.right), min(hole.top, @height - hole.bottom))
       >= @inland.depth {
     (from, choices) = (from.without(refilled), @inland.choices)
-    prove is_inland_hole(view, radius, @inland.depth)
   }
 
   @copy_to_window(center)
@@ -642,7 +622,8 @@ pub simd fn Board.into_quilt(take self, originals: [Patch]) -> Grid {
   masks = (take self).into_masks()
   var patches = List.filled(width * height, Patch(0))
   for y in 0..height {
-    invariant patches.size == width * height and has_rows(patches, y, choices, layout, originals)
+    // The rows above this one have been read.
+    invariant has_rows(patches, y, choices, layout, originals)
 
     start = margin + (y + 1) * (width + 1)
     spec before = patches
@@ -661,8 +642,6 @@ inline fn read_row<bytes>(masks: [Packed<bytes>], originals: [Patch], edit row: 
   claim every x in 0..row.size { row[x] == patch_of(masks[x].mask(), originals) }
 
   for x, stored in masks {
-    invariant every done in 0..x { row[done] == patch_of(masks[done].mask(), originals) }
-
     mask = stored.mask()
     if not mask.is_power_of_two() { panic("a square isn't settled") }
     row[x] = originals[mask.trailing_zeros()]
@@ -749,9 +728,6 @@ fn Board.spread_from<bytes>(edit self, area: Area, unions: Unions<bytes>) -> Boo
       }
     } by {
       @layout().finds(square)
-      if @layout().is_in(square, area) and @layout().row(square) == y {
-        prove @trail[@layout().column(square) - area.left].square == square
-      }
     }
 
     if not @spread(0, unions) { return false }
@@ -788,7 +764,6 @@ simd fn Board.spread<bytes>(edit self, from: Size, unions: Unions<bytes>) -> Boo
   var done = from
   while done < @trail.size {
     decreases @work_left() - done
-    invariant @undone() == (old self).undone()
     invariant is_narrowing(@choices(), (old self).choices())
     invariant every square in 0..@masks.size {
       if is_stable_at((old self).choices(), square, @width + 1, unions.sample)
@@ -802,6 +777,7 @@ simd fn Board.spread<bytes>(edit self, from: Size, unions: Unions<bytes>) -> Boo
       is_off_border(@trail, @choices())
     }
 
+    // Nothing has been crossed off needlessly.
     invariant every other: [Mask] {
       if is_off_border(old @trail, (old self).choices())
           and is_narrowing(other, (old self).choices())
@@ -809,6 +785,9 @@ simd fn Board.spread<bytes>(edit self, from: Size, unions: Unions<bytes>) -> Boo
         is_narrowing(other, @choices())
       }
     }
+
+    // The trail leads back to the old choices, so a dead end can be undone.
+    invariant @undone() == (old self).undone()
 
     proof @layout().finds(@trail[done].square)
     if not @narrow_neighbours(@trail[done].square, unions) {
@@ -886,7 +865,6 @@ inline fn Board.narrow_neighbours<bytes>(edit self, square: Square, unions: Unio
   prove is_narrowing(@choices(), third) and is_narrowing(@choices(), second)
   prove is_narrowing(@choices(), first) and is_narrowing(@choices(), start)
   prove fits(here, :right, @choices()[square + 1], unions.sample)
-  prove fits(here, :below, @choices()[square + stride], unions.sample)
   true
 }
 
@@ -913,7 +891,6 @@ inline fn Board.shrink(edit self, square: Square, allowed: Mask) -> Bool {
   @record(square, after)
   @trail.truncate(@trail.size - Int(after == before))
   proof fitting.weighs_less(@choices(), (old self).choices())
-  prove if after == before { @trail == old @trail and @choices() == (old self).choices() }
   true
 }
 

@@ -71,9 +71,6 @@ pub proof fn narrows_twice(fewest: [Mask], fewer: [Mask], choices: [Mask]) {
   claim every square in 0..choices.size {
     (fewest[square] == choices[square])
       == (fewest[square] == fewer[square] and fewer[square] == choices[square])
-  } by {
-    subset_is_smaller(fewest[square], fewer[square])
-    subset_is_smaller(fewer[square], choices[square])
   }
 }
 
@@ -112,8 +109,6 @@ pub proof fn weighs_less(fewer: [Mask], choices: [Mask]) {
     last = choices.size - 1
     weighs_less(fewer[..last], choices[..last])
     subset_is_smaller(fewer[last], choices[last])
-    prove weight(fewer) == weight(fewer[..last]) + fewer[last]
-    prove weight(choices) == weight(choices[..last]) + choices[last]
   }
 }
 

@@ -57,13 +57,7 @@ pub simd fn Grid.patches_used(self) -> Mask {
   claim every bit in 0..64 { has_bit(result, bit) == @has_patch(bit) }
 
   var used: Mask = 0
-  for done, each_patch in @patches {
-    invariant every bit in 0..64 {
-      has_bit(used, bit) == any at in 0..done { @patches[at] == bit }
-    }
-
-    used = patch.with_patch(used, each_patch)
-  }
+  for each_patch in @patches { used = patch.with_patch(used, each_patch) }
 
   used
 }

@@ -91,11 +91,6 @@ pub spec fn Layout.borders(self, choices: [Mask]) -> Bool {
 pub proof fn Layout.finds(self, square: Int) {
   claim @square_at(@column(square), @row(square)) == square
   claim if @has(square) { @stride() <= square < @size() - @stride() }
-
-  unfold @square_at(@column(square), @row(square))
-  unfold @column(square)
-  unfold @row(square)
-  if @has(square) { @places(@column(square), @row(square)) }
 }
 
 // A column and a row lead to the square that has them, or to the border if they're just outside.
@@ -107,14 +102,6 @@ pub proof fn Layout.places(self, x: Int, y: Int) {
   claim @has(square) == @has_place(x, y)
   claim if x >= 0 { @column(square) == x and @row(square) == y }
   claim if @has_place(x, y) { @stride() <= square < @size() - @stride() }
-
-  unfold @square_at(x, y)
-  unfold @size()
-  unfold @column(square)
-  unfold @row(square)
-  mul_monotonic(y, @height, @stride())
-  if x >= 0 { index_splits(y + 1, x, @stride()) }
-  if x < 0 and y >= 0 { index_splits(y, @width, @stride()) }
 }
 
 // The squares from one column to another in a row are a run of the list.
@@ -126,13 +113,7 @@ pub proof fn Layout.has_run(self, left: Int, right: Int, y: Int) {
   claim every square in 0..@size() {
     (start + left <= square < start + right)
       == (left <= @column(square) < right and @row(square) == y)
-  } by {
-    @finds(square)
-    if start + left <= square < start + right { @places(square - start, y) }
   }
-
-  @places(right, y)
-  @places(0, y)
 }
 
 // A neighbour in the list is the neighbour in the quilt, or else it's part of the border.
@@ -145,8 +126,4 @@ pub proof fn Layout.steps(self, square: Int, side: Side) {
   claim 0 <= square < @size() and 0 <= next < @size()
   claim @has(next) == @has_place(x, y)
   claim if @has(next) { @column(next) == x and @row(next) == y }
-
-  @finds(square)
-  @places(x, y)
-  prove next == @square_at(x, y)
 }

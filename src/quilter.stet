@@ -59,7 +59,6 @@ pub fn grow(sample: Grid, plan: Plan) -> Grid uses nothing {
   }
 
   claim if succeeds { result.is_in_style_of(sample) }
-
   claim if fails :impossible { is_impossible(plan, sample) }
 
   palette = Palette.of(sample)
@@ -72,7 +71,7 @@ pub fn grow(sample: Grid, plan: Plan) -> Grid uses nothing {
     else => search<8>(palette, plan)
   }
 
-  // The proof doesn't rest on this check. It's cheap, and would catch a fault in the build.
+  // The proof doesn't rest on the check below. It's cheap, and would catch a fault in the build.
   prove quilt.is_in_style_of(sample)
   if not seams.all_in_sample(quilt, sample) { panic("a seam isn't in the sample") }
   quilt
@@ -91,7 +90,6 @@ simd fn search<bytes>(palette: Palette, plan: Plan) -> Grid {
   while quilter.next_square() is some(square) {
     decreases (quilter.retries_left(), weight(quilter.board.choices()))
     invariant quilter.is_ready() and quilter.board.layout() == plan.layout()
-    invariant quilter.unions.sample == palette.sample
 
     quilter.settle(square)
   }
@@ -145,6 +143,10 @@ fn Quilter.start<bytes>(sample: Grid, plan: Plan) -> Quilter<bytes> {
   board = Board.open(plan.width, plan.height, unions) else fail Failure.impossible
   ranking = Ranking.new(u8(sample.patches_used().count_ones()))
   proof counts_fall(board.choices(), board.full())
+
+  // No square has more choices than the sample has patches, so the sweep starts high enough.
+  prove every count in board.counts { count <= sample.patches_used().count_ones() }
+  prove ranking.tracks(board.counts)  // Without this, the proof needs a long search.
   Quilter {
     unions,
     weights: Weights.new<bytes>(sample),
@@ -224,7 +226,6 @@ inline fn Quilter.keep(edit self, square: Square, allowed: Mask) -> Bool {
   }
 
   spec before = @board
-  proof @board.has_its_border(@unions.sample)
   is_kept = @board.restrict(square, allowed, @unions)
   proof if is_kept {
     fitting.narrows_twice(@board.choices(), before.choices(), @board.full())
@@ -253,7 +254,6 @@ inline fn Quilter.unpick(edit self, center: Square, radius: Size) {
 
     proof layout.has_run(area.left, area.right, y)
     for square in @board.square_at(area.left, y)..@board.square_at(area.right, y) {
-      invariant @ranking.can_watch(before)
       invariant every near in 0..before.size {
         if layout.is_in(near, area)
             and (layout.row(near) < y or (layout.row(near) == y and near < square)) {

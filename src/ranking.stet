@@ -86,18 +86,11 @@ pub inline fn Ranking.least_certain(edit self, counts: [u8]) -> Size? {
   claim is_least_certain(result, counts)
   claim if result is some(square) { @has_given(square, counts) }
 
-  proof unfold @tracks(counts)
   if not (@recent.is_empty() and @waiting.is_empty()) {
     best = @best_recent(counts)
-    if best > @others {
-      proof is_highest(square_of(best), counts, @level, @cursor)
-      return square_of(best)
-    }
+    if best > @others { return square_of(best) }
 
-    if @best_waiting(counts) is some(square) {
-      proof is_highest(square, counts, @level, @cursor)
-      return square
-    }
+    if @best_waiting(counts) is some(square) { return square }
   }
 
   @sweep_on(counts)
@@ -115,13 +108,6 @@ inline fn Ranking.best_recent(self, counts: [u8]) -> Rank {
 
   // It takes two at a time, from both ends, to halve the chain of comparisons.
   for at in 0..(@recent.size + 1) / 2 {
-    invariant every seen, square in @recent {
-      at <= seen < @recent.size - at or rank_at(square, counts) <= best
-    }
-
-    invariant best == 0
-      or (is_listed(square_of(best), @recent) and rank_at(square_of(best), counts) == best)
-
     (a, b) = (@recent[at], @recent[@recent.size - 1 - at])
     best = max(best, max(rank(counts[a], a), rank(counts[b], b)))
   }
@@ -144,15 +130,11 @@ inline fn Ranking.sweep_on(edit self, counts: [u8]) -> Size? {
     invariant is_behind(counts, @level, @cursor) and @has_read(counts, -1)
 
     while @next < @count {
-      invariant is_behind(counts, @level, @cursor) and @has_read(counts, -1)
-
       square = @found[@next]
       @next += 1
       if counts[square] == @level {
         @cursor = square
         @others = @sweep()
-        prove is_behind(counts, @level, square)
-        prove @knows_ahead(counts) and @has_read(counts, square)
         return square
       }
     }
@@ -194,17 +176,13 @@ simd fn Ranking.read_batch(edit self, counts: [u8]) {
       @found[count] = at + bit
       proof finds_one(found, @found, count, counts, level, @read_to, at + done, at + bit)
       count += 1
-      spec done += bit + 1 - done
+      spec done = bit + 1
     }
 
-    proof finds_none(@found, count, counts, level, @read_to, at + done, at + 64)
     at += 64
   }
 
   while count < batch and at < counts.size {
-    invariant @read_to <= at <= counts.size
-      and has_found(@found, count, counts, level, @read_to, at)
-
     @found[count] = at
     count += Int(counts[at] == level)
     at += 1
@@ -222,8 +200,6 @@ pub inline fn Ranking.watch(edit self, square: Size, counts: [u8]) {
     if (old self).watches(other) { @watches(other) }
   }
 
-  proof unfold @can_watch(counts)
-
   // It may rise to the sweep's level in a part that has been read.
   (@count, @read_to) = (0, @cursor)
 
@@ -231,9 +207,6 @@ pub inline fn Ranking.watch(edit self, square: Size, counts: [u8]) {
   is_new = rank(counts[square], square) <= @others
   @recent.push(square)
   @recent.truncate(@recent.size - 1 + Int(is_new))
-  prove @recent == if is_new { old @recent + [square] } else { old @recent }
-  proof lists_one_more(old @recent, square)
-  prove @knows_ahead(counts)
 }
 
 // Keeps the list short. It changes no answer, so call it only when many counts have changed.
@@ -242,10 +215,8 @@ pub inline fn Ranking.tidy(edit self, counts: [u8]) {
   claim never panics
   claim @tracks(counts)
 
-  proof unfold @tracks(counts)
   @drop_overtaken(counts)
   if @recent.size > most_recent { @set_aside(counts) }
-  proof unfold @tracks(counts)
 }
 
 // Takes the squares that are no longer ahead of the sweep off the list.
@@ -257,9 +228,6 @@ inline fn Ranking.drop_overtaken(edit self, counts: [u8]) {
   sweep = @sweep()
   var kept = 0
   for at in 0..@recent.size {
-    invariant 0 <= kept <= at and @recent.size == old @recent.size
-    invariant every square in @recent { square < counts.size }
-    invariant every later in at..@recent.size { @recent[later] == (old @recent)[later] }
     invariant every earlier in 0..at {
       if rank_at((old @recent)[earlier], counts) > sweep {
         any place in 0..kept { @recent[place] == (old @recent)[earlier] }
@@ -272,11 +240,6 @@ inline fn Ranking.drop_overtaken(edit self, counts: [u8]) {
   }
 
   @recent.truncate(kept)
-  prove every square in 0..counts.size {
-    if is_listed(square, old @recent) and rank_at(square, counts) > sweep {
-      is_listed(square, @recent)
-    }
-  }
 }
 
 fn Ranking.set_aside(edit self, counts: [u8]) {
@@ -287,12 +250,10 @@ fn Ranking.set_aside(edit self, counts: [u8]) {
   while @recent.pop() is some(square) {
     invariant @covers_ahead(counts)
 
-    proof lists_one_more(@recent, square)
     @wait(rank(counts[square], square), proof_only(counts))
   }
 
   @others = @waiting.peek() else @sweep()
-  proof top_is_highest(@waiting.items())
 }
 
 // Returns the best of the squares that are ahead of the sweep, and leaves only that one listed.
@@ -328,7 +289,6 @@ fn Ranking.best_waiting(edit self, counts: [u8]) -> Size? {
       return square
     }
 
-    prove now < earlier
     @wait(now, proof_only(counts))
   }
 }
@@ -347,11 +307,7 @@ fn Ranking.wait(edit self, now: Rank, counts: ProofOnly<List<u8>>) {
     }
   }
 
-  if now > @sweep() {
-    @waiting.push(now, is_higher)
-    proof same_members(@waiting.items(), (old @waiting).items() + [now])
-    prove ((old @waiting).items() + [now])[(old @waiting).items().size] == now
-  }
+  if now > @sweep() { @waiting.push(now, is_higher) }
 }
 
 inline fn Ranking.sweep(self) -> Rank { rank(@level, @cursor) }

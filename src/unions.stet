@@ -149,7 +149,6 @@ inline fn Unions.beside<bytes>(self, choices: Packed<bytes>, side: Side) -> Mask
     )
 
     entry = @words[word_of<bytes>(side)][byte][choices.byte(byte)]
-    prove is_right_entry(@words, byte, choices.byte(byte), @sample)
     proof one_more_byte(choices.mask(), byte, choices.byte(byte))
     proof unpacks_or<bytes>(found, entry, side)
     proof unions_join(

@@ -53,7 +53,6 @@ pub fn Weights.new<bytes>(sample: Grid) -> Weights<bytes> {
       }
     }
 
-    proof no_tickets(byte, sample.patches)
     for value in 1..256 {
       invariant every earlier in 0..bytes {
         every v in 0..256 {
@@ -96,7 +95,6 @@ inline fn Weights.total<bytes>(self, choices: Mask) -> Int {
   claim result == tickets_below(64, choices, @patches)
 
   var total = 0
-  proof has_ends(8 * bytes, choices, @patches)
   for byte in 0..bytes {
     invariant total == tickets_below(8 * byte, choices, @patches)
 

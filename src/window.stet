@@ -150,7 +150,6 @@ pub inline fn Window.narrow<bytes>(
   )
 
   @masks[center].set(fewer)
-  prove @choices() == (old self).choices().with_item_at(center, fewer)
   @spread(only_center(), unions, live)
 }
 
@@ -173,9 +172,10 @@ pub inline fn Window.spread<bytes>(
 
   spec start = @choices()
   var changed = from, next = from
-  proof starts_spreading(start, from, live, unions.sample)
   loop {
     decreases weight(@choices())
+
+    // Of the places that have changed, only the `next` have yet to narrow their neighbours.
     invariant is_spreading(@choices(), changed, next, start, from, live, unions.sample)
 
     spec before = @choices()
@@ -258,7 +258,6 @@ inline fn Window.narrow_neighbours<bytes>(edit self, place: Int, unions: Unions<
   sides = sides * 32 + try @shrink(place + 1, right)
   sides = sides * 2 + try @shrink(place - 1, left)
   sides = sides * 32 + try @shrink(place - side, above)
-  prove @choices() == narrowed(place, (old self).choices(), Around { right, below, left, above })
   sides
 }
 

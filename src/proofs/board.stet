@@ -28,10 +28,6 @@ proof fn undoes_last(choices: [Mask], trail: [Change], square: Square, mask: Mas
 
   spec longer = trail + [Change { square, before: choices[square] }]
   claim undone(choices.with_item_at(square, mask), longer) == undone(choices, trail)
-
-  prove choices.with_item_at(square, mask).with_item_at(square, choices[square]) == choices
-  prove longer[..longer.size - 1] == trail
-  unfold undone(choices.with_item_at(square, mask), longer)
 }
 
 // Squares have only shrunk since `earlier`, and each one that has was added to the trail.
@@ -85,8 +81,6 @@ proof fn stays_queued(trail: [Change], change: Change, from: Int) {
   claim every square: Int {
     if is_queued(square, trail, from) { is_queued(square, trail + [change], from) }
   }
-
-  prove (trail + [change])[trail.size] == change
 }
 
 // Keeping only the allowed choices of a square is the first step of a restriction.
@@ -107,40 +101,6 @@ proof fn keeps_allowed(choices: [Mask], square: Int, allowed: Mask, stride: Int,
     if is_narrowing(other, choices) and is_subset(other[square], allowed) {
       fewer != 0 and is_narrowing(other, start)
     }
-  } by {
-    if is_narrowing(other, choices) and is_subset(other[square], allowed) {
-      prove is_subset(other[square], fewer)
-      fitting.subset_is_smaller(other[square], fewer)
-    }
-  }
-
-  if fewer != 0 { fitting.stays_stable(start, choices, stride, sample) }
-}
-
-proof fn loses_nothing(
-  lost: Mask,
-  choices: [Mask],
-  square: Int,
-  mask: Mask,
-  around: Around,
-  stride: Int,
-  sample: Grid,
-) {
-  require 1 <= stride <= square < choices.size - stride, is_around(around, mask, sample)
-  require lost
-    == (choices[square + 1] & ~around.right)
-      | (choices[square + stride] & ~around.below)
-      | (choices[square - 1] & ~around.left)
-      | (choices[square - stride] & ~around.above)
-  claim if lost == 0 {
-    is_stable_at(choices.with_item_at(square, mask), square, stride, sample)
-  }
-
-  if lost == 0 {
-    prove is_subset(choices[square + 1], around.right)
-      and is_subset(choices[square + stride], around.below) by bits
-    prove is_subset(choices[square - 1], around.left)
-      and is_subset(choices[square - stride], around.above) by bits
   }
 }
 
@@ -162,9 +122,6 @@ proof fn finds_row(y: Int, choices: [Mask], layout: Layout, originals: [Patch]) 
   spec start = margin + (y + 1) * (layout.width + 1)
   claim 0 <= start and start + layout.width <= choices.size
   claim every square in start..start + layout.width { is_settled(choices[square], originals) }
-
-  unfold layout.square_at(0, y)
-  layout.has_run(0, layout.width, y)
 }
 
 proof fn adds_row(
@@ -189,12 +146,4 @@ proof fn adds_row(
   }
 
   claim has_rows(patches, y + 1, choices, layout, originals)
-
-  prove every x in 0..layout.width { layout.square_at(x, y) == start + x } by {
-    unfold layout.square_at(x, y)
-  }
-
-  prove every earlier in 0..y { earlier * layout.width + layout.width <= first } by {
-    mul_monotonic(earlier + 1, y, layout.width)
-  }
 }

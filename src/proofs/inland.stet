@@ -106,7 +106,6 @@ proof fn fits_from(
   next = neighbour(square, side, layout.stride())
   prove neighbour(next, back, layout.stride()) == square
   prove is_stable_at(other, next, layout.stride(), sample)
-  prove fits(other[next], back, other[square], sample) and is_subset(other[next], choices)
 }
 
 proof fn no_room_inland(every_patch: Mask, depth: Size, layout: Layout, sample: Grid) {
@@ -117,10 +116,6 @@ proof fn no_room_inland(every_patch: Mask, depth: Size, layout: Layout, sample: 
       and is_stable(other, layout.stride(), sample))
   } by {
     layout.places(depth, depth)
-    if is_narrowing(other, layout.filled(every_patch))
-        and is_stable(other, layout.stride(), sample) {
-      prove is_subset(other[layout.square_at(depth, depth)], 0)
-    }
   }
 }
 
@@ -166,6 +161,4 @@ proof fn only_frame_spreads(
       layout.steps(square, :above)
     }
   }
-
-  unfold inland.is_right(every_patch, layout, sample)
 }

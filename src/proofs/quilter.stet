@@ -18,7 +18,6 @@ proof fn no_board_no_quilt(plan: Plan, palette: Palette, sample: Grid) {
   claim if has_no_board(plan, palette.sample) { is_impossible(plan, sample) }
 
   if has_no_board(plan, palette.sample) {
-    unfold has_no_board(plan, palette.sample)
     prove every quilt: Grid {
       if quilt.width == plan.width and quilt.height == plan.height {
         not quilt.is_in_style_of(sample)
@@ -71,15 +70,6 @@ proof fn has_a_number(quilt: Grid, layout: Layout, palette: Palette, sample: Gri
   spec number = number_at(quilt, layout, palette, square)
   claim 0 <= number < palette.originals.size and number < 64 and palette.sample.has_patch(number)
   claim quilt.get(layout.column(square), layout.row(square)) == palette.originals[number]
-
-  unfold number_at(quilt, layout, palette, square)
-  if quilt.get(layout.column(square), layout.row(square)) is some(kind) {
-    prove sample.has_patch(kind)
-    if sample.patches.find_where(each_patch => each_patch == kind) is some(at) {
-      prove palette.originals[palette.sample.patches[at]] == kind
-      prove number == palette.sample.patches[at]
-    }
-  }
 }
 
 proof fn quilt_is_stable(quilt: Grid, layout: Layout, palette: Palette, sample: Grid) {
@@ -97,7 +87,6 @@ proof fn quilt_is_stable(quilt: Grid, layout: Layout, palette: Palette, sample: 
     if layout.has(square) { has_a_number(quilt, layout, palette, sample, square) }
   }
 
-  prove has_bit(palette.sample.patches_used(), palette.sample.patches[0])
   prove every square in 0..choices.size {
     is_stable_at(choices, square, layout.stride(), palette.sample)
   } by {
@@ -132,7 +121,6 @@ proof fn seam_fits(
   layout.steps(square, side)
   if layout.has(next) {
     has_a_number(quilt, layout, palette, sample, square)
-    has_a_number(quilt, layout, palette, sample, next)
     (a, b) = (number_at(quilt, layout, palette, square), number_at(quilt, layout, palette, next))
     prove quilt.is_seam(
       layout.column(square),
@@ -141,7 +129,6 @@ proof fn seam_fits(
       side,
       palette.originals[b],
     )
-    prove quilt.has_seam(palette.originals[a], side, palette.originals[b])
     prove palette.sample.has_seam(a, side, b)
   }
 }
@@ -187,12 +174,6 @@ proof fn spends_one(after: Retries, before: Retries, layout: Layout, spent_at: I
 
   squares = range_list(0, layout.size())
   sum_without(squares, spent_at, square => left_to(square, after, layout))
-  sum_without(squares, spent_at, square => left_to(square, before, layout))
-  sum_le(
-    squares.without(spent_at),
-    square => left_to(square, after, layout),
-    square => left_to(square, before, layout),
-  )
 }
 
 // The quilt is in the style of whichever sample the palette was made from.
@@ -251,7 +232,6 @@ proof fn board_is_a_quilt(quilt: Grid, choices: [Mask], layout: Layout, palette:
     if palette.renumbers(sample) and palette.has_seams_of(sample) {
       prove every at in 0..quilt.patches.size { sample.has_patch(quilt.patches[at]) } by {
         (x, y) = (at % quilt.width, at / quilt.width)
-        prove y < quilt.height and at == y * quilt.width + x
         reads_square(quilt, choices, layout, palette, x, y)
         prove palette.sample.has_patch(choices[layout.square_at(x, y)].trailing_zeros())
       }
@@ -259,6 +239,8 @@ proof fn board_is_a_quilt(quilt: Grid, choices: [Mask], layout: Layout, palette:
       has_only_its_seams(quilt, choices, layout, palette, sample, :right)
       has_only_its_seams(quilt, choices, layout, palette, sample, :below)
       has_only_its_seams(quilt, choices, layout, palette, sample, :left)
+
+      // It's the same on each side.
       has_only_its_seams(quilt, choices, layout, palette, sample, :above)
     }
   }
@@ -281,8 +263,6 @@ proof fn reads_square(
     and layout.has(square)
     and is_settled(choices[square], palette.originals)
   claim quilt.get(x, y) == palette.originals[choices[square].trailing_zeros()]
-
-  layout.places(x, y)
 }
 
 proof fn has_only_its_seams(
@@ -309,10 +289,7 @@ proof fn has_only_its_seams(
       (square, next) = (layout.square_at(x, y), layout.square_at(x + side.dx, y + side.dy))
       reads_square(quilt, choices, layout, palette, x, y)
       reads_square(quilt, choices, layout, palette, x + side.dx, y + side.dy)
-      has_one_bit(choices[square])
-      has_one_bit(choices[next])
       prove next == neighbour(square, side, layout.stride())
-      prove is_stable_at(choices, square, layout.stride(), palette.sample)
       prove fits(choices[square], side, choices[next], palette.sample)
       prove palette.sample.has_seam(
         choices[square].trailing_zeros(),
@@ -326,6 +303,4 @@ proof fn has_only_its_seams(
 proof fn has_a_patch(choices: Mask, sample: Grid) {
   require choices != 0, is_subset(choices, sample.patches_used())
   claim any each_patch in sample.patches { has_bit(choices, each_patch) }
-
-  prove has_bit(choices, choices.trailing_zeros()) and sample.has_patch(choices.trailing_zeros())
 }

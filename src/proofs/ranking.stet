@@ -101,53 +101,11 @@ proof fn finds_one(
   require found == before.with_item_at(count, square),
     every skipped in to..square { counts[skipped] != level }
   claim has_found(found, count + 1, counts, level, from, square + 1)
-
-  prove found[count] == square and every at in 0..count { found[at] == before[at] }
-}
-
-proof fn finds_none(
-  found: [Size],
-  count: Int,
-  counts: [u8],
-  level: Int,
-  from: Int,
-  to: Int,
-  end: Int,
-) {
-  require has_found(found, count, counts, level, from, to), to <= end <= counts.size
-  require every skipped in to..end { counts[skipped] != level }
-  claim has_found(found, count, counts, level, from, end)
-}
-
-proof fn is_highest(square: Size, counts: [u8], level: Int, cursor: Int) {
-  require square < counts.size <= 1 << 48, level > 1, cursor <= counts.size
-  require rank_at(square, counts) > level * (1 << place_bits) - cursor
-  require every other in 0..counts.size { rank_at(other, counts) <= rank_at(square, counts) }
-  claim is_least_certain(square, counts)
-}
-
-proof fn lists_one_more(squares: [Size], square: Size) {
-  claim every other: Int {
-    is_listed(other, squares + [square]) == (is_listed(other, squares) or other == square)
-  }
-
-  prove (squares + [square])[squares.size] == square
 }
 
 proof fn top_is_highest(entries: [Rank]) {
   require is_heap(entries, (a, b) => a > b)
   claim every at in 0..entries.size { entries[at] <= entries[0] }
-}
-
-proof fn same_members(a: [Rank], b: [Rank]) {
-  require is_permutation(a, b)
-  claim every x in a {
-    any y in b { x == y }
-  }
-
-  claim every y in b {
-    any x in a { x == y }
-  }
 }
 
 proof fn pops_entry(before: [Rank], after: [Rank], popped: Rank) {
@@ -160,8 +118,6 @@ proof fn pops_entry(before: [Rank], after: [Rank], popped: Rank) {
   claim every kept in after {
     any entry in before { kept == entry }
   }
-
-  same_members(after + [popped], before)
 }
 
 // The ranking needn't be told when squares lose choices.
@@ -170,10 +126,6 @@ pub proof fn Ranking.follows_losses(self, given: Int, before: [u8], after: [u8])
   require after[given] < before[given],
     every square in 0..before.size { after[square] <= before[square] }
   claim @tracks(after)
-
-  unfold @has_given(given, before)
-  prove every square in 0..after.size { rank_at(square, after) <= rank_at(square, before) }
-  unfold @tracks(after)
 }
 
 // Only the squares that it watches may gain them.
@@ -181,12 +133,4 @@ pub proof fn Ranking.follows_gains(self, given: Int, before: [u8], after: [u8]) 
   require @can_watch(before), @watches(given), after.size == before.size
   require every square in 0..before.size { after[square] == before[square] or @watches(square) }
   claim @tracks(after)
-
-  unfold @can_watch(before)
-  unfold @watches(given)
-  prove every square in 0..after.size {
-    rank_at(square, after) == rank_at(square, before) or is_listed(square, @recent)
-  }
-
-  unfold @tracks(after)
 }

@@ -76,29 +76,24 @@ proof fn refills(
       } by {
         layout.steps(square, side)
         next = neighbour(square, side, layout.stride())
-        prove is_stable_at(before, square, layout.stride(), sample)
         prove fits(before[square], side, before[next], sample)
           and is_subset(before[square], start[square])
       }
     }
   }
 
-  unfold inland.is_right(every_patch, layout, sample)
   prove every other: [Mask] {
     if could_fill(other, before, layout, view.center, radius, layout.filled(every_patch), sample) {
       is_narrowing(other, start)
     }
   } by {
     if could_fill(other, before, layout, view.center, radius, layout.filled(every_patch), sample) {
-      prove every square in 0..start.size { is_subset(other[square], start[square]) }
       prove every square in 0..start.size { (other[square] == 0) == (start[square] == 0) } by {
         fitting.subset_is_smaller(other[square], start[square])
       }
     }
   }
 
-  prove could_fill(before, before, layout, view.center, radius, layout.filled(every_patch), sample)
-  prove is_narrowing(before, start)
   prove is_narrowing(start, layout.filled(every_patch))
 }
 
@@ -129,10 +124,7 @@ proof fn unpicks(
     sample,
   )
 
-  prove is_narrowing(before, after)
-
   fitting.narrows_twice(before, after, start)
-  fitting.narrows_twice(after, start, view.layout.filled(every_patch))
 }
 
 // These are the live places within a radius of the center.
@@ -213,11 +205,9 @@ proof fn refills_in_window(
 
   start = view.pasted(before, filled, hole)
   view.is_near_in_window(hole, radius)
-  view.is_near_in_window(rimmed, radius + 1)
   refills(start, before, view, radius, choices, every_patch, inland, sample)
   view.shows_pasted(copied, filled, hole, before)
   view.is_fenced(filled, start)
-  unfold is_refilled_in_window(hole, from, filled, before, view, radius, every_patch, sample)
 }
 
 proof fn View.is_near_in_window(self, near: Places, radius: Int) {
@@ -261,7 +251,6 @@ proof fn unpicks_in_window(
   )
 
   start = view.pasted(before, filled, hole)
-  unfold is_refilled_in_window(hole, from, filled, before, view, radius, every_patch, sample)
   if outcome is :narrowed(inside, on_rim) {
     whole = view.pasted(start, spread, inside.joined(on_rim))
     view.spreads(inside, on_rim, filled, spread, from, start, sample)
@@ -275,11 +264,7 @@ proof fn unpicks_in_window(
 
     prove after == whole
     fitting.stays_stable(whole, start, view.layout.stride(), sample)
-    prove every square in 0..before.size {
-      is_stable_at(whole, square, view.layout.stride(), sample)
-    }
   } else {
     view.meets_dead_end(filled, spread, from, start, sample)
-    prove not (is_narrowing(before, start) and is_stable(before, view.layout.stride(), sample))
   }
 }

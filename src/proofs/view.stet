@@ -95,10 +95,7 @@ proof fn View.from_place(self, place: Int) {
   claim @layout.has(square) == @live()[place]
   claim if @live()[place] { @covers(square) and @place(square) == place }
 
-  @layout.finds(@center)
   @layout.places(@x(place), @y(place))
-  unfold offset(place, @layout.stride())
-  prove square == @layout.square_at(@x(place), @y(place))
 }
 
 proof fn View.from_square(self, square: Int) {
@@ -107,12 +104,6 @@ proof fn View.from_square(self, square: Int) {
   spec place = @place(square)
   claim @matters(place) and @live()[place] and @square(place) == square
   claim @x(place) == @layout.column(square) and @y(place) == @layout.row(square)
-
-  @layout.finds(@center)
-  @layout.finds(square)
-  prove @x(place) == @layout.column(square) and @y(place) == @layout.row(square)
-  unfold offset(place, @layout.stride())
-  prove @square(place) == @layout.square_at(@x(place), @y(place))
 }
 
 // Inside the rim, neighbours in the window are neighbours on the board.
@@ -121,11 +112,6 @@ proof fn View.steps(self, place: Int, side: Side) {
 
   spec next = neighbour(place, side, places.side)
   claim @matters(next) and @square(next) == neighbour(@square(place), side, @layout.stride())
-
-  prove next / 11 == place / 11 + side.dy and next % 11 == place % 11 + side.dx
-  unfold offset(place, @layout.stride())
-  unfold offset(next, @layout.stride())
-  cases side
 }
 
 // A row of the window is a run of the list, and the margin leaves room for each one that matters.
@@ -138,16 +124,6 @@ proof fn View.has_row(self, row: Int) {
       0 <= start <= @layout.size() - window.row_room
         and @square(place) == start + place - row * places.side
     }
-  } by {
-    prove place / 11 == row and place % 11 == place - row * 11
-    unfold offset(place, @layout.stride())
-  }
-
-  @layout.finds(@center)
-  (x, y) = (@layout.column(@center), @layout.row(@center) + row - places.reach)
-  if -1 <= y <= @layout.height {
-    @layout.places(x, y)
-    prove start == @layout.square_at(x, y) - places.reach
   }
 }
 
@@ -156,24 +132,10 @@ proof fn View.is_fenced(self, copied: [Mask], choices: [Mask]) {
   require @layout.has(@center), @layout.borders(choices), @shows(copied, choices)
   claim is_fenced(copied, @live())
 
-  unfold @shows(copied, choices)
   prove every place in 0..160 {
     if @matters(place) { (copied[place] != 0) == @live()[place] }
   } by {
     if @matters(place) { @from_place(place) }
-  }
-
-  prove every place in 0..160 {
-    every side: Side {
-      if @live()[place] and is_inner(place) { @matters(neighbour(place, side, places.side)) }
-    }
-  } by {
-    if @live()[place] and is_inner(place) {
-      @steps(place, :right)
-      @steps(place, :below)
-      @steps(place, :left)
-      @steps(place, :above)
-    }
   }
 }
 
@@ -184,7 +146,6 @@ proof fn View.shows_pasted(self, before: [Mask], after: [Mask], changed: Places,
   require every place in 0..160 { changed.has(place) or after[place] == before[place] }
   claim @shows(after, @pasted(choices, after, changed))
 
-  unfold @shows(before, choices)
   prove every place in 0..121 {
     if @matters(place) {
       0 <= @square(place) < choices.size
@@ -193,8 +154,6 @@ proof fn View.shows_pasted(self, before: [Mask], after: [Mask], changed: Places,
   } by {
     if @matters(place) { @from_place(place) }
   }
-
-  unfold @shows(after, @pasted(choices, after, changed))
 }
 
 // A live place inside the rim is stable just when its square is.
@@ -203,8 +162,6 @@ proof fn View.is_as_stable(self, place: Int, copied: [Mask], choices: [Mask], sa
   claim is_stable_at(copied, place, places.side, sample)
     == is_stable_at(choices, @square(place), @layout.stride(), sample)
 
-  unfold @shows(copied, choices)
-  prove @matters(place)
   prove every side: Side {
     next = neighbour(@square(place), side, @layout.stride())
     0 <= next < choices.size and choices[next] == copied[neighbour(place, side, places.side)]
@@ -250,7 +207,6 @@ proof fn View.shows_other(self, other: [Mask], copied: [Mask], choices: [Mask], 
     and is_narrowing(seen, copied)
     and is_stable_inside(seen, @live(), sample)
 
-  unfold @shows(copied, choices)
   prove every place in 0..121 {
     if @matters(place) {
       0 <= @square(place) < other.size and seen[place] == other[@square(place)]
@@ -259,21 +215,10 @@ proof fn View.shows_other(self, other: [Mask], copied: [Mask], choices: [Mask], 
     if @matters(place) { @from_place(place) }
   }
 
-  unfold @shows(seen, other)
-  prove @shows(seen, other)
-  prove every place in 0..160 {
-    is_subset(seen[place], copied[place]) and (seen[place] == 0) == (copied[place] == 0)
-  } by {
-    if @live()[place] { prove @matters(place) }
-  }
-
   prove every place in 0..160 {
     if @live()[place] and is_inner(place) { is_stable_at(seen, place, places.side, sample) }
   } by {
-    if @live()[place] and is_inner(place) {
-      prove @matters(place)
-      @is_as_stable(place, seen, other, sample)
-    }
+    if @live()[place] and is_inner(place) { @is_as_stable(place, seen, other, sample) }
   }
 }
 
@@ -294,7 +239,6 @@ proof fn View.meets_dead_end(
   claim every other: [Mask] {
     not (is_narrowing(other, choices) and is_stable(other, @layout.stride(), sample))
   } by {
-    unfold has_spread(:dead_end, before, after, from, @live(), sample)
     if is_narrowing(other, choices) and is_stable(other, @layout.stride(), sample) {
       @shows_other(other, before, choices, sample)
     }
@@ -339,7 +283,6 @@ proof fn View.spreads(
     }
   }
 
-  unfold has_spread(:narrowed(inside, on_rim), before, after, from, @live(), sample)
   @shows_pasted(before, after, inside.joined(on_rim), choices)
   @narrows(after, before, spread, choices)
   fitting.stays_stable(spread, choices, @layout.stride(), sample)
@@ -359,8 +302,6 @@ proof fn View.spreads(
   } by {
     if is_narrowing(other, choices) and is_stable(other, @layout.stride(), sample) {
       @shows_other(other, before, choices, sample)
-      prove is_narrowing(@onto(other, before), after)
-      @narrows(@onto(other, before), after, other, spread)
     }
   }
 }
@@ -377,16 +318,10 @@ proof fn View.narrows(self, fewer_copied: [Mask], copied: [Mask], fewer: [Mask],
 
   claim is_narrowing(fewer, choices)
 
-  unfold @shows(fewer_copied, fewer)
-  unfold @shows(copied, choices)
   prove every square in 0..choices.size {
     is_subset(fewer[square], choices[square]) and (fewer[square] == 0) == (choices[square] == 0)
   } by {
-    if @covers(square) {
-      @from_square(square)
-      prove fewer[square] == fewer_copied[@place(square)]
-        and choices[square] == copied[@place(square)]
-    }
+    if @covers(square) { @from_square(square) }
   }
 }
 
@@ -424,13 +359,9 @@ proof fn View.pastes(self, place: Int, offsets: [Int]) {
   claim 0 <= @square(place) < @layout.size() and @layout.has(@square(place))
   claim every square in 0..@layout.size() {
     (@covers(square) and @place(square) == place) == (square == @square(place))
-  } by {
-    @from_place(place)
-    if @covers(square) { @from_square(square) }
   }
 
   @from_place(place)
-  unfold are_offsets(offsets, @layout.stride())
 }
 
 // The same, for a change that starts at the center.
@@ -479,15 +410,10 @@ proof fn View.narrows_center(
   }
 
   before = copied.with_item_at(window.center, fewer)
-  @from_square(@center)
-  @shows_pasted(copied, before, window.only_center(), choices)
   prove every square in 0..choices.size {
     @is_at(square, window.only_center()) == (square == @center)
-  } by {
-    if @covers(square) { @from_square(square) }
   }
 
-  prove @pasted(choices, before, window.only_center()) == start
   if outcome is :narrowed(inside, on_rim) {
     @spreads(inside, on_rim, before, after, window.only_center(), start, sample)
     prove @pasted(choices, after, inside.joined(on_rim))
@@ -530,6 +456,4 @@ proof fn restricts(
 
   keeps_allowed(before, view.center, allowed, stride, sample)
   fitting.narrows_twice(after, pasted, start)
-  fitting.narrows_twice(after, start, before)
-  prove is_subset(after[view.center], start[view.center])
 }

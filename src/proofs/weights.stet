@@ -13,8 +13,6 @@ spec fn is_in_byte(kind: Int, byte: Int, value: Int) -> Bool {
   0 <= value < 256 and has_bit(u64(value), kind - 8 * byte)
 }
 
-proof fn no_tickets(byte: Int, patches: [Patch]) { claim tickets_in_byte(byte, 0, patches) == 0 }
-
 proof fn one_more_patch(byte: Int, value: Int, patches: [Patch]) {
   require 0 <= byte < 8, 1 <= value < 256
 
@@ -87,11 +85,6 @@ proof fn finds_owner(
     <= tickets_below(8 * byte + 4, choices, patches)
   prove tickets_below(8 * byte + 4, choices, patches)
     <= tickets_below(8 * byte + 6, choices, patches)
-  prove tickets_below(8 * byte + bit, choices, patches)
-      <= ticket
-      < tickets_below(8 * byte + bit + 1, choices, patches) by {
-    cases quarter
-  }
 
   one_choice(8 * byte + bit, choices, patches)
 }

@@ -74,22 +74,14 @@ proof fn step_by_lookup(place: Int, choices: [Mask], around: Around, sample: Gri
     if choices[place] != 0
         and is_narrowing(other, choices)
         and is_stable_at(other, place, side, sample) {
-      prove fits(other[place], :below, other[place + side], sample)
       prove fits(other[place], :right, other[place + 1], sample)
       prove fits(other[place], :left, other[place - 1], sample)
       prove fits(other[place], :above, other[place - side], sample)
-      prove is_subset(other[place + side], after[place + side])
       prove is_subset(other[place + 1], after[place + 1])
-      prove is_subset(other[place - 1], after[place - 1])
-      prove is_subset(other[place - side], after[place - side])
       fitting.subset_is_smaller(other[place + side], after[place + side])
       fitting.subset_is_smaller(other[place + 1], after[place + 1])
       fitting.subset_is_smaller(other[place - 1], after[place - 1])
       fitting.subset_is_smaller(other[place - side], after[place - side])
-      prove not is_dead_end
-      prove every near in 0..160 {
-        is_subset(other[near], after[near]) and (other[near] == 0) == (after[near] == 0)
-      }
     }
   }
 
@@ -110,7 +102,6 @@ proof fn step_by_lookup(place: Int, choices: [Mask], around: Around, sample: Gri
       and neighbour(place, :right, side) == place + 1
     prove neighbour(place, :above, side) == place - side
       and neighbour(place, :left, side) == place - 1
-    unfold is_step(place, u64(bits), choices, after, sample)
   }
 }
 
@@ -198,11 +189,6 @@ spec fn is_wave(
 proof fn starts_wave(parity: Int, word: u64, before: [Mask], live: [Bool], sample: Grid) {
   require is_fenced(before, live), can_go(word, parity, live)
   claim is_midway(parity, word, word >> 6, 0, before, before, live, sample)
-
-  prove every bit in 0..64 { has_bit(word >> 6, bit) == has_bit(word, bit + 6) } by bits
-
-  zero_has_no_bits()
-  unfold is_midway(parity, word, word >> 6, 0, before, before, live, sample)
 }
 
 proof fn after_place(
@@ -241,7 +227,6 @@ proof fn after_place(
 
   if sides is some(bits) {
     joined = shrunk | (bits <<% bit)
-    shifted_in(shrunk, bits, bit)
     fitting.narrows_twice(after, before, start)
     fitting.stays_stable(after, before, side, sample)
     prove every near in 0..160 {
@@ -252,28 +237,7 @@ proof fn after_place(
     prove every near in 0..160 {
       (after[near] != start[near]) == has_place(joined, 1 + parity, near)
     }
-
-    prove every near in 0..160 { after[near] == before[near] or live[near] }
-    prove every near in 0..160 {
-      if has_place(word, parity, near) { after[near] == before[near] }
-    }
-
-    prove every near in 0..160 {
-      has_place(rest, side + 1 + parity, near)
-        == (has_place(waiting, side + 1 + parity, near) and near != place)
-    }
-
-    unfold is_midway(parity, word, rest, joined, start, after, live, sample)
-  } else {
-    unfold is_wave(parity, word, none, start, after, live, sample)
   }
-}
-
-proof fn shifted_in(word: u64, bits: u64, by: Int) {
-  require 0 <= by < 64
-  claim every bit in 0..64 {
-    has_bit(word | (bits <<% by), bit) == (has_bit(word, bit) or has_bit(bits, bit - by))
-  } by bits
 }
 
 proof fn ends_wave(
@@ -289,19 +253,6 @@ proof fn ends_wave(
     shrunk < 1 << 62,
     is_midway(parity, word, 0, shrunk, before, after, live, sample)
   claim is_wave(parity, word, shrunk <<% parity, before, after, live, sample)
-
-  unfold is_midway(parity, word, 0, shrunk, before, after, live, sample)
-  zero_has_no_bits()
-  prove every bit in 0..64 {
-    has_bit(shrunk <<% parity, bit) == has_bit(shrunk, bit - parity)
-  } by bits
-
-  prove not has_bit(shrunk, 63)
-  prove every place in 0..160 {
-    has_place(shrunk <<% parity, 1 - parity, place) == has_place(shrunk, 1 + parity, place)
-  }
-
-  unfold is_wave(parity, word, shrunk <<% parity, before, after, live, sample)
 }
 
 // Of the places that have changed, only those that are `next` have yet to narrow their neighbours.
@@ -352,11 +303,6 @@ proof fn off_the_rim(next: Places) {
   } by bits
 }
 
-proof fn starts_spreading(start: [Mask], from: Places, live: [Bool], sample: Grid) {
-  require is_fenced(start, live), are_live(from, live)
-  claim is_spreading(start, from, from, start, from, live, sample)
-}
-
 proof fn after_wave(
   parity: Int,
   shrunk: u64?,
@@ -405,11 +351,7 @@ proof fn after_wave(
     )
   }
 
-  word = if parity == 0 { next.even & ~rim.even } else { next.odd & ~rim.odd }
-  unfold is_spreading(before, changed, next, start, from, live, sample)
-  unfold is_wave(parity, word, shrunk, before, after, live, sample)
   off_the_rim(next)
-  zero_has_no_bits()
   if shrunk is some(bits) {
     fitting.narrows_twice(after, before, start)
     fitting.stays_stable(after, before, side, sample)
@@ -432,15 +374,6 @@ proof fn after_wave(
       )
     } else {
       joined_places(changed.even, bits, 0)
-      unfold is_spreading(
-        after,
-        Places { ..changed, even: changed.even | bits },
-        Places { even: bits, odd: 0 },
-        start,
-        from,
-        live,
-        sample,
-      )
     }
   }
 }
@@ -472,15 +405,5 @@ proof fn ends_spreading(
     sample,
   )
 
-  unfold is_spreading(now, changed, next, start, from, live, sample)
   off_the_rim(next)
-  zero_has_no_bits()
-  unfold has_spread(
-    :narrowed(changed.without(rim), changed.within(rim)),
-    start,
-    now,
-    from,
-    live,
-    sample,
-  )
 }
