@@ -58,27 +58,42 @@ A square takes 3 bytes with up to 16 kinds of patch, 5 with up to 32, 6 with up 
 build on the three samples, run `bench/load.py tmp/quilt`.
 
 ## What's proved, checked and tested
-**Proved**
-- The seams that it learns are exactly the sample's.
-- A table lookup gives exactly the patches that checking them one by one would, for every mask. The
-  tables are of the sample with its patches renumbered, and renumbering is only tested.
-- The queue spreads the changes that it's given exactly. When it's done, there's nothing to cross off
-  around any square that it was given, or that had nothing before. No choice is lost that checking
-  one by one would keep, and no dead end is reported that it wouldn't meet. Most picks never reach
-  the queue, and **spreading in the window is only tested**.
-- A finished quilt has the size that was asked for.
+**Proved,** for every sample, size and seed, from the sample's grid of patches to the quilt's. The
+numbers are those of the rules in NOTES.md.
+- **Seams (1).** A finished quilt has only the sample's patches and seams, the same way round.
+- **Tables (2).** The renumbered sample has the same seams as the one that was given, and a lookup
+  gives exactly the patches that checking them one by one would, for every mask.
+- **Spreading (2).** Before every step of the search, checking one by one would find nothing to
+  cross off. Laying out the first board, keeping a pick, crossing one off and unpicking each leave
+  every choice that it would keep. A pick meets a dead end only if checking would, and the choices
+  are then as they were. Unpicking changes nothing outside its hole.
+- **The next square (4).** It has the most choices left, and is the first of those in reading order.
+- **The pick (4).** One ticket is drawn, and each choice holds as many as the sample has of it.
+- **It ends (5).** The search never loops forever or panics. It gives a quilt of the size that was
+  asked for, says that there's none, or gives up at a block that has no retries left.
+- **Impossible (6).** It only says so if no quilt of that size has just the sample's patches and
+  seams.
 
-The compiler also makes sure that growing a quilt reads no clock or outside randomness, so it
+For rule 3, the compiler makes sure that growing a quilt reads no clock or outside randomness, so it
 depends only on the sample and the options.
 
-**Checked on every run:** each seam of the finished quilt is in the sample. That check is proved
-right, and a quilt that failed it would stop the program before anything was printed.
+**Where the proofs stop**
+- They don't say that the search ever finds a quilt, or how long it takes. It may give up on a quilt
+  that's possible, or run out of memory.
+- They take the libraries' claims as given, and don't show that the random numbers are fair.
+- They don't say which of its moves a step makes. That it tries the pick, then crosses it off, and
+  only then unpicks, is tested. So are the size of a hole, and that a block's limit is `--retries`.
 
-**Only tested:** that spreading a pick, or the crossing off of one, is exact from start to end (the
-three `tested` claims on `Board.restrict`). So are laying out the first board, undoing a dead end,
-unpicking, which square is next, the weighting, the bound on retries and that the search ends, that
-a quilt called impossible really is, reading samples, and printing letters and pictures.
+**Also checked on every run:** each seam of the finished quilt is in the sample. The proof doesn't
+rest on that check.
+
+**Only tested:** those moves, that the samples do give quilts, that a seed gives the same quilt in
+every version, reading samples and options, exit codes, and printing letters and pictures.
 
 The tests compare with plain versions in src/plain.tests, and with a plain version of the whole
 search in src/plain_search.tests. test/samples.py checks full-size quilts, and test/unchanged.py that
 seeds still give the quilts that they did before the program was tuned.
+
+To read the proofs, start with the claims on `grow` and `Quilter.settle` in src/quilter.stet, and on
+`Board.restrict` in src/board.stet. src/fitting.stet and src/layout.stet have their terms, and
+src/proofs/ has the lemmas. `stet doc FILE --code` prints a file without its proofs.
