@@ -68,7 +68,8 @@ numbers are those of the rules in NOTES.md.
   every choice that it would keep. A pick meets a dead end only if checking would, and the choices
   are then as they were. Unpicking changes nothing outside its hole.
 - **The next square (4).** It has the most choices left, and is the first of those in reading order.
-- **The pick (4).** One ticket is drawn, and each choice holds as many as the sample has of it.
+- **The pick (4).** It goes to the choice that holds the ticket that was drawn, and each choice holds
+  as many tickets as the sample has of it.
 - **It ends (5).** The search never loops forever or panics. It gives a quilt of the size that was
   asked for, says that there's none, or gives up at a block that has no retries left.
 - **Impossible (6).** It only says so if no quilt of that size has just the sample's patches and

@@ -2,7 +2,7 @@
 part proofs/quilter
 
 import random
-import ./board { Board, Square, is_quilt_of, is_settled }
+import ./board { Board, Square, is_counted, is_quilt_of, is_settled }
 import ./fitting { fits, is_narrowing, is_stable, is_stable_at, is_subset, neighbour, weight }
 import ./grid { Grid, Side }
 import ./layout { Layout }
@@ -142,10 +142,8 @@ fn Quilter.start<bytes>(sample: Grid, plan: Plan) -> Quilter<bytes> {
   unions = Unions.new<bytes>(sample)
   board = Board.open(plan.width, plan.height, unions) else fail Failure.impossible
   ranking = Ranking.new(u8(sample.patches_used().count_ones()))
-  proof counts_fall(board.choices(), board.full())
-
-  // No square has more choices than the sample has patches, so the sweep starts high enough.
-  prove every count in board.counts { count <= sample.patches_used().count_ones() }
+  proof board.has_its_border(sample)
+  proof starts_high_enough(board.counts, board.choices(), plan.layout(), sample.patches_used())
   prove ranking.tracks(board.counts)  // Without this, the proof needs a long search.
   Quilter {
     unions,

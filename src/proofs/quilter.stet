@@ -142,6 +142,15 @@ proof fn counts_fall(fewer: [Mask], choices: [Mask]) {
   }
 }
 
+// No square has more choices than the sample has patches, which is where the sweep starts.
+proof fn starts_high_enough(counts: [u8], choices: [Mask], layout: Layout, every_patch: Mask) {
+  require is_counted(counts, choices), is_narrowing(choices, layout.filled(every_patch))
+  claim every square in 0..counts.size { counts[square] <= every_patch.count_ones() } by {
+    prove is_subset(choices[square], every_patch)
+    fitting.subset_counts_less(choices[square], every_patch)
+  }
+}
+
 // Both keeping a pick and crossing it off take a choice from an unsettled square.
 proof fn splits(choices: Mask, picked: Mask) {
   require choices.count_ones() > 1, picked.is_power_of_two(), choices & picked != 0
