@@ -137,6 +137,13 @@ fn Quilter.start<bytes>(sample: Grid, plan: Plan) -> Quilter<bytes> {
       and result.weights.patches == sample.patches
   }
 
+  // Each block starts with all the retries that were asked for.
+  claim if succeeds {
+    result.retries.limit == plan.retries and every x: Size {
+      every y: Size { result.retries.left_at(x, y) == plan.retries }
+    }
+  }
+
   claim if fails { has_no_board(plan, sample) }
 
   unions = Unions.new<bytes>(sample)

@@ -5,7 +5,7 @@
 
 const block_side = 8
 
-pub type Retries { limit: Size, used: Map<(Size, Size), Size> }
+pub type Retries { pub readonly limit: Size, used: Map<(Size, Size), Size> }
   claim every _, spent in @used { spent <= @limit }
 
 // How many retries are left to the block that has this column and row.
@@ -15,7 +15,13 @@ pub spec fn Retries.left_at(self, x: Size, y: Size) -> Int {
   @limit - (@used.get((x / block_side, y / block_side)) else 0)
 }
 
+// The radius of a block's nth hole is 2, and one more for each time that 8 divides n.
+pub spec fn is_nth_radius(radius: Int, n: Int) -> Bool {
+  2 <= radius < 24 and n % (1 << (3 * (radius - 2))) == 0 and n % (1 << (3 * (radius - 1))) != 0
+}
+
 pub fn Retries.new(limit: Size) -> Retries {
+  claim result.limit == limit
   claim every x: Size {
     every y: Size { result.left_at(x, y) == limit }
   }
@@ -27,7 +33,7 @@ pub fn Retries.new(limit: Size) -> Retries {
 // none if its block has no retries left.
 pub fn Retries.spend(edit self, x: Size, y: Size) -> Size? {
   claim never panics
-  claim if result is some(radius) { 2 <= radius < 24 }
+  claim if result is some(radius) { is_nth_radius(radius, @limit - @left_at(x, y)) }
   claim (result is none) == ((old self).left_at(x, y) == 0)
 
   // It's counted against this 8 by 8 block, and no other.
