@@ -50,6 +50,52 @@ pub spec fn is_narrowing(fewer: [Mask], choices: [Mask]) -> Bool {
   }
 }
 
+// Crossing off could end with `other`, if the square kept only the allowed choices.
+pub spec fn is_way_to_keep(
+  other: [Mask],
+  choices: [Mask],
+  square: Int,
+  allowed: Mask,
+  stride: Int,
+  sample: Grid,
+) -> Bool {
+  is_narrowing(other, choices)
+    and 0 <= square < other.size
+    and is_subset(other[square], allowed)
+    and is_stable(other, stride, sample)
+}
+
+// Keeping only those choices doesn't lead to a dead end.
+pub spec fn can_keep(
+  choices: [Mask],
+  square: Int,
+  allowed: Mask,
+  stride: Int,
+  sample: Grid,
+) -> Bool {
+  opaque
+  any other: [Mask] {
+    is_way_to_keep(other, choices, square, allowed, stride, sample)
+  }
+}
+
+// `after` is what keeping them leaves, with nothing crossed off needlessly.
+pub spec fn has_kept(
+  after: [Mask],
+  choices: [Mask],
+  square: Int,
+  allowed: Mask,
+  stride: Int,
+  sample: Grid,
+) -> Bool {
+  opaque
+  is_way_to_keep(after, choices, square, allowed, stride, sample) and every other: [Mask] {
+    if is_way_to_keep(other, choices, square, allowed, stride, sample) {
+      is_narrowing(other, after)
+    }
+  }
+}
+
 // Crossing off what's not in a lookup leaves choices that fit, and takes none that could ever fit.
 pub proof fn keeps_what_fits(here: Mask, side: Side, allowed: Mask, there: Mask, sample: Grid) {
   require is_beside(allowed, side, here, sample)

@@ -191,6 +191,30 @@ inline fn Quilter.settle(edit self, square: Square) {
   claim never fails :impossible
   claim if fails :dead_end(x, y) { (old self).retries.left_at(x, y) == 0 }
 
+  spec choices = (old self).board.choices()
+  spec layout = (old self).board.layout()
+  spec sample = (old self).unions.sample
+
+  // It picks once, among all of the square's choices. It keeps the pick if it can, and otherwise
+  // crosses it off if it can. Only if it can do neither does it ask for a retry.
+  claim Weights.pick.calls.size == 1
+  claim any Weights.pick(_, among, _) returned pick {
+    kept = if fitting.can_keep(choices, square, patch.only(pick), layout.stride(), sample) {
+      patch.only(pick)
+    } else {
+      ~patch.only(pick)
+    }
+
+    among == choices[square]
+      and if fitting.can_keep(choices, square, kept, layout.stride(), sample) {
+        succeeds
+          and Retries.spend never called
+          and fitting.has_kept(@board.choices(), choices, square, kept, layout.stride(), sample)
+      } else {
+        Retries.spend.calls.size == 1
+      }
+  }
+
   // Each call takes a choice off the board or spends a retry, and only a retry puts choices back.
   // So the search ends.
   claim if succeeds {
@@ -228,6 +252,24 @@ inline fn Quilter.keep(edit self, square: Square, allowed: Mask) -> Bool {
     @ranking.tracks(@board.counts) and weight(@board.choices()) < weight((old self).board.choices())
   } else {
     @board.choices() == (old self).board.choices() and @board.counts == (old self).board.counts
+  }
+
+  claim result == fitting.can_keep(
+    (old self).board.choices(),
+    square,
+    allowed,
+    @board.width + 1,
+    @unions.sample,
+  )
+  claim if result {
+    fitting.has_kept(
+      @board.choices(),
+      (old self).board.choices(),
+      square,
+      allowed,
+      @board.width + 1,
+      @unions.sample,
+    )
   }
 
   spec before = @board
