@@ -61,6 +61,10 @@ pub fn grow(sample: Grid, plan: Plan) -> Grid uses nothing {
   claim if succeeds { result.is_in_style_of(sample) }
   claim if fails :impossible { is_impossible(plan, sample) }
 
+  // It only gives up where it was refused a retry, and the limit is the one that was asked for.
+  claim if fails :dead_end(x, y) { Retries.spend(_, x, y) returned none }
+  claim before Retries.spend(budget, _, _) { budget.limit == plan.retries }
+
   palette = Palette.of(sample)
   proof no_board_no_quilt(plan, palette, sample)
   quilt = match palette.mask_bytes() {
@@ -84,6 +88,7 @@ simd fn search<bytes>(palette: Palette, plan: Plan) -> Grid {
   claim never panics
   claim if succeeds { result.width == plan.width and result.height == plan.height }
   claim if fails :impossible { has_no_board(plan, palette.sample) }
+  claim if fails :dead_end(x, y) { Retries.spend(_, x, y) returned none }
   claim if succeeds { is_from_palette(result, palette) }
 
   var quilter = Quilter.start<bytes>(palette.sample, plan)
@@ -190,6 +195,7 @@ inline fn Quilter.settle(edit self, square: Square) {
   claim if succeeds { @is_ready() }
   claim never fails :impossible
   claim if fails :dead_end(x, y) { (old self).retries.left_at(x, y) == 0 }
+  claim if fails :dead_end(x, y) { Retries.spend(_, x, y) returned none }
 
   spec choices = (old self).board.choices()
   spec layout = (old self).board.layout()
@@ -212,6 +218,18 @@ inline fn Quilter.settle(edit self, square: Square) {
           and fitting.has_kept(@board.choices(), choices, square, kept, layout.stride(), sample)
       } else {
         Retries.spend.calls.size == 1
+      }
+  }
+
+  // A retry is asked of the square's own block. With one it unpicks a hole of that size around the
+  // square, and with none it gives up there.
+  claim every Retries.spend(_, x, y) returned retry {
+    x == layout.column(square)
+      and y == layout.row(square)
+      and if retry is some(radius) {
+        succeeds and @has_unpicked(choices, square, radius)
+      } else {
+        fails :dead_end(x, y)
       }
   }
 
@@ -284,11 +302,25 @@ inline fn Quilter.keep(edit self, square: Square, allowed: Mask) -> Bool {
   is_kept
 }
 
+spec fn Quilter.has_unpicked(self, before: [Mask], center: Int, radius: Int) -> Bool {
+  opaque
+  board.is_unpicked(
+    @board.choices(),
+    before,
+    @board.layout(),
+    center,
+    radius,
+    @board.full(),
+    @unions.sample,
+  )
+}
+
 inline fn Quilter.unpick(edit self, center: Square, radius: Size) {
   proved require @board.is_ready(@unions.sample) and @ranking.can_watch(@board.counts)
   proved require @board.layout().has(center) and radius < 1 << 48
   claim never panics
   claim @board.layout() == (old self).board.layout() and @is_ready()
+  claim @has_unpicked((old self).board.choices(), center, radius)
 
   spec layout = @board.layout()
   spec before = @board.counts
