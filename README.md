@@ -68,10 +68,12 @@ numbers are those of the rules in NOTES.md.
   every choice that it would keep. A pick meets a dead end only if checking would, and the choices
   are then as they were. Unpicking changes nothing outside its hole.
 - **The next square (4).** It has the most choices left, and is the first of those in reading order.
-- **The pick (4).** It goes to the choice that holds the ticket that was drawn, and each choice holds
-  as many tickets as the sample has of it.
+- **The pick (4).** It's among all of the square's choices, and goes to the one that holds the ticket
+  that was drawn. Each choice holds as many tickets as the sample has of it.
+- **A step's moves.** It keeps the pick if it can, and otherwise crosses it off if it can. Only then
+  does it spend a retry of that square's block, and unpick a hole of the size that NOTES.md gives.
 - **It ends (5).** The search never loops forever or panics. It gives a quilt of the size that was
-  asked for, says that there's none, or gives up at a block that has no retries left.
+  asked for, says that there's none, or gives up at a block that has spent its `--retries`.
 - **Impossible (6).** It only says so if no quilt of that size has just the sample's patches and
   seams.
 
@@ -82,14 +84,13 @@ depends only on the sample and the options.
 - They don't say that the search ever finds a quilt, or how long it takes. It may give up on a quilt
   that's possible, or run out of memory.
 - They take the libraries' claims as given, and don't show that the random numbers are fair.
-- They don't say which of its moves a step makes. That it tries the pick, then crosses it off, and
-  only then unpicks, is tested. So are the size of a hole, and that a block's limit is `--retries`.
 
 **Also checked on every run:** each seam of the finished quilt is in the sample. The proof doesn't
 rest on that check.
 
-**Only tested:** those moves, that the samples do give quilts, that a seed gives the same quilt in
-every version, reading samples and options, exit codes, and printing letters and pictures.
+**Only tested:** that the search does nothing else between its steps, that the samples do give
+quilts, that a seed gives the same quilt in every version, reading samples and options, exit codes,
+and printing letters and pictures.
 
 The tests compare with plain versions in src/plain.tests, and with a plain version of the whole
 search in src/plain_search.tests. test/samples.py checks full-size quilts, and test/unchanged.py that
