@@ -53,9 +53,15 @@ squares and tries again, up to `--retries` times for each 8 by 8 block (src/quil
 | trails | 24 | 15 ms | 0 | 1.4 s |
 | ripples | 16 | 40 ms | 4 | gives up |
 
-A square takes 3 bytes with up to 16 kinds of patch, 5 with up to 32, 6 with up to 40, and otherwise
-9. Stars at 4,000 by 4,000 took 1.4 s and 94 MB, and at 15,000 by 15,000, 21 s and 1.3 GB. To time a
-build on the three samples, run `bench/load.py tmp/quilt`.
+A square of the board takes 3 bytes with up to 16 kinds of patch, 5 with up to 32, 6 with up to 40,
+and otherwise 9. Stars at 4,000 by 4,000 took 1.4 s and 94 MB, and at 15,000 by 15,000, 21 s and
+1.3 GB.
+
+While a change spreads, it also takes 16 bytes each time that a square shrinks, so that it can be
+undone. That's most of the memory with a rigid sample, where one pick decides the whole quilt. At
+4,000 by 4,000, plain checks took 295 MB, and a repeating pattern of 17 patches took 1.8 GB.
+
+To time a build on the three samples, run `bench/load.py tmp/quilt`.
 
 ## What's proved, checked and tested
 **Proved,** for every sample, size and seed, from the sample's grid of patches to the quilt's. The

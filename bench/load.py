@@ -1,5 +1,5 @@
 #!/usr/bin/env python3
-"""Times the load in TICKET.md, as letters and as pictures: bench/load.py PROGRAM..."""
+"""Times the three samples, as letters and as pictures: bench/load.py PROGRAM..."""
 import os
 import sys
 import time
