@@ -9,7 +9,8 @@ Grows a large quilt in the style of one small sample. Every seam in the quilt is
 
 `--svg` prints a picture for a browser. Otherwise it prints a letter for each square. Without
 `--seed` it picks one and tells you, so that you can make that quilt again. It exits with 1 if the
-quilt is impossible or it gave up, 2 for a bad sample or option, and 3 if output was lost.
+quilt is impossible or it gave up, 2 for a bad sample or option, and 3 if output was lost. A closed
+pipe, as with `| head`, ends it quietly with 141.
 
 ## Writing a sample
 A sample is rows of patches, each named by a letter or a digit. A patch that you don't describe is

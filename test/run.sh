@@ -34,5 +34,10 @@ expect_text err 'no such file or folder'
 
 expect_exit 3 sh -c '"$PROGRAM" checks --seed 1 > /dev/full'
 
+# The quilt is larger than a pipe holds, so its reader is gone before it's all written.
+{ code=0; "$PROGRAM" checks -W 2000 -H 2000 -s 1 2> err || code=$?; echo $code > code; } | true
+expect_text code 141
+test ! -s err
+
 expect_exit 0 "$PROGRAM" --help
 expect_text out usage
