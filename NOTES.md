@@ -2,11 +2,20 @@
 
 ## Open questions
 - **Is "most choices left" meant?** SPEC.md settles the square with the *most* choices first.
-  Programs of this kind usually take the one with the fewest, which meets fewer dead ends. The spec
-  says it twice over ("least certain"), so it's followed as written.
+  Programs of this kind usually take the one with the fewest, which gives up less often on some
+  samples, and more often on ripples. The spec says it twice over ("least certain"), so it's
+  followed as written.
 - **Are 62 kinds of patch enough?** SPEC.md speaks of "a few dozen" and leaves the samples to the
   builder. A patch is written as one letter or digit, so a square's choices fit in one 64-bit word.
   More kinds would need longer names and a wider mask.
+- **Should it start afresh before it gives up?** SPEC.md asks for local retries, so it can give up
+  on a quilt that's possible. With the rows `bbTT TVVn TnTV TVnb`, over half of seeds give up at 100
+  by 100, though all T would do, and `--retries 100000` cures that. With `kIdklC9 Cxx9Idy 8y3YYca
+  8IYdla9 d8cYIll dcBalyc`, seeds 1 to 100 all give up at the sample's own size, even with that many.
+  Restarts or full backtracking could find more quilts, but a failure would take longer.
+- **Do huge quilts from rigid samples matter?** They take many times the board's memory, as
+  README.md says. SPEC.md only speaks of 100 squares a side, where it's about a megabyte. Logging
+  each square just once for undoing would need less, but adds work to the hot loop.
 
 ## Rules that must always hold
 1. Every seam in my quilt is somewhere in my sample, the same way round.
