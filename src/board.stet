@@ -1,6 +1,7 @@
 // A quilt in the making: the choices that each square has left, and how a change spreads.
 part proofs/board, proofs/inland, proofs/unpick, proofs/view
 
+import ./allowed { Allowed }
 import ./fitting { fits, is_narrowing, is_stable, is_stable_at, is_subset, neighbour, weight }
 import ./grid { Grid, Side }
 import ./layout { Area, Layout, margin }
@@ -286,6 +287,25 @@ pub inline fn Board.restrict<bytes>(
   @copy_from_window(square, inside)
   prove @choices() == pasted
   proof restricts(pasted, pasted, start, before, view, on_rim, allowed, unions.sample)
+  true
+}
+
+// Leaves each square of the area only the choices that the plan allows there, and spreads the
+// changes. Returns false at a dead end, with just some of them made.
+pub simd fn Board.impose<bytes>(
+  edit self,
+  allowed: Allowed,
+  area: Area,
+  unions: Unions<bytes>,
+) -> Bool {
+  for y in area.top..area.bottom {
+    for x in area.left..area.right {
+      (square, mask) = (@square_at(x, y), allowed.at(x, y))
+      if @choices_at(square) & ~mask == 0 { continue }
+      if not @restrict(square, mask, unions) { return false }
+    }
+  }
+
   true
 }
 

@@ -1,7 +1,9 @@
 // quilt SAMPLE [options]
 import cli
 import io
-import ./quilter { Length, Plan }
+import ./edge
+import ./plan { Length, Plan, can_be_held, default_retries }
+import ./quilter
 import ./sample
 import ./svg
 
@@ -11,12 +13,17 @@ data Options {
   width: Length = 32,  // squares across
   height: Length = 32,  // squares down
   seed: u64?,  // the same seed gives the same quilt (default: a new one, which is reported)
-  retries: Size = quilter.default_retries,  // how often any 8 by 8 block may be unpicked
+  retries: Size = default_retries,  // how often any 8 by 8 block may be unpicked
+  edge: Text?,  // allow only these patches in the first and last rows and columns
   svg: Bool,  // print a picture, instead of a letter for each patch
-} where quilter.can_be_held(width, height), "a quilt of that size can't be held in memory"
+} where can_be_held(width, height), "a quilt of that size can't be held in memory"
 
 Options is cli.Cli {
-  sample as "SAMPLE", width as "-W --width", height as "-H --height", seed as "-s --seed"
+  sample as "SAMPLE",
+  width as "-W --width",
+  height as "-H --height",
+  seed as "-s --seed",
+  edge as "--edge LETTERS"
 }
 
 const no_quilt: u8 = 1
@@ -34,17 +41,26 @@ fn new_seed() -> u64 {
   seed
 }
 
-fn main() -> u8 {
-  options = cli.read<Options>("quilt") catch e { return cli.report(e) }
-  given = read_sample(options.sample) catch e { return io.report(bad_input, "quilt: {e}") }
-  plan = Plan {
+fn plan_of(options: Options, given: sample.Sample) -> Plan {
+  in_sample = given.grid.patches_used()
+  on_edge = options.edge.map(letters => edge.parse(letters, in_sample))
+  Plan {
     width: options.width,
     height: options.height,
     seed: options.seed else new_seed(),
     retries: options.retries,
+    edge: on_edge,
+  }
+}
+
+fn main() -> u8 {
+  options = cli.read<Options>("quilt") catch e { return cli.report(e) }
+  given = read_sample(options.sample) catch e { return io.report(bad_input, "quilt: {e}") }
+  plan = plan_of(options, given) catch e { return io.report(bad_input, "quilt: {e}") }
+  quilt = quilter.grow(given.grid, plan) catch e {
+    return io.report(no_quilt, "quilt: {e.message(plan)}")
   }
 
-  quilt = quilter.grow(given.grid, plan) catch e { return io.report(no_quilt, "quilt: {e}") }
   io.with_stdout(add => {
     if options.svg { svg.draw(quilt, given, add) } else { quilt.write_letters(add) }
   }) catch e {

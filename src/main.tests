@@ -2,7 +2,12 @@
 import server/scenarios { CommandResult, run_command }
 
 fn with_tool(scene: fn()) {
-  scenarios.run(main, autostart: false, files: [("checks", "ab\nba\n")], scene)
+  scenarios.run(
+    main,
+    autostart: false,
+    files: [("checks", "ab\nba\n"), ("pinwheel", "oooo\noabo\nocdo\noooo\n")],
+    scene,
+  )
 }
 
 fn refusal(exit_code: u8, message: Str) -> CommandResult {
@@ -68,5 +73,27 @@ test "the picture is of the same quilt as the letters" with scenarios {
     expect run_command("checks -W 3 -H 1 -s 1").stdout == "bab\n"
     expect run_command("checks -W 3 -H 1 -s 1 --svg").stdout
       .contains(`<use href="#p1" x="0"/><use href="#p0" x="24"/><use href="#p1" x="48"/></g>`)
+  })
+}
+
+test "an edge has only the patches that were allowed" with scenarios {
+  with_tool(() => {
+    expect run_command("pinwheel --edge o -W 6 -H 3 -s 2")
+      == CommandResult { stdout: "oooooo\noooooo\noooooo\n" }
+    expect run_command("pinwheel --edge dbcab -W 2 -H 2 -s 2")
+      == CommandResult { stdout: "ab\ncd\n" }
+    expect run_command("checks --edge b -W 1 -H 1 -s 2") == CommandResult { stdout: "b\n" }
+    expect run_command("checks --edge b -s 2")
+      == refusal(1, "no quilt of that size can be made from this sample's seams with that edge")
+  })
+}
+
+test "an edge that's empty, or isn't of the sample's patches, is refused" with scenarios {
+  with_tool(() => {
+    expect run_command("checks --edge=") == refusal(2, "--edge needs at least one patch")
+    expect run_command("checks --edge a,b")
+      == refusal(2, "--edge takes only the names of patches: a to z, A to Z or 0 to 9")
+    expect run_command("- --edge az", input: "fabric red #ff0000\npatch z plain red\naa")
+      == refusal(2, "--edge: patch z is in none of the sample's rows")
   })
 }

@@ -1,13 +1,13 @@
 // Numbers a sample's patches from 0, so that a mask has no more bytes than it needs. They stay in
 // the same order, since that decides which patch a random number picks.
 import ./grid { Grid, Side }
-import ./patch { Patch }
+import ./patch { Mask, Patch }
 
 pub type Palette {
   pub readonly sample: Grid,            // with the new numbers
   pub readonly originals: List<Patch>,  // the patch that each new number stands for
 }
-  claim is_rising(@originals)
+  claim is_rising(@originals) and @originals.size <= patch.kinds
   claim every number in @sample.patches { number < @originals.size }
 
 pub fn Palette.of(sample: Grid) -> Palette {
@@ -45,6 +45,21 @@ pub fn Palette.of(sample: Grid) -> Palette {
 
 pub fn Palette.mask_bytes(self) -> Int { @originals.size.ceil_div(8) }
 
+// Returns the new numbers of those of these patches that are in the sample.
+pub fn Palette.numbers_of(self, patches: Mask) -> Mask {
+  claim never panics
+  claim every number, original in @originals {
+    has_bit(result, number) == has_bit(patches, original)
+  }
+
+  var numbers: Mask = 0
+  for number, original in @originals {
+    if patch.has(patches, original) { numbers = patch.with_patch(numbers, Patch(number)) }
+  }
+
+  numbers
+}
+
 // Each square of the copy has the number of the patch that's in that square of `given`.
 pub spec fn Palette.renumbers(self, given: Grid) -> Bool {
   @sample.width == given.width
@@ -80,4 +95,5 @@ test "patches are numbered from 0, in their order" {
   palette = Palette.of(Grid { width: 2, height: 2, patches: [61, 7, 30, 7] })
   expect palette.sample.patches == [2, 0, 1, 0]
   expect palette.originals == [7, 30, 61] and palette.mask_bytes() == 1
+  expect palette.numbers_of(patch.only(61) | patch.only(8) | patch.only(7)) == 0b101
 }

@@ -3,6 +3,7 @@
 import random
 import ./grid { Grid }
 import ./patch { Patch }
+import ./plan { Plan }
 
 // Each seam is a patch, the step to its neighbour, and that neighbour.
 pub type Seams = Set<(Patch, Int, Int, Patch)>
@@ -59,6 +60,23 @@ pub type Choices = List<List<Patch>>
 
 pub fn every_choice(sample: Grid, squares: Size) -> Choices {
   List.filled(squares, Set.of(sample.patches).keys().sorted())
+}
+
+// The sample's patches, less those that the plan rules out at each square.
+pub fn allowed_choices(sample: Grid, plan: Plan) -> Choices {
+  var rows = List.filled(plan.height, every_choice(sample, plan.width))
+  if plan.edge is some(edge) {
+    on_edge = listed(edge)
+    for y in [0, plan.height - 1] {
+      for edit square in rows[y] { square.retain(choice => on_edge.has(choice)) }
+    }
+
+    for edit row in rows {
+      for x in [0, plan.width - 1] { row[x].retain(choice => on_edge.has(choice)) }
+    }
+  }
+
+  rows.flat_map(row => row)
 }
 
 // Crosses off each patch that has no partner in some neighbouring square, until there's no such

@@ -4,6 +4,7 @@ import random
 import ./grid { Grid }
 import ./patch { Patch }
 import ./plain
+import ./plan { Plan }
 
 pub type Outcome = finished(Grid) | impossible | dead_end(x: Size, y: Size)
 
@@ -12,11 +13,13 @@ pub type Rules { width: Size, height: Size, partners: List<List<u64>> }
 
 const steps = [(1, 0), (0, 1), (-1, 0), (0, -1)]
 
-pub fn grow(sample: Grid, width: Size, height: Size, seed: u64, retries: Size) -> Outcome {
+pub fn grow(sample: Grid, plan: Plan) -> Outcome {
+  Plan { width, height, seed, retries, .. } = plan
   rules = Rules.new(sample, width, height)
-  everything = sample.patches_used()
+  allowed = plain.allowed_choices(sample, plan).map(kinds => kinds.sum(kind => u64(1) << kind))
+  if allowed.has(0) { return :impossible }
   squares = List.filled_by(width * height, square => square)
-  var choices = rules.spread(List.filled(squares.size, everything), squares) else return :impossible
+  var choices = rules.spread(allowed, squares) else return :impossible
   var rng = random.new(seed), used = Map<(Int, Int), Int>()
   in_order = sample.patches.sorted()
 
@@ -34,7 +37,7 @@ pub fn grow(sample: Grid, width: Size, height: Size, seed: u64, retries: Size) -
     if spent == retries { return :dead_end(x, y) }
     spent += 1
     radius = 2 + u64(spent).trailing_zeros() / 3
-    for near in rules.within(radius, x, y) { choices[near] = everything }
+    for near in rules.within(radius, x, y) { choices[near] = allowed[near] }
     choices = rules.spread(choices, rules.within(radius + 1, x, y)) else panic("they fitted before")
   }
 

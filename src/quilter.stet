@@ -2,50 +2,38 @@
 part proofs/quilter
 
 import random
+import ./allowed { Allowed }
 import ./board { Board, Square, is_counted, is_quilt_of, is_settled }
 import ./fitting { fits, is_narrowing, is_stable, is_stable_at, is_subset, neighbour, weight }
 import ./grid { Grid, Side }
-import ./layout { Layout }
+import ./layout { Area, Layout }
 import ./palette { Palette }
 import ./patch { Mask }
+import ./plan { Plan }
 import ./ranking { Ranking }
 import ./retries { Retries }
 import ./seams
 import ./unions { Unions }
 import ./weights { Weights }
 
-pub type Length = Int where 1 <= it, "has to be at least 1"
-
-pub const default_retries = 1000
-
-// `retries` is how many times each block of the quilt may be unpicked.
-pub data Plan { width: Length, height: Length, seed: u64, retries: Size = default_retries }
-  where can_be_held(width, height)
-
 pub type Failure =
-  | impossible                  // No quilt of this size has only the sample's seams.
+  | impossible                  // No quilt that meets the plan has only the sample's seams.
   | dead_end(x: Size, y: Size)  // The search gave up here. Another seed may do better.
 
-pub Failure is Shown {
-  fn text(self) -> LogLine {
-    match self {
-      :impossible => "no quilt of that size can be made from this sample's seams"
-      :dead_end(x, y) => "gave up at a dead end near row {y + 1}, column {x + 1}; try another --seed or more --retries"
-    }
+pub fn Failure.message(self, plan: Plan) -> LogLine {
+  match self {
+    :impossible if plan.allows_anything() =>
+      "no quilt of that size can be made from this sample's seams"
+    :impossible => "no quilt of that size can be made from this sample's seams with that edge"
+    :dead_end(x, y) =>
+      "gave up at a dead end near row {y + 1}, column {x + 1}; try another --seed or more --retries"
   }
 }
 
-// Whether a list can be long enough for the board and its border. Memory runs out well before that.
-pub fn can_be_held(width: Length, height: Length) -> Bool {
-  (i128(width) + 1) * (i128(height) + 2) <= 1 << 48
-}
-
-// No quilt of the plan's size has only the sample's patches and seams.
+// No quilt that meets the plan has only the sample's patches and seams.
 pub spec fn is_impossible(plan: Plan, sample: Grid) -> Bool {
   every quilt: Grid {
-    if quilt.width == plan.width and quilt.height == plan.height {
-      not quilt.is_in_style_of(sample)
-    }
+    if plan.is_met_by(quilt) { not quilt.is_in_style_of(sample) }
   }
 }
 
@@ -59,6 +47,7 @@ pub fn grow(sample: Grid, plan: Plan) -> Grid uses nothing {
   }
 
   claim if succeeds { result.is_in_style_of(sample) }
+  claim if succeeds { plan.is_met_by(result) }
   claim if fails :impossible { is_impossible(plan, sample) }
 
   // It only gives up where it was refused a retry, and the limit is the one that was asked for.
@@ -91,7 +80,7 @@ simd fn search<bytes>(palette: Palette, plan: Plan) -> Grid {
   claim if fails :dead_end(x, y) { Retries.spend(_, x, y) returned none }
   claim if succeeds { is_from_palette(result, palette) }
 
-  var quilter = Quilter.start<bytes>(palette.sample, plan)
+  var quilter = Quilter.start<bytes>(palette, plan)
   while quilter.next_square() is some(square) {
     decreases (quilter.retries_left(), weight(quilter.board.choices()))
     invariant quilter.is_ready() and quilter.board.layout() == plan.layout()
@@ -110,6 +99,7 @@ simd fn search<bytes>(palette: Palette, plan: Plan) -> Grid {
 type Quilter<bytes> {
   unions: Unions<bytes>,
   weights: Weights<bytes>,
+  allowed: Allowed,
   board: Board<bytes>,
   ranking: Ranking,
   retries: Retries,
@@ -129,8 +119,8 @@ spec fn Quilter.is_ready(self) -> Bool {
   @board.is_ready(@unions.sample) and @ranking.tracks(@board.counts)
 }
 
-fn Quilter.start<bytes>(sample: Grid, plan: Plan) -> Quilter<bytes> {
-  proved require every each_patch in sample.patches { each_patch < 8 * bytes }
+fn Quilter.start<bytes>(palette: Palette, plan: Plan) -> Quilter<bytes> {
+  proved require palette.originals.size <= 8 * bytes
   claim never panics
   claim if succeeds {
     result.board.width == plan.width and result.board.height == plan.height
@@ -138,8 +128,8 @@ fn Quilter.start<bytes>(sample: Grid, plan: Plan) -> Quilter<bytes> {
 
   claim if succeeds {
     result.is_ready()
-      and result.unions.sample == sample
-      and result.weights.patches == sample.patches
+      and result.unions.sample == palette.sample
+      and result.weights.patches == palette.sample.patches
   }
 
   // Each block starts with all the retries that were asked for.
@@ -149,10 +139,17 @@ fn Quilter.start<bytes>(sample: Grid, plan: Plan) -> Quilter<bytes> {
     }
   }
 
-  claim if fails { has_no_board(plan, sample) }
+  claim if fails { has_no_board(plan, palette.sample) }
 
+  sample = palette.sample
   unions = Unions.new<bytes>(sample)
-  board = Board.open(plan.width, plan.height, unions) else fail Failure.impossible
+  allowed = Allowed.new(plan, palette)
+  var board = Board.open(plan.width, plan.height, unions) else fail Failure.impossible
+  whole = Area { left: 0, top: 0, right: plan.width, bottom: plan.height }
+  if not (plan.allows_anything() or board.impose(allowed, whole, unions)) {
+    fail Failure.impossible
+  }
+
   ranking = Ranking.new(u8(sample.patches_used().count_ones()))
   proof board.has_its_border(sample)
   proof starts_high_enough(board.counts, board.choices(), plan.layout(), sample.patches_used())
@@ -160,6 +157,7 @@ fn Quilter.start<bytes>(sample: Grid, plan: Plan) -> Quilter<bytes> {
   Quilter {
     unions,
     weights: Weights.new<bytes>(sample),
+    allowed,
     board,
     ranking,
     retries: Retries.new(plan.retries),
@@ -345,6 +343,12 @@ inline fn Quilter.unpick(edit self, center: Square, radius: Size) {
   }
 
   @board.unpick(center, radius, @unions)
+
+  // The hole's old choices were allowed, and fitted together, so those at least are left.
+  if not (@allowed.plan.allows_anything() or @board.impose(@allowed, area, @unions)) {
+    panic("unpicking led to a dead end")
+  }
+
   proof layout.finds(center)
   proof @ranking.follows_gains(center, before, @board.counts)
   @ranking.tidy(@board.counts)

@@ -138,7 +138,8 @@ test "a hopeless search gives up, and doesn't say that it's proved impossible" {
 
 test "before each step, nothing more can shrink, and the next square has the most choices" {
   given = grid_of(awkward)
-  var quilter = Quilter.start<2>(given, Plan { width: 12, height: 12, seed: u64(each(0..2)) })
+  var quilter =
+    Quilter.start<2>(Palette.of(given), Plan { width: 12, height: 12, seed: u64(each(0..2)) })
   loop {
     squares = List.filled_by(144, i => quilter.board.square_at(i % 12, i / 12))
     choices = squares.map(square => plain.listed(quilter.board.choices_at(square)))
@@ -164,8 +165,7 @@ fn outcome_of(given: Grid, plan: Plan) -> Outcome {
 }
 
 fn compare_with_plain(given: Grid, plan: Plan) {
-  expect outcome_of(given, plan)
-    == plain_search.grow(given, plan.width, plan.height, plan.seed, plan.retries)
+  expect outcome_of(given, plan) == plain_search.grow(given, plan)
 }
 
 const samples = embed "../samples/"
@@ -190,4 +190,36 @@ test "generated samples give the plain search's quilts" (seed: u64) {
   }
 
   compare_with_plain(Grid { width: side, height: side, patches }, plan)
+}
+
+// The renumbered patches differ from these, and an edge leaves the search many dead ends.
+const trails: [u8] = embed "../samples/trails.txt"
+
+fn upper_trails() -> Grid { grid_of(letters(grid_of(trails.utf8_lossy())).upper_ascii()) }
+
+fn expect_allowed(quilt: Grid, given: Grid, plan: Plan) {
+  for at, choices in plain.allowed_choices(given, plan) { expect choices.has(quilt.patches[at]) }
+  expect plain.seams_of(given).has_all(plain.seams_of(quilt))
+}
+
+test "the edge outlasts unpicking" {
+  given = upper_trails()
+  plan = Plan { width: 16, height: 14, seed: u64(each(0..3)), edge: patch.only(26) }
+  expect grow(given, Plan { ..plan, retries: 0 }) fails :dead_end(_, _)
+  expect_allowed(grow(given, plan), given, plan)
+  compare_with_plain(given, plan)
+}
+
+test "generated edges give the plain search's quilts" (seed: u64) {
+  var rng = random.new(seed)
+  given = plain.random_sample(edit rng, 12)
+  plan = Plan {
+    width: rng.between(1, 12),
+    height: rng.between(1, 12),
+    seed,
+    retries: rng.below(70),
+    edge: (rng.next() | rng.next()) >> 2,
+  }
+
+  compare_with_plain(given, plan)
 }

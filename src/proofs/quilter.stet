@@ -1,8 +1,6 @@
 // How boards and quilts stand for each other.
 part of quilter
 
-spec fn Plan.layout(self) -> Layout { Layout { width: @width, height: @height } }
-
 // Crossing off from a full board always leaves some square with nothing.
 spec fn has_no_board(plan: Plan, sample: Grid) -> Bool {
   opaque
