@@ -49,11 +49,19 @@ type Reader {
   looks: Map<Patch, Look> = Map(),
 }
 
+// Passes on each line that isn't blank or a comment, trimmed, with its number in the file.
+pub fn each_line<E>(text: Str, handle: fn(Int, Str) fails E) {
+  for index, untrimmed in text.trim_prefix("\u{feff}").lines() {
+    line = untrimmed.trim()
+    if not (line.is_empty() or line.starts_with("#")) { handle(index + 1, line) }
+  }
+}
+
 pub fn parse(text: Str) -> Sample {
   var reader = Reader {}
-  for index, line in text.trim_prefix("\u{feff}").lines() {
-    reader.read_line(line.trim()) catch problem { fail Error.at_line(index + 1, problem) }
-  }
+  each_line(text, (number, line) => {
+    reader.read_line(line) catch problem { fail Error.at_line(number, problem) }
+  })
 
   if reader.height == 0 { fail Error.no_rows }
   grid = Grid { width: reader.width, height: reader.height, patches: reader.patches }
@@ -61,7 +69,6 @@ pub fn parse(text: Str) -> Sample {
 }
 
 fn Reader.read_line(edit self, line: Str) {
-  if line.is_empty() or line.starts_with("#") { return }
   words = line.words().list()
   match words {
     [row] => @read_row(row)

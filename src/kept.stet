@@ -1,0 +1,61 @@
+// The squares that a quilter keeps. They're read from rows of patches, with a dot for each square
+// that's to be grown:
+//
+//     .bc.
+//     defg
+import ./patch { Mask, Patch }
+import ./sample
+
+// The squares are in reading order, with none for a dot. Without a kept file there are no squares.
+pub data Kept { width: Size = 0, height: Size = 0, squares: List<Patch?> = [] }
+  where squares.size == width * height
+
+// Returns none for a dot, and for a place that's outside the file.
+pub fn Kept.get(self, x: Int, y: Int) -> Patch? {
+  if 0 <= x < @width and 0 <= y < @height { @squares[y * @width + x] } else { none }
+}
+
+pub type Problem = bad_name | uneven_row | not_in_sample(Patch)
+
+fn Problem.message(self) -> LogLine {
+  match self {
+    :bad_name => "a row has only dots and the names of patches: a to z, A to Z or 0 to 9"
+    :uneven_row => "this row isn't as long as the first"
+    :not_in_sample(kind) => "patch {patch.name(kind)} is in none of the sample's rows"
+  }
+}
+
+pub type Error = no_rows | at_line(Int, Problem)
+
+pub Error is Shown {
+  fn text(self) -> LogLine {
+    match self {
+      :no_rows => "the kept file has no rows of patches"
+      :at_line(number, problem) => "line {number} of the kept file: {problem.message()}"
+    }
+  }
+}
+
+pub fn parse(text: Str, in_sample: Mask) -> Kept {
+  var width: Size = 0, height: Size = 0, squares = List<Patch?>()
+  sample.each_line(text, (number, row) => {
+    for letter in row.chars {
+      square = parse_square(letter, in_sample) catch problem { fail Error.at_line(number, problem) }
+      squares.push(square)
+    }
+
+    if height == 0 { width = row.size }
+    if row.size != width { fail Error.at_line(number, :uneven_row) }
+    height += 1
+  })
+
+  if height == 0 { fail Error.no_rows }
+  Kept { width, height, squares }
+}
+
+fn parse_square(letter: Char, in_sample: Mask) -> Patch? {
+  if letter == '.' { return none }
+  kind = patch.named(letter) else fail Problem.bad_name
+  if not patch.has(in_sample, kind) { fail Problem.not_in_sample(kind) }
+  kind
+}
