@@ -2,27 +2,36 @@
 import cli
 import io
 import ./edge
+import ./kept { Kept }
 import ./plan { Length, Plan, can_be_held, default_retries }
 import ./quilter
 import ./sample
 import ./svg
 
+const default_length = 32
+
 // Grows a large quilt in the style of a small sample of patchwork.
 data Options {
   sample: cli.FileOrDash,
-  width: Length = 32,  // squares across
-  height: Length = 32,  // squares down
+  width: Length?,  // squares across (default: the kept file's, or else 32)
+  height: Length?,  // squares down (default: the kept file's, or else 32)
   seed: u64?,  // the same seed gives the same quilt (default: a new one, which is reported)
   retries: Size = default_retries,  // how often any 8 by 8 block may be unpicked
+  keep: cli.FileOrDash?,  // keep these rows of patches in the middle, and grow each . among them
   edge: Text?,  // allow only these patches in the first and last rows and columns
   svg: Bool,  // print a picture, instead of a letter for each patch
-} where can_be_held(width, height), "a quilt of that size can't be held in memory"
+}
+  where keep is not none or can_be_held(width else default_length, height else default_length),
+    "a quilt of that size can't be held in memory",
+    keep?.text() != "-" or sample.text() != "-",
+    "the sample and --keep can't both be standard input"
 
 Options is cli.Cli {
   sample as "SAMPLE",
   width as "-W --width",
   height as "-H --height",
   seed as "-s --seed",
+  keep as "--keep FILE",
   edge as "--edge LETTERS"
 }
 
@@ -30,8 +39,21 @@ const no_quilt: u8 = 1
 const bad_input: u8 = 2
 const output_lost: u8 = 3
 
-fn read_sample(file: cli.FileOrDash) -> sample.Sample {
-  sample.parse(io.reader_or_stdin(file.path()).read_all().utf8_lossy())
+// With --keep, the size isn't known until that file has been read.
+type BadSize = too_narrow(least: Size) | too_short(least: Size) | too_large
+
+BadSize is Shown {
+  fn text(self) -> LogLine {
+    match self {
+      :too_narrow(least) => "--width is smaller than the kept file's, which is {least}"
+      :too_short(least) => "--height is smaller than the kept file's, which is {least}"
+      :too_large => "a quilt of that size can't be held in memory"
+    }
+  }
+}
+
+fn read_text(file: cli.FileOrDash) -> Text {
+  io.reader_or_stdin(file.path()).read_all().utf8_lossy()
 }
 
 // It's short, so that it's easy to type again.
@@ -44,18 +66,24 @@ fn new_seed() -> u64 {
 fn plan_of(options: Options, given: sample.Sample) -> Plan {
   in_sample = given.grid.patches_used()
   on_edge = options.edge.map(letters => edge.parse(letters, in_sample))
-  Plan {
-    width: options.width,
-    height: options.height,
-    seed: options.seed else new_seed(),
-    retries: options.retries,
-    edge: on_edge,
-  }
+  to_keep = options.keep.map(file => kept.parse(read_text(file), in_sample))
+  width = options.width else to_keep?.width else default_length
+  height = options.height else to_keep?.height else default_length
+  squares = to_keep else Kept {}
+  if width < squares.width { fail BadSize.too_narrow(squares.width) }
+  if height < squares.height { fail BadSize.too_short(squares.height) }
+  if not can_be_held(width, height) { fail BadSize.too_large }
+
+  seed = options.seed else new_seed()
+  Plan { width, height, seed, retries: options.retries, edge: on_edge, kept: squares }
 }
 
 fn main() -> u8 {
   options = cli.read<Options>("quilt") catch e { return cli.report(e) }
-  given = read_sample(options.sample) catch e { return io.report(bad_input, "quilt: {e}") }
+  given = sample.parse(read_text(options.sample)) catch e {
+    return io.report(bad_input, "quilt: {e}")
+  }
+
   plan = plan_of(options, given) catch e { return io.report(bad_input, "quilt: {e}") }
   quilt = quilter.grow(given.grid, plan) catch e {
     return io.report(no_quilt, "quilt: {e.message(plan)}")

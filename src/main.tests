@@ -5,7 +5,12 @@ fn with_tool(scene: fn()) {
   scenarios.run(
     main,
     autostart: false,
-    files: [("checks", "ab\nba\n"), ("pinwheel", "oooo\noabo\nocdo\noooo\n")],
+    files: [
+      ("checks", "ab\nba\n"),
+      ("pinwheel", "oooo\noabo\nocdo\noooo\n"),
+      ("nines", "abca\ndefd\nghig\nabca\n"),
+      ("off-centre", "# Off centre\n\n .e \n"),
+    ],
     scene,
   )
 }
@@ -76,6 +81,8 @@ test "the picture is of the same quilt as the letters" with scenarios {
   })
 }
 
+const not_as_asked = "no quilt of that size can be made from this sample's seams, with the kept squares or edge that you asked for"
+
 test "an edge has only the patches that were allowed" with scenarios {
   with_tool(() => {
     expect run_command("pinwheel --edge o -W 6 -H 3 -s 2")
@@ -83,8 +90,7 @@ test "an edge has only the patches that were allowed" with scenarios {
     expect run_command("pinwheel --edge dbcab -W 2 -H 2 -s 2")
       == CommandResult { stdout: "ab\ncd\n" }
     expect run_command("checks --edge b -W 1 -H 1 -s 2") == CommandResult { stdout: "b\n" }
-    expect run_command("checks --edge b -s 2")
-      == refusal(1, "no quilt of that size can be made from this sample's seams with that edge")
+    expect run_command("checks --edge b -s 2") == refusal(1, not_as_asked)
   })
 }
 
@@ -95,5 +101,60 @@ test "an edge that's empty, or isn't of the sample's patches, is refused" with s
       == refusal(2, "--edge takes only the names of patches: a to z, A to Z or 0 to 9")
     expect run_command("- --edge az", input: "fabric red #ff0000\npatch z plain red\naa")
       == refusal(2, "--edge: patch z is in none of the sample's rows")
+  })
+}
+
+test "a kept file sits in the middle, with odd spares on the right and at the bottom"
+    with scenarios {
+  with_tool(() => {
+    expect run_command("nines --keep off-centre -W 5 -H 4 -s 1")
+      == CommandResult { stdout: "cabca\nfdefd\nighig\ncabca\n" }
+  })
+}
+
+test "a size that isn't given is the kept file's" with scenarios {
+  with_tool(() => {
+    expect run_command("nines --keep off-centre -s 1").stdout == "de\n"
+    expect run_command("nines --keep off-centre -W 4 -s 1").stdout == "fdef\n"
+    expect run_command("nines --keep off-centre -H 3 -s 1").stdout == "ab\nde\ngh\n"
+  })
+}
+
+test "a picture has the kept squares too" with scenarios {
+  with_tool(() => {
+    expect run_command("checks --keep - -s 1 --svg", input: "a..").stdout
+      .contains(`<use href="#p0" x="0"/><use href="#p1" x="24"/><use href="#p0" x="48"/></g>`)
+  })
+}
+
+test "kept squares and an edge work together" with scenarios {
+  with_tool(() => {
+    expect run_command("pinwheel --keep - --edge o -W 5 -H 5 -s 3", input: "a\n")
+      == CommandResult { stdout: "ooooo\nooooo\nooabo\noocdo\nooooo\n" }
+    expect run_command("pinwheel --keep - --edge o -W 3 -H 3 -s 6", input: "a\n")
+      == refusal(1, not_as_asked)
+  })
+}
+
+test "a kept file that can't be read is refused" with scenarios {
+  with_tool(() => {
+    expect run_command("checks --keep x") == refusal(2, "\"x\": no such file or folder")
+    expect run_command("checks --keep -", input: "# ab")
+      == refusal(2, "the kept file has no rows of patches")
+    expect run_command("checks --keep off-centre")
+      == refusal(2, "line 3 of the kept file: patch e is in none of the sample's rows")
+    expect run_command("- --keep -", input: "ab")
+      == refusal(2, "the sample and --keep can't both be standard input (see --help)")
+  })
+}
+
+test "a size that's too small for the kept file, or too large with it, is refused" with scenarios {
+  with_tool(() => {
+    expect run_command("checks --keep - -W 2", input: "...\n...")
+      == refusal(2, "--width is smaller than the kept file's, which is 3")
+    expect run_command("checks --keep - -H 1", input: "...\n...")
+      == refusal(2, "--height is smaller than the kept file's, which is 2")
+    expect run_command("checks --keep checks -W {Int.max_value()}")
+      == refusal(2, "a quilt of that size can't be held in memory")
   })
 }

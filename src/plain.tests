@@ -76,6 +76,15 @@ pub fn allowed_choices(sample: Grid, plan: Plan) -> Choices {
     }
   }
 
+  // Spare columns go to the right and the left in turn, and spare rows to the bottom and the top.
+  var left = 0, top = 0
+  for spare in 0..plan.width - plan.kept.width { left += spare % 2 }
+  for spare in 0..plan.height - plan.kept.height { top += spare % 2 }
+  for at, square in plan.kept.squares {
+    wanted = square else continue
+    rows[top + at / plan.kept.width][left + at % plan.kept.width].retain(choice => choice == wanted)
+  }
+
   rows.flat_map(row => row)
 }
 

@@ -1,5 +1,6 @@
 // What a quilter asks for.
 import ./grid { Grid }
+import ./kept { Kept }
 import ./layout { Layout }
 import ./patch { Mask, Patch }
 
@@ -13,7 +14,8 @@ pub data Plan {
   seed: u64,
   retries: Size = default_retries,  // how many times each block of the quilt may be unpicked
   edge: Mask? = none,  // the only patches that the first and last rows and columns may have
-} where can_be_held(width, height)
+  kept: Kept = Kept {},
+} where can_be_held(width, height), kept.width <= width, kept.height <= height
 
 // Whether a list can be long enough for the board and its border. Memory runs out well before that.
 pub fn can_be_held(width: Length, height: Length) -> Bool {
@@ -23,19 +25,28 @@ pub fn can_be_held(width: Length, height: Length) -> Bool {
 pub spec fn Plan.layout(self) -> Layout { Layout { width: @width, height: @height } }
 
 // Whether it leaves every square to the search.
-pub inline fn Plan.allows_anything(self) -> Bool { @edge is none }
+pub inline fn Plan.allows_anything(self) -> Bool { @edge is none and @kept.height == 0 }
+
+// The kept file is in the middle, with any odd spare column on the right, or row at the bottom.
+pub fn Plan.kept_left(self) -> Size { (@width - @kept.width) / 2 }
+pub fn Plan.kept_top(self) -> Size { (@height - @kept.height) / 2 }
 
 pub fn Plan.is_on_edge(self, x: Size, y: Size) -> Bool {
   x == 0 or y == 0 or x == @width - 1 or y == @height - 1
 }
 
-// Whether the quilt may have that patch at this column and row, whatever is beside it.
-pub spec fn Plan.allows(self, x: Int, y: Int, kind: Patch) -> Bool {
+pub spec fn Plan.edge_allows(self, x: Int, y: Int, kind: Patch) -> Bool {
   edge = @edge else return true
   has_bit(edge, kind) or (0 < x < @width - 1 and 0 < y < @height - 1)
 }
 
-// The quilt has the size and the edge that were asked for.
+// Whether the quilt may have that patch at this column and row, whatever is beside it.
+pub spec fn Plan.allows(self, x: Size, y: Size, kind: Patch) -> Bool {
+  wanted = @kept.get(x - (@width - @kept.width) / 2, y - (@height - @kept.height) / 2)
+  (wanted is none or wanted == kind) and @edge_allows(x, y, kind)
+}
+
+// The quilt has the size, the kept squares and the edge that were asked for.
 pub spec fn Plan.is_met_by(self, quilt: Grid) -> Bool {
   quilt.width == @width and quilt.height == @height and every y in 0..@height {
     every x in 0..@width { quilt.get(x, y) is some(kind) and @allows(x, y, kind) }

@@ -24,7 +24,7 @@ pub fn Failure.message(self, plan: Plan) -> LogLine {
   match self {
     :impossible if plan.allows_anything() =>
       "no quilt of that size can be made from this sample's seams"
-    :impossible => "no quilt of that size can be made from this sample's seams with that edge"
+    :impossible => "no quilt of that size can be made from this sample's seams, with the kept squares or edge that you asked for"
     :dead_end(x, y) =>
       "gave up at a dead end near row {y + 1}, column {x + 1}; try another --seed or more --retries"
   }

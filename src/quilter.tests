@@ -1,3 +1,4 @@
+import ./kept
 import ./plain { letters }
 import ./plain_search { Outcome }
 import ./sample
@@ -36,15 +37,15 @@ test "a quilt has only the sample's seams, and an impossible one really is" (see
   expect quilt.patches.all(used => given.patches.has(used))
 }
 
-// Whether any quilt of this size has only these seams. It keeps every way that the last `width`
+// Whether any quilt for this plan has only these seams. It keeps every way that the last `width`
 // squares could be, so it can go further than trying every quilt does.
-fn has_a_quilt(width: Int, height: Int, given: Grid) -> Bool {
-  (seams, kinds) = (plain.seams_of(given), Set.of(given.patches).keys())
+fn has_a_quilt(plan: Plan, given: Grid) -> Bool {
+  (width, seams, kinds) = (plan.width, plain.seams_of(given), plain.allowed_choices(given, plan))
   var endings = Set.of([List<u8>()])
-  for at in 0..width * height {
+  for at in 0..width * plan.height {
     var longer = Set<List<u8>>()
     for ending in endings {
-      for next in kinds {
+      for next in kinds[at] {
         if at % width > 0 and not seams.has((ending[ending.size - 1], 1, 0, next)) { continue }
         if at >= width and not seams.has((ending[0], 0, 1, next)) { continue }
         longer.add(ending.last_items(width - 1) + [next])
@@ -73,10 +74,10 @@ test "a larger quilt that's called impossible really is" {
 
     outcome = outcome_of(given, plan)
     if outcome is :impossible {
-      expect not has_a_quilt(plan.width, plan.height, given)
+      expect not has_a_quilt(plan, given)
       impossible += 1
     } else if outcome is :finished(_) {
-      expect has_a_quilt(plan.width, plan.height, given)
+      expect has_a_quilt(plan, given)
       finished += 1
     }
   }
@@ -210,16 +211,61 @@ test "the edge outlasts unpicking" {
   compare_with_plain(given, plan)
 }
 
-test "generated edges give the plain search's quilts" (seed: u64) {
-  var rng = random.new(seed)
-  given = plain.random_sample(edit rng, 12)
+test "kept squares outlast unpicking" {
+  given = upper_trails()
+  first = grow(given, Plan { width: 16, height: 14, seed: 9 })
+  squares: List<patch.Patch?> =
+    List.filled_by(16 * 14, at => if at % 19 == 0 { first.patches[at] } else { none })
   plan = Plan {
-    width: rng.between(1, 12),
-    height: rng.between(1, 12),
-    seed,
-    retries: rng.below(70),
-    edge: (rng.next() | rng.next()) >> 2,
+    width: 19,
+    height: 17,
+    seed: u64(each(0..3)),
+    kept: kept.Kept { width: 16, height: 14, squares },
   }
 
+  expect grow(given, Plan { ..plan, retries: 0 }) fails :dead_end(_, _)
+  expect_allowed(grow(given, plan), given, plan)
   compare_with_plain(given, plan)
+}
+
+// It may have an edge, a few kept squares, or both.
+fn random_plan(edit rng: random.Rng, given: Grid, longest: Int) -> Plan {
+  (width, height) = (rng.between(1, longest), rng.between(1, longest))
+  (across, down) = (rng.between(0, width), rng.between(0, height))
+  squares: List<patch.Patch?> = List.filled_by(across * down, _ => {
+    if rng.below(across * down) < 2 { given.patches[rng.below(given.patches.size)] } else { none }
+  })
+
+  Plan {
+    width,
+    height,
+    seed: rng.next(),
+    retries: rng.below(70),
+    edge: if rng.below(2) == 0 { (rng.next() | rng.next()) >> 2 } else { none },
+    kept: kept.Kept { width: across, height: down, squares },
+  }
+}
+
+test "generated edges and kept squares give the plain search's quilts" (seed: u64) {
+  var rng = random.new(seed)
+  given = plain.random_sample(edit rng, 12)
+  for _ in 0..4 { compare_with_plain(given, random_plan(edit rng, given, 12)) }
+}
+
+test "a quilt meets its plan, and a plan that's called impossible really is" {
+  var rng = random.new(each(0..4)), impossible = 0, finished = 0
+  for _ in 0..100 {
+    given = plain.random_sample(edit rng, 6)
+    plan = random_plan(edit rng, given, 4)
+    outcome = outcome_of(given, plan)
+    if outcome is :finished(quilt) {
+      expect_allowed(quilt, given, plan)
+      finished += 1
+    } else if outcome is not :dead_end(_, _) {
+      expect not has_a_quilt(plan, given)
+      impossible += 1
+    }
+  }
+
+  expect impossible >= 10 and finished >= 10
 }
