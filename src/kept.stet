@@ -3,6 +3,7 @@
 //
 //     .bc.
 //     defg
+import ./layout { Area }
 import ./patch { Mask, Patch }
 import ./sample
 
@@ -13,6 +14,15 @@ pub data Kept { width: Size = 0, height: Size = 0, squares: List<Patch?> = [] }
 // Returns none for a dot, and for a place that's outside the file.
 pub fn Kept.get(self, x: Int, y: Int) -> Patch? {
   if 0 <= x < @width and 0 <= y < @height { @squares[y * @width + x] } else { none }
+}
+
+// Turns the squares of the area into dots.
+pub fn Kept.clear(edit self, area: Area) {
+  require area.left <= area.right <= @width, area.bottom <= @height
+
+  for y in area.top..area.bottom {
+    @squares[y * @width + area.left..y * @width + area.right].fill(none)
+  }
 }
 
 pub type Problem = bad_name | uneven_row | not_in_sample(Patch)

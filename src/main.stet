@@ -5,6 +5,7 @@ import ./edge
 import ./kept { Kept }
 import ./plan { Length, Plan, can_be_held, default_retries }
 import ./quilter
+import ./redo
 import ./sample
 import ./svg
 
@@ -18,13 +19,15 @@ data Options {
   seed: u64?,  // the same seed gives the same quilt (default: a new one, which is reported)
   retries: Size = default_retries,  // how often any 8 by 8 block may be unpicked
   keep: cli.FileOrDash?,  // keep these rows of patches in the middle, and grow each . among them
+  redo: List<Text>,  // grow this rectangle of the kept file again, counting from 1
   edge: Text?,  // allow only these patches in the first and last rows and columns
   svg: Bool,  // print a picture, instead of a letter for each patch
 }
   where keep is not none or can_be_held(width else default_length, height else default_length),
     "a quilt of that size can't be held in memory",
     keep?.text() != "-" or sample.text() != "-",
-    "the sample and --keep can't both be standard input"
+    "the sample and --keep can't both be standard input",
+    keep is not none or redo.is_empty(), "--redo needs --keep"
 
 Options is cli.Cli {
   sample as "SAMPLE",
@@ -32,6 +35,7 @@ Options is cli.Cli {
   height as "-H --height",
   seed as "-s --seed",
   keep as "--keep FILE",
+  redo as "--redo TOP,LEFT,BOTTOM,RIGHT",
   edge as "--edge LETTERS"
 }
 
@@ -69,7 +73,9 @@ fn plan_of(options: Options, given: sample.Sample) -> Plan {
   to_keep = options.keep.map(file => kept.parse(read_text(file), in_sample))
   width = options.width else to_keep?.width else default_length
   height = options.height else to_keep?.height else default_length
-  squares = to_keep else Kept {}
+  var squares = to_keep else Kept {}
+  for rectangle in options.redo { redo.apply(rectangle, edit squares) }
+
   if width < squares.width { fail BadSize.too_narrow(squares.width) }
   if height < squares.height { fail BadSize.too_short(squares.height) }
   if not can_be_held(width, height) { fail BadSize.too_large }

@@ -158,3 +158,30 @@ test "a size that's too small for the kept file, or too large with it, is refuse
       == refusal(2, "a quilt of that size can't be held in memory")
   })
 }
+
+test "rectangles of a kept file are grown again" with scenarios {
+  with_tool(() => {
+    options = "--keep - --redo 2,2,2,3 --redo 3,5,3,5 -s 4"
+    expect run_command("nines {options}", input: "abcab\ndaade\nghiga\n")
+      == CommandResult { stdout: "abcab\ndefde\nghigh\n" }
+  })
+}
+
+test "a patch that's to be redone still has to be in the sample" with scenarios {
+  with_tool(() => {
+    rows = "# From another sample\nooo\nozo\n"
+    expect run_command("pinwheel --keep - --redo 2,2,2,2 -s 7", input: rows)
+      == refusal(2, "line 3 of the kept file: patch z is in none of the sample's rows")
+  })
+}
+
+test "a rectangle has to be inside a kept file, and not just inside the quilt" with scenarios {
+  with_tool(() => {
+    expect run_command("pinwheel --redo 1,1,1,1") == refusal(2, "--redo needs --keep (see --help)")
+    expect run_command("pinwheel --keep - --redo 1,1,3,2 -W 6 -H 6 -s 8", input: "ab\ncd\n")
+      == refusal(
+        2,
+        `--redo "1,1,3,2": it isn't inside the kept file's rows 1 to 2 and columns 1 to 2`,
+      )
+  })
+}
