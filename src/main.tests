@@ -185,3 +185,16 @@ test "a rectangle has to be inside a kept file, and not just inside the quilt" w
       )
   })
 }
+
+test "a kept square that clashes is named, unless it's redone" with scenarios {
+  with_tool(() => {
+    rows = "# Half a pinwheel\noooo\nooao\n....\n"
+    expect run_command("pinwheel --keep - -W 8 -H 7 -s 5", input: rows) == refusal(
+      1,
+      "no quilt can keep row 2, column 3 of the kept file: the sample has no seam with patch o to the right of patch a",
+    )
+    expect run_command("pinwheel --keep - -W 8 -H 7 -s 5 --redo 2,4,2,4", input: rows).exit_code
+      == 0
+    expect run_command("pinwheel --keep - -W 3 -s 5", input: rows).exit_code == 2
+  })
+}

@@ -4,6 +4,7 @@ part proofs/quilter
 import random
 import ./allowed { Allowed }
 import ./board { Board, Square, is_counted, is_quilt_of, is_settled }
+import ./clash { Clash }
 import ./fitting { fits, is_narrowing, is_stable, is_stable_at, is_subset, neighbour, weight }
 import ./grid { Grid, Side }
 import ./layout { Area, Layout }
@@ -18,6 +19,7 @@ import ./weights { Weights }
 
 pub type Failure =
   | impossible                  // No quilt that meets the plan has only the sample's seams.
+  | clash(Clash)                // There's none, and this kept square is why.
   | dead_end(x: Size, y: Size)  // The search gave up here. Another seed may do better.
 
 pub fn Failure.message(self, plan: Plan) -> LogLine {
@@ -25,6 +27,7 @@ pub fn Failure.message(self, plan: Plan) -> LogLine {
     :impossible if plan.allows_anything() =>
       "no quilt of that size can be made from this sample's seams"
     :impossible => "no quilt of that size can be made from this sample's seams, with the kept squares or edge that you asked for"
+    :clash(found) => "{found}"
     :dead_end(x, y) =>
       "gave up at a dead end near row {y + 1}, column {x + 1}; try another --seed or more --retries"
   }
@@ -50,10 +53,15 @@ pub fn grow(sample: Grid, plan: Plan) -> Grid uses nothing {
   claim if succeeds { plan.is_met_by(result) }
   claim if fails :impossible { is_impossible(plan, sample) }
 
+  // If any kept square clashes, it names the first. Then there really is no quilt.
+  claim if not clash.is_all_clear(plan, sample) { fails :clash(_) }
+  claim if fails :clash(found) { found.is_first(plan, sample) and is_impossible(plan, sample) }
+
   // It only gives up where it was refused a retry, and the limit is the one that was asked for.
   claim if fails :dead_end(x, y) { Retries.spend(_, x, y) returned none }
   claim before Retries.spend(budget, _, _) { budget.limit == plan.retries }
 
+  if clash.first(plan, sample) is some(found) { fail Failure.clash(found) }
   palette = Palette.of(sample)
   proof no_board_no_quilt(plan, palette, sample)
   quilt = match palette.mask_bytes() {
