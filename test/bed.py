@@ -1,0 +1,71 @@
+#!/usr/bin/env python3
+"""--keep, --redo and --edge work at bed size, and larger. None of the program's code checks them."""
+import os
+import subprocess
+from pathlib import Path
+
+SAMPLES = Path(__file__).resolve().parent.parent / "samples"
+WIDTH, HEIGHT = 24, 28
+BED = ["-W", WIDTH, "-H", HEIGHT]
+
+
+def grow(name, seed, options, kept=()):
+    """Returns the quilt's rows, or None if the search gave up."""
+    command = [os.environ["PROGRAM"], SAMPLES / f"{name}.txt", "-s", str(seed), *map(str, options)]
+    run = subprocess.run(command, input="\n".join(kept), capture_output=True, text=True, timeout=60)
+    if run.returncode == 1 and "gave up" in run.stderr and not run.stdout:
+        return None
+    assert run.returncode == 0, (command, run.stderr)
+    return run.stdout.splitlines()
+
+
+def seams(rows):
+    across = {("across", *pair) for row in rows for pair in zip(row, row[1:])}
+    down = {("down", *pair) for upper, lower in zip(rows, rows[1:]) for pair in zip(upper, lower)}
+    return across | down
+
+
+def check(quilt, name, wanted):
+    """`wanted` has the quilt's rows, with a dot where any patch will do."""
+    sample = [line for line in (SAMPLES / f"{name}.txt").read_text().splitlines() if line.isalnum()]
+    assert seams(quilt) <= seams(sample), name
+    for row, wanted_row in zip(quilt, wanted, strict=True):
+        assert all(want in (".", got) for got, want in zip(row, wanted_row, strict=True)), (name, row)
+
+
+def check_seeds(name, options, wanted, kept=()):
+    quilts = [quilt for seed in range(1, 101) if (quilt := grow(name, seed, options, kept))]
+    print(name, *options, "gave", len(quilts), "quilts")
+    assert len(quilts) >= 95 and len(set(map(tuple, quilts))) > 1, (name, options)
+    for quilt in quilts:
+        check(quilt, name, wanted)
+
+
+def edged(width, height):
+    return ["a" * width] + ["a" + "." * (width - 2) + "a"] * (height - 2) + ["a" * width]
+
+
+def pasted(rows, top, left, piece):
+    """It counts from 1, as --redo does."""
+    rows = list(rows)
+    for y, part in enumerate(piece, top - 1):
+        rows[y] = rows[y][: left - 1] + part + rows[y][left - 1 + len(part) :]
+    return rows
+
+
+for name in ["stars", "trails"]:
+    check_seeds(name, [*BED, "--edge", "a"], edged(WIDTH, HEIGHT))
+
+for name in ["stars", "trails", "ripples"]:
+    first = grow(name, 1, BED)
+    wanted = pasted(first, 10, 8, ["." * 10] * 10)
+    check_seeds(name, ["--keep", "-", "--redo", "10,8,19,17"], wanted, first)
+
+star = [".bc.", "defg", "hijk", ".lm."]
+wanted = pasted(edged(WIDTH, HEIGHT), 13, 11, star)
+check_seeds("stars", [*BED, "--keep", "-", "--edge", "a"], wanted, star)
+
+large = grow("stars", 1, ["-W", 1000, "-H", 1000, "--edge", "a"])
+check(large, "stars", edged(1000, 1000))
+again = grow("stars", 2, ["--keep", "-", "--redo", "1,1,500,500"], large)
+check(again, "stars", pasted(large, 1, 1, ["." * 500] * 500))
