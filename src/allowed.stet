@@ -1,4 +1,5 @@
 // The choices that a plan leaves each square, as masks of the palette's numbers.
+import ./fitting { is_narrowing, is_subset }
 import ./palette { Palette }
 import ./patch { Mask, Patch }
 import ./plan { Plan }
@@ -10,17 +11,67 @@ pub type Allowed {
   on_edge: Mask,
   if_kept: [Mask; patch.kinds],  // for a square that's kept as each patch
 }
+  claim @plan.edge is not none or @on_edge == anything
 
 pub fn Allowed.new(take plan: Plan, palette: Palette) -> Allowed {
+  claim never panics
+  claim result.plan == old plan and result.is_for(palette)
+
   on_edge = if plan.edge is some(edge) { palette.numbers_of(edge) } else { anything }
   var if_kept = [Mask(0); patch.kinds]
-  for kind in 0..patch.kinds { if_kept[kind] = palette.numbers_of(patch.only(Patch(kind))) }
+  for kind in 0..patch.kinds {
+    invariant every earlier in 0..kind {
+      every number, original in palette.originals {
+        has_bit(if_kept[earlier], number) == (original == earlier)
+      }
+    }
+
+    if_kept[kind] = palette.numbers_of(patch.only(Patch(kind)))
+  }
 
   Allowed { plan, on_edge, if_kept }
 }
 
 pub fn Allowed.at(self, x: Size, y: Size) -> Mask {
+  claim never panics
+
   choices = if @plan.is_on_edge(x, y) { @on_edge } else { anything }
   kind = @plan.kept.get(x - @plan.kept_left(), y - @plan.kept_top()) else return choices
   choices & @if_kept[kind]
+}
+
+// A square's mask has the numbers of just the patches that the plan allows there.
+pub spec fn Allowed.is_for(self, palette: Palette) -> Bool {
+  opaque
+  every y in 0..@plan.height {
+    every x in 0..@plan.width {
+      every number, original in palette.originals {
+        has_bit(@at(x, y), number) == @plan.allows(x, y, original)
+      }
+    }
+  }
+}
+
+// The mask for a square, by its place in the board's list.
+pub spec fn Allowed.at_square(self, square: Int) -> Mask {
+  opaque
+  layout = @plan.layout()
+  if layout.has(square) { @at(layout.column(square), layout.row(square)) } else { anything }
+}
+
+// No square of the board has a choice that the plan rules out.
+pub spec fn Allowed.admits(self, choices: [Mask]) -> Bool {
+  opaque
+  every square in 0..choices.size { is_subset(choices[square], @at_square(square)) }
+}
+
+pub proof fn Allowed.admits_fewer(self, fewer: [Mask], choices: [Mask]) {
+  require @admits(choices), is_narrowing(fewer, choices)
+  claim @admits(fewer)
+}
+
+pub proof fn Allowed.admits_anything(self, choices: [Mask]) {
+  claim if @plan.allows_anything() { @admits(choices) }
+
+  prove every bit in 0..64 { has_bit(anything, bit) } by bits
 }

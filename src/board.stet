@@ -1,5 +1,5 @@
 // A quilt in the making: the choices that each square has left, and how a change spreads.
-part proofs/board, proofs/inland, proofs/unpick, proofs/view
+part proofs/board, proofs/impose, proofs/inland, proofs/unpick, proofs/view
 
 import ./allowed { Allowed }
 import ./fitting { fits, is_narrowing, is_stable, is_stable_at, is_subset, neighbour, weight }
@@ -298,15 +298,95 @@ pub simd fn Board.impose<bytes>(
   area: Area,
   unions: Unions<bytes>,
 ) -> Bool {
+  proved require @is_ready(unions.sample) and @layout() == allowed.plan.layout()
+  proved require @layout().has_area(area) and every square in 0..@masks.size {
+    @layout().is_in(square, area) or is_subset(@choices()[square], allowed.at_square(square))
+  }
+
+  claim never panics
+  claim if result { @is_ready(unions.sample) and allowed.admits(@choices()) }
+
+  // Nothing is crossed off needlessly, and there's no false dead end.
+  claim if result {
+    loses_no_way(@choices(), (old self).choices(), allowed, unions.sample)
+  } else {
+    has_no_way((old self).choices(), allowed, unions.sample)
+  }
+
+  proof allowed.admits_anything(@choices())
+  if allowed.plan.allows_anything() { return true }
   for y in area.top..area.bottom {
+    invariant @is_ready(unions.sample)
+      and loses_no_way(@choices(), (old self).choices(), allowed, unions.sample)
+    invariant every square in 0..@masks.size {
+      (@layout().is_in(square, area) and @layout().row(square) >= y)
+        or is_subset(@choices()[square], allowed.at_square(square))
+    }
+
     for x in area.left..area.right {
-      (square, mask) = (@square_at(x, y), allowed.at(x, y))
-      if @choices_at(square) & ~mask == 0 { continue }
-      if not @restrict(square, mask, unions) { return false }
+      invariant @is_ready(unions.sample)
+        and loses_no_way(@choices(), (old self).choices(), allowed, unions.sample)
+      invariant every square in 0..@masks.size {
+        (@layout().is_in(square, area)
+            and (@layout().row(square) > y
+              or (@layout().row(square) == y and @layout().column(square) >= x)))
+          or is_subset(@choices()[square], allowed.at_square(square))
+      }
+
+      spec before = @choices()
+      has_settled = @impose_at(allowed, x, y, unions)
+      proof ways_last(@choices(), before, (old self).choices(), allowed, unions.sample)
+      if not has_settled { return false }
     }
   }
 
   true
+}
+
+inline fn Board.impose_at<bytes>(
+  edit self,
+  allowed: Allowed,
+  x: Size,
+  y: Size,
+  unions: Unions<bytes>,
+) -> Bool {
+  proved require @is_ready(unions.sample) and @layout() == allowed.plan.layout()
+  proved require @layout().has_place(x, y)
+  claim never panics
+  claim if result {
+    @is_ready(unions.sample) and is_narrowing(@choices(), (old self).choices())
+  }
+
+  claim if result {
+    every square in 0..@masks.size {
+      if @layout().column(square) == x and @layout().row(square) == y {
+        is_subset(@choices()[square], allowed.at_square(square))
+      }
+    }
+  }
+
+  claim if result {
+    loses_no_way(@choices(), (old self).choices(), allowed, unions.sample)
+  } else {
+    has_no_way((old self).choices(), allowed, unions.sample)
+  }
+
+  (here, mask) = (@square_at(x, y), allowed.at(x, y))
+  proof @layout().places(x, y)
+  proof @has_its_border(unions.sample)
+  prove mask == allowed.at_square(here)
+  prove every square in 0..@masks.size {
+    if @layout().column(square) == x and @layout().row(square) == y { square == here }
+  } by {
+    @layout().finds(square)
+  }
+
+  spec before = @choices()
+  proof fitting.subset_by_masking(before[here], mask)
+  if @choices_at(here) & ~mask == 0 { return true }
+  has_settled = @restrict(here, mask, unions)
+  proof if has_settled { fitting.narrows_twice(@choices(), before, @full()) }
+  has_settled
 }
 
 // Whether the square could have just these choices, and cost its neighbours none of theirs.
@@ -579,6 +659,37 @@ pub inline fn Board.unpick<bytes>(edit self, center: Square, radius: Size, union
   )
   if outcome is :dead_end { panic("unpicking led to a dead end") }
   @copy_from_window(center, refilled)
+}
+
+// Does the same, but gives back no choice that the plan rules out.
+pub inline fn Board.unpick_as_allowed<bytes>(
+  edit self,
+  center: Square,
+  radius: Size,
+  allowed: Allowed,
+  unions: Unions<bytes>,
+) {
+  spec before = (old self).choices()
+  proved require @is_ready(unions.sample) and @layout().has(center) and radius < 1 << 48
+  proved require @layout() == allowed.plan.layout() and allowed.admits(@choices())
+  claim never panics
+  claim @is_ready(unions.sample) and allowed.admits(@choices())
+  claim is_unpicked_as_allowed(@choices(), before, allowed, center, radius, @full(), unions.sample)
+
+  @unpick(center, radius, unions)
+  spec refilled = @choices()
+  has_settled = @impose(allowed, @area_around(center, radius), unions)
+  proof imposes_on_hole(
+    @choices(),
+    refilled,
+    before,
+    allowed,
+    center,
+    radius,
+    @full(),
+    unions.sample,
+  )
+  if not has_settled { panic("unpicking led to a dead end") }
 }
 
 // Returns where the area is in a window that's centered on this column and row.

@@ -13,6 +13,8 @@ pub data Kept { width: Size = 0, height: Size = 0, squares: List<Patch?> = [] }
 
 // Returns none for a dot, and for a place that's outside the file.
 pub fn Kept.get(self, x: Int, y: Int) -> Patch? {
+  claim never panics
+
   if 0 <= x < @width and 0 <= y < @height { @squares[y * @width + x] } else { none }
 }
 

@@ -33,7 +33,11 @@ pub simd fn spell(patches: [Patch], edit letters: [u8]) {
   for at, patch in patches { letters[at] = name_table[patch] }
 }
 
-pub inline fn only(patch: Patch) -> Mask { u64(1) << patch }
+pub inline fn only(patch: Patch) -> Mask {
+  claim every bit in 0..64 { has_bit(result, bit) == (bit == patch) } by bits
+
+  u64(1) << patch
+}
 
 pub inline fn byte_of(mask: Mask, byte: Int) -> u8 { u8.wrap(mask >> (8 * byte)) }
 

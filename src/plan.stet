@@ -48,6 +48,7 @@ pub spec fn Plan.allows(self, x: Size, y: Size, kind: Patch) -> Bool {
 
 // The quilt has the size, the kept squares and the edge that were asked for.
 pub spec fn Plan.is_met_by(self, quilt: Grid) -> Bool {
+  opaque
   quilt.width == @width and quilt.height == @height and every y in 0..@height {
     every x in 0..@width { quilt.get(x, y) is some(kind) and @allows(x, y, kind) }
   }

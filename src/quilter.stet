@@ -61,15 +61,20 @@ pub fn grow(sample: Grid, plan: Plan) -> Grid uses nothing {
   claim if fails :dead_end(x, y) { Retries.spend(_, x, y) returned none }
   claim before Retries.spend(budget, _, _) { budget.limit == plan.retries }
 
-  if clash.first(plan, sample) is some(found) { fail Failure.clash(found) }
+  if clash.first(plan, sample) is some(found) {
+    proof clash_rules_out_quilts(found, plan, sample)
+    fail Failure.clash(found)
+  }
+
   palette = Palette.of(sample)
-  proof no_board_no_quilt(plan, palette, sample)
+  allowed = Allowed.new(plan, palette)
+  proof no_board_no_quilt(allowed, palette, sample)
   quilt = match palette.mask_bytes() {
-    1 | 2 => search<2>(palette, plan)
-    3 => search<3>(palette, plan)
-    4 => search<4>(palette, plan)
-    5 => search<5>(palette, plan)
-    else => search<8>(palette, plan)
+    1 | 2 => search<2>(palette, allowed)
+    3 => search<3>(palette, allowed)
+    4 => search<4>(palette, allowed)
+    5 => search<5>(palette, allowed)
+    else => search<8>(palette, allowed)
   }
 
   // The proof doesn't rest on the check below. It's cheap, and would catch a fault in the build.
@@ -80,15 +85,17 @@ pub fn grow(sample: Grid, plan: Plan) -> Grid uses nothing {
 
 // It's compiled for each size of mask, so that the hot loops only look up the bytes that are in
 // use.
-simd fn search<bytes>(palette: Palette, plan: Plan) -> Grid {
-  proved require palette.originals.size <= 8 * bytes
+simd fn search<bytes>(palette: Palette, take allowed: Allowed) -> Grid {
+  spec plan = (old allowed).plan
+  proved require palette.originals.size <= 8 * bytes and allowed.is_for(palette)
   claim never panics
   claim if succeeds { result.width == plan.width and result.height == plan.height }
-  claim if fails :impossible { has_no_board(plan, palette.sample) }
+  claim if fails :impossible { has_no_board(old allowed, palette.sample) }
+  claim never fails :clash(_)
   claim if fails :dead_end(x, y) { Retries.spend(_, x, y) returned none }
-  claim if succeeds { is_from_palette(result, palette) }
+  claim if succeeds { is_from_palette(result, palette) and plan.is_met_by(result) }
 
-  var quilter = Quilter.start<bytes>(palette, plan)
+  var quilter = Quilter.start<bytes>(palette.sample, allowed)
   while quilter.next_square() is some(square) {
     decreases (quilter.retries_left(), weight(quilter.board.choices()))
     invariant quilter.is_ready() and quilter.board.layout() == plan.layout()
@@ -101,6 +108,7 @@ simd fn search<bytes>(palette: Palette, plan: Plan) -> Grid {
   proof is_finished(choices, plan.layout(), palette)
   quilt = (take quilter.board).into_quilt(palette.originals)
   proof board_is_a_quilt(quilt, choices, plan.layout(), palette)
+  proof quilt_meets_plan(quilt, choices, old allowed, palette)
   quilt
 }
 
@@ -114,6 +122,7 @@ type Quilter<bytes> {
   rng: random.Rng,
 }
   claim @weights.patches == @unions.sample.patches
+  claim @board.layout() == @allowed.plan.layout()
 
 // The square isn't settled, no square has more choices, and no earlier one has as many.
 spec fn has_most_choices(square: Int, choices: [Mask]) -> Bool {
@@ -122,13 +131,17 @@ spec fn has_most_choices(square: Int, choices: [Mask]) -> Bool {
   }
 }
 
-// This holds before every step of the search.
-spec fn Quilter.is_ready(self) -> Bool {
-  @board.is_ready(@unions.sample) and @ranking.tracks(@board.counts)
+// The board is stable, and has only choices that the plan allows.
+spec fn Quilter.has_sound_board(self) -> Bool {
+  @board.is_ready(@unions.sample) and @allowed.admits(@board.choices())
 }
 
-fn Quilter.start<bytes>(palette: Palette, plan: Plan) -> Quilter<bytes> {
-  proved require palette.originals.size <= 8 * bytes
+// This holds before every step of the search.
+spec fn Quilter.is_ready(self) -> Bool { @has_sound_board() and @ranking.tracks(@board.counts) }
+
+fn Quilter.start<bytes>(sample: Grid, take allowed: Allowed) -> Quilter<bytes> {
+  spec plan = (old allowed).plan
+  proved require every each_patch in sample.patches { each_patch < 8 * bytes }
   claim never panics
   claim if succeeds {
     result.board.width == plan.width and result.board.height == plan.height
@@ -136,8 +149,9 @@ fn Quilter.start<bytes>(palette: Palette, plan: Plan) -> Quilter<bytes> {
 
   claim if succeeds {
     result.is_ready()
-      and result.unions.sample == palette.sample
-      and result.weights.patches == palette.sample.patches
+      and result.unions.sample == sample
+      and result.weights.patches == sample.patches
+      and result.allowed == old allowed
   }
 
   // Each block starts with all the retries that were asked for.
@@ -147,17 +161,13 @@ fn Quilter.start<bytes>(palette: Palette, plan: Plan) -> Quilter<bytes> {
     }
   }
 
-  claim if fails { has_no_board(plan, palette.sample) }
+  claim if fails { has_no_board(old allowed, sample) }
 
-  sample = palette.sample
+  Plan { width, height, seed, retries, .. } = allowed.plan
   unions = Unions.new<bytes>(sample)
-  allowed = Allowed.new(plan, palette)
-  var board = Board.open(plan.width, plan.height, unions) else fail Failure.impossible
-  whole = Area { left: 0, top: 0, right: plan.width, bottom: plan.height }
-  if not (plan.allows_anything() or board.impose(allowed, whole, unions)) {
-    fail Failure.impossible
-  }
-
+  var board = Board.open(width, height, unions) else fail Failure.impossible
+  whole = Area { left: 0, top: 0, right: width, bottom: height }
+  if not board.impose(allowed, whole, unions) { fail Failure.impossible }
   ranking = Ranking.new(u8(sample.patches_used().count_ones()))
   proof board.has_its_border(sample)
   proof starts_high_enough(board.counts, board.choices(), plan.layout(), sample.patches_used())
@@ -168,8 +178,8 @@ fn Quilter.start<bytes>(palette: Palette, plan: Plan) -> Quilter<bytes> {
     allowed,
     board,
     ranking,
-    retries: Retries.new(plan.retries),
-    rng: random.new(plan.seed),
+    retries: Retries.new(retries),
+    rng: random.new(seed),
   }
 }
 
@@ -192,7 +202,7 @@ inline fn Quilter.next_square(edit self) -> Square? {
 }
 
 inline fn Quilter.settle(edit self, square: Square) {
-  proved require @board.is_ready(@unions.sample) and @ranking.has_given(square, @board.counts)
+  proved require @has_sound_board() and @ranking.has_given(square, @board.counts)
 
   // The square that's settled has the most choices left.
   proved require has_most_choices(square, @board.choices())
@@ -268,10 +278,10 @@ inline fn Quilter.settle(edit self, square: Square) {
 
 // Keeps only some of the square's choices. Returns false, and changes nothing, at a dead end.
 inline fn Quilter.keep(edit self, square: Square, allowed: Mask) -> Bool {
-  proved require @board.is_ready(@unions.sample) and @ranking.has_given(square, @board.counts)
+  proved require @has_sound_board() and @ranking.has_given(square, @board.counts)
   proved require square < @board.choices().size and not is_subset(@board.choices()[square], allowed)
   claim never panics
-  claim @board.layout() == (old self).board.layout() and @board.is_ready(@unions.sample)
+  claim @board.layout() == (old self).board.layout() and @has_sound_board()
   claim if result {
     @ranking.tracks(@board.counts) and weight(@board.choices()) < weight((old self).board.choices())
   } else {
@@ -300,6 +310,7 @@ inline fn Quilter.keep(edit self, square: Square, allowed: Mask) -> Bool {
   is_kept = @board.restrict(square, allowed, @unions)
   proof if is_kept {
     fitting.narrows_twice(@board.choices(), before.choices(), @board.full())
+    @allowed.admits_fewer(@board.choices(), before.choices())
     counts_fall(@board.choices(), before.choices())
     fitting.weighs_less(@board.choices(), before.choices())
     @ranking.follows_losses(square, before.counts, @board.counts)
@@ -310,10 +321,10 @@ inline fn Quilter.keep(edit self, square: Square, allowed: Mask) -> Bool {
 
 spec fn Quilter.has_unpicked(self, before: [Mask], center: Int, radius: Int) -> Bool {
   opaque
-  board.is_unpicked(
+  board.is_unpicked_as_allowed(
     @board.choices(),
     before,
-    @board.layout(),
+    @allowed,
     center,
     radius,
     @board.full(),
@@ -322,7 +333,7 @@ spec fn Quilter.has_unpicked(self, before: [Mask], center: Int, radius: Int) -> 
 }
 
 inline fn Quilter.unpick(edit self, center: Square, radius: Size) {
-  proved require @board.is_ready(@unions.sample) and @ranking.can_watch(@board.counts)
+  proved require @has_sound_board() and @ranking.can_watch(@board.counts)
   proved require @board.layout().has(center) and radius < 1 << 48
   claim never panics
   claim @board.layout() == (old self).board.layout() and @is_ready()
@@ -350,13 +361,7 @@ inline fn Quilter.unpick(edit self, center: Square, radius: Size) {
     }
   }
 
-  @board.unpick(center, radius, @unions)
-
-  // The hole's old choices were allowed, and fitted together, so those at least are left.
-  if not (@allowed.plan.allows_anything() or @board.impose(@allowed, area, @unions)) {
-    panic("unpicking led to a dead end")
-  }
-
+  @board.unpick_as_allowed(center, radius, @allowed, @unions)
   proof layout.finds(center)
   proof @ranking.follows_gains(center, before, @board.counts)
   @ranking.tidy(@board.counts)

@@ -139,8 +139,8 @@ test "a hopeless search gives up, and doesn't say that it's proved impossible" {
 
 test "before each step, nothing more can shrink, and the next square has the most choices" {
   given = grid_of(awkward)
-  var quilter =
-    Quilter.start<2>(Palette.of(given), Plan { width: 12, height: 12, seed: u64(each(0..2)) })
+  plan = Plan { width: 12, height: 12, seed: u64(each(0..2)) }
+  var quilter = Quilter.start<2>(given, Allowed.new(plan, Palette.of(given)))
   loop {
     squares = List.filled_by(144, i => quilter.board.square_at(i % 12, i / 12))
     choices = squares.map(square => plain.listed(quilter.board.choices_at(square)))

@@ -1,30 +1,99 @@
 // How boards and quilts stand for each other.
 part of quilter
 
-// Crossing off from a full board always leaves some square with nothing.
-spec fn has_no_board(plan: Plan, sample: Grid) -> Bool {
+// Crossing off from a full board, down to what's allowed, always leaves some square with nothing.
+spec fn has_no_board(allowed: Allowed, sample: Grid) -> Bool {
   opaque
-  plan.layout().size() <= 1 << 48 and every other: [Mask] {
-    not (is_narrowing(other, plan.layout().filled(sample.patches_used()))
-      and is_stable(other, plan.width + 1, sample))
-  }
+  layout = allowed.plan.layout()
+  layout.size() <= 1 << 48
+    and board.has_no_way(layout.filled(sample.patches_used()), allowed, sample)
 }
 
 // A quilt would be a stable board, with one choice for each square.
-proof fn no_board_no_quilt(plan: Plan, palette: Palette, sample: Grid) {
-  require palette.renumbers(sample), palette.has_seams_of(sample)
-  claim if has_no_board(plan, palette.sample) { is_impossible(plan, sample) }
+proof fn no_board_no_quilt(allowed: Allowed, palette: Palette, sample: Grid) {
+  require palette.renumbers(sample), palette.has_seams_of(sample), allowed.is_for(palette)
+  claim if has_no_board(allowed, palette.sample) { is_impossible(allowed.plan, sample) }
 
-  if has_no_board(plan, palette.sample) {
+  plan = allowed.plan
+  if has_no_board(allowed, palette.sample) {
     prove every quilt: Grid {
-      if quilt.width == plan.width and quilt.height == plan.height {
-        not quilt.is_in_style_of(sample)
-      }
+      if plan.is_met_by(quilt) { not quilt.is_in_style_of(sample) }
     } by {
-      if quilt.width == plan.width
-          and quilt.height == plan.height
-          and quilt.is_in_style_of(sample) {
+      if plan.is_met_by(quilt) and quilt.is_in_style_of(sample) {
         quilt_is_stable(quilt, plan.layout(), palette, sample)
+        quilt_is_admitted(quilt, allowed, palette, sample)
+        prove board.is_way(
+          as_board(quilt, plan.layout(), palette),
+          plan.layout().filled(palette.sample.patches_used()),
+          allowed,
+          palette.sample,
+        )
+      }
+    }
+  }
+}
+
+proof fn quilt_is_admitted(quilt: Grid, allowed: Allowed, palette: Palette, sample: Grid) {
+  require palette.renumbers(sample), allowed.is_for(palette)
+  require quilt.is_in_style_of(sample), allowed.plan.is_met_by(quilt)
+
+  spec layout = allowed.plan.layout()
+  spec choices = as_board(quilt, layout, palette)
+  claim allowed.admits(choices)
+
+  prove every square in 0..choices.size {
+    is_subset(choices[square], allowed.at_square(square))
+  } by {
+    if layout.has(square) {
+      has_a_number(quilt, layout, palette, sample, square)
+      number = number_at(quilt, layout, palette, square)
+      prove allowed.plan.allows(
+        layout.column(square),
+        layout.row(square),
+        palette.originals[number],
+      )
+      prove has_bit(allowed.at_square(square), number)
+    }
+  }
+}
+
+proof fn quilt_meets_plan(quilt: Grid, choices: [Mask], allowed: Allowed, palette: Palette) {
+  spec layout = allowed.plan.layout()
+
+  require is_whole(choices, layout, palette), is_quilt_of(quilt, choices, layout, palette.originals)
+  require allowed.is_for(palette), allowed.admits(choices)
+
+  claim allowed.plan.is_met_by(quilt)
+
+  prove every y in 0..layout.height {
+    every x in 0..layout.width {
+      quilt.get(x, y) is some(kind) and allowed.plan.allows(x, y, kind)
+    }
+  } by {
+    square = layout.square_at(x, y)
+    layout.places(x, y)
+    reads_square(quilt, choices, layout, palette, x, y)
+    has_one_bit(choices[square])
+    prove has_bit(allowed.at_square(square), choices[square].trailing_zeros())
+    prove has_bit(allowed.at(x, y), choices[square].trailing_zeros())
+  }
+}
+
+// A quilt with that kept square would break the edge too, or have the same seam.
+proof fn clash_rules_out_quilts(found: Clash, plan: Plan, sample: Grid) {
+  require found.reason.is_true_of(found.x, found.y, plan, sample)
+  claim is_impossible(plan, sample)
+
+  (x, y) = (plan.kept_left() + found.x, plan.kept_top() + found.y)
+  prove every quilt: Grid {
+    if plan.is_met_by(quilt) { not quilt.is_in_style_of(sample) }
+  } by {
+    if plan.is_met_by(quilt) {
+      prove quilt.get(x, y) == plan.kept.get(found.x, found.y)
+      if found.reason is :lacks_seam(kind, side, next) {
+        prove quilt.get(x + side.dx, y + side.dy) == next
+        prove quilt.is_seam(x, y, kind, side, next)
+        prove quilt.has_seam(kind, side, next)
       }
     }
   }

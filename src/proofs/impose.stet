@@ -1,0 +1,78 @@
+// Why imposing a plan loses no quilt that meets it, and changes nothing outside an unpicked hole.
+part of board
+
+// Crossing off from these choices could end with `other`, and the plan allows all of it.
+pub spec fn is_way(other: [Mask], choices: [Mask], allowed: Allowed, sample: Grid) -> Bool {
+  is_narrowing(other, choices)
+    and is_stable(other, allowed.plan.width + 1, sample)
+    and allowed.admits(other)
+}
+
+pub spec fn has_no_way(choices: [Mask], allowed: Allowed, sample: Grid) -> Bool {
+  opaque
+  every other: [Mask] { not is_way(other, choices, allowed, sample) }
+}
+
+pub spec fn loses_no_way(fewer: [Mask], choices: [Mask], allowed: Allowed, sample: Grid) -> Bool {
+  opaque
+  is_narrowing(fewer, choices) and every other: [Mask] {
+    if is_way(other, choices, allowed, sample) { is_narrowing(other, fewer) }
+  }
+}
+
+proof fn ways_last(fewest: [Mask], fewer: [Mask], choices: [Mask], allowed: Allowed, sample: Grid) {
+  require loses_no_way(fewer, choices, allowed, sample)
+  claim if loses_no_way(fewest, fewer, allowed, sample) {
+    loses_no_way(fewest, choices, allowed, sample)
+  }
+
+  claim if has_no_way(fewer, allowed, sample) { has_no_way(choices, allowed, sample) }
+}
+
+// It's like `is_unpicked`, but the hole need only have what the plan allows of all that can fit.
+pub spec fn is_unpicked_as_allowed(
+  after: [Mask],
+  before: [Mask],
+  allowed: Allowed,
+  center: Int,
+  radius: Int,
+  full: [Mask],
+  sample: Grid,
+) -> Bool {
+  layout = allowed.plan.layout()
+  is_narrowing(before, after)
+    and (every square in 0..before.size {
+      layout.is_near(square, center, radius) or after[square] == before[square]
+    })
+    and every other: [Mask] {
+      if could_fill(other, before, layout, center, radius, full, sample) and allowed.admits(other) {
+        is_narrowing(other, after)
+      }
+    }
+}
+
+// The board from before the hole was unpicked is a way, so none of its choices is lost.
+proof fn imposes_on_hole(
+  after: [Mask],
+  refilled: [Mask],
+  before: [Mask],
+  allowed: Allowed,
+  center: Int,
+  radius: Int,
+  full: [Mask],
+  sample: Grid,
+) {
+  require is_unpicked(refilled, before, allowed.plan.layout(), center, radius, full, sample)
+  require allowed.admits(before), is_stable(before, allowed.plan.width + 1, sample)
+  claim not has_no_way(refilled, allowed, sample)
+  claim if loses_no_way(after, refilled, allowed, sample) {
+    is_unpicked_as_allowed(after, before, allowed, center, radius, full, sample)
+  }
+
+  prove is_way(before, refilled, allowed, sample)
+
+  if loses_no_way(after, refilled, allowed, sample) {
+    unfold loses_no_way(after, refilled, allowed, sample)
+    fitting.narrows_twice(before, after, refilled)
+  }
+}
