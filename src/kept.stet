@@ -21,8 +21,21 @@ pub fn Kept.get(self, x: Int, y: Int) -> Patch? {
 // Turns the squares of the area into dots.
 pub fn Kept.clear(edit self, area: Area) {
   require area.left <= area.right <= @width, area.bottom <= @height
+  claim every y in 0..@height {
+    every x in 0..@width {
+      is_inside = area.left <= x < area.right and area.top <= y < area.bottom
+      @get(x, y) == if is_inside { none } else { (old self).get(x, y) }
+    }
+  }
 
   for y in area.top..area.bottom {
+    invariant every row in 0..@height {
+      every x in 0..@width {
+        is_done = area.left <= x < area.right and area.top <= row < y
+        @get(x, row) == if is_done { none } else { (old self).get(x, row) }
+      }
+    }
+
     @squares[y * @width + area.left..y * @width + area.right].fill(none)
   }
 }
