@@ -72,7 +72,7 @@ proof fn imposes_on_hole(
   prove is_way(before, refilled, allowed, sample)
 
   if loses_no_way(after, refilled, allowed, sample) {
-    unfold loses_no_way(after, refilled, allowed, sample)
+    prove is_narrowing(before, after)
     fitting.narrows_twice(before, after, refilled)
   }
 }
