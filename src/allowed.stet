@@ -72,6 +72,4 @@ pub proof fn Allowed.admits_fewer(self, fewer: [Mask], choices: [Mask]) {
 
 pub proof fn Allowed.admits_anything(self, choices: [Mask]) {
   claim if @plan.allows_anything() { @admits(choices) }
-
-  prove every bit in 0..64 { has_bit(anything, bit) } by bits
 }

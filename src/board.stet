@@ -316,6 +316,7 @@ pub simd fn Board.impose<bytes>(
   proof allowed.admits_anything(@choices())
   if allowed.plan.allows_anything() { return true }
   for y in area.top..area.bottom {
+    // So far, only choices that no allowed board could have are gone.
     invariant @is_ready(unions.sample)
       and loses_no_way(@choices(), (old self).choices(), allowed, unions.sample)
     invariant every square in 0..@masks.size {
@@ -324,8 +325,6 @@ pub simd fn Board.impose<bytes>(
     }
 
     for x in area.left..area.right {
-      invariant @is_ready(unions.sample)
-        and loses_no_way(@choices(), (old self).choices(), allowed, unions.sample)
       invariant every square in 0..@masks.size {
         (@layout().is_in(square, area)
             and (@layout().row(square) > y
@@ -377,12 +376,9 @@ inline fn Board.impose_at<bytes>(
   prove mask == allowed.at_square(here)
   prove every square in 0..@masks.size {
     if @layout().column(square) == x and @layout().row(square) == y { square == here }
-  } by {
-    @layout().finds(square)
   }
 
   spec before = @choices()
-  proof fitting.subset_by_masking(before[here], mask)
   if @choices_at(here) & ~mask == 0 { return true }
   has_settled = @restrict(here, mask, unions)
   proof if has_settled { fitting.narrows_twice(@choices(), before, @full()) }

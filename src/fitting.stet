@@ -165,7 +165,3 @@ pub proof fn subset_counts_less(some_patches: Mask, more_patches: Mask) {
 
   prove some_patches & ~more_patches == 0 by bits
 }
-
-pub proof fn subset_by_masking(some_patches: Mask, more_patches: Mask) {
-  claim if some_patches & ~more_patches == 0 { is_subset(some_patches, more_patches) } by bits
-}

@@ -29,13 +29,6 @@ pub fn Kept.clear(edit self, area: Area) {
   }
 
   for y in area.top..area.bottom {
-    invariant every row in 0..@height {
-      every x in 0..@width {
-        is_done = area.left <= x < area.right and area.top <= row < y
-        @get(x, row) == if is_done { none } else { (old self).get(x, row) }
-      }
-    }
-
     @squares[y * @width + area.left..y * @width + area.right].fill(none)
   }
 }

@@ -69,10 +69,7 @@ proof fn imposes_on_hole(
     is_unpicked_as_allowed(after, before, allowed, center, radius, full, sample)
   }
 
-  prove is_way(before, refilled, allowed, sample)
-
   if loses_no_way(after, refilled, allowed, sample) {
-    prove is_narrowing(before, after)
     fitting.narrows_twice(before, after, refilled)
   }
 }

@@ -22,12 +22,6 @@ proof fn no_board_no_quilt(allowed: Allowed, palette: Palette, sample: Grid) {
       if plan.is_met_by(quilt) and quilt.is_in_style_of(sample) {
         quilt_is_stable(quilt, plan.layout(), palette, sample)
         quilt_is_admitted(quilt, allowed, palette, sample)
-        prove board.is_way(
-          as_board(quilt, plan.layout(), palette),
-          plan.layout().filled(palette.sample.patches_used()),
-          allowed,
-          palette.sample,
-        )
       }
     }
   }
@@ -52,7 +46,6 @@ proof fn quilt_is_admitted(quilt: Grid, allowed: Allowed, palette: Palette, samp
         layout.row(square),
         palette.originals[number],
       )
-      prove has_bit(allowed.at_square(square), number)
     }
   }
 }
@@ -70,12 +63,8 @@ proof fn quilt_meets_plan(quilt: Grid, choices: [Mask], allowed: Allowed, palett
       quilt.get(x, y) is some(kind) and allowed.plan.allows(x, y, kind)
     }
   } by {
-    square = layout.square_at(x, y)
     layout.places(x, y)
     reads_square(quilt, choices, layout, palette, x, y)
-    has_one_bit(choices[square])
-    prove has_bit(allowed.at_square(square), choices[square].trailing_zeros())
-    prove has_bit(allowed.at(x, y), choices[square].trailing_zeros())
   }
 }
 
@@ -92,8 +81,6 @@ proof fn clash_rules_out_quilts(found: Clash, plan: Plan, sample: Grid) {
       prove quilt.get(x, y) == plan.kept.get(found.x, found.y)
       if found.reason is :lacks_seam(kind, side, next) {
         prove quilt.get(x + side.dx, y + side.dy) == next
-        prove quilt.is_seam(x, y, kind, side, next)
-        prove quilt.has_seam(kind, side, next)
       }
     }
   }
