@@ -9,8 +9,33 @@ Grows a large quilt in the style of one small sample. Every seam in the quilt is
 
 `--svg` prints a picture for a browser. Otherwise it prints a letter for each square. Without
 `--seed` it picks one and tells you, so that you can make that quilt again. It exits with 1 if the
-quilt is impossible or it gave up, 2 for a bad sample or option, and 3 if output was lost. A closed
-pipe, as with `| head`, ends it quietly with 141.
+quilt is impossible or it gave up, 2 for a bad sample, kept file or option, and 3 if output was lost.
+A closed pipe, as with `| head`, ends it quietly with 141.
+
+## Keeping squares and finishing the edge
+Each of these works with `--svg` too.
+
+**Whole blocks.** `--edge` allows only those patches in the first and last rows and columns. In
+stars, `a` is the cream background, so no block is cut off:
+
+    tmp/quilt samples/stars.txt -W 24 -H 28 --edge a > bed.txt
+
+**A star in the centre.** `--keep` takes rows of patches from a file, or from standard input with
+`-`. Each letter or digit stays, and each `.` is grown. The quilt is the file's size unless you give
+a larger one. Then the file sits in the middle, with any odd spare column on the right, and any odd
+spare row at the bottom:
+
+    printf '.bc.\ndefg\nhijk\n.lm.\n' > star.txt
+    tmp/quilt samples/stars.txt -W 24 -H 28 --keep star.txt --edge a
+
+**Another corner.** `--redo TOP,LEFT,BOTTOM,RIGHT` treats that rectangle of the kept file as dots. It
+counts the file's rows of patches and its columns from 1, ends included, and can be repeated. A block
+that's only partly inside it grows back, since the rest of that block is kept:
+
+    tmp/quilt samples/stars.txt --keep bed.txt --redo 1,1,10,10 --edge a > bed2.txt
+
+If a kept square breaks `--edge`, or makes a seam that the sample lacks with a kept neighbour, it
+tells you the first one's row and column, counted as `--redo` counts.
 
 ## Writing a sample
 A sample is rows of patches, each named by a letter or a digit. A patch that you don't describe is
@@ -48,6 +73,9 @@ Then the square with the most choices is settled, with ties in reading order (sr
 each patch's chance is in proportion to its count in the sample. At a dead end it unpicks a few
 squares and tries again, up to `--retries` times for each 8 by 8 block (src/quilter.stet).
 
+`--keep` and `--edge` give each square a mask of what it may be (src/allowed.stet). Everything else
+is crossed off before the first pick, and again in each hole that's unpicked.
+
 | Sample | Patches | 100 by 100 | Seeds of 100 that gave up | 1,000 by 1,000 |
 |-|-|-|-|-|
 | stars | 34 | 2 ms | 0 | 0.08 s |
@@ -56,7 +84,8 @@ squares and tries again, up to `--retries` times for each 8 by 8 block (src/quil
 
 A square of the board takes 3 bytes with up to 16 kinds of patch, 5 with up to 32, 6 with up to 40,
 and otherwise 9. Stars at 4,000 by 4,000 took 1.4 s and 94 MB, and at 15,000 by 15,000, 21 s and
-1.3 GB.
+1.3 GB. A kept file adds about 4 bytes for each of its squares: redoing a quarter of that 4,000 by
+4,000 took 2.2 s and 154 MB.
 
 While a change spreads, it also takes 16 bytes each time that a square shrinks, so that it can be
 undone. That's most of the memory with a rigid sample, where one pick decides the whole quilt. At
@@ -65,15 +94,22 @@ undone. That's most of the memory with a rigid sample, where one pick decides th
 To time a build on the three samples, run `bench/load.py tmp/quilt`.
 
 ## What's proved, checked and tested
-**Proved,** for every sample, size and seed, from the sample's grid of patches to the quilt's. The
-numbers are those of the rules in NOTES.md.
-- **Seams (1).** A finished quilt has only the sample's patches and seams, the same way round.
+**Proved,** for every sample, size, seed, edge and set of kept squares, from when they've been read
+to the quilt's grid of patches. The numbers are those of the rules in NOTES.md.
+- **Seams (1).** A finished quilt has only the sample's patches and seams, the same way round,
+  including those beside and between kept squares.
+- **Kept squares and the edge (7).** A finished quilt has each kept square in its place, and only
+  allowed patches on its edge. Redoing an area turns all of it into dots, and nothing else.
+- **Clashes (8).** If any kept square breaks the edge, or makes a seam that the sample lacks with a
+  kept neighbour, it fails with the first in reading order, and a reason that's true. There's then
+  no quilt.
 - **Tables (2).** The renumbered sample has the same seams as the one that was given, and a lookup
   gives exactly the patches that checking them one by one would, for every mask.
 - **Spreading (2).** Before every step of the search, checking one by one would find nothing to
   cross off. Laying out the first board, keeping a pick, crossing one off and unpicking each leave
-  every choice that it would keep. A pick meets a dead end only if checking would, and the choices
-  are then as they were. Unpicking changes nothing outside its hole.
+  every choice that it would keep, of those that `--keep` and `--edge` allow. A pick meets a dead end
+  only if checking would, and the choices are then as they were. Unpicking changes nothing outside
+  its hole.
 - **The next square (4).** It has the most choices left, and is the first of those in reading order.
 - **The pick (4).** It's among all of the square's choices, and goes to the one that holds the ticket
   that was drawn. Each choice holds as many tickets as the sample has of it.
@@ -81,11 +117,11 @@ numbers are those of the rules in NOTES.md.
   does it spend a retry of that square's block, and unpick a hole of the size that NOTES.md gives.
 - **It ends (5).** The search never loops forever or panics. It gives a quilt of the size that was
   asked for, says that there's none, or gives up at a block that has spent its `--retries`.
-- **Impossible (6).** It only says so if no quilt of that size has just the sample's patches and
-  seams.
+- **Impossible (6).** It only says so if no quilt of that size has the kept squares, the edge and
+  just the sample's patches and seams.
 
 For rule 3, the compiler makes sure that growing a quilt reads no clock or outside randomness, so it
-depends only on the sample and the options.
+depends only on the sample, the kept file and the options.
 
 **Where the proofs stop**
 - They don't say that the search ever finds a quilt, or how long it takes. It may give up on a quilt
@@ -96,12 +132,13 @@ depends only on the sample and the options.
 rest on that check.
 
 **Only tested:** that the search does nothing else between its steps, that the samples do give
-quilts, that a seed gives the same quilt in every version, reading samples and options, exit codes,
-and printing letters and pictures.
+quilts, that a seed gives the same quilt in every version, reading samples, kept files and options
+(including which area a `--redo` names), exit codes, and printing messages, letters and pictures.
 
 The tests compare with plain versions in src/plain.tests, and with a plain version of the whole
 search in src/plain_search.tests. test/samples.py checks full-size quilts, and test/unchanged.py that
-seeds still give the quilts that they did before the program was tuned.
+seeds still give the quilts that they did before the program was tuned. test/bed.py checks that
+`--edge`, `--keep` and `--redo` give 24 by 28 quilts for at least 95 seeds of 100.
 
 To read the proofs, start with the claims on `grow` and `Quilter.settle` in src/quilter.stet, and on
 `Board.restrict` in src/board.stet. src/fitting.stet and src/layout.stet have their terms, and
