@@ -1,6 +1,7 @@
 // The slow and obvious versions that the tests compare with. They check patches one by one, and use
 // no masks and no tables.
 import random
+import ./border { Border }
 import ./grid { Grid }
 import ./patch { Patch }
 import ./plan { Plan }
@@ -33,6 +34,24 @@ pub fn letters(grid: Grid) -> Text {
   }
 
   lines
+}
+
+// Adds any border a ring at a time.
+pub fn bordered(pattern: Grid, wanted: Border?) -> Grid {
+  Border { kind, depth } = wanted else return pattern
+  var rows = List.filled_by(pattern.height, y => copy pattern.row(y))
+  for _ in 0..depth {
+    for edit row in rows {
+      row.insert(0, kind)
+      row.push(kind)
+    }
+
+    strip = List.filled(rows[0].size, kind)
+    rows.insert(0, strip)
+    rows.push(strip)
+  }
+
+  Grid { width: rows[0].size, height: rows.size, patches: rows.flat_map(row => row) }
 }
 
 // Lists the patches in one of the fast code's masks.
