@@ -1,5 +1,6 @@
 // The choices that a plan leaves each square, as masks of the palette's numbers.
 import ./fitting { is_narrowing, is_subset }
+import ./grid { Grid, Side }
 import ./palette { Palette }
 import ./patch { Mask, Patch }
 import ./plan { Plan }
@@ -8,16 +9,19 @@ const anything: Mask = u64.max_value()
 
 pub type Allowed {
   pub readonly plan: Plan,
-  on_edge: Mask,
+  // These are for the pattern's first and last rows and columns.
+  top: Mask,
+  bottom: Mask,
+  left: Mask,
+  right: Mask,
   if_kept: [Mask; patch.kinds],  // for a square that's kept as each patch
 }
-  claim @plan.edge is not none or @on_edge == anything
+  claim if @plan.allows_anything() { [@top, @bottom, @left, @right] == [anything; 4] }
 
-pub fn Allowed.new(take plan: Plan, palette: Palette) -> Allowed {
+pub fn Allowed.new(take plan: Plan, palette: Palette, sample: Grid) -> Allowed {
   claim never panics
   claim result.plan == old plan and result.is_for(palette)
 
-  on_edge = if plan.edge is some(edge) { palette.numbers_of(edge) } else { anything }
   var if_kept = [Mask(0); patch.kinds]
   for kind in 0..patch.kinds {
     invariant every earlier in 0..kind {
@@ -29,13 +33,28 @@ pub fn Allowed.new(take plan: Plan, palette: Palette) -> Allowed {
     if_kept[kind] = palette.numbers_of(patch.only(Patch(kind)))
   }
 
-  Allowed { plan, on_edge, if_kept }
+  top = along_edge(:below, plan, palette, sample)
+  bottom = along_edge(:above, plan, palette, sample)
+  left = along_edge(:right, plan, palette, sample)
+  right = along_edge(:left, plan, palette, sample)
+  Allowed { plan, top, bottom, left, right, if_kept }
+}
+
+// The choices along one edge of the pattern. `inward` is the way from that edge to the middle.
+fn along_edge(inward: Side, plan: Plan, palette: Palette, sample: Grid) -> Mask {
+  choices = if plan.edge is some(edge) { palette.numbers_of(edge) } else { anything }
+  border = plan.border else return choices
+  choices & palette.numbers_of(border.partners(inward, sample))
 }
 
 pub fn Allowed.at(self, x: Size, y: Size) -> Mask {
   claim never panics
 
-  choices = if @plan.is_on_edge(x, y) { @on_edge } else { anything }
+  var choices = anything
+  if y == 0 { choices &= @top }
+  if y == @plan.height - 1 { choices &= @bottom }
+  if x == 0 { choices &= @left }
+  if x == @plan.width - 1 { choices &= @right }
   kind = @plan.kept.get(x - @plan.kept_left(), y - @plan.kept_top()) else return choices
   choices & @if_kept[kind]
 }

@@ -95,6 +95,24 @@ pub fn allowed_choices(sample: Grid, plan: Plan) -> Choices {
     }
   }
 
+  if plan.border is some(Border { kind, .. }) {
+    seams = seams_of(sample)
+    for edit square in rows[0] { square.retain(choice => seams.has((choice, 0, -1, kind))) }
+    for edit square in rows[plan.height - 1] {
+      square.retain(choice => seams.has((choice, 0, 1, kind)))
+    }
+
+    for edit row in rows {
+      row[0].retain(choice => seams.has((choice, -1, 0, kind)))
+      row[plan.width - 1].retain(choice => seams.has((choice, 1, 0, kind)))
+    }
+
+    // Nothing fits inside a border whose own seams aren't in the sample.
+    if not seams.has_all(seams_of(Grid { width: 2, height: 2, patches: List.filled(4, kind) })) {
+      return List.filled(plan.width * plan.height, List<Patch>())
+    }
+  }
+
   // Spare columns go to the right and the left in turn, and spare rows to the bottom and the top.
   var left = 0, top = 0
   for spare in 0..plan.width - plan.kept.width { left += spare % 2 }

@@ -41,7 +41,8 @@ pub fn grow(sample: Grid, plan: Plan) -> Outcome {
     choices = rules.spread(choices, rules.within(radius + 1, x, y)) else panic("they fitted before")
   }
 
-  :finished(Grid { width, height, patches: choices.map(mask => Patch(mask.trailing_zeros())) })
+  pattern = Grid { width, height, patches: choices.map(mask => Patch(mask.trailing_zeros())) }
+  :finished(plain.bordered(pattern, plan.border))
 }
 
 fn least_certain(choices: [u64]) -> Size? {

@@ -1,4 +1,5 @@
 // What a quilter asks for.
+import ./border { Border }
 import ./grid { Grid }
 import ./kept { Kept }
 import ./layout { Layout }
@@ -8,6 +9,7 @@ pub type Length = Int where 1 <= it, "has to be at least 1"
 
 pub const default_retries = 1000
 
+// Its size, columns and rows are those of the pattern, which is the quilt without its border.
 pub data Plan {
   width: Length,
   height: Length,
@@ -15,17 +17,32 @@ pub data Plan {
   retries: Size = default_retries,  // how many times each block of the quilt may be unpicked
   edge: Mask? = none,  // the only patches that the first and last rows and columns may have
   kept: Kept = Kept {},
-} where can_be_held(width, height), kept.width <= width, kept.height <= height
+  border: Border? = none,
+}
+  where can_be_held(width, height),
+    kept.width <= width,
+    kept.height <= height,
+    can_hold_border(width, height, border)
 
-// Whether a list can be long enough for the board and its border. Memory runs out well before that.
+// Whether a list can be long enough for the board and its padding. Memory runs out well before it.
 pub fn can_be_held(width: Length, height: Length) -> Bool {
   (i128(width) + 1) * (i128(height) + 2) <= 1 << 48
+}
+
+// The whole quilt has the same limit as its pattern.
+pub fn can_hold_border(width: Length, height: Length, around: Border?) -> Bool {
+  require can_be_held(width, height)
+
+  Border { depth, .. } = around else return true
+  can_be_held(width + 2 * depth, height + 2 * depth)
 }
 
 pub spec fn Plan.layout(self) -> Layout { Layout { width: @width, height: @height } }
 
 // Whether it leaves every square to the search.
-pub inline fn Plan.allows_anything(self) -> Bool { @edge is none and @kept.height == 0 }
+pub inline fn Plan.allows_anything(self) -> Bool {
+  @edge is none and @kept.height == 0 and @border is none
+}
 
 // The kept file is in the middle, with any odd spare column on the right, or row at the bottom.
 pub fn Plan.kept_left(self) -> Size { (@width - @kept.width) / 2 }

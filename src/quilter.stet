@@ -26,6 +26,7 @@ pub fn Failure.message(self, plan: Plan) -> LogLine {
   match self {
     :impossible if plan.allows_anything() =>
       "no quilt of that size can be made from this sample's seams"
+    :impossible if plan.border is not none => "no quilt of that size can be made from this sample's seams, with that --border and any kept squares or edge; the seams within and beside a border have to be in the sample too"
     :impossible => "no quilt of that size can be made from this sample's seams, with the kept squares or edge that you asked for"
     :clash(found) => "{found}"
     :dead_end(x, y) =>
@@ -66,16 +67,20 @@ pub fn grow(sample: Grid, plan: Plan) -> Grid uses nothing {
     fail Failure.clash(found)
   }
 
+  if plan.border is some(border) and not border.can_meet_itself(sample) { fail Failure.impossible }
+
   palette = Palette.of(sample)
-  allowed = Allowed.new(plan, palette)
+  allowed = Allowed.new(plan, palette, sample)
   proof no_board_no_quilt(allowed, palette, sample)
-  quilt = match palette.mask_bytes() {
+  pattern = match palette.mask_bytes() {
     1 | 2 => search<2>(palette, allowed)
     3 => search<3>(palette, allowed)
     4 => search<4>(palette, allowed)
     5 => search<5>(palette, allowed)
     else => search<8>(palette, allowed)
   }
+
+  quilt = if plan.border is some(border) { border.surround(pattern) } else { pattern }
 
   // The proof doesn't rest on the check below. It's cheap, and would catch a fault in the build.
   prove quilt.is_in_style_of(sample)

@@ -1,3 +1,4 @@
+import ./border { Border }
 import ./kept
 import ./plain { letters }
 import ./plain_search { Outcome }
@@ -140,7 +141,7 @@ test "a hopeless search gives up, and doesn't say that it's proved impossible" {
 test "before each step, nothing more can shrink, and the next square has the most choices" {
   given = grid_of(awkward)
   plan = Plan { width: 12, height: 12, seed: u64(each(0..2)) }
-  var quilter = Quilter.start<2>(given, Allowed.new(plan, Palette.of(given)))
+  var quilter = Quilter.start<2>(given, Allowed.new(plan, Palette.of(given), given))
   loop {
     squares = List.filled_by(144, i => quilter.board.square_at(i % 12, i / 12))
     choices = squares.map(square => plain.listed(quilter.board.choices_at(square)))
@@ -260,6 +261,57 @@ test "a quilt meets its plan, and a plan that's called impossible really is" {
     outcome = outcome_of(given, plan)
     if outcome is :finished(quilt) {
       expect_allowed(quilt, given, plan)
+      finished += 1
+    } else if outcome is not :dead_end(_, _) {
+      expect not has_a_quilt(plan, given)
+      impossible += 1
+    }
+  }
+
+  expect impossible >= 10 and finished >= 10
+}
+
+// Checks the whole quilt, with no help from the plain search.
+fn expect_bordered(quilt: Grid, given: Grid, plan: Plan) {
+  Plan { width, height, .. } = plan
+  depth = plan.border?.depth else panic("it has a border")
+  rows = List.filled_by(height, y => copy quilt.row(depth + y)[depth..depth + width])
+  pattern = Grid { width, height, patches: rows.flat_map(row => row) }
+  expect quilt == plain.bordered(pattern, plan.border)
+  expect plain.seams_of(given).has_all(plain.seams_of(quilt))
+  expect_allowed(pattern, given, Plan { ..plan, border: none })
+}
+
+test "the seams with a border outlast unpicking" {
+  given = upper_trails()
+  plan = Plan {
+    width: 16,
+    height: 14,
+    seed: u64(each(0..3)),
+    border: Border { kind: 26, depth: 2 },
+  }
+
+  expect grow(given, Plan { ..plan, retries: 0 }) fails :dead_end(_, _)
+  expect_bordered(grow(given, plan), given, plan)
+  compare_with_plain(given, plan)
+}
+
+test "a border's patch has to meet itself, both across and down" {
+  plan = Plan { width: 1, height: 1, seed: 1, border: Border { kind: 0, depth: 1 } }
+  expect grow(grid_of(each("ab\nba", "aab\nbba", "ab\nab\nba")), plan) fails :impossible
+  expect grow(grid_of("aab\naba"), plan).width == 3
+}
+
+test "a bordered quilt has only the sample's seams, and one that's called impossible really is" {
+  var rng = random.new(each(0..4)), impossible = 0, finished = 0
+  for _ in 0..200 {
+    given = plain.random_sample(edit rng, 6)
+    around = Border { kind: given.patches[rng.below(given.patches.size)], depth: rng.between(1, 3) }
+    plan = Plan { ..random_plan(edit rng, given, 4), border: around }
+    compare_with_plain(given, plan)
+    outcome = outcome_of(given, plan)
+    if outcome is :finished(quilt) {
+      expect_bordered(quilt, given, plan)
       finished += 1
     } else if outcome is not :dead_end(_, _) {
       expect not has_a_quilt(plan, given)
