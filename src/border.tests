@@ -13,3 +13,18 @@ test "a border is as it would be if it were added a ring at a time" (seed: u64, 
   border = Border { kind, depth: rng.between(1, 9) }
   expect border.surround(pattern) == plain.bordered(pattern, border)
 }
+
+test "a border is a patch's name and a depth" {
+  expect parse(each("b,12", "b,012"), 0b11) == Border { kind: 1, depth: 12 }
+  expect parse("9,1", patch.only(61)) == Border { kind: 61, depth: 1 }
+}
+
+test "anything else is malformed" {
+  for text in ["", "a", "3", ",", "a,", ",1", "a1", "ab,1", ".,1", "é,1", " a,1", "a,1,", "a,1,1"] {
+    expect parse(text, 0b11) fails :malformed
+  }
+
+  for depth in ["-1", "+1", " 1", "1 ", "1.0", "1_0", "1e1", "0x1", "b", "٣"] {
+    expect parse("a,{depth}", 0b11) fails :malformed
+  }
+}

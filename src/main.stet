@@ -1,9 +1,10 @@
 // quilt SAMPLE [options]
 import cli
 import io
+import ./border
 import ./edge
 import ./kept { Kept }
-import ./plan { Length, Plan, can_be_held, default_retries }
+import ./plan { Length, Plan, can_be_held, can_hold_border, default_retries }
 import ./quilter
 import ./redo
 import ./sample
@@ -21,6 +22,8 @@ data Options {
   keep: cli.FileOrDash?,  // keep these rows of patches in the middle, and grow each . among them
   redo: List<Text>,  // grow this rectangle of the kept file again, counting from 1
   edge: Text?,  // allow only these patches in the first and last rows and columns
+  // add a border of this patch, this many squares deep, outside the width and height
+  border: Text?,
   svg: Bool,  // print a picture, instead of a letter for each patch
 }
   where keep is not none or can_be_held(width else default_length, height else default_length),
@@ -36,7 +39,8 @@ Options is cli.Cli {
   seed as "-s --seed",
   keep as "--keep FILE",
   redo as "--redo TOP,LEFT,BOTTOM,RIGHT",
-  edge as "--edge LETTERS"
+  edge as "--edge LETTERS",
+  border as "--border PATCH,SQUARES"
 }
 
 const no_quilt: u8 = 1
@@ -70,6 +74,7 @@ fn new_seed() -> u64 {
 fn plan_of(options: Options, given: sample.Sample) -> Plan {
   in_sample = given.grid.patches_used()
   on_edge = options.edge.map(letters => edge.parse(letters, in_sample))
+  around = options.border.map(text => border.parse(text, in_sample))
   to_keep = options.keep.map(file => kept.parse(read_text(file), in_sample))
   width = options.width else to_keep?.width else default_length
   height = options.height else to_keep?.height else default_length
@@ -79,9 +84,18 @@ fn plan_of(options: Options, given: sample.Sample) -> Plan {
   if width < squares.width { fail BadSize.too_narrow(squares.width) }
   if height < squares.height { fail BadSize.too_short(squares.height) }
   if not can_be_held(width, height) { fail BadSize.too_large }
+  if not can_hold_border(width, height, around) { fail border.Error.too_large }
 
   seed = options.seed else new_seed()
-  Plan { width, height, seed, retries: options.retries, edge: on_edge, kept: squares }
+  Plan {
+    width,
+    height,
+    seed,
+    retries: options.retries,
+    edge: on_edge,
+    kept: squares,
+    border: around,
+  }
 }
 
 fn main() -> u8 {

@@ -1,6 +1,8 @@
 // These tests run the real main on a simulated machine.
 import server/scenarios { CommandResult, run_command }
 
+const trails: [u8] = embed "../samples/trails.txt"
+
 fn with_tool(scene: fn()) {
   scenarios.run(
     main,
@@ -9,6 +11,8 @@ fn with_tool(scene: fn()) {
       ("checks", "ab\nba\n"),
       ("pinwheel", "oooo\noabo\nocdo\noooo\n"),
       ("nines", "abca\ndefd\nghig\nabca\n"),
+      ("fours", "aabb\naabb\nbbaa\nbbaa\n"),
+      ("trails", trails.utf8_lossy()),
       ("off-centre", "# Off centre\n\n .e \n"),
     ],
     scene,
@@ -197,4 +201,103 @@ test "a kept square that clashes is named, unless it's redone" with scenarios {
       == 0
     expect run_command("pinwheel --keep - -W 3 -s 5", input: rows).exit_code == 2
   })
+}
+
+test "a border is extra to the size, whether that's given or not" with scenarios {
+  with_tool(() => {
+    expect run_command("- -W 3 -H 1 -s 1 --border a,2", input: "aa\naa\n")
+      == CommandResult { stdout: "aaaaaaa\n".repeat(5) }
+    expect run_command("- -s 1 --border a,1", input: "aa\naa\n")
+      == CommandResult { stdout: ("a".repeat(34) + "\n").repeat(34) }
+    expect run_command("pinwheel --keep - -s 2 --border o,2", input: "a.\n..\n")
+      == CommandResult { stdout: "oooooo\noooooo\nooaboo\noocdoo\noooooo\noooooo\n" }
+  })
+}
+
+test "the edge, kept squares and rectangles are about the pattern inside a border" with scenarios {
+  with_tool(() => {
+    expect run_command("- -W 3 -H 2 --edge x -s 3 --border 7,1", input: "7777\n7xx7\n7xx7\n7777\n")
+      == CommandResult { stdout: "77777\n7xxx7\n7xxx7\n77777\n" }
+    expect run_command("fours -W 4 -H 3 --keep - --edge b -s 4 --border a,1", input: "bbb\nbab\n")
+      == CommandResult { stdout: "aaaaaa\nabbbba\nababba\nabbbba\naaaaaa\n" }
+    expect run_command("pinwheel --keep - --redo 2,2,2,3 -s 5 --border o,1", input: "oab\nooo\n")
+      == CommandResult { stdout: "ooooo\nooabo\noocdo\nooooo\n" }
+  })
+}
+
+test "a picture has the border too, even if its patch isn't in the pattern" with scenarios {
+  with_tool(() => {
+    bordered = run_command("pinwheel --keep - -s 1 --border o,1 --svg", input: "ab\ncd\n")
+    expect bordered.exit_code == 0
+    expect bordered == run_command("pinwheel --keep pinwheel -s 1 --svg")
+  })
+}
+
+test "rows and columns in messages don't count the border" with scenarios {
+  with_tool(() => {
+    rows = ".....\n.aa..\n.....\n.....\n"
+    expect run_command("pinwheel --keep - -s 6 --border o,3", input: rows) == refusal(
+      1,
+      "no quilt can keep row 2, column 2 of the kept file: the sample has no seam with patch a to the right of patch a",
+    )
+
+    gave_up = run_command("trails -s 1 --retries 0 --edge a")
+    expect gave_up.stderr.contains("gave up at a dead end near row")
+    expect run_command("trails -s 1 --retries 0 --edge a --border a,5") == gave_up
+  })
+}
+
+test "there's no quilt if its border would make a seam that the sample lacks" with scenarios {
+  with_tool(() => {
+    impossible = refusal(
+      1,
+      "no quilt of that size can be made from this sample's seams, with that --border and any kept squares or edge; the seams within and beside a border have to be in the sample too",
+    )
+    expect run_command("checks -W 1 -H 1 -s 1 --border a,1") == impossible
+    expect run_command("pinwheel --keep - -s 1 --border o,1", input: "ab\n") == impossible
+    expect run_command("pinwheel -W 1 -H 1 --edge a -s 1 --border o,1") == impossible
+  })
+}
+
+test "a kept square that clashes is named, even if the border is impossible too" with scenarios {
+  with_tool(() => {
+    for around in ["o,1", "a,1"] {
+      expect run_command("pinwheel --keep - -s 1 --border {around}", input: "d..\n.aa\n").stderr
+        .contains("no quilt can keep row 2, column 2")
+    }
+  })
+}
+
+test "a bad border is refused" with scenarios {
+  with_tool(() => {
+    expect run_command("pinwheel --border o") == refusal(
+      2,
+      "--border takes one letter or digit, a comma and a number in plain digits, as in a,3",
+    )
+    expect run_command("pinwheel -s 8 --border o,0")
+      == refusal(2, "--border has to be at least 1 square deep")
+    not_in_rows = refusal(2, "--border: patch z is in none of the sample's rows")
+    expect run_command("pinwheel -s 7 --border z,1") == not_in_rows
+    expect run_command("- --border z,1", input: "fabric red #ff0000\npatch z plain red\naa")
+      == not_in_rows
+  })
+}
+
+test "a border is refused if it makes the quilt too large" with scenarios {
+  with_tool(() => {
+    too_large = refusal(2, "--border makes the quilt too large to be held in memory")
+    for depth in ["8388592", "{Int.max_value()}", "9".repeat(40)] {
+      expect run_command("pinwheel --border o,{depth}") == too_large
+    }
+
+    expect run_command("pinwheel --keep - -W {1 << 46} --border o,1", input: "o") == too_large
+    expect run_command("pinwheel --keep - -W {Int.max_value()} --border o,1", input: "o")
+      == refusal(2, "a quilt of that size can't be held in memory")
+  })
+}
+
+test "the limit with a border is exactly the one without" {
+  expect can_be_held(16_777_214, 16_777_214) and not can_be_held(16_777_215, 16_777_215)
+  expect can_hold_border(32, 32, border.Border { kind: 0, depth: 8_388_591 })
+  expect not can_hold_border(33, 33, border.Border { kind: 0, depth: 8_388_591 })
 }
