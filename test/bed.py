@@ -1,5 +1,8 @@
 #!/usr/bin/env python3
-"""--keep, --redo and --edge work at bed size, and larger. None of the program's code checks them."""
+"""--keep, --redo, --edge and --border work at bed size, and larger.
+
+None of the program's code checks them.
+"""
 import os
 import subprocess
 from pathlib import Path
@@ -45,6 +48,11 @@ def edged(width, height):
     return ["a" * width] + ["a" + "." * (width - 2) + "a"] * (height - 2) + ["a" * width]
 
 
+def bordered(rows, depth):
+    strip = ["a" * (len(rows[0]) + 2 * depth)] * depth
+    return strip + ["a" * depth + row + "a" * depth for row in rows] + strip
+
+
 def pasted(rows, top, left, piece):
     """It counts from 1, as --redo does."""
     rows = list(rows)
@@ -65,7 +73,11 @@ star = [".bc.", "defg", "hijk", ".lm."]
 wanted = pasted(edged(WIDTH, HEIGHT), 13, 11, star)
 check_seeds("stars", [*BED, "--keep", "-", "--edge", "a"], wanted, star)
 
+for name in ["stars", "trails"]:
+    check_seeds(name, [*BED, "--border", "a,3"], bordered(["." * WIDTH] * HEIGHT, 3))
+
 large = grow("stars", 1, ["-W", 1000, "-H", 1000, "--edge", "a"])
 check(large, "stars", edged(1000, 1000))
 again = grow("stars", 2, ["--keep", "-", "--redo", "1,1,500,500"], large)
 check(again, "stars", pasted(large, 1, 1, ["." * 500] * 500))
+assert grow("stars", 3, ["--keep", "-", "--border", "a,2000"], large) == bordered(large, 2000)
