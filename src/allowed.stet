@@ -20,7 +20,7 @@ pub type Allowed {
 
 pub fn Allowed.new(take plan: Plan, palette: Palette, sample: Grid) -> Allowed {
   claim never panics
-  claim result.plan == old plan and result.is_for(palette)
+  claim result.plan == old plan and result.is_for(palette, sample)
 
   var if_kept = [Mask(0); patch.kinds]
   for kind in 0..patch.kinds {
@@ -60,12 +60,13 @@ pub fn Allowed.at(self, x: Size, y: Size) -> Mask {
 }
 
 // A square's mask has the numbers of just the patches that the plan allows there.
-pub spec fn Allowed.is_for(self, palette: Palette) -> Bool {
+pub spec fn Allowed.is_for(self, palette: Palette, sample: Grid) -> Bool {
   opaque
   every y in 0..@plan.height {
     every x in 0..@plan.width {
       every number, original in palette.originals {
-        has_bit(@at(x, y), number) == @plan.allows(x, y, original)
+        has_bit(@at(x, y), number)
+          == (@plan.allows(x, y, original) and @plan.border_allows(x, y, original, sample))
       }
     }
   }

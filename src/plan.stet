@@ -57,16 +57,42 @@ pub spec fn Plan.edge_allows(self, x: Int, y: Int, kind: Patch) -> Bool {
   has_bit(edge, kind) or (0 < x < @width - 1 and 0 < y < @height - 1)
 }
 
-// Whether the quilt may have that patch at this column and row, whatever is beside it.
+// Whether the pattern may have that patch at this column and row, whatever is beside it.
 pub spec fn Plan.allows(self, x: Size, y: Size, kind: Patch) -> Bool {
   wanted = @kept.get(x - (@width - @kept.width) / 2, y - (@height - @kept.height) / 2)
   (wanted is none or wanted == kind) and @edge_allows(x, y, kind)
 }
 
-// The quilt has the size, the kept squares and the edge that were asked for.
+// Whether the sample has each seam that this patch would make with the border, if it lay here.
+pub spec fn Plan.border_allows(self, x: Size, y: Size, kind: Patch, sample: Grid) -> Bool {
+  around = @border else return true
+  (y > 0 or sample.has_seam(around.kind, :below, kind))
+    and (y < @height - 1 or sample.has_seam(around.kind, :above, kind))
+    and (x > 0 or sample.has_seam(around.kind, :right, kind))
+    and (x < @width - 1 or sample.has_seam(around.kind, :left, kind))
+}
+
+// The pattern has the size, the kept squares and the edge that were asked for, and fits any border.
+pub spec fn Plan.allows_pattern(self, pattern: Grid, sample: Grid) -> Bool {
+  opaque
+  pattern.width == @width and pattern.height == @height and every y in 0..@height {
+    every x in 0..@width {
+      pattern.get(x, y) is some(kind) and @allows(x, y, kind) and @border_allows(x, y, kind, sample)
+    }
+  }
+}
+
+pub spec fn Plan.depth(self) -> Size { @border?.depth else 0 }
+
+// The quilt has the size, the border, the kept squares and the edge that were asked for.
 pub spec fn Plan.is_met_by(self, quilt: Grid) -> Bool {
   opaque
-  quilt.width == @width and quilt.height == @height and every y in 0..@height {
-    every x in 0..@width { quilt.get(x, y) is some(kind) and @allows(x, y, kind) }
-  }
+  quilt.width == @width + 2 * @depth()
+    and quilt.height == @height + 2 * @depth()
+    and (@border?.frames(quilt) else true)
+    and every y in 0..@height {
+      every x in 0..@width {
+        quilt.get(@depth() + x, @depth() + y) is some(kind) and @allows(x, y, kind)
+      }
+    }
 }

@@ -1,5 +1,5 @@
 // Grows a quilt from a sample, by settling one square at a time.
-part proofs/quilter
+part proofs/border, proofs/quilter
 
 import random
 import ./allowed { Allowed }
@@ -9,7 +9,7 @@ import ./fitting { fits, is_narrowing, is_stable, is_stable_at, is_subset, neigh
 import ./grid { Grid, Side }
 import ./layout { Area, Layout }
 import ./palette { Palette }
-import ./patch { Mask }
+import ./patch { Mask, Patch }
 import ./plan { Plan }
 import ./ranking { Ranking }
 import ./retries { Retries }
@@ -45,7 +45,11 @@ pub spec fn is_impossible(plan: Plan, sample: Grid) -> Bool {
 pub fn grow(sample: Grid, plan: Plan) -> Grid uses nothing {
   claim never panics
   claim terminates
-  claim if succeeds { result.width == plan.width and result.height == plan.height }
+  claim if succeeds {
+    result.width == plan.width + 2 * plan.depth()
+      and result.height == plan.height + 2 * plan.depth()
+  }
+
   claim if succeeds {
     every side: Side { result.seams_are_in(sample, side) }
   }
@@ -67,20 +71,25 @@ pub fn grow(sample: Grid, plan: Plan) -> Grid uses nothing {
     fail Failure.clash(found)
   }
 
-  if plan.border is some(border) and not border.can_meet_itself(sample) { fail Failure.impossible }
+  if plan.border is some(border) and not border.can_meet_itself(sample) {
+    proof border_rules_out_quilts(plan, sample)
+    fail Failure.impossible
+  }
 
   palette = Palette.of(sample)
   allowed = Allowed.new(plan, palette, sample)
   proof no_board_no_quilt(allowed, palette, sample)
   pattern = match palette.mask_bytes() {
-    1 | 2 => search<2>(palette, allowed)
-    3 => search<3>(palette, allowed)
-    4 => search<4>(palette, allowed)
-    5 => search<5>(palette, allowed)
-    else => search<8>(palette, allowed)
+    1 | 2 => search<2>(palette, allowed, proof_only(sample))
+    3 => search<3>(palette, allowed, proof_only(sample))
+    4 => search<4>(palette, allowed, proof_only(sample))
+    5 => search<5>(palette, allowed, proof_only(sample))
+    else => search<8>(palette, allowed, proof_only(sample))
   }
 
+  spec inside = pattern
   quilt = if plan.border is some(border) { border.surround(pattern) } else { pattern }
+  proof pattern_makes_quilt(inside, quilt, plan, sample)
 
   // The proof doesn't rest on the check below. It's cheap, and would catch a fault in the build.
   prove quilt.is_in_style_of(sample)
@@ -90,15 +99,17 @@ pub fn grow(sample: Grid, plan: Plan) -> Grid uses nothing {
 
 // It's compiled for each size of mask, so that the hot loops only look up the bytes that are in
 // use.
-simd fn search<bytes>(palette: Palette, take allowed: Allowed) -> Grid {
+simd fn search<bytes>(palette: Palette, take allowed: Allowed, sample: ProofOnly<Grid>) -> Grid {
   spec plan = (old allowed).plan
-  proved require palette.originals.size <= 8 * bytes and allowed.is_for(palette)
+  proved require palette.originals.size <= 8 * bytes and allowed.is_for(palette, sample)
   claim never panics
   claim if succeeds { result.width == plan.width and result.height == plan.height }
   claim if fails :impossible { has_no_board(old allowed, palette.sample) }
   claim never fails :clash(_)
   claim if fails :dead_end(x, y) { Retries.spend(_, x, y) returned none }
-  claim if succeeds { is_from_palette(result, palette) and plan.is_met_by(result) }
+  claim if succeeds {
+    is_from_palette(result, palette) and plan.allows_pattern(result, sample)
+  }
 
   var quilter = Quilter.start<bytes>(palette.sample, allowed)
   while quilter.next_square() is some(square) {
@@ -113,7 +124,7 @@ simd fn search<bytes>(palette: Palette, take allowed: Allowed) -> Grid {
   proof is_finished(choices, plan.layout(), palette)
   quilt = (take quilter.board).into_quilt(palette.originals)
   proof board_is_a_quilt(quilt, choices, plan.layout(), palette)
-  proof quilt_meets_plan(quilt, choices, old allowed, palette)
+  proof pattern_is_allowed(quilt, choices, old allowed, palette, sample)
   quilt
 }
 

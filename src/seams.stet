@@ -83,7 +83,7 @@ fn row_is_allowed(quilt: Grid, y: Size, side: Side, allowed: Neighbours) -> Bool
   true
 }
 
-proof fn seen_from_both_sides(grid: Grid) {
+pub proof fn seen_from_both_sides(grid: Grid) {
   claim every a in 0..64 {
     every b in 0..64 {
       grid.has_seam(a, :left, b) == grid.has_seam(b, :right, a)

@@ -9,9 +9,9 @@ spec fn has_no_board(allowed: Allowed, sample: Grid) -> Bool {
     and board.has_no_way(layout.filled(sample.patches_used()), allowed, sample)
 }
 
-// A quilt would be a stable board, with one choice for each square.
+// A quilt's pattern would be a stable board, with one choice for each square.
 proof fn no_board_no_quilt(allowed: Allowed, palette: Palette, sample: Grid) {
-  require palette.renumbers(sample), palette.has_seams_of(sample), allowed.is_for(palette)
+  require palette.renumbers(sample), palette.has_seams_of(sample), allowed.is_for(palette, sample)
   claim if has_no_board(allowed, palette.sample) { is_impossible(allowed.plan, sample) }
 
   plan = allowed.plan
@@ -20,16 +20,17 @@ proof fn no_board_no_quilt(allowed: Allowed, palette: Palette, sample: Grid) {
       if plan.is_met_by(quilt) { not quilt.is_in_style_of(sample) }
     } by {
       if plan.is_met_by(quilt) and quilt.is_in_style_of(sample) {
-        quilt_is_stable(quilt, plan.layout(), palette, sample)
-        quilt_is_admitted(quilt, allowed, palette, sample)
+        quilt_has_pattern(quilt, plan, sample)
+        quilt_is_stable(pattern_of(quilt, plan), plan.layout(), palette, sample)
+        quilt_is_admitted(pattern_of(quilt, plan), allowed, palette, sample)
       }
     }
   }
 }
 
 proof fn quilt_is_admitted(quilt: Grid, allowed: Allowed, palette: Palette, sample: Grid) {
-  require palette.renumbers(sample), allowed.is_for(palette)
-  require quilt.is_in_style_of(sample), allowed.plan.is_met_by(quilt)
+  require palette.renumbers(sample), allowed.is_for(palette, sample)
+  require quilt.is_in_style_of(sample), allowed.plan.allows_pattern(quilt, sample)
 
   spec layout = allowed.plan.layout()
   spec choices = as_board(quilt, layout, palette)
@@ -50,17 +51,25 @@ proof fn quilt_is_admitted(quilt: Grid, allowed: Allowed, palette: Palette, samp
   }
 }
 
-proof fn quilt_meets_plan(quilt: Grid, choices: [Mask], allowed: Allowed, palette: Palette) {
+proof fn pattern_is_allowed(
+  quilt: Grid,
+  choices: [Mask],
+  allowed: Allowed,
+  palette: Palette,
+  sample: Grid,
+) {
   spec layout = allowed.plan.layout()
 
   require is_whole(choices, layout, palette), is_quilt_of(quilt, choices, layout, palette.originals)
-  require allowed.is_for(palette), allowed.admits(choices)
+  require allowed.is_for(palette, sample), allowed.admits(choices)
 
-  claim allowed.plan.is_met_by(quilt)
+  claim allowed.plan.allows_pattern(quilt, sample)
 
   prove every y in 0..layout.height {
     every x in 0..layout.width {
-      quilt.get(x, y) is some(kind) and allowed.plan.allows(x, y, kind)
+      quilt.get(x, y) is some(kind)
+        and allowed.plan.allows(x, y, kind)
+        and allowed.plan.border_allows(x, y, kind, sample)
     }
   } by {
     layout.places(x, y)
@@ -73,7 +82,7 @@ proof fn clash_rules_out_quilts(found: Clash, plan: Plan, sample: Grid) {
   require found.reason.is_true_of(found.x, found.y, plan, sample)
   claim is_impossible(plan, sample)
 
-  (x, y) = (plan.kept_left() + found.x, plan.kept_top() + found.y)
+  (x, y) = (plan.depth() + plan.kept_left() + found.x, plan.depth() + plan.kept_top() + found.y)
   prove every quilt: Grid {
     if plan.is_met_by(quilt) { not quilt.is_in_style_of(sample) }
   } by {
