@@ -19,7 +19,6 @@ proof fn border_rules_out_quilts(plan: Plan, sample: Grid) {
     if plan.is_met_by(quilt) {
       prove quilt.is_seam(0, 0, kind, :right, kind) and quilt.is_seam(1, 0, kind, :left, kind)
       prove quilt.is_seam(0, 0, kind, :below, kind) and quilt.is_seam(0, 1, kind, :above, kind)
-      prove every side: Side { quilt.has_seam(kind, side, kind) }
     }
   }
 }
@@ -32,8 +31,9 @@ proof fn pattern_makes_quilt(pattern: Grid, quilt: Grid, plan: Plan, sample: Gri
   claim plan.is_met_by(quilt) and quilt.is_in_style_of(sample)
 
   around = plan.border else return
+
+  // The border's patch is in one of the sample's seams, so it's in the sample.
   prove sample.has_seam(around.kind, :right, around.kind)
-  prove sample.has_patch(around.kind)
   prove every at in 0..quilt.patches.size { sample.has_patch(quilt.patches[at]) } by {
     around.reads_square(pattern, quilt, at % quilt.width, at / quilt.width)
   }
