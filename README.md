@@ -37,6 +37,24 @@ that's only partly inside it grows back, since the rest of that block is kept:
 If a kept square breaks `--edge`, or makes a seam that the sample lacks with a kept neighbour, it
 tells you the first one's row and column, counted as `--redo` counts.
 
+## Adding a border
+`--border PATCH,SQUARES` surrounds the pattern with one patch, that many squares deep. It's extra to
+the width and height, so these stars with a cream border come out 30 by 34:
+
+    tmp/quilt samples/stars.txt -W 24 -H 28 --border a,3 --svg > bordered.svg
+
+`--keep`, `--redo` and `--edge` are about the pattern inside the border, and rows and columns in
+messages don't count the border.
+
+A border's seams have to be in the sample, like any others. So the pattern is grown to fit it, and
+here no star is cut off against the cream. There's no quilt if no pattern fits, or if the sample
+never has the border's patch both beside and below itself.
+
+That means a seed may give another pattern with a border than without. To frame one that you already
+like, keep it:
+
+    tmp/quilt samples/stars.txt --keep bed.txt --border a,3
+
 ## Writing a sample
 A sample is rows of patches, each named by a letter or a digit. A patch that you don't describe is
 drawn in a plain colour.
@@ -73,8 +91,10 @@ Then the square with the most choices is settled, with ties in reading order (sr
 each patch's chance is in proportion to its count in the sample. At a dead end it unpicks a few
 squares and tries again, up to `--retries` times for each 8 by 8 block (src/quilter.stet).
 
-`--keep` and `--edge` give each square a mask of what it may be (src/allowed.stet). Everything else
-is crossed off before the first pick, and again in each hole that's unpicked.
+`--keep`, `--edge` and the seams with a `--border` give each square a mask of what it may be
+(src/allowed.stet). Everything else is crossed off before the first pick, and again in each hole
+that's unpicked. The border itself is added last (src/border.stet). It isn't the board's own border,
+which is just padding that stops a change from spreading.
 
 | Sample | Patches | 100 by 100 | Seeds of 100 that gave up | 1,000 by 1,000 |
 |-|-|-|-|-|
@@ -94,12 +114,14 @@ undone. That's most of the memory with a rigid sample, where one pick decides th
 To time a build on the three samples, run `bench/load.py tmp/quilt`.
 
 ## What's proved, checked and tested
-**Proved,** for every sample, size, seed, edge and set of kept squares, from when they've been read
-to the quilt's grid of patches. The numbers are those of the rules in NOTES.md.
+**Proved,** for every sample, size, seed, edge, border and set of kept squares, from when they've
+been read to the quilt's grid of patches. The numbers are those of the rules in NOTES.md.
 - **Seams (1).** A finished quilt has only the sample's patches and seams, the same way round,
-  including those beside and between kept squares.
+  including those beside and between kept squares, and beside and within the border.
 - **Kept squares and the edge (7).** A finished quilt has each kept square in its place, and only
-  allowed patches on its edge. Redoing an area turns all of it into dots, and nothing else.
+  allowed patches on its pattern's edge. Redoing an area turns all of it into dots, and nothing else.
+- **The border (9).** A finished quilt is larger than its pattern by the border's depth on all four
+  sides, and each of those squares is the border's patch.
 - **Clashes (8).** If any kept square breaks the edge, or makes a seam that the sample lacks with a
   kept neighbour, it fails with the first in reading order, and a reason that's true. There's then
   no quilt.
@@ -107,9 +129,9 @@ to the quilt's grid of patches. The numbers are those of the rules in NOTES.md.
   gives exactly the patches that checking them one by one would, for every mask.
 - **Spreading (2).** Before every step of the search, checking one by one would find nothing to
   cross off. Laying out the first board, keeping a pick, crossing one off and unpicking each leave
-  every choice that it would keep, of those that `--keep` and `--edge` allow. A pick meets a dead end
-  only if checking would, and the choices are then as they were. Unpicking changes nothing outside
-  its hole.
+  every choice that it would keep, of those that `--keep`, `--edge` and `--border` allow. A pick
+  meets a dead end only if checking would, and the choices are then as they were. Unpicking changes
+  nothing outside its hole.
 - **The next square (4).** It has the most choices left, and is the first of those in reading order.
 - **The pick (4).** It's among all of the square's choices, and goes to the one that holds the ticket
   that was drawn. Each choice holds as many tickets as the sample has of it.
@@ -117,8 +139,8 @@ to the quilt's grid of patches. The numbers are those of the rules in NOTES.md.
   does it spend a retry of that square's block, and unpick a hole of the size that NOTES.md gives.
 - **It ends (5).** The search never loops forever or panics. It gives a quilt of the size that was
   asked for, says that there's none, or gives up at a block that has spent its `--retries`.
-- **Impossible (6).** It only says so if no quilt of that size has the kept squares, the edge and
-  just the sample's patches and seams.
+- **Impossible (6).** It only says so if no quilt of that size has the kept squares, the edge, the
+  border and just the sample's patches and seams.
 
 For rule 3, the compiler makes sure that growing a quilt reads no clock or outside randomness, so it
 depends only on the sample, the kept file and the options.
@@ -138,7 +160,7 @@ quilts, that a seed gives the same quilt in every version, reading samples, kept
 The tests compare with plain versions in src/plain.tests, and with a plain version of the whole
 search in src/plain_search.tests. test/samples.py checks full-size quilts, and test/unchanged.py that
 seeds still give the quilts that they did before the program was tuned. test/bed.py checks that
-`--edge`, `--keep` and `--redo` give 24 by 28 quilts for at least 95 seeds of 100.
+`--edge`, `--keep`, `--redo` and `--border` give 24 by 28 patterns for at least 95 seeds of 100.
 
 To read the proofs, start with the claims on `grow` and `Quilter.settle` in src/quilter.stet, and on
 `Board.restrict` in src/board.stet. src/fitting.stet and src/layout.stet have their terms, and
