@@ -48,7 +48,8 @@ messages don't count the border.
 
 A border's seams have to be in the sample, like any others. So the pattern is grown to fit it, and
 here no star is cut off against the cream. There's no quilt if no pattern fits, or if the sample
-never has the border's patch both beside and below itself.
+never has the border's patch both beside and below itself. A patch that's hard to fit makes it give
+up more often: at 24 by 28, ripples did so on 60 seeds of 100 with `a`, and on none with `d`.
 
 That means a seed may give another pattern with a border than without. To frame one that you already
 like, keep it:
@@ -105,7 +106,8 @@ which is just padding that stops a change from spreading.
 A square of the board takes 3 bytes with up to 16 kinds of patch, 5 with up to 32, 6 with up to 40,
 and otherwise 9. Stars at 4,000 by 4,000 took 1.4 s and 94 MB, and at 15,000 by 15,000, 21 s and
 1.3 GB. A kept file adds about 4 bytes for each of its squares: redoing a quarter of that 4,000 by
-4,000 took 2.2 s and 154 MB.
+4,000 took 2.2 s and 154 MB. With a border, the whole quilt takes a byte a square: one that was
+30,000 deep took 6 s and 3.4 GB.
 
 While a change spreads, it also takes 16 bytes each time that a square shrinks, so that it can be
 undone. That's most of the memory with a rigid sample, where one pick decides the whole quilt. At
