@@ -52,7 +52,7 @@ never has the border's patch both beside and below itself. A patch that's hard t
 up more often: at 24 by 28, ripples did so on 60 seeds of 100 with `a`, and on none with `d`.
 
 That means a seed may give another pattern with a border than without. To frame one that you already
-like, keep it:
+like, keep it. That only works if its edge already fits the border, as `--edge a` made bed.txt's do:
 
     tmp/quilt samples/stars.txt --keep bed.txt --border a,3
 
@@ -122,21 +122,20 @@ been read to the quilt's grid of patches. The numbers are those of the rules in 
   including those beside and between kept squares, and beside and within the border.
 - **Kept squares and the edge (7).** A finished quilt has each kept square in its place, and only
   allowed patches on its pattern's edge. Redoing an area turns all of it into dots, and nothing else.
-- **The border (9).** A finished quilt is larger than its pattern by the border's depth on all four
-  sides, and each of those squares is the border's patch.
+- **The border (9).** It's as deep as was asked on all four sides, outside the pattern, and every
+  square of it is the patch that was named.
 - **Clashes (8).** If any kept square breaks the edge, or makes a seam that the sample lacks with a
-  kept neighbour, it fails with the first in reading order, and a reason that's true. There's then
-  no quilt.
-- **Tables (2).** The renumbered sample has the same seams as the one that was given, and a lookup
-  gives exactly the patches that checking them one by one would, for every mask.
-- **Spreading (2).** Before every step of the search, checking one by one would find nothing to
-  cross off. Laying out the first board, keeping a pick, crossing one off and unpicking each leave
-  every choice that it would keep, of those that `--keep`, `--edge` and `--border` allow. A pick
-  meets a dead end only if checking would, and the choices are then as they were. Unpicking changes
-  nothing outside its hole.
+  kept neighbour, it names the first in reading order, with a reason that's true, and no quilt is
+  possible. A kept square that only clashes with the border gives no quilt too, but isn't named.
+- **Tables (2).** Whatever a square's choices are, a lookup allows its neighbours exactly the patches
+  that checking them one by one against the sample would.
+- **Spreading (2).** At the start and after each step, squares have exactly the choices that checking
+  patches one by one would leave them, within what `--keep`, `--edge` and `--border` allow. A pick
+  is a dead end only if that checking would leave some square with nothing, and the pick is then
+  undone. Unpicking changes nothing outside its hole.
 - **The next square (4).** It has the most choices left, and is the first of those in reading order.
-- **The pick (4).** It's among all of the square's choices, and goes to the one that holds the ticket
-  that was drawn. Each choice holds as many tickets as the sample has of it.
+- **The pick (4).** It's a raffle among all of the square's choices, in which each has one ticket for
+  every time that it's in the sample.
 - **A step's moves.** It keeps the pick if it can, and otherwise crosses it off if it can. Only then
   does it spend a retry of that square's block, and unpick a hole of the size that NOTES.md gives.
 - **It ends (5).** The search never loops forever or panics. It gives a quilt of the size that was
@@ -155,9 +154,12 @@ depends only on the sample, the kept file and the options.
 **Also checked on every run:** each seam of the finished quilt is in the sample. The proof doesn't
 rest on that check.
 
-**Only tested:** that the search does nothing else between its steps, that the samples do give
-quilts, that a seed gives the same quilt in every version, reading samples, kept files and options
-(including which area a `--redo` names), exit codes, and printing messages, letters and pictures.
+**Only tested**
+- Reading samples, kept files and options, including which area a `--redo` names, and which patch
+  and depth a `--border` does.
+- Exit codes, and printing messages, letters and pictures.
+- That the samples do give quilts, and that a seed gives the same quilt in every version.
+- That the search does nothing else to the choices before its first step, or between steps.
 
 The tests compare with plain versions in src/plain.tests, and with a plain version of the whole
 search in src/plain_search.tests. test/samples.py checks full-size quilts, and test/unchanged.py that
