@@ -301,3 +301,30 @@ test "the limit with a border is exactly the one without" {
   expect can_hold_border(32, 32, border.Border { kind: 0, depth: 8_388_591 })
   expect not can_hold_border(33, 33, border.Border { kind: 0, depth: 8_388_591 })
 }
+
+fn given_twice(option: Str) -> CommandResult { refusal(2, "{option} was given twice (see --help)") }
+
+test "an option that takes a value is refused if it's given twice" with scenarios {
+  with_tool(() => {
+    expect run_command("pinwheel -W 2 -H 2 -s 1 --border a,1 --border o,1")
+      == given_twice("--border")
+    expect run_command("pinwheel -W 6 -H 4 --edge a --edge o") == given_twice("--edge")
+    expect run_command("pinwheel --keep - --keep pinwheel", input: "o") == given_twice("--keep")
+    expect run_command("pinwheel --retries 5 -s 1 --retries=6") == given_twice("--retries")
+  })
+}
+
+test "a repeat is refused even if the values agree, or one is the short form" with scenarios {
+  with_tool(() => {
+    expect run_command("pinwheel -W 2 -H 1 --width 2 -s 2") == given_twice("--width")
+    expect run_command("pinwheel --height 2 -H2") == given_twice("--height")
+    expect run_command("pinwheel -s 1 -s 1") == given_twice("--seed")
+  })
+}
+
+test "--svg takes no value, so it can be repeated" with scenarios {
+  with_tool(() => {
+    twice = run_command("checks -s 1 --svg --svg")
+    expect twice.exit_code == 0 and twice == run_command("checks -s 1 --svg")
+  })
+}
