@@ -12,6 +12,9 @@ Grows a large quilt in the style of one small sample. Every seam in the quilt is
 quilt is impossible or it gave up, 2 for a bad sample, kept file or option, and 3 if output was lost.
 A closed pipe, as with `| head`, ends it quietly with 141.
 
+An option that takes a value is refused if it's given twice, except for `--redo`. So a quilt has one
+`--border`, and all of an edge's patches go in one `--edge`, as in `--edge aG`.
+
 ## Keeping squares and finishing the edge
 Each of these works with `--svg` too.
 

@@ -99,7 +99,7 @@ fn plan_of(options: Options, given: sample.Sample) -> Plan {
 }
 
 fn main() -> u8 {
-  options = cli.read<Options>("quilt") catch e { return cli.report(e) }
+  options = cli.read<Options>("quilt", reject_repeats: true) catch e { return cli.report(e) }
   given = sample.parse(read_text(options.sample)) catch e {
     return io.report(bad_input, "quilt: {e}")
   }
