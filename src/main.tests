@@ -253,9 +253,26 @@ test "there's no quilt if its border would make a seam that the sample lacks" wi
       1,
       "no quilt of that size can be made from this sample's seams, with that --border and any kept squares or edge; the seams within and beside a border have to be in the sample too",
     )
-    expect run_command("checks -W 1 -H 1 -s 1 --border a,1") == impossible
     expect run_command("pinwheel --keep - -s 1 --border o,1", input: "ab\n") == impossible
     expect run_command("pinwheel -W 1 -H 1 --edge a -s 1 --border o,1") == impossible
+  })
+}
+
+test "a patch that can never be a border is named, whatever else was asked for" with scenarios {
+  with_tool(() => {
+    no_border = refusal(
+      1,
+      "there's no quilt, because patch a can't be a border: a border's seams have to be in the sample, which never has that patch both beside and below itself",
+    )
+    expect run_command("checks -W 1 -H 1 -s 1 --border a,1") == no_border
+    expect run_command("pinwheel --keep - -s 7 --border a,1", input: "o\n") == no_border
+
+    // Each of these lacks just one of the two seams, and has no quilt of this size anyway.
+    for rows in ["aa", "a\na"] {
+      expect run_command("- -s 1 --border a,1", input: rows) == no_border
+    }
+
+    expect run_command("pinwheel --keep pinwheel -W 3 -s 1 --border a,1").exit_code == 2
   })
 }
 
