@@ -62,6 +62,9 @@ pub fn grow(sample: Grid, plan: Plan) -> Grid uses nothing {
   claim if not clash.is_all_clear(plan, sample) { fails :clash(_) }
   claim if fails :clash(found) { found.is_first(plan, sample) and is_impossible(plan, sample) }
 
+  // It never blames the size, the edge or the kept squares when no change to those could help.
+  claim if fails :impossible { border_meets_itself(plan, sample) }
+
   // It only gives up where it was refused a retry, and the limit is the one that was asked for.
   claim if fails :dead_end(x, y) { Retries.spend(_, x, y) returned none }
   claim before Retries.spend(budget, _, _) { budget.limit == plan.retries }
