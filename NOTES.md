@@ -1,10 +1,5 @@
 # Notes
 
-## Open questions
-- May a border make seams that the sample lacks? The ticket doesn't say so, and rule 1 and SPEC.md
-  say that no seam may. So the pattern is grown to fit its border, and if none can, or the sample
-  never has the border's patch both beside and below itself, there's no quilt (exit 1).
-
 ## Rules that must always hold
 1. Every seam in my quilt is somewhere in my sample, the same way round. That includes those beside
    and between kept squares, and those beside and within the border.
@@ -20,6 +15,8 @@
 8. If a kept square breaks `--edge`, or makes a seam that the sample lacks with a kept neighbour, I'm
    always told that there's no quilt, why, and which such square is first in reading order.
 9. Every square of my border is the patch that I named, and it's as deep as I asked on all four sides.
+10. If the sample never has my border's patch both beside and below itself, I'm told that it can't be
+    a border. Only bad input, and a square that's named under rule 8, come first.
 
 ## Other rules
 - A pick that leads to a dead end is crossed off, which doesn't count as a retry. Only unpicking
@@ -32,6 +29,7 @@
 - A block of several patches can be cut off by the pattern's edge, unless `--edge` or the seams with
   a border rule that out.
 - `--edge` is about the pattern's edge, which isn't the kept file's if the pattern is larger.
+- A border's patch may be beside itself in one part of the sample, and below itself in another.
 - A seed may give another pattern with a border than without. The border's depth makes no difference.
 - If a kept square can't lie beside the border, there's no quilt, but the square isn't named.
 - A pattern that's too large to hold even without its border is refused without naming `--border`.

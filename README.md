@@ -50,9 +50,10 @@ the width and height, so these stars with a cream border come out 30 by 34:
 messages don't count the border.
 
 A border's seams have to be in the sample, like any others. So the pattern is grown to fit it, and
-here no star is cut off against the cream. There's no quilt if no pattern fits, or if the sample
-never has the border's patch both beside and below itself. A patch that's hard to fit makes it give
-up more often: at 24 by 28, ripples did so on 60 seeds of 100 with `a`, and on none with `d`.
+here no star is cut off against the cream. There's no quilt if no pattern fits. If the sample never
+has the border's patch both beside and below itself, it says that the patch can't be a border, and no
+other size or kept squares will help. A patch that's hard to fit makes it give up more often: at 24
+by 28, ripples did so on 60 seeds of 100 with `a`, and on none with `d`.
 
 That means a seed may give another pattern with a border than without. To frame one that you already
 like, keep it. That only works if its edge already fits the border, as `--edge a` made bed.txt's do:

@@ -20,6 +20,7 @@ import ./weights { Weights }
 pub type Failure =
   | impossible                  // No quilt that meets the plan has only the sample's seams.
   | clash(Clash)                // There's none, and this kept square is why.
+  | bad_border(Patch)           // There's none of any size with a border of this patch.
   | dead_end(x: Size, y: Size)  // The search gave up here. Another seed may do better.
 
 pub fn Failure.message(self, plan: Plan) -> LogLine {
@@ -29,6 +30,7 @@ pub fn Failure.message(self, plan: Plan) -> LogLine {
     :impossible if plan.border is not none => "no quilt of that size can be made from this sample's seams, with that --border and any kept squares or edge; the seams within and beside a border have to be in the sample too"
     :impossible => "no quilt of that size can be made from this sample's seams, with the kept squares or edge that you asked for"
     :clash(found) => "{found}"
+    :bad_border(kind) => "there's no quilt, because patch {patch.name(kind)} can't be a border: a border's seams have to be in the sample, which never has that patch both beside and below itself"
     :dead_end(x, y) =>
       "gave up at a dead end near row {y + 1}, column {x + 1}; try another --seed or more --retries"
   }
@@ -65,6 +67,11 @@ pub fn grow(sample: Grid, plan: Plan) -> Grid uses nothing {
   // It never blames the size, the edge or the kept squares when no change to those could help.
   claim if fails :impossible { border_meets_itself(plan, sample) }
 
+  // It names a border's patch just when that can't meet itself. Only a clash comes first.
+  claim (fails :bad_border(_))
+    == (clash.is_all_clear(plan, sample) and not border_meets_itself(plan, sample))
+  claim if fails :bad_border(kind) { plan.border?.kind == kind and is_impossible(plan, sample) }
+
   // It only gives up where it was refused a retry, and the limit is the one that was asked for.
   claim if fails :dead_end(x, y) { Retries.spend(_, x, y) returned none }
   claim before Retries.spend(budget, _, _) { budget.limit == plan.retries }
@@ -76,7 +83,7 @@ pub fn grow(sample: Grid, plan: Plan) -> Grid uses nothing {
 
   if plan.border is some(border) and not border.can_meet_itself(sample) {
     proof border_rules_out_quilts(plan, sample)
-    fail Failure.impossible
+    fail Failure.bad_border(border.kind)
   }
 
   palette = Palette.of(sample)
@@ -108,7 +115,7 @@ simd fn search<bytes>(palette: Palette, take allowed: Allowed, sample: ProofOnly
   claim never panics
   claim if succeeds { result.width == plan.width and result.height == plan.height }
   claim if fails :impossible { has_no_board(old allowed, palette.sample) }
-  claim never fails :clash(_)
+  claim never fails :clash(_) | :bad_border(_)
   claim if fails :dead_end(x, y) { Retries.spend(_, x, y) returned none }
   claim if succeeds {
     is_from_palette(result, palette) and plan.allows_pattern(result, sample)

@@ -158,7 +158,7 @@ test "before each step, nothing more can shrink, and the next square has the mos
 fn outcome_of(given: Grid, plan: Plan) -> Outcome {
   quilt = grow(given, plan) catch failure {
     return match failure {
-      :impossible | :clash(_) => :impossible
+      :impossible | :clash(_) | :bad_border(_) => :impossible
       :dead_end(x, y) => :dead_end(x, y)
     }
   }
@@ -298,7 +298,7 @@ test "the seams with a border outlast unpicking" {
 
 test "a border's patch has to meet itself, both across and down" {
   plan = Plan { width: 1, height: 1, seed: 1, border: Border { kind: 0, depth: 1 } }
-  expect grow(grid_of(each("ab\nba", "aab\nbba", "ab\nab\nba")), plan) fails :impossible
+  expect grow(grid_of(each("ab\nba", "aab\nbba", "ab\nab\nba")), plan) fails :bad_border(0)
   expect grow(grid_of("aab\naba"), plan).width == 3
 }
 
