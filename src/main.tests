@@ -1,6 +1,7 @@
 // These tests run the real main on a simulated machine.
 import server/scenarios { CommandResult, run_command }
 
+const stars: [u8] = embed "../samples/stars.txt"
 const trails: [u8] = embed "../samples/trails.txt"
 
 fn with_tool(scene: fn()) {
@@ -12,6 +13,8 @@ fn with_tool(scene: fn()) {
       ("pinwheel", "oooo\noabo\nocdo\noooo\n"),
       ("nines", "abca\ndefd\nghig\nabca\n"),
       ("fours", "aabb\naabb\nbbaa\nbbaa\n"),
+      ("cross", "ooooo\noonoo\nopqro\noosoo\nooooo\n"),
+      ("stars", stars.utf8_lossy()),
       ("trails", trails.utf8_lossy()),
       ("off-centre", "# Off centre\n\n .e \n"),
     ],
@@ -85,6 +88,13 @@ test "the picture is of the same quilt as the letters" with scenarios {
   })
 }
 
+fn in_the_way(row: Int, column: Int) -> CommandResult {
+  refusal(
+    1,
+    "no quilt can keep row {row}, column {column} of the kept file: it doesn't fit with what else you asked for; try --redo round it",
+  )
+}
+
 const not_as_asked = "no quilt of that size can be made from this sample's seams, with the kept squares or edge that you asked for"
 
 test "an edge has only the patches that were allowed" with scenarios {
@@ -136,7 +146,7 @@ test "kept squares and an edge work together" with scenarios {
     expect run_command("pinwheel --keep - --edge o -W 5 -H 5 -s 3", input: "a\n")
       == CommandResult { stdout: "ooooo\nooooo\nooabo\noocdo\nooooo\n" }
     expect run_command("pinwheel --keep - --edge o -W 3 -H 3 -s 6", input: "a\n")
-      == refusal(1, not_as_asked)
+      == in_the_way(1, 1)
   })
 }
 
@@ -253,7 +263,7 @@ test "there's no quilt if its border would make a seam that the sample lacks" wi
       1,
       "no quilt of that size can be made from this sample's seams, with that --border and any kept squares or edge; the seams within and beside a border have to be in the sample too",
     )
-    expect run_command("pinwheel --keep - -s 1 --border o,1", input: "ab\n") == impossible
+    expect run_command("pinwheel --keep - -s 1 --border o,1", input: "ab\n") == in_the_way(1, 1)
     expect run_command("pinwheel -W 1 -H 1 --edge a -s 1 --border o,1") == impossible
   })
 }
@@ -343,5 +353,50 @@ test "--svg takes no value, so it can be repeated" with scenarios {
   with_tool(() => {
     twice = run_command("checks -s 1 --svg --svg")
     expect twice.exit_code == 0 and twice == run_command("checks -s 1 --svg")
+  })
+}
+
+test "the first kept square that's in the way is named, counted in the kept file" with scenarios {
+  with_tool(() => {
+    tips = "# Two tips, too close to finish\nnono\n"
+    expect run_command("cross --keep - -W 8 -H 3 -s 3", input: tips) == in_the_way(1, 3)
+    expect run_command("cross --keep - -W 9 -H 9 -s 3 --border o,2", input: tips)
+      == in_the_way(1, 3)
+  })
+}
+
+test "a saved quilt that can't be enlarged or framed has a square named" with scenarios {
+  with_tool(() => {
+    saved = run_command("stars -W 24 -H 28 -s 1").stdout
+    expect run_command("stars --keep - -W 30 -H 34 -s 1", input: saved) == in_the_way(28, 12)
+    expect run_command("stars --keep - --border a,3 -s 1", input: saved) == in_the_way(1, 1)
+  })
+}
+
+test "a square that's redone is never in the way" with scenarios {
+  with_tool(() => {
+    rows = "dooo\noooo\noabo\n"
+    command = "pinwheel --keep - --redo 1,1,1,1"
+    expect run_command("{command} -s 4 --border o,2", input: rows) == in_the_way(3, 2)
+    expect run_command("{command} --redo 3,2,3,3 -s 5 --border o,1", input: rows)
+      == CommandResult { stdout: "oooooo\n".repeat(5) }
+  })
+}
+
+test "a clash is named ahead of an earlier square that's in the way" with scenarios {
+  with_tool(() => {
+    expect run_command("pinwheel --keep - -s 6", input: "a...\n.a..\n..a.\n") == in_the_way(2, 2)
+    expect run_command("pinwheel --keep - -s 6", input: "a...\n.a..\n..aa\n") == refusal(
+      1,
+      "no quilt can keep row 3, column 3 of the kept file: the sample has no seam with patch a to the right of patch a",
+    )
+  })
+}
+
+test "no square is named if there's no quilt even with nothing kept" with scenarios {
+  with_tool(() => {
+    expect run_command("- --keep off-centre -W 5 -s 1", input: "def") == refusal(1, not_as_asked)
+    expect run_command("checks --keep - --edge b -W 3 -H 3 -s 1", input: "a")
+      == refusal(1, not_as_asked)
   })
 }
