@@ -18,6 +18,17 @@ pub fn Kept.get(self, x: Int, y: Int) -> Patch? {
   if 0 <= x < @width and 0 <= y < @height { @squares[y * @width + x] } else { none }
 }
 
+// The same file, with dots for all but its first `count` squares.
+pub fn Kept.first(self, count: Size) -> Kept {
+  claim never panics
+  claim result.width == @width and result.height == @height
+  claim every at, square in result.squares { square == if at < count { @squares[at] } else { none } }
+
+  var fewer = copy self
+  fewer.squares[min(count, @squares.size)..].fill(none)
+  fewer
+}
+
 // Turns the squares of the area into dots.
 pub fn Kept.clear(edit self, area: Area) {
   require area.left <= area.right <= @width, area.bottom <= @height

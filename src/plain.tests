@@ -147,3 +147,22 @@ pub fn propagate(take start: Choices, width: Int, seams: Seams) -> Choices? {
 
   if choices.any(left => left.is_empty()) { none } else { choices }
 }
+
+// Whether crossing off leaves some square with nothing, before anything has been picked.
+pub fn says_no_quilt(sample: Grid, plan: Plan) -> Bool {
+  propagate(allowed_choices(sample, plan), plan.width, seams_of(sample)) is none
+}
+
+// The column and row of the first kept square for which there would still be no quilt if every
+// later one were a dot. Returns none if there's no quilt even with all dots.
+pub fn first_in_the_way(sample: Grid, plan: Plan) -> (Int, Int)? {
+  var so_far = copy plan
+  so_far.kept.squares.fill(none)
+  if says_no_quilt(sample, so_far) { return none }
+  for at, square in plan.kept.squares {
+    so_far.kept.squares[at] = square
+    if says_no_quilt(sample, so_far) { return (at % plan.kept.width, at / plan.kept.width) }
+  }
+
+  none
+}

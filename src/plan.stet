@@ -44,6 +44,9 @@ pub inline fn Plan.allows_anything(self) -> Bool {
   @edge is none and @kept.height == 0 and @border is none
 }
 
+// The same plan, with dots for all but the first `count` squares of its kept file.
+pub fn Plan.keeping_first(self, count: Size) -> Plan { Plan { ..self, kept: @kept.first(count) } }
+
 // The kept file is in the middle, with any odd spare column on the right, or row at the bottom.
 pub fn Plan.kept_left(self) -> Size { (@width - @kept.width) / 2 }
 pub fn Plan.kept_top(self) -> Size { (@height - @kept.height) / 2 }

@@ -64,7 +64,8 @@ pub fn grow(sample: Grid, plan: Plan) -> Grid uses nothing {
   claim if not clash.is_all_clear(plan, sample) { fails :clash(_) }
   claim if fails :clash(found) { found.is_first(plan, sample) and is_impossible(plan, sample) }
 
-  // It never blames the size, the edge or the kept squares when no change to those could help.
+  // It only leaves the cause unnamed if that's neither a kept square nor the border's patch.
+  claim if fails :impossible { is_impossible(plan.keeping_first(0), sample) }
   claim if fails :impossible { border_meets_itself(plan, sample) }
 
   // It names a border's patch just when that can't meet itself. Only a clash comes first.

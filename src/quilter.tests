@@ -321,3 +321,49 @@ test "a bordered quilt has only the sample's seams, and one that's called imposs
 
   expect impossible >= 10 and finished >= 10
 }
+
+// Its kept file is part of another quilt, perhaps with a wrong square, and has a few dots or many.
+fn plan_to_keep(edit rng: random.Rng, given: Grid) -> Plan? {
+  (across, down) = (rng.between(1, 5), rng.between(1, 5))
+  saved = grow(given, Plan { width: across, height: down, seed: rng.next() }) catch _ {
+    return none
+  }
+
+  dots = rng.below(4)
+  var squares: List<patch.Patch?> =
+    List.filled_by(across * down, at => if rng.below(4) < dots { none } else { saved.patches[at] })
+  kind = given.patches[rng.below(given.patches.size)]
+  if rng.below(2) == 0 { squares[rng.below(squares.size)] = kind }
+  Plan {
+    width: across + rng.below(4),
+    height: down + rng.below(4),
+    seed: rng.next(),
+    retries: 0,
+    edge: if rng.below(4) == 0 { (rng.next() | rng.next()) >> 2 } else { none },
+    kept: kept.Kept { width: across, height: down, squares },
+    border: if rng.below(3) == 0 { Border { kind, depth: 1 } } else { none },
+  }
+}
+
+test "the square that's named is the one that adding kept squares one by one would find" {
+  var rng = random.new(each(0..4)), named = 0, unnamed = 0
+  for _ in 0..400 {
+    given = plain.random_sample(edit rng, 9)
+    plan = plan_to_keep(edit rng, given) else continue
+    if clash.first(plan, given) is not none { continue }
+    _ = grow(given, plan) catch failure {
+      message = "{failure.message(plan)}"
+      if plain.first_in_the_way(given, plan) is some((x, y)) {
+        expect message.starts_with("no quilt can keep row {y + 1}, column {x + 1} of")
+        named += 1
+      } else {
+        expect not message.contains("can keep")
+        unnamed += 1
+      }
+
+      continue
+    }
+  }
+
+  expect named >= 10 and unnamed >= 10
+}
