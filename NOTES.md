@@ -17,6 +17,11 @@
 9. Every square of my border is the patch that I named, and it's as deep as I asked on all four sides.
 10. If the sample never has my border's patch both beside and below itself, I'm told that it can't be
     a border. Only bad input, and a square that's named under rule 8, come first.
+11. If I'd otherwise be told that there's no quilt, but wouldn't be with a kept file of all dots, a
+    square is named. It's the first kept square in reading order for which I'd still be told so if
+    every later square were a dot. Rules 8 and 10 come first.
+12. When a kept square is named, no quilt of that size has all my kept squares, my edge and my border.
+    Under rule 11, that's already so of that square and those before it.
 
 ## Other rules
 - A pick that leads to a dead end is crossed off, which doesn't count as a retry. Only unpicking
@@ -31,7 +36,6 @@
 - `--edge` is about the pattern's edge, which isn't the kept file's if the pattern is larger.
 - A border's patch may be beside itself in one part of the sample, and below itself in another.
 - A seed may give another pattern with a border than without. The border's depth makes no difference.
-- If a kept square can't lie beside the border, there's no quilt, but the square isn't named.
 - A pattern that's too large to hold even without its border is refused without naming `--border`.
 - A square under `--redo` can't clash with anything, but its letter still has to be in the sample.
 - "Gave up near row R, column C" counts in the pattern, since that square may be outside the kept file.

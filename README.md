@@ -40,6 +40,15 @@ that's only partly inside it grows back, since the rest of that block is kept:
 If a kept square breaks `--edge`, or makes a seam that the sample lacks with a kept neighbour, it
 tells you the first one's row and column, counted as `--redo` counts.
 
+If there's no quilt for some other reason, and the kept squares are to blame, it names the first that
+doesn't fit with the size, the edge, the border and the kept squares before it. Try `--redo` round
+that square, after which it may name a later one. Here it names row 28, column 12:
+
+    tmp/quilt samples/stars.txt -W 24 -H 28 --seed 1 > saved.txt
+    tmp/quilt samples/stars.txt --keep saved.txt -W 30 -H 34
+
+It names no square if it can tell that there's no quilt even with nothing kept, or if it gives up.
+
 ## Adding a border
 `--border PATCH,SQUARES` surrounds the pattern with one patch, that many squares deep. It's extra to
 the width and height, so these stars with a cream border come out 30 by 34:
@@ -100,6 +109,9 @@ squares and tries again, up to `--retries` times for each 8 by 8 block (src/quil
 (src/allowed.stet). Everything else is crossed off before the first pick, and again in each hole
 that's unpicked. The border itself is added last (src/border.stet). It isn't the board's own border,
 which is just padding that stops a change from spreading.
+
+If that first crossing off leaves a square with nothing, there's no quilt. It then starts again with
+nothing kept, and adds the kept squares one at a time, to find the one in the way (src/misfit.stet).
 
 | Sample | Patches | 100 by 100 | Seeds of 100 that gave up | 1,000 by 1,000 |
 |-|-|-|-|-|

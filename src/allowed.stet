@@ -47,6 +47,10 @@ fn along_edge(inward: Side, plan: Plan, palette: Palette, sample: Grid) -> Mask 
   choices & palette.numbers_of(border.partners(inward, sample))
 }
 
+pub fn Allowed.keeping_first(self, count: Size) -> Allowed {
+  Allowed { ..self, plan: @plan.keeping_first(count) }
+}
+
 pub fn Allowed.at(self, x: Size, y: Size) -> Mask {
   claim never panics
 

@@ -8,6 +8,7 @@ import ./layout { Area, Layout, margin }
 import ./packed { Packed, can_hold }
 import ./patch { Mask, Patch }
 import ./places { Part, Places }
+import ./plan { Plan }
 import ./unions { Around, Unions, is_around, may_lie }
 import ./window { Outcome, Window, are_live, has_spread, is_fenced, is_inner, is_stable_inside }
 
@@ -97,6 +98,23 @@ pub fn Board.open<bytes>(width: Size, height: Size, unions: Unions<bytes>) -> Bo
   }
 
   if board.lay_out(unions) { board } else { none }
+}
+
+// Does the same, but leaves no choice that the plan rules out.
+pub fn Board.as_allowed<bytes>(allowed: Allowed, unions: Unions<bytes>) -> Board<bytes>? {
+  claim never panics
+  claim (result is none) == has_no_board(allowed, unions.sample)
+  claim if result is some(board) {
+    board.layout() == allowed.plan.layout()
+      and board.is_ready(unions.sample)
+      and allowed.admits(board.choices())
+      and loses_no_way(board.choices(), board.full(), allowed, unions.sample)
+  }
+
+  Plan { width, height, .. } = allowed.plan
+  var board = try Board.open(width, height, unions)
+  whole = Area { left: 0, top: 0, right: width, bottom: height }
+  if board.impose(allowed, whole, unions) { board } else { none }
 }
 
 fn window_offsets(stride: Size) -> [Int; 128] {

@@ -22,7 +22,9 @@ pub fn Kept.get(self, x: Int, y: Int) -> Patch? {
 pub fn Kept.first(self, count: Size) -> Kept {
   claim never panics
   claim result.width == @width and result.height == @height
-  claim every at, square in result.squares { square == if at < count { @squares[at] } else { none } }
+  claim every at, square in result.squares {
+    square == if at < count { @squares[at] } else { none }
+  }
 
   var fewer = copy self
   fewer.squares[min(count, @squares.size)..].fill(none)

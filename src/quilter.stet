@@ -3,11 +3,12 @@ part proofs/border, proofs/quilter
 
 import random
 import ./allowed { Allowed }
-import ./board { Board, Square, is_counted, is_quilt_of, is_settled }
+import ./board { Board, Square, has_no_board, is_counted, is_quilt_of, is_settled }
 import ./clash { Clash }
 import ./fitting { fits, is_narrowing, is_stable, is_stable_at, is_subset, neighbour, weight }
 import ./grid { Grid, Side }
-import ./layout { Area, Layout }
+import ./layout { Layout }
+import ./misfit
 import ./palette { Palette }
 import ./patch { Mask, Patch }
 import ./plan { Plan }
@@ -20,6 +21,7 @@ import ./weights { Weights }
 pub type Failure =
   | impossible                  // No quilt that meets the plan has only the sample's seams.
   | clash(Clash)                // There's none, and this kept square is why.
+  | misfit(x: Size, y: Size)    // There's none with this kept square and those before it.
   | bad_border(Patch)           // There's none of any size with a border of this patch.
   | dead_end(x: Size, y: Size)  // The search gave up here. Another seed may do better.
 
@@ -30,6 +32,7 @@ pub fn Failure.message(self, plan: Plan) -> LogLine {
     :impossible if plan.border is not none => "no quilt of that size can be made from this sample's seams, with that --border and any kept squares or edge; the seams within and beside a border have to be in the sample too"
     :impossible => "no quilt of that size can be made from this sample's seams, with the kept squares or edge that you asked for"
     :clash(found) => "{found}"
+    :misfit(x, y) => "no quilt can keep row {y + 1}, column {x + 1} of the kept file: it doesn't fit with what else you asked for; try --redo round it"
     :bad_border(kind) => "there's no quilt, because patch {patch.name(kind)} can't be a border: a border's seams have to be in the sample, which never has that patch both beside and below itself"
     :dead_end(x, y) =>
       "gave up at a dead end near row {y + 1}, column {x + 1}; try another --seed or more --retries"
@@ -190,11 +193,13 @@ fn Quilter.start<bytes>(sample: Grid, take allowed: Allowed) -> Quilter<bytes> {
 
   claim if fails { has_no_board(old allowed, sample) }
 
-  Plan { width, height, seed, retries, .. } = allowed.plan
+  Plan { seed, retries, .. } = allowed.plan
   unions = Unions.new<bytes>(sample)
-  var board = Board.open(width, height, unions) else fail Failure.impossible
-  whole = Area { left: 0, top: 0, right: width, bottom: height }
-  if not board.impose(allowed, whole, unions) { fail Failure.impossible }
+  board = Board.as_allowed(allowed, unions) else {
+    (x, y) = misfit.first(allowed, unions) else fail Failure.impossible
+    fail Failure.misfit(x, y)
+  }
+
   ranking = Ranking.new(u8(sample.patches_used().count_ones()))
   proof board.has_its_border(sample)
   proof starts_high_enough(board.counts, board.choices(), plan.layout(), sample.patches_used())

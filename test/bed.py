@@ -12,13 +12,17 @@ WIDTH, HEIGHT = 24, 28
 BED = ["-W", WIDTH, "-H", HEIGHT]
 
 
+def run_program(name, seed, options, kept):
+    command = [os.environ["PROGRAM"], SAMPLES / f"{name}.txt", "-s", str(seed), *map(str, options)]
+    return subprocess.run(command, input="\n".join(kept), capture_output=True, text=True, timeout=60)
+
+
 def grow(name, seed, options, kept=()):
     """Returns the quilt's rows, or None if the search gave up."""
-    command = [os.environ["PROGRAM"], SAMPLES / f"{name}.txt", "-s", str(seed), *map(str, options)]
-    run = subprocess.run(command, input="\n".join(kept), capture_output=True, text=True, timeout=60)
+    run = run_program(name, seed, options, kept)
     if run.returncode == 1 and "gave up" in run.stderr and not run.stdout:
         return None
-    assert run.returncode == 0, (command, run.stderr)
+    assert run.returncode == 0, (run.args, run.stderr)
     return run.stdout.splitlines()
 
 
@@ -81,3 +85,20 @@ check(large, "stars", edged(1000, 1000))
 again = grow("stars", 2, ["--keep", "-", "--redo", "1,1,500,500"], large)
 check(again, "stars", pasted(large, 1, 1, ["." * 500] * 500))
 assert grow("stars", 3, ["--keep", "-", "--border", "a,2000"], large) == bordered(large, 2000)
+
+
+def seconds_to_name_last_square(quilt):
+    """Only the last square is in the way: it's the middle of a star, and against the border."""
+    side = len(quilt)
+    kept = pasted(quilt, side - 1, side - 1, ["..", ".e"])
+    before = os.times()
+    run = run_program("stars", 1, ["--keep", "-", "--border", "a,1"], kept)
+    after = os.times()
+    assert (run.returncode, run.stdout) == (1, ""), run.stderr
+    assert f"no quilt can keep row {side}, column {side} of" in run.stderr, run.stderr
+    return after.children_user + after.children_system - before.children_user - before.children_system
+
+
+# These are processor seconds, so a busy machine doesn't count against them.
+assert seconds_to_name_last_square(grow("stars", 1, ["-W", 100, "-H", 100, "--edge", "a"])) < 1
+assert seconds_to_name_last_square(large) < 10

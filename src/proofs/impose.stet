@@ -13,6 +13,13 @@ pub spec fn has_no_way(choices: [Mask], allowed: Allowed, sample: Grid) -> Bool 
   every other: [Mask] { not is_way(other, choices, allowed, sample) }
 }
 
+// Crossing off from a full board, down to what's allowed, always leaves some square with nothing.
+pub spec fn has_no_board(allowed: Allowed, sample: Grid) -> Bool {
+  opaque
+  layout = allowed.plan.layout()
+  layout.size() <= 1 << 48 and has_no_way(layout.filled(sample.patches_used()), allowed, sample)
+}
+
 pub spec fn loses_no_way(fewer: [Mask], choices: [Mask], allowed: Allowed, sample: Grid) -> Bool {
   opaque
   is_narrowing(fewer, choices) and every other: [Mask] {

@@ -1,14 +1,6 @@
 // How boards and quilts stand for each other.
 part of quilter
 
-// Crossing off from a full board, down to what's allowed, always leaves some square with nothing.
-spec fn has_no_board(allowed: Allowed, sample: Grid) -> Bool {
-  opaque
-  layout = allowed.plan.layout()
-  layout.size() <= 1 << 48
-    and board.has_no_way(layout.filled(sample.patches_used()), allowed, sample)
-}
-
 // A quilt's pattern would be a stable board, with one choice for each square.
 proof fn no_board_no_quilt(allowed: Allowed, palette: Palette, sample: Grid) {
   require palette.renumbers(sample), palette.has_seams_of(sample), allowed.is_for(palette, sample)

@@ -1,0 +1,40 @@
+// Finds the kept square that's in the way, when crossing off has shown that there's no quilt.
+// Columns and rows here are the kept file's.
+import ./allowed { Allowed }
+import ./board { Board, has_no_board }
+import ./grid { Grid }
+import ./unions { Unions }
+
+// There's no board with this kept square and those before it, but there is with just those.
+pub spec fn is_first(x: Size, y: Size, allowed: Allowed, sample: Grid) -> Bool {
+  earlier = y * allowed.plan.kept.width + x
+  allowed.plan.kept.get(x, y) is not none
+    and has_no_board(allowed.keeping_first(earlier + 1), sample)
+    and not has_no_board(allowed.keeping_first(earlier), sample)
+}
+
+// It starts with the edge and the border, and adds the kept squares in reading order. Returns none
+// if no kept square is to blame.
+pub simd fn first<bytes>(allowed: Allowed, unions: Unions<bytes>) -> (Size, Size)? {
+  proved require has_no_board(allowed, unions.sample)
+  claim never panics
+  claim if result is some((x, y)) {
+    is_first(x, y, allowed, unions.sample)
+  } else {
+    has_no_board(allowed.keeping_first(0), unions.sample)
+  }
+
+  plan = allowed.plan
+  if plan.kept.height == 0 { return none }
+  var board = try Board.as_allowed(allowed.keeping_first(0), unions)
+  for at, square in plan.kept.squares {
+    if square is none { continue }
+    (x, y) = (at % plan.kept.width, at / plan.kept.width)
+    (column, row) = (plan.kept_left() + x, plan.kept_top() + y)
+    if not board.restrict(board.square_at(column, row), allowed.at(column, row), unions) {
+      return (x, y)
+    }
+  }
+
+  panic("every kept square fits")
+}
