@@ -140,9 +140,15 @@ been read to the quilt's grid of patches. The numbers are those of the rules in 
   allowed patches on its pattern's edge. Redoing an area turns all of it into dots, and nothing else.
 - **The border (9).** It's as deep as was asked on all four sides, outside the pattern, and every
   square of it is the patch that was named.
-- **Clashes (8).** If any kept square breaks the edge, or makes a seam that the sample lacks with a
+- **A patch that can't be a border (10).** It's named just when the sample never has it both beside
+  and below itself, unless a clash is named first. No quilt is possible then.
+- **Clashes (8, 12).** If any kept square breaks the edge, or makes a seam that the sample lacks with a
   kept neighbour, it names the first in reading order, with a reason that's true, and no quilt is
-  possible. A kept square that only clashes with the border gives no quilt too, but isn't named.
+  possible.
+- **A square in the way (11, 12).** Any other square that it names is one that's kept. No quilt has
+  it and the kept squares before it, with the size, edge and border that were asked for. Checking
+  patches one by one finds a dead end with those squares, and none with just the earlier ones. If it
+  says that there's no quilt and names no square, there's none even with nothing kept.
 - **Tables (2).** Whatever a square's choices are, a lookup allows its neighbours exactly the patches
   that checking them one by one against the sample would.
 - **Spreading (2).** At the start and after each step, squares have exactly the choices that checking
@@ -165,14 +171,15 @@ depends only on the sample, the kept file and the options.
 **Where the proofs stop**
 - They don't say that the search ever finds a quilt, or how long it takes. It may give up on a quilt
   that's possible, or run out of memory.
+- The kept squares before a named one may have no quilt either, if only a search could show that.
 - They take the libraries' claims as given, and don't show that the random numbers are fair.
 
 **Also checked on every run:** each seam of the finished quilt is in the sample. The proof doesn't
 rest on that check.
 
 **Only tested**
-- Reading samples, kept files and options, including which area a `--redo` names, and which patch
-  and depth a `--border` does.
+- Reading samples, kept files and options, including refusing a repeat, which area a `--redo` names,
+  and which patch and depth a `--border` does.
 - Exit codes, and printing messages, letters and pictures.
 - That the samples do give quilts, and that a seed gives the same quilt in every version.
 - That the search does nothing else to the choices before its first step, or between steps.

@@ -21,6 +21,7 @@ pub type Allowed {
 pub fn Allowed.new(take plan: Plan, palette: Palette, sample: Grid) -> Allowed {
   claim never panics
   claim result.plan == old plan and result.is_for(palette, sample)
+  claim every count: Size { result.keeping_first(count).is_for(palette, sample) }
 
   var if_kept = [Mask(0); patch.kinds]
   for kind in 0..patch.kinds {
@@ -48,6 +49,8 @@ fn along_edge(inward: Side, plan: Plan, palette: Palette, sample: Grid) -> Mask 
 }
 
 pub fn Allowed.keeping_first(self, count: Size) -> Allowed {
+  claim never panics
+
   Allowed { ..self, plan: @plan.keeping_first(count) }
 }
 
@@ -92,6 +95,34 @@ pub spec fn Allowed.admits(self, choices: [Mask]) -> Bool {
 pub proof fn Allowed.admits_fewer(self, fewer: [Mask], choices: [Mask]) {
   require @admits(choices), is_narrowing(fewer, choices)
   claim @admits(fewer)
+}
+
+// It has this mask at one square, which is within what `wider` has. They're the same elsewhere.
+pub spec fn Allowed.narrows(self, wider: Allowed, square: Int, mask: Mask) -> Bool {
+  is_subset(mask, wider.at_square(square)) and every other: Int {
+    @at_square(other) == if other == square { mask } else { wider.at_square(other) }
+  }
+}
+
+// Keeping one more square of the file narrows that square's mask, and no other's.
+pub proof fn Allowed.keeps_one_more(self, count: Size) {
+  require count < @plan.kept.squares.size
+
+  spec x = @plan.kept_left() + count % @plan.kept.width
+  spec y = @plan.kept_top() + count / @plan.kept.width
+  spec here = @plan.layout().square_at(x, y)
+  claim @plan.layout().has_place(x, y)
+  claim @keeping_first(count + 1).narrows(@keeping_first(count), here, @at(x, y))
+
+  @plan.layout().places(x, y)
+  prove every square: Int {
+    @keeping_first(count + 1).at_square(square)
+      == if square == here { @at(x, y) } else { @keeping_first(count).at_square(square) }
+  } by {
+    @plan.layout().finds(square)
+  }
+
+  prove is_subset(@at(x, y), @keeping_first(count).at_square(here))
 }
 
 pub proof fn Allowed.admits_anything(self, choices: [Mask]) {

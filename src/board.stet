@@ -108,7 +108,7 @@ pub fn Board.as_allowed<bytes>(allowed: Allowed, unions: Unions<bytes>) -> Board
     board.layout() == allowed.plan.layout()
       and board.is_ready(unions.sample)
       and allowed.admits(board.choices())
-      and loses_no_way(board.choices(), board.full(), allowed, unions.sample)
+      and is_board_for(board.choices(), allowed, unions.sample)
   }
 
   Plan { width, height, .. } = allowed.plan

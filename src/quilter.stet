@@ -67,6 +67,14 @@ pub fn grow(sample: Grid, plan: Plan) -> Grid uses nothing {
   claim if not clash.is_all_clear(plan, sample) { fails :clash(_) }
   claim if fails :clash(found) { found.is_first(plan, sample) and is_impossible(plan, sample) }
 
+  // Any other square that it names is kept, and no quilt has both it and the kept squares before
+  // it.
+  claim if fails :misfit(x, y) {
+    plan.kept.get(x, y) is not none
+      and is_impossible(plan.keeping_first(y * plan.kept.width + x + 1), sample)
+      and is_impossible(plan, sample)
+  }
+
   // It only leaves the cause unnamed if that's neither a kept square nor the border's patch.
   claim if fails :impossible { is_impossible(plan.keeping_first(0), sample) }
   claim if fails :impossible { border_meets_itself(plan, sample) }
@@ -93,6 +101,14 @@ pub fn grow(sample: Grid, plan: Plan) -> Grid uses nothing {
   palette = Palette.of(sample)
   allowed = Allowed.new(plan, palette, sample)
   proof no_board_no_quilt(allowed, palette, sample)
+  prove every count: Size {
+    if has_no_board(allowed.keeping_first(count), palette.sample) {
+      is_impossible(plan.keeping_first(count), sample)
+    }
+  } by {
+    no_board_no_quilt(allowed.keeping_first(count), palette, sample)
+  }
+
   pattern = match palette.mask_bytes() {
     1 | 2 => search<2>(palette, allowed, proof_only(sample))
     3 => search<3>(palette, allowed, proof_only(sample))
@@ -118,7 +134,9 @@ simd fn search<bytes>(palette: Palette, take allowed: Allowed, sample: ProofOnly
   proved require palette.originals.size <= 8 * bytes and allowed.is_for(palette, sample)
   claim never panics
   claim if succeeds { result.width == plan.width and result.height == plan.height }
-  claim if fails :impossible { has_no_board(old allowed, palette.sample) }
+  claim (fails :impossible | :misfit(_, _)) == has_no_board(old allowed, palette.sample)
+  claim if fails :impossible { has_no_board((old allowed).keeping_first(0), palette.sample) }
+  claim if fails :misfit(x, y) { misfit.is_first(x, y, old allowed, palette.sample) }
   claim never fails :clash(_) | :bad_border(_)
   claim if fails :dead_end(x, y) { Retries.spend(_, x, y) returned none }
   claim if succeeds {
@@ -191,7 +209,10 @@ fn Quilter.start<bytes>(sample: Grid, take allowed: Allowed) -> Quilter<bytes> {
     }
   }
 
-  claim if fails { has_no_board(old allowed, sample) }
+  claim fails == has_no_board(old allowed, sample)
+  claim if fails { fails :impossible | :misfit(_, _) }
+  claim if fails :impossible { has_no_board((old allowed).keeping_first(0), sample) }
+  claim if fails :misfit(x, y) { misfit.is_first(x, y, old allowed, sample) }
 
   Plan { seed, retries, .. } = allowed.plan
   unions = Unions.new<bytes>(sample)
@@ -241,7 +262,7 @@ inline fn Quilter.settle(edit self, square: Square) {
   claim never panics
   claim @board.layout() == (old self).board.layout()
   claim if succeeds { @is_ready() }
-  claim never fails :impossible
+  claim if fails { fails :dead_end(_, _) }
   claim if fails :dead_end(x, y) { (old self).retries.left_at(x, y) == 0 }
   claim if fails :dead_end(x, y) { Retries.spend(_, x, y) returned none }
 

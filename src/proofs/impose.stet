@@ -20,6 +20,16 @@ pub spec fn has_no_board(allowed: Allowed, sample: Grid) -> Bool {
   layout.size() <= 1 << 48 and has_no_way(layout.filled(sample.patches_used()), allowed, sample)
 }
 
+// Crossing off from a full board, down to what's allowed, leaves just these choices.
+pub spec fn is_board_for(choices: [Mask], allowed: Allowed, sample: Grid) -> Bool {
+  opaque
+  layout = allowed.plan.layout()
+  full = layout.filled(sample.patches_used())
+  layout.size() <= 1 << 48
+    and is_way(choices, full, allowed, sample)
+    and loses_no_way(choices, full, allowed, sample)
+}
+
 pub spec fn loses_no_way(fewer: [Mask], choices: [Mask], allowed: Allowed, sample: Grid) -> Bool {
   opaque
   is_narrowing(fewer, choices) and every other: [Mask] {
