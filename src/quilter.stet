@@ -222,7 +222,6 @@ fn Quilter.start<bytes>(sample: Grid, take allowed: Allowed) -> Quilter<bytes> {
   }
 
   ranking = Ranking.new(u8(sample.patches_used().count_ones()))
-  proof board.has_its_border(sample)
   proof starts_high_enough(board.counts, board.choices(), plan.layout(), sample.patches_used())
   prove ranking.tracks(board.counts)  // Without this, the proof needs a long search.
   Quilter {

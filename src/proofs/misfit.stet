@@ -5,8 +5,6 @@ proof fn passes_dot(choices: [Mask], allowed: Allowed, count: Size, sample: Grid
   require count < allowed.plan.kept.squares.size, allowed.plan.kept.squares[count] is none
   require is_board_for(choices, allowed.keeping_first(count), sample)
   claim is_board_for(choices, allowed.keeping_first(count + 1), sample)
-
-  prove allowed.plan.kept.first(count + 1) == allowed.plan.kept.first(count)
 }
 
 // The last three requirements are what `Board.restrict` claims.
@@ -59,14 +57,10 @@ proof fn adds_square(
   if does_fit {
     fitting.narrows_twice(after, before, full)
     so_far.admits_fewer(after, before)
-    prove with_it.admits(after)
   }
 }
 
 proof fn keeps_all(choices: [Mask], allowed: Allowed, sample: Grid) {
   require is_board_for(choices, allowed.keeping_first(allowed.plan.kept.squares.size), sample)
   claim not has_no_board(allowed, sample)
-
-  prove allowed.plan.kept.first(allowed.plan.kept.squares.size) == allowed.plan.kept
-  prove is_way(choices, allowed.plan.layout().filled(sample.patches_used()), allowed, sample)
 }
