@@ -67,7 +67,15 @@ by 28, ripples did so on 60 seeds of 100 with `a`, and on none with `d`.
 That means a seed may give another pattern with a border than without. To frame one that you already
 like, keep it. That only works if its edge already fits the border, as `--edge a` made bed.txt's do:
 
-    tmp/quilt samples/stars.txt --keep bed.txt --border a,3
+    tmp/quilt samples/stars.txt --keep bed.txt --border a,3 > framed.txt
+
+**Redoing inside a saved border.** All of a kept file is pattern, since nothing in it says which
+squares were a border. So blocks can grow in any part of a saved border that's under `--redo`, and
+`--border` adds another round it. To leave the saved one whole, leave out `--border`, and keep the
+rectangle inside it. Rows and columns now count that border, so with one that's 3 deep, the
+corner that was `1,1,10,10` is `4,4,13,13`:
+
+    tmp/quilt samples/stars.txt --keep framed.txt --redo 4,4,13,13 > framed2.txt
 
 ## Writing a sample
 A sample is rows of patches, each named by a letter or a digit. A patch that you don't describe is
@@ -93,6 +101,10 @@ middle, and `cross` all ways.
 
 Seams aren't turned or mirrored, and the sample doesn't wrap around. So a patch that's only on its
 right edge can only be on the quilt's. The more seams a sample shows, the more forgiving it is.
+
+A sample is one piece, and blank lines mean nothing. So they can't separate two swatches: `aa`, a
+blank line and `bb` allow `b` below `a`. Describing a patch that's in no row does nothing, and there's
+no warning, so check that its name has the same case as in the rows.
 
 ## How it works
 Each square's choices are a bitmask, of as few bytes as the sample needs (src/palette.stet,

@@ -400,3 +400,24 @@ test "no square is named if there's no quilt even with nothing kept" with scenar
       == refusal(1, not_as_asked)
   })
 }
+
+test "all of a kept file is pattern, so --border adds another round a saved one" with scenarios {
+  with_tool(() => {
+    expect run_command("pinwheel --keep pinwheel -s 1 --border o,1")
+      == CommandResult { stdout: "oooooo\noooooo\nooaboo\noocdoo\noooooo\noooooo\n" }
+  })
+}
+
+test "a blank line doesn't split a sample" with scenarios {
+  with_tool(() => {
+    expect run_command("- -W 1 -H 2 -s 8", input: "aa\n\nbb\n")
+      == CommandResult { stdout: "a\nb\n" }
+  })
+}
+
+test "describing a patch that's in no row does nothing" with scenarios {
+  with_tool(() => {
+    described = run_command("- -s 1 --svg", input: "fabric red #ff0000\npatch A plain red\nab\nba")
+    expect described.exit_code == 0 and described == run_command("checks -s 1 --svg")
+  })
+}

@@ -80,6 +80,11 @@ check_seeds("stars", [*BED, "--keep", "-", "--edge", "a"], wanted, star)
 for name in ["stars", "trails"]:
     check_seeds(name, [*BED, "--border", "a,3"], bordered(["." * WIDTH] * HEIGHT, 3))
 
+# As README.md shows, a rectangle that's inside a saved border leaves that border whole.
+framed = grow("stars", 1, [*BED, "--border", "a,3"])
+wanted = pasted(framed, 4, 4, ["." * 10] * 10)
+check_seeds("stars", ["--keep", "-", "--redo", "4,4,13,13"], wanted, framed)
+
 large = grow("stars", 1, ["-W", 1000, "-H", 1000, "--edge", "a"])
 check(large, "stars", edged(1000, 1000))
 again = grow("stars", 2, ["--keep", "-", "--redo", "1,1,500,500"], large)
