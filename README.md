@@ -47,7 +47,8 @@ that square, after which it may name a later one. Here it names row 28, column 1
     tmp/quilt samples/stars.txt -W 24 -H 28 --seed 1 > saved.txt
     tmp/quilt samples/stars.txt --keep saved.txt -W 30 -H 34
 
-It names no square if it can tell that there's no quilt even with nothing kept, or if it gives up.
+The kept squares aren't blamed in this way if it would say that there's no quilt even with nothing
+kept, or if it only gives up.
 
 ## Adding a border
 `--border PATCH,SQUARES` surrounds the pattern with one patch, that many squares deep. It's extra to
@@ -71,8 +72,8 @@ like, keep it. That only works if its edge already fits the border, as `--edge a
 
 **Redoing inside a saved border.** All of a kept file is pattern, since nothing in it says which
 squares were a border. So blocks can grow in any part of a saved border that's under `--redo`, and
-`--border` adds another round it. To leave the saved one whole, leave out `--border`, and keep the
-rectangle inside it. Rows and columns now count that border, so with one that's 3 deep, the
+`--border` adds another round it. To leave the saved one whole, leave out `--border`, and redo only
+squares that are inside it. Rows and columns now count that border, so with one that's 3 deep, the
 corner that was `1,1,10,10` is `4,4,13,13`:
 
     tmp/quilt samples/stars.txt --keep framed.txt --redo 4,4,13,13 > framed2.txt
