@@ -18,8 +18,8 @@ An option that takes a value is refused if it's given twice, except for `--redo`
 ## Keeping squares and finishing the edge
 Each of these works with `--svg` too.
 
-**Whole blocks.** `--edge` allows only those patches in the first and last rows and columns. In
-stars, `a` is the cream background, so no block is cut off:
+**Whole blocks.** A block of several patches can be cut off by the pattern's edge. `--edge` allows only
+those patches in the first and last rows and columns. In stars, `a` is the cream background, so no block is cut off:
 
     tmp/quilt samples/stars.txt -W 24 -H 28 --edge a > bed.txt
 
@@ -151,14 +151,14 @@ been read to the quilt's grid of patches. The numbers are those of the rules in 
   including those beside and between kept squares, and beside and within the border.
 - **Kept squares and the edge (7).** A finished quilt has each kept square in its place, and only
   allowed patches on its pattern's edge. Redoing an area turns all of it into dots, and nothing else.
-- **The border (9).** It's as deep as was asked on all four sides, outside the pattern, and every
+- **The border (8).** It's as deep as was asked on all four sides, outside the pattern, and every
   square of it is the patch that was named.
-- **A patch that can't be a border (10).** It's named just when the sample never has it both beside
+- **A patch that can't be a border (6, 9).** It's named just when the sample never has it both beside
   and below itself, unless a clash is named first. No quilt is possible then.
-- **Clashes (8, 12).** If any kept square breaks the edge, or makes a seam that the sample lacks with a
+- **Clashes (6, 9).** If any kept square breaks the edge, or makes a seam that the sample lacks with a
   kept neighbour, it names the first in reading order, with a reason that's true, and no quilt is
   possible.
-- **A square in the way (11, 12).** Any other square that it names is one that's kept. No quilt has
+- **A square in the way (6, 9).** Any other square that it names is one that's kept. No quilt has
   it and the kept squares before it, with the size, edge and border that were asked for. Checking
   patches one by one finds a dead end with those squares, and none with just the earlier ones. If it
   says that there's no quilt and names no square, there's none even with nothing kept.
