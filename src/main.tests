@@ -14,6 +14,7 @@ fn with_tool(scene: fn()) {
       ("nines", "abca\ndefd\nghig\nabca\n"),
       ("fours", "aabb\naabb\nbbaa\nbbaa\n"),
       ("cross", "ooooo\noonoo\nopqro\noosoo\nooooo\n"),
+      ("awkward", "ffeae\negbbd\ndegba\ncfgag\n"),
       ("stars", stars.utf8_lossy()),
       ("trails", trails.utf8_lossy()),
       ("off-centre", "# Off centre\n\n .e \n"),
@@ -71,11 +72,33 @@ test "a size or a seed that's out of range is refused" with scenarios {
 
 test "running out of retries is a failure, and nothing is printed" with scenarios {
   with_tool(() => {
-    awkward = "ffeae\negbbd\ndegba\ncfgag"
-    expect run_command("- -W 12 -H 12 -s 1", input: awkward).exit_code == 0
-    expect run_command("- -W 12 -H 12 -s 1 --retries 0", input: awkward) == refusal(
+    expect run_command("awkward -W 12 -H 12 -s 1").exit_code == 0
+    expect run_command("awkward -W 12 -H 12 -s 1 --retries 0") == refusal(
       1,
       "gave up at a dead end near row 3, column 3; try another --seed or more --retries",
+    )
+  })
+}
+
+test "a seed gives the same quilt, or the same dead end, in every version" with scenarios {
+  with_tool(() => {
+    expect run_command("awkward -W 14 -H 12 -s 2").stdout.lines() == [
+      "gbbbbbbaeaeaea",
+      "gbbbbbbbbbbbbb",
+      "gbbbbbbbbbbbba",
+      "gbbbbbbbbbbbbb",
+      "egbbbbbbbbbbbb",
+      "fgbbbbbbbbbbbb",
+      "egbbbbbbbbbbbb",
+      "fgbbbbbbbbbbba",
+      "egbbbbbbbbbbbb",
+      "fgbbbbbbbbbbba",
+      "egbbbbbbbbbbbb",
+      "fegbagagbagbba",
+    ]
+    expect run_command("awkward -W 14 -H 12 -s 2 --retries 0") == refusal(
+      1,
+      "gave up at a dead end near row 4, column 4; try another --seed or more --retries",
     )
   })
 }
@@ -85,6 +108,24 @@ test "the picture is of the same quilt as the letters" with scenarios {
     expect run_command("checks -W 3 -H 1 -s 1").stdout == "bab\n"
     expect run_command("checks -W 3 -H 1 -s 1 --svg").stdout
       .contains(`<use href="#p1" x="0"/><use href="#p0" x="24"/><use href="#p1" x="48"/></g>`)
+  })
+}
+
+test "a picture has the sample's fabrics and shapes" with scenarios {
+  with_tool(() => {
+    fabrics = "fabric navy #23395b\nfabric cream #f6efdf\n"
+    described = fabrics + "patch a plain cream\npatch b fan navy cream 270\nab\n"
+    expect run_command("- -W 2 -H 1 -s 3 --svg", input: described).stdout.lines() == [
+      `<svg xmlns="http://www.w3.org/2000/svg" viewBox="-12 -12 72 48">`,
+      `<defs>`,
+      `<g id="p0"><rect width="24" height="24" shape-rendering="crispEdges" fill="#f6efdf"/></g>`,
+      `<g id="p1"><rect width="24" height="24" shape-rendering="crispEdges" fill="#f6efdf"/><path d="M0 0H24A24 24 0 0 1 0 24Z" fill="#23395b" transform="rotate(270 12 12)"/></g>`,
+      `</defs>`,
+      `<rect x="-12" y="-12" width="72" height="48" rx="4" fill="#3b3340"/>`,
+      `<g transform="translate(0 0)"><use href="#p0" x="0"/><use href="#p1" x="24"/></g>`,
+      `<path d="M24 0V24" fill="none" stroke="#888888" stroke-opacity="0.4" stroke-dasharray="3 3"/>`,
+      `</svg>`,
+    ]
   })
 }
 
@@ -213,6 +254,15 @@ test "a kept square that clashes is named, unless it's redone" with scenarios {
   })
 }
 
+test "a kept square that breaks the edge is named" with scenarios {
+  with_tool(() => {
+    expect run_command("pinwheel --keep - --edge o -s 4", input: "ooo\noab\n...\n") == refusal(
+      1,
+      "no quilt can keep row 2, column 3 of the kept file: it's on the edge, and --edge doesn't allow patch b",
+    )
+  })
+}
+
 test "a border is extra to the size, whether that's given or not" with scenarios {
   with_tool(() => {
     expect run_command("- -W 3 -H 1 -s 1 --border a,2", input: "aa\naa\n")
@@ -265,6 +315,8 @@ test "there's no quilt if its border would make a seam that the sample lacks" wi
     )
     expect run_command("pinwheel --keep - -s 1 --border o,1", input: "ab\n") == in_the_way(1, 1)
     expect run_command("pinwheel -W 1 -H 1 --edge a -s 1 --border o,1") == impossible
+    expect run_command("pinwheel --keep - -W 3 -H 3 --edge abcd --border o,1 -s 5", input: "a\n")
+      == impossible
   })
 }
 
@@ -320,6 +372,25 @@ test "a border is refused if it makes the quilt too large" with scenarios {
     expect run_command("pinwheel --keep - -W {1 << 46} --border o,1", input: "o") == too_large
     expect run_command("pinwheel --keep - -W {Int.max_value()} --border o,1", input: "o")
       == refusal(2, "a quilt of that size can't be held in memory")
+  })
+}
+
+test "of two mistakes in the input, the same one is always reported" with scenarios {
+  with_tool(() => {
+    // Without --keep, the size is checked before anything is read.
+    huge = "-W 20000000 -H 20000000"
+    too_large = refusal(2, "a quilt of that size can't be held in memory (see --help)")
+    expect run_command("pinwheel {huge} --border z,1 -s 6") == too_large
+    expect run_command("missing {huge} --redo 1,1,1,1") == too_large
+
+    expect run_command("pinwheel --keep - {huge} --border z,1", input: "o")
+      == refusal(2, "--border: patch z is in none of the sample's rows")
+    expect run_command("pinwheel --keep - -W 2 -H 1 --border o,99999999 -s 7", input: "ooo\nooo\n")
+      == refusal(2, "--width is smaller than the kept file's, which is 3")
+
+    rows = "# Too short, and from another sample\nooo\n\noz\n"
+    expect run_command("pinwheel --keep - -s 8", input: rows)
+      == refusal(2, "line 4 of the kept file: patch z is in none of the sample's rows")
   })
 }
 
