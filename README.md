@@ -120,8 +120,7 @@ squares and tries again, up to `--retries` times for each 8 by 8 block (src/quil
 
 `--keep`, `--edge` and the seams with a `--border` give each square a mask of what it may be
 (src/allowed.stet). Everything else is crossed off before the first pick, and again in each hole
-that's unpicked. The border itself is added last (src/border.stet). It isn't the board's own border,
-which is just padding that stops a change from spreading.
+that's unpicked. The border itself is added last (src/border.stet).
 
 If that first crossing off leaves a square with nothing, there's no quilt. It then starts again with
 nothing kept, and adds the kept squares one at a time, to find the one in the way (src/misfit.stet).

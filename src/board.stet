@@ -22,8 +22,8 @@ data Change { square: Square, before: Mask }
 // has `depth` or more squares between it and each edge of the quilt.
 data Inland { choices: Mask, depth: Size }
 
-// There's a border of squares with no choices above, below and between the rows. They have nothing
-// to lose, so a change stops at them, and the hot loop needs no test for the quilt's edges.
+// It's padded with squares that have no choices, above, below and between the rows. They have
+// nothing to lose, so a change stops at them, and the hot loop needs no test for the quilt's edges.
 pub type Board<bytes> {
   pub readonly width: Size,
   pub readonly height: Size,
@@ -250,7 +250,7 @@ pub inline fn Board.restrict<bytes>(
   unions: Unions<bytes>,
 ) -> Bool {
   require @trail.is_empty()
-  proved require @layout().borders(@choices()) and @layout().has(square)
+  proved require @layout().is_padded(@choices()) and @layout().has(square)
   claim never panics
   claim @trail.is_empty()
   claim if not result { @choices() == (old self).choices() }
@@ -390,7 +390,7 @@ inline fn Board.impose_at<bytes>(
 
   (here, mask) = (@square_at(x, y), allowed.at(x, y))
   proof @layout().places(x, y)
-  proof @has_its_border(unions.sample)
+  proof @has_its_padding(unions.sample)
   prove mask == allowed.at_square(here)
   prove every square in 0..@masks.size {
     if @layout().column(square) == x and @layout().row(square) == y { square == here }
@@ -439,7 +439,7 @@ pub inline fn Board.prefetch_around(self, center: Square) {
   for row in 1..4 { @counts.prefetch(center + row * stride) }
 }
 
-// No change gets across the border, so it doesn't matter what the window holds beyond it.
+// No change gets across the padding, so it doesn't matter what the window holds beyond it.
 inline fn Board.copy_to_window(edit self, center: Square) {
   proved require @layout().has(center)
   claim never panics
@@ -520,7 +520,7 @@ simd fn Board.spread_past_window<bytes>(
 ) -> Bool {
   spec pasted = (old self).view(center)
     .pasted((old self).choices(), (old self).window.choices(), inside.joined(on_rim))
-  proved require @trail.is_empty() and @layout().has(center) and @layout().borders(pasted)
+  proved require @trail.is_empty() and @layout().has(center) and @layout().is_padded(pasted)
   proved require are_live(inside, @view(center).live()) and are_live(on_rim, @view(center).live())
   claim never panics
   claim @trail.is_empty()
@@ -544,7 +544,7 @@ simd fn Board.spread_past_window<bytes>(
   @record_from_window(center, inside)
   done = @trail.size
   @record_from_window(center, on_rim)
-  prove @choices() == pasted and is_off_border(@trail, @choices())
+  prove @choices() == pasted and is_off_padding(@trail, @choices())
   @spread(done, unions)
 }
 
@@ -822,7 +822,7 @@ fn Board.refill<bytes>(edit self, area: Area, choices: Mask) {
 
 // Has every square of the area narrow its neighbours. Returns false at a dead end.
 fn Board.spread_from<bytes>(edit self, area: Area, unions: Unions<bytes>) -> Bool {
-  proved require @trail.is_empty() and @layout().has_area(area) and @layout().borders(@choices())
+  proved require @trail.is_empty() and @layout().has_area(area) and @layout().is_padded(@choices())
   claim never panics
   claim @trail.is_empty()
   claim if result { is_narrowing(@choices(), (old self).choices()) }
@@ -857,7 +857,7 @@ fn Board.spread_from<bytes>(edit self, area: Area, unions: Unions<bytes>) -> Boo
     }
 
     for x in area.left..area.right {
-      invariant @trail.size == x - area.left and is_off_border(@trail, @choices())
+      invariant @trail.size == x - area.left and is_off_padding(@trail, @choices())
       invariant every at in 0..@trail.size {
         @trail[at].square == @layout().square_at(area.left + at, y)
       }
@@ -884,7 +884,7 @@ fn Board.spread_from<bytes>(edit self, area: Area, unions: Unions<bytes>) -> Boo
 // Spreads the changes on the trail until nothing shrinks, or undoes them all at a dead end. Those
 // before `from` have been spread already.
 simd fn Board.spread<bytes>(edit self, from: Size, unions: Unions<bytes>) -> Bool {
-  proved require @layout().borders(@choices()) and is_off_border(@trail, @choices())
+  proved require @layout().is_padded(@choices()) and is_off_padding(@trail, @choices())
   claim never panics
   claim @trail.is_empty()
   claim if not result { @choices() == (old self).undone() }
@@ -899,7 +899,7 @@ simd fn Board.spread<bytes>(edit self, from: Size, unions: Unions<bytes>) -> Boo
   }
 
   claim every other: [Mask] {
-    if is_off_border(old @trail, (old self).choices())
+    if is_off_padding(old @trail, (old self).choices())
         and is_narrowing(other, (old self).choices())
         and is_stable(other, old @width + 1, unions.sample) {
       result and is_narrowing(other, @choices())
@@ -918,13 +918,13 @@ simd fn Board.spread<bytes>(edit self, from: Size, unions: Unions<bytes>) -> Boo
       }
     }
 
-    invariant if is_off_border(old @trail, (old self).choices()) {
-      is_off_border(@trail, @choices())
+    invariant if is_off_padding(old @trail, (old self).choices()) {
+      is_off_padding(@trail, @choices())
     }
 
     // Nothing has been crossed off needlessly.
     invariant every other: [Mask] {
-      if is_off_border(old @trail, (old self).choices())
+      if is_off_padding(old @trail, (old self).choices())
           and is_narrowing(other, (old self).choices())
           and is_stable(other, @width + 1, unions.sample) {
         is_narrowing(other, @choices())

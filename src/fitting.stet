@@ -1,7 +1,7 @@
 // What it means for a board's choices to fit together, said a patch at a time. Only claims use it.
 //
 // `choices` is in reading order, with `stride` places from one row to the next. A place with no
-// choices is part of the border.
+// choices is part of the padding.
 import ./grid { Grid, Side }
 import ./patch { Mask }
 import ./unions { is_beside, may_lie }

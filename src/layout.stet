@@ -1,13 +1,13 @@
 // Where a quilt's squares are in the board's list.
 //
-// They're in reading order. There's a border above, below and between the rows, so each of them has
+// They're in reading order. There's padding above, below and between the rows, so each of them has
 // four neighbours in the list. Claims speak of columns and rows, and the lemmas here do the
 // multiplying and dividing for them.
 import ./fitting { neighbour }
 import ./grid { Side }
 import ./patch { Mask }
 
-// The list has this many spare places at each end, where a window's row can overhang the border.
+// The list has this many spare places at each end, where a window's row can overhang the padding.
 pub const margin = 8
 
 // The squares in columns `left..right` of rows `top..bottom`.
@@ -30,7 +30,7 @@ pub spec fn Layout.square_at(self, x: Int, y: Int) -> Int {
   margin + (y + 1) * @stride() + x
 }
 
-// The border between the rows is column `width`.
+// The padding between the rows is column `width`.
 pub spec fn Layout.column(self, square: Int) -> Int {
   opaque
 
@@ -46,7 +46,7 @@ pub spec fn Layout.row(self, square: Int) -> Int {
 
 pub spec fn Layout.has_place(self, x: Int, y: Int) -> Bool { 0 <= x < @width and 0 <= y < @height }
 
-// Whether the square is one of the quilt's, and not part of the border.
+// Whether the square is one of the quilt's, and not part of the padding.
 pub spec fn Layout.has(self, square: Int) -> Bool { @has_place(@column(square), @row(square)) }
 
 pub spec fn Layout.has_area(self, area: Area) -> Bool {
@@ -81,8 +81,8 @@ pub spec fn Layout.filled(self, choices: Mask) -> [Mask] {
   range_list(0, @size()).map(square => if @has(square) { choices } else { Mask(0) })
 }
 
-// Each square of the quilt has a choice, and the border has none.
-pub spec fn Layout.borders(self, choices: [Mask]) -> Bool {
+// Each square of the quilt has a choice, and the padding has none.
+pub spec fn Layout.is_padded(self, choices: [Mask]) -> Bool {
   choices.size == @size()
     and every square in 0..choices.size { (choices[square] != 0) == @has(square) }
 }
@@ -93,7 +93,7 @@ pub proof fn Layout.finds(self, square: Int) {
   claim if @has(square) { @stride() <= square < @size() - @stride() }
 }
 
-// A column and a row lead to the square that has them, or to the border if they're just outside.
+// A column and a row lead to the square that has them, or to the padding if they're just outside.
 pub proof fn Layout.places(self, x: Int, y: Int) {
   require -1 <= x <= @width, -1 <= y <= @height
 
@@ -116,7 +116,7 @@ pub proof fn Layout.has_run(self, left: Int, right: Int, y: Int) {
   }
 }
 
-// A neighbour in the list is the neighbour in the quilt, or else it's part of the border.
+// A neighbour in the list is the neighbour in the quilt, or else it's part of the padding.
 pub proof fn Layout.steps(self, square: Int, side: Side) {
   require @has(square)
 

@@ -43,7 +43,7 @@ pub simd fn first<bytes>(allowed: Allowed, unions: Unions<bytes>) -> (Size, Size
     (column, row) = (plan.kept_left() + x, plan.kept_top() + y)
     proof allowed.keeps_one_more(at)
     proof plan.layout().places(column, row)
-    proof board.has_its_border(unions.sample)
+    proof board.has_its_padding(unions.sample)
     (here, mask) = (board.square_at(column, row), allowed.at(column, row))
     does_fit = board.restrict(here, mask, unions)
     proof adds_square(does_fit, board.choices(), before, allowed, at, here, mask, unions.sample)

@@ -152,7 +152,7 @@ simd fn search<bytes>(palette: Palette, take allowed: Allowed, sample: ProofOnly
   }
 
   spec choices = quilter.board.choices()
-  proof quilter.board.has_its_border(palette.sample)
+  proof quilter.board.has_its_padding(palette.sample)
   proof is_finished(choices, plan.layout(), palette)
   quilt = (take quilter.board).into_quilt(palette.originals)
   proof board_is_a_quilt(quilt, choices, plan.layout(), palette)
@@ -309,7 +309,7 @@ inline fn Quilter.settle(edit self, square: Square) {
         and weight(@board.choices()) < weight((old self).board.choices()))
   }
 
-  proof @board.has_its_border(@unions.sample)
+  proof @board.has_its_padding(@unions.sample)
   proof has_a_patch(@board.choices()[square], @unions.sample)
   picked = patch.only(@weights.pick(@board.choices_at(square), edit @rng))
   proof splits(@board.choices()[square], picked)

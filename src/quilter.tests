@@ -99,7 +99,7 @@ test "a sample with no repeats makes quilts up to its own size, and no larger" {
 }
 
 // Only the middle of this one can repeat, so a large quilt's inland has one choice.
-test "a sample with a deep border makes quilts of any size" {
+test "a sample with a deep surround makes quilts of any size" {
   given = grid_of("abccde\nfghhij\nklmmno\nklmmno\npqrrst\nuvwwxy")
   plan = Plan { width: each(1, 5, 6, 7, 8, 30), height: each(1, 5, 6, 7, 8, 30), seed: 1 }
   expect plain.seams_of(given).has_all(plain.seams_of(grow(given, plan)))

@@ -37,8 +37,9 @@ pub spec fn is_inner(place: Int) -> Bool {
   side <= place < side * (side - 1) and 1 <= place % side < side - 1
 }
 
-// In claims, a place is `live` if it holds a square of the quilt, and not its border or whatever is
-// beyond that. The live places have choices, and a change can't get from them to any other place.
+// In claims, a place is `live` if it holds a square of the quilt, and not its padding or whatever
+// is beyond that. The live places have choices, and a change can't get from them to any other
+// place.
 pub spec fn is_fenced(choices: [Mask], live: [Bool]) -> Bool {
   choices.size == 160 and live.size == 160 and every place in 0..160 {
     if live[place] {
@@ -262,7 +263,7 @@ inline fn Window.narrow_neighbours<bytes>(edit self, place: Int, unions: Unions<
 }
 
 // Returns 1 if the place lost choices and 0 if not, which is too hard to predict to branch on. It
-// returns none if it lost its last. The board's border has none to lose.
+// returns none if it lost its last. The board's padding has none to lose.
 inline fn Window.shrink(edit self, place: Int, allowed: Mask) -> u64? {
   proved require 0 <= place < 160
   spec had = (old self).choices()[place]

@@ -6,7 +6,7 @@ spec fn is_queued(square: Int, trail: [Change], from: Int) -> Bool {
   any at in 0..trail.size { at >= from and trail[at].square == square }
 }
 
-spec fn is_off_border(trail: [Change], choices: [Mask]) -> Bool {
+spec fn is_off_padding(trail: [Change], choices: [Mask]) -> Bool {
   every change in trail { change.square < choices.size and choices[change.square] != 0 }
 }
 
@@ -40,8 +40,8 @@ spec fn Board.follows<bytes>(self, earlier: Board<bytes>) -> Bool {
       @choices()[square] == earlier.choices()[square]
         or is_queued(square, @trail, earlier.trail.size)
     })
-    and (if is_off_border(earlier.trail, earlier.choices()) {
-      is_off_border(@trail, @choices())
+    and (if is_off_padding(earlier.trail, earlier.choices()) {
+      is_off_padding(@trail, @choices())
     } else {
       true
     })
@@ -104,9 +104,9 @@ proof fn keeps_allowed(choices: [Mask], square: Int, allowed: Mask, stride: Int,
   }
 }
 
-pub proof fn Board.has_its_border(self, sample: Grid) {
+pub proof fn Board.has_its_padding(self, sample: Grid) {
   require @is_ready(sample)
-  claim @layout().borders(@choices())
+  claim @layout().is_padded(@choices())
     and is_narrowing(@choices(), @layout().filled(sample.patches_used()))
 }
 

@@ -94,7 +94,7 @@ proof fn fits_from(
   sample: Grid,
 ) {
   require side.dx == -back.dx, side.dy == -back.dy, depth < 1 << 56
-  require layout.borders(other), is_stable(other, layout.stride(), sample)
+  require layout.is_padded(other), is_stable(other, layout.stride(), sample)
   require 0 <= square < other.size, layout.is_inland(square, depth + 1)
   require every at in 0..other.size {
     if layout.is_inland(at, depth) { is_subset(other[at], choices) }
@@ -141,7 +141,7 @@ proof fn only_frame_spreads(
       }
   }
 
-  claim is_narrowing(start, layout.filled(every_patch)) and layout.borders(start)
+  claim is_narrowing(start, layout.filled(every_patch)) and layout.is_padded(start)
   claim every other: [Mask] {
     if is_narrowing(other, layout.filled(every_patch))
         and is_stable(other, layout.stride(), sample) {

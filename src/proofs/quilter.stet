@@ -260,7 +260,7 @@ spec fn is_whole(choices: [Mask], layout: Layout, palette: Palette) -> Bool {
 }
 
 proof fn is_finished(choices: [Mask], layout: Layout, palette: Palette) {
-  require layout.borders(choices),
+  require layout.is_padded(choices),
     is_narrowing(choices, layout.filled(palette.sample.patches_used()))
   require is_stable(choices, layout.stride(), palette.sample),
     every mask in choices { mask.count_ones() <= 1 }

@@ -24,7 +24,7 @@ spec fn is_refilled(
     and is_stable(before, view.layout.stride(), sample)
     and is_narrowing(before, start)
     and is_narrowing(start, full)
-    and view.layout.borders(start)
+    and view.layout.is_padded(start)
     and (every square in 0..before.size {
       view.layout.is_near(square, view.center, radius) or start[square] == before[square]
     })

@@ -51,7 +51,7 @@ spec fn View.is_at(self, square: Int, some_places: Places) -> Bool {
   @covers(square) and some_places.has(@place(square))
 }
 
-// Whether the place has a square of the quilt, or of the border that's next to it.
+// Whether the place has a square of the quilt, or of the padding that's next to it.
 spec fn View.matters(self, place: Int) -> Bool {
   0 <= place < 121 and -1 <= @x(place) <= @layout.width and -1 <= @y(place) <= @layout.height
 }
@@ -127,9 +127,9 @@ proof fn View.has_row(self, row: Int) {
   }
 }
 
-// The border keeps a change among the live places.
+// The padding confines a change to the live places.
 proof fn View.is_fenced(self, copied: [Mask], choices: [Mask]) {
-  require @layout.has(@center), @layout.borders(choices), @shows(copied, choices)
+  require @layout.has(@center), @layout.is_padded(choices), @shows(copied, choices)
   claim is_fenced(copied, @live())
 
   prove every place in 0..160 {
@@ -197,7 +197,7 @@ spec fn View.onto(self, other: [Mask], copied: [Mask]) -> [Mask] {
 // Any way for crossing off to end on the board is a way for it to end in the window.
 proof fn View.shows_other(self, other: [Mask], copied: [Mask], choices: [Mask], sample: Grid) {
   require @layout.has(@center),
-    @layout.borders(choices),
+    @layout.is_padded(choices),
     @shows(copied, choices),
     copied.size == 160
   require is_narrowing(other, choices), is_stable(other, @layout.stride(), sample)
@@ -232,7 +232,7 @@ proof fn View.meets_dead_end(
   sample: Grid,
 ) {
   require @layout.has(@center),
-    @layout.borders(choices),
+    @layout.is_padded(choices),
     @shows(before, choices),
     before.size == 160
   require has_spread(:dead_end, before, after, from, @live(), sample)
@@ -257,7 +257,7 @@ proof fn View.spreads(
   sample: Grid,
 ) {
   require @layout.has(@center),
-    @layout.borders(choices),
+    @layout.is_padded(choices),
     @shows(before, choices),
     before.size == 160,
     after.size == 160
@@ -375,7 +375,7 @@ proof fn View.narrows_center(
   sample: Grid,
 ) {
   require @layout.has(@center),
-    @layout.borders(choices),
+    @layout.is_padded(choices),
     @shows(copied, choices),
     0 <= @center < choices.size
   require fewer != 0, copied.size == 160, after.size == 160
@@ -401,7 +401,7 @@ proof fn View.narrows_center(
     are_live(inside, @live())
       and are_live(on_rim, @live())
       and is_narrowing(spread, start)
-      and @layout.borders(spread)
+      and @layout.is_padded(spread)
       and every square in 0..choices.size {
         if square == @center or is_stable_at(start, square, @layout.stride(), sample) {
           is_stable_at(spread, square, @layout.stride(), sample) or @is_at(square, on_rim)
