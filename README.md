@@ -170,7 +170,7 @@ been read to the quilt's grid of patches. The numbers are those of the rules in 
 - **The next square (4).** It has the most choices left, and is the first of those in reading order.
 - **The pick (4).** It's a raffle among all of the square's choices, in which each has one ticket for
   every time that it's in the sample.
-- **A step's moves.** It keeps the pick if it can, and otherwise crosses it off if it can. Only then
+- **A step's moves.** It settles on the pick if it can, and otherwise crosses it off if it can. Only then
   does it spend a retry of that square's block, and unpick a hole of the size that NOTES.md gives.
 - **It ends (5).** The search never loops forever or panics. It gives a quilt of the size that was
   asked for, says that there's none, or gives up at a block that has spent its `--retries`.

@@ -241,8 +241,8 @@ pub fn Board.place_of(self, square: Square) -> (Size, Size) {
   ((square - margin) % (@width + 1), (square - margin) / (@width + 1) - 1)
 }
 
-// Keeps only some of a square's choices, and spreads the change. At a dead end, where some square
-// would be left with nothing, it returns false and leaves the board as it was.
+// Leaves a square only some of its choices, and spreads the change. At a dead end, where some
+// square would be left with nothing, it returns false and leaves the board as it was.
 pub inline fn Board.restrict<bytes>(
   edit self,
   square: Square,
@@ -278,7 +278,7 @@ pub inline fn Board.restrict<bytes>(
   spec view = @view(square)
   spec before = @choices()
   proof @layout().finds(square)
-  proof keeps_allowed(before, square, allowed, @width + 1, unions.sample)
+  proof starts_restriction(before, square, allowed, @width + 1, unions.sample)
   if fewer == 0 { return false }
   if @suits_neighbours(square, fewer, unions) {
     @set(square, fewer)
@@ -1032,7 +1032,7 @@ inline fn Board.shrink(edit self, square: Square, allowed: Mask) -> Bool {
   after = before & allowed
   if after == 0 { return before == 0 }
 
-  // Whether it shrinks is hard to predict, so it's always recorded, and then kept or not.
+  // Whether it shrinks is hard to predict, so it's always recorded, and dropped if it didn't.
   @record(square, after)
   @trail.truncate(@trail.size - Int(after == before))
   proof fitting.weighs_less(@choices(), (old self).choices())

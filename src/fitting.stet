@@ -50,8 +50,8 @@ pub spec fn is_narrowing(fewer: [Mask], choices: [Mask]) -> Bool {
   }
 }
 
-// Crossing off could end with `other`, if the square kept only the allowed choices.
-pub spec fn is_way_to_keep(
+// Crossing off could end with `other`, if the square were restricted to the allowed choices.
+pub spec fn is_way_to_restrict(
   other: [Mask],
   choices: [Mask],
   square: Int,
@@ -65,8 +65,8 @@ pub spec fn is_way_to_keep(
     and is_stable(other, stride, sample)
 }
 
-// Keeping only those choices doesn't lead to a dead end.
-pub spec fn can_keep(
+// Restricting the square to the allowed choices doesn't lead to a dead end.
+pub spec fn can_restrict(
   choices: [Mask],
   square: Int,
   allowed: Mask,
@@ -75,12 +75,12 @@ pub spec fn can_keep(
 ) -> Bool {
   opaque
   any other: [Mask] {
-    is_way_to_keep(other, choices, square, allowed, stride, sample)
+    is_way_to_restrict(other, choices, square, allowed, stride, sample)
   }
 }
 
-// `after` is what keeping them leaves, with nothing crossed off needlessly.
-pub spec fn has_kept(
+// `after` is what restricting the square leaves, with nothing crossed off needlessly.
+pub spec fn has_restricted(
   after: [Mask],
   choices: [Mask],
   square: Int,
@@ -89,15 +89,15 @@ pub spec fn has_kept(
   sample: Grid,
 ) -> Bool {
   opaque
-  is_way_to_keep(after, choices, square, allowed, stride, sample) and every other: [Mask] {
-    if is_way_to_keep(other, choices, square, allowed, stride, sample) {
+  is_way_to_restrict(after, choices, square, allowed, stride, sample) and every other: [Mask] {
+    if is_way_to_restrict(other, choices, square, allowed, stride, sample) {
       is_narrowing(other, after)
     }
   }
 }
 
 // Crossing off what's not in a lookup leaves choices that fit, and takes none that could ever fit.
-pub proof fn keeps_what_fits(here: Mask, side: Side, allowed: Mask, there: Mask, sample: Grid) {
+pub proof fn leaves_what_fits(here: Mask, side: Side, allowed: Mask, there: Mask, sample: Grid) {
   require is_beside(allowed, side, here, sample)
   claim is_subset(there & allowed, there) and fits(here, side, there & allowed, sample)
   claim every fewer_here: Mask {

@@ -39,7 +39,7 @@ pub fn Palette.of(sample: Grid) -> Palette {
     originals,
   }
 
-  proof keeps_seams(palette, sample)
+  proof preserves_seams(palette, sample)
   palette
 }
 
@@ -86,7 +86,7 @@ spec fn is_rising(patches: [Patch]) -> Bool {
   }
 }
 
-proof fn keeps_seams(palette: Palette, given: Grid) {
+proof fn preserves_seams(palette: Palette, given: Grid) {
   require palette.renumbers(given)
   claim palette.has_seams_of(given)
 }

@@ -138,9 +138,9 @@ pub fn propagate(take start: Choices, width: Int, seams: Seams) -> Choices? {
         y = index / width + dy
         if not (0 <= x < width and 0 <= y < height) { continue }
         partners = choices[y * width + x]
-        kept = choices[index].filter(a => partners.any(b => seams.has((a, dx, dy, b))))
-        if kept.size < choices[index].size { has_shrunk = true }
-        choices[index] = kept
+        fitting = choices[index].filter(a => partners.any(b => seams.has((a, dx, dy, b))))
+        if fitting.size < choices[index].size { has_shrunk = true }
+        choices[index] = fitting
       }
     }
   }

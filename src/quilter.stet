@@ -269,21 +269,28 @@ inline fn Quilter.settle(edit self, square: Square) {
   spec layout = (old self).board.layout()
   spec sample = (old self).unions.sample
 
-  // It picks once, among all of the square's choices. It keeps the pick if it can, and otherwise
-  // crosses it off if it can. Only if it can do neither does it ask for a retry.
+  // It picks once, among all of the square's choices. It settles on the pick if it can, and
+  // otherwise crosses it off if it can. Only if it can do neither does it ask for a retry.
   claim Weights.pick.calls.size == 1
   claim any Weights.pick(_, among, _) returned pick {
-    kept = if fitting.can_keep(choices, square, patch.only(pick), layout.stride(), sample) {
+    left = if fitting.can_restrict(choices, square, patch.only(pick), layout.stride(), sample) {
       patch.only(pick)
     } else {
       ~patch.only(pick)
     }
 
     among == choices[square]
-      and if fitting.can_keep(choices, square, kept, layout.stride(), sample) {
+      and if fitting.can_restrict(choices, square, left, layout.stride(), sample) {
         succeeds
           and Retries.spend never called
-          and fitting.has_kept(@board.choices(), choices, square, kept, layout.stride(), sample)
+          and fitting.has_restricted(
+            @board.choices(),
+            choices,
+            square,
+            left,
+            layout.stride(),
+            sample,
+          )
       } else {
         Retries.spend.calls.size == 1
       }
@@ -313,13 +320,13 @@ inline fn Quilter.settle(edit self, square: Square) {
   proof has_a_patch(@board.choices()[square], @unions.sample)
   picked = patch.only(@weights.pick(@board.choices_at(square), edit @rng))
   proof splits(@board.choices()[square], picked)
-  if @keep(square, picked) {
+  if @restrict(square, picked) {
     @ranking.tidy(@board.counts)
     return
   }
 
   // That patch leads to a dead end, so cross it off.
-  if @keep(square, ~picked) { return }
+  if @restrict(square, ~picked) { return }
 
   // The others do too, so the mistake was made earlier, and probably nearby.
   (x, y) = @board.place_of(square)
@@ -328,8 +335,8 @@ inline fn Quilter.settle(edit self, square: Square) {
   @unpick(square, radius)
 }
 
-// Keeps only some of the square's choices. Returns false, and changes nothing, at a dead end.
-inline fn Quilter.keep(edit self, square: Square, allowed: Mask) -> Bool {
+// Leaves the square only some of its choices. Returns false, and changes nothing, at a dead end.
+inline fn Quilter.restrict(edit self, square: Square, allowed: Mask) -> Bool {
   proved require @has_sound_board() and @ranking.has_given(square, @board.counts)
   proved require square < @board.choices().size and not is_subset(@board.choices()[square], allowed)
   claim never panics
@@ -340,7 +347,7 @@ inline fn Quilter.keep(edit self, square: Square, allowed: Mask) -> Bool {
     @board.choices() == (old self).board.choices() and @board.counts == (old self).board.counts
   }
 
-  claim result == fitting.can_keep(
+  claim result == fitting.can_restrict(
     (old self).board.choices(),
     square,
     allowed,
@@ -348,7 +355,7 @@ inline fn Quilter.keep(edit self, square: Square, allowed: Mask) -> Bool {
     @unions.sample,
   )
   claim if result {
-    fitting.has_kept(
+    fitting.has_restricted(
       @board.choices(),
       (old self).board.choices(),
       square,
@@ -359,8 +366,8 @@ inline fn Quilter.keep(edit self, square: Square, allowed: Mask) -> Bool {
   }
 
   spec before = @board
-  is_kept = @board.restrict(square, allowed, @unions)
-  proof if is_kept {
+  has_settled = @board.restrict(square, allowed, @unions)
+  proof if has_settled {
     fitting.narrows_twice(@board.choices(), before.choices(), @board.full())
     @allowed.admits_fewer(@board.choices(), before.choices())
     counts_fall(@board.choices(), before.choices())
@@ -368,7 +375,7 @@ inline fn Quilter.keep(edit self, square: Square, allowed: Mask) -> Bool {
     @ranking.follows_losses(square, before.counts, @board.counts)
   }
 
-  is_kept
+  has_settled
 }
 
 spec fn Quilter.has_unpicked(self, before: [Mask], center: Int, radius: Int) -> Bool {

@@ -226,20 +226,20 @@ inline fn Ranking.drop_overtaken(edit self, counts: [u8]) {
   claim @knows_ahead(counts)
 
   sweep = @sweep()
-  var kept = 0
+  var still_ahead = 0
   for at in 0..@recent.size {
     invariant every earlier in 0..at {
       if rank_at((old @recent)[earlier], counts) > sweep {
-        any place in 0..kept { @recent[place] == (old @recent)[earlier] }
+        any place in 0..still_ahead { @recent[place] == (old @recent)[earlier] }
       }
     }
 
     square = @recent[at]
-    @recent[kept] = square
-    kept += Int(rank(counts[square], square) > sweep)
+    @recent[still_ahead] = square
+    still_ahead += Int(rank(counts[square], square) > sweep)
   }
 
-  @recent.truncate(kept)
+  @recent.truncate(still_ahead)
 }
 
 fn Ranking.set_aside(edit self, counts: [u8]) {

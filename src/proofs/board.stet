@@ -83,8 +83,14 @@ proof fn stays_queued(trail: [Change], change: Change, from: Int) {
   }
 }
 
-// Keeping only the allowed choices of a square is the first step of a restriction.
-proof fn keeps_allowed(choices: [Mask], square: Int, allowed: Mask, stride: Int, sample: Grid) {
+// Leaving a square only the allowed choices is the first step of a restriction.
+proof fn starts_restriction(
+  choices: [Mask],
+  square: Int,
+  allowed: Mask,
+  stride: Int,
+  sample: Grid,
+) {
   require 0 <= square < choices.size, choices[square] != 0
 
   spec fewer = choices[square] & allowed

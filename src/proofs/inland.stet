@@ -8,7 +8,7 @@ spec fn Board.is_for(self, sample: Grid) -> Bool {
     and @inland.is_right(@every_patch, @layout(), sample)
 }
 
-// The inland choices fit beside each other, and no square that deep can keep any other.
+// The inland choices fit beside each other, and no square that deep can have any other.
 spec fn Inland.is_right(self, every_patch: Mask, layout: Layout, sample: Grid) -> Bool {
   opaque
   is_subset(@choices, every_patch)

@@ -206,7 +206,7 @@ proof fn starts_high_enough(counts: [u8], choices: [Mask], layout: Layout, every
   }
 }
 
-// Both keeping a pick and crossing it off take a choice from an unsettled square.
+// Both settling on a pick and crossing it off take a choice from an unsettled square.
 proof fn splits(choices: Mask, picked: Mask) {
   require choices.count_ones() > 1, picked.is_power_of_two(), choices & picked != 0
   claim not is_subset(choices, picked) and not is_subset(choices, ~picked) by bits

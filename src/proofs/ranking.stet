@@ -112,11 +112,11 @@ proof fn pops_entry(before: [Rank], after: [Rank], popped: Rank) {
   require is_permutation(after + [popped], before)
   claim total(before) == total(after) + max(popped, 0)
   claim every entry in before {
-    entry == popped or any kept in after { kept == entry }
+    entry == popped or any left in after { left == entry }
   }
 
-  claim every kept in after {
-    any entry in before { kept == entry }
+  claim every left in after {
+    any entry in before { left == entry }
   }
 }
 

@@ -454,6 +454,6 @@ proof fn restricts(
   claim is_narrowing(after, before) and is_subset(after[view.center], allowed)
   claim if is_stable(before, stride, sample) { is_stable(after, stride, sample) }
 
-  keeps_allowed(before, view.center, allowed, stride, sample)
+  starts_restriction(before, view.center, allowed, stride, sample)
   fitting.narrows_twice(after, pasted, start)
 }
