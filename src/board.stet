@@ -246,7 +246,7 @@ pub fn Board.place_of(self, square: Square) -> (Size, Size) {
 pub inline fn Board.restrict<bytes>(
   edit self,
   square: Square,
-  allowed: Mask,
+  mask: Mask,
   unions: Unions<bytes>,
 ) -> Bool {
   require @trail.is_empty()
@@ -257,7 +257,7 @@ pub inline fn Board.restrict<bytes>(
 
   // What's left is the old choices with some crossed off, and nothing more could be.
   claim if result {
-    is_narrowing(@choices(), (old self).choices()) and is_subset(@choices_at(square), allowed)
+    is_narrowing(@choices(), (old self).choices()) and is_subset(@choices_at(square), mask)
   }
 
   claim if result and is_stable((old self).choices(), old @width + 1, unions.sample) {
@@ -268,17 +268,17 @@ pub inline fn Board.restrict<bytes>(
   // could end with is still on the board.
   claim every other: [Mask] {
     if is_narrowing(other, (old self).choices())
-        and is_subset(other[square], allowed)
+        and is_subset(other[square], mask)
         and is_stable(other, old @width + 1, unions.sample) {
       result and is_narrowing(other, @choices())
     }
   }
 
-  fewer = @choices_at(square) & allowed
+  fewer = @choices_at(square) & mask
   spec view = @view(square)
   spec before = @choices()
   proof @layout().finds(square)
-  proof starts_restriction(before, square, allowed, @width + 1, unions.sample)
+  proof starts_restriction(before, square, mask, @width + 1, unions.sample)
   if fewer == 0 { return false }
   if @suits_neighbours(square, fewer, unions) {
     @set(square, fewer)
@@ -296,7 +296,7 @@ pub inline fn Board.restrict<bytes>(
   if not on_rim.is_empty() {
     has_settled = @spread_past_window(square, inside, on_rim, unions)
     proof if has_settled {
-      restricts(@choices(), pasted, start, before, view, on_rim, allowed, unions.sample)
+      restricts(@choices(), pasted, start, before, view, on_rim, mask, unions.sample)
     }
 
     return has_settled
@@ -304,7 +304,7 @@ pub inline fn Board.restrict<bytes>(
 
   @copy_from_window(square, inside)
   prove @choices() == pasted
-  proof restricts(pasted, pasted, start, before, view, on_rim, allowed, unions.sample)
+  proof restricts(pasted, pasted, start, before, view, on_rim, mask, unions.sample)
   true
 }
 
@@ -1014,22 +1014,22 @@ inline fn Board.narrow_neighbours<bytes>(edit self, square: Square, unions: Unio
 }
 
 // Returns false, and changes nothing, if the square would lose its last choice.
-inline fn Board.shrink(edit self, square: Square, allowed: Mask) -> Bool {
+inline fn Board.shrink(edit self, square: Square, mask: Mask) -> Bool {
   proved require square < @masks.size
   claim never panics
   claim @follows(old self)
   claim @undone() == (old self).undone()
   claim @work_left() <= (old self).work_left()
   claim square < @masks.size
-  claim if result { is_subset(@choices()[square], allowed) }
+  claim if result { is_subset(@choices()[square], mask) }
   claim every other: [Mask] {
-    if is_narrowing(other, (old self).choices()) and is_subset(other[square], allowed) {
+    if is_narrowing(other, (old self).choices()) and is_subset(other[square], mask) {
       result and is_narrowing(other, @choices())
     }
   }
 
   before = @choices_at(square)
-  after = before & allowed
+  after = before & mask
   if after == 0 { return before == 0 }
 
   // Whether it shrinks is hard to predict, so it's always recorded, and dropped if it didn't.

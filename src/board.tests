@@ -50,13 +50,13 @@ fn compare_with_plain(seed: u64, most_kinds: Int) -> Int {
   var board = opened else return 0
   for _ in 0..12 {
     (x, y) = (rng.below(width), rng.below(height))
-    allowed = (rng.next() & rng.next()) >> 2
+    mask = (rng.next() & rng.next()) >> 2
     before = board.listed()
     var restricted = copy before
-    restricted[y * width + x].retain(choice => plain.listed(allowed).has(choice))
+    restricted[y * width + x].retain(choice => plain.listed(mask).has(choice))
     expected = plain.propagate(restricted, width, seams)
 
-    expect board.restrict(board.square_at(x, y), allowed, unions) == (expected is not none)
+    expect board.restrict(board.square_at(x, y), mask, unions) == (expected is not none)
     expect board.listed() == (expected else before)
 
     // A square that's emptied directly spreads nothing, so that doesn't count.

@@ -50,32 +50,32 @@ pub spec fn is_narrowing(fewer: [Mask], choices: [Mask]) -> Bool {
   }
 }
 
-// Crossing off could end with `other`, if the square were restricted to the allowed choices.
+// Crossing off could end with `other`, if the square were restricted to the mask.
 pub spec fn is_way_to_restrict(
   other: [Mask],
   choices: [Mask],
   square: Int,
-  allowed: Mask,
+  mask: Mask,
   stride: Int,
   sample: Grid,
 ) -> Bool {
   is_narrowing(other, choices)
     and 0 <= square < other.size
-    and is_subset(other[square], allowed)
+    and is_subset(other[square], mask)
     and is_stable(other, stride, sample)
 }
 
-// Restricting the square to the allowed choices doesn't lead to a dead end.
+// Restricting the square to the mask doesn't lead to a dead end.
 pub spec fn can_restrict(
   choices: [Mask],
   square: Int,
-  allowed: Mask,
+  mask: Mask,
   stride: Int,
   sample: Grid,
 ) -> Bool {
   opaque
   any other: [Mask] {
-    is_way_to_restrict(other, choices, square, allowed, stride, sample)
+    is_way_to_restrict(other, choices, square, mask, stride, sample)
   }
 }
 
@@ -84,28 +84,28 @@ pub spec fn has_restricted(
   after: [Mask],
   choices: [Mask],
   square: Int,
-  allowed: Mask,
+  mask: Mask,
   stride: Int,
   sample: Grid,
 ) -> Bool {
   opaque
-  is_way_to_restrict(after, choices, square, allowed, stride, sample) and every other: [Mask] {
-    if is_way_to_restrict(other, choices, square, allowed, stride, sample) {
+  is_way_to_restrict(after, choices, square, mask, stride, sample) and every other: [Mask] {
+    if is_way_to_restrict(other, choices, square, mask, stride, sample) {
       is_narrowing(other, after)
     }
   }
 }
 
 // Crossing off what's not in a lookup leaves choices that fit, and takes none that could ever fit.
-pub proof fn leaves_what_fits(here: Mask, side: Side, allowed: Mask, there: Mask, sample: Grid) {
-  require is_beside(allowed, side, here, sample)
-  claim is_subset(there & allowed, there) and fits(here, side, there & allowed, sample)
+pub proof fn leaves_what_fits(here: Mask, side: Side, lookup: Mask, there: Mask, sample: Grid) {
+  require is_beside(lookup, side, here, sample)
+  claim is_subset(there & lookup, there) and fits(here, side, there & lookup, sample)
   claim every fewer_here: Mask {
     every fewer_there: Mask {
       if is_subset(fewer_here, here)
           and is_subset(fewer_there, there)
           and fits(fewer_here, side, fewer_there, sample) {
-        is_subset(fewer_there, there & allowed)
+        is_subset(fewer_there, there & lookup)
       }
     }
   }

@@ -69,9 +69,9 @@ pub fn Rules.within(self, radius: Int, x: Int, y: Int) -> List<Int> {
   })
 }
 
-pub fn Rules.restrict(self, choices: [u64], square: Int, allowed: u64) -> List<u64>? {
+pub fn Rules.restrict(self, choices: [u64], square: Int, mask: u64) -> List<u64>? {
   var fewer = copy choices
-  fewer[square] &= allowed
+  fewer[square] &= mask
   @spread(fewer, [square])
 }
 
@@ -82,15 +82,15 @@ pub fn Rules.spread(self, take start: List<u64>, changed: [Int]) -> List<u64>? {
       (x, y) = (square % @width + dx, square / @width + dy)
       if not (0 <= x < @width and 0 <= y < @height) { continue }
 
-      var allowed: u64 = 0, rest = choices[square]
+      var fitting: u64 = 0, rest = choices[square]
       while rest != 0 {
-        allowed |= @partners[side][rest.trailing_zeros()]
+        fitting |= @partners[side][rest.trailing_zeros()]
         rest &= rest - 1
       }
 
       next = y * @width + x
-      if choices[next] & ~allowed == 0 { continue }
-      choices[next] &= allowed
+      if choices[next] & ~fitting == 0 { continue }
+      choices[next] &= fitting
       if choices[next] == 0 { return none }
       waiting.push(next)
     }

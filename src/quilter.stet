@@ -336,9 +336,9 @@ inline fn Quilter.settle(edit self, square: Square) {
 }
 
 // Leaves the square only some of its choices. Returns false, and changes nothing, at a dead end.
-inline fn Quilter.restrict(edit self, square: Square, allowed: Mask) -> Bool {
+inline fn Quilter.restrict(edit self, square: Square, mask: Mask) -> Bool {
   proved require @has_sound_board() and @ranking.has_given(square, @board.counts)
-  proved require square < @board.choices().size and not is_subset(@board.choices()[square], allowed)
+  proved require square < @board.choices().size and not is_subset(@board.choices()[square], mask)
   claim never panics
   claim @board.layout() == (old self).board.layout() and @has_sound_board()
   claim if result {
@@ -350,7 +350,7 @@ inline fn Quilter.restrict(edit self, square: Square, allowed: Mask) -> Bool {
   claim result == fitting.can_restrict(
     (old self).board.choices(),
     square,
-    allowed,
+    mask,
     @board.width + 1,
     @unions.sample,
   )
@@ -359,14 +359,14 @@ inline fn Quilter.restrict(edit self, square: Square, allowed: Mask) -> Bool {
       @board.choices(),
       (old self).board.choices(),
       square,
-      allowed,
+      mask,
       @board.width + 1,
       @unions.sample,
     )
   }
 
   spec before = @board
-  has_settled = @board.restrict(square, allowed, @unions)
+  has_settled = @board.restrict(square, mask, @unions)
   proof if has_settled {
     fitting.narrows_twice(@board.choices(), before.choices(), @board.full())
     @allowed.admits_fewer(@board.choices(), before.choices())

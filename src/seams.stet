@@ -53,31 +53,31 @@ fn side_in_sample(quilt: Grid, sample: Grid, side: Side) -> Bool {
   require side is :right | :below
   claim result == quilt.seams_are_in(sample, side)
 
-  allowed = neighbours(sample, side)
+  known = neighbours(sample, side)
   for y in 0..quilt.height - side.dy {
-    invariant every v in 0..y { is_row_allowed(quilt, v, side, allowed) }
+    invariant every v in 0..y { has_only_known(quilt, v, side, known) }
 
-    if not row_is_allowed(quilt, y, side, allowed) { return false }
+    if not row_is_known(quilt, y, side, known) { return false }
   }
 
   true
 }
 
-spec fn is_row_allowed(quilt: Grid, y: Size, side: Side, allowed: Neighbours) -> Bool {
+spec fn has_only_known(quilt: Grid, y: Size, side: Side, known: Neighbours) -> Bool {
   every x in 0..quilt.width {
     if quilt.get(x, y) is some(here) and quilt.get(x + side.dx, y + side.dy) is some(next) {
-      has_bit(allowed[here], next)
+      has_bit(known[here], next)
     }
   }
 }
 
-fn row_is_allowed(quilt: Grid, y: Size, side: Side, allowed: Neighbours) -> Bool {
+fn row_is_known(quilt: Grid, y: Size, side: Side, known: Neighbours) -> Bool {
   require side is :right | :below, y + side.dy < quilt.height
-  claim result == is_row_allowed(quilt, y, side, allowed)
+  claim result == has_only_known(quilt, y, side, known)
 
   (row, next_row) = (quilt.row(y), quilt.row(y + side.dy)[side.dx..])
   for x, next in next_row {
-    if not patch.has(allowed[row[x]], next) { return false }
+    if not patch.has(known[row[x]], next) { return false }
   }
 
   true

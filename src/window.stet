@@ -264,18 +264,18 @@ inline fn Window.narrow_neighbours<bytes>(edit self, place: Int, unions: Unions<
 
 // Returns 1 if the place lost choices and 0 if not, which is too hard to predict to branch on. It
 // returns none if it lost its last. The board's padding has none to lose.
-inline fn Window.shrink(edit self, place: Int, allowed: Mask) -> u64? {
+inline fn Window.shrink(edit self, place: Int, lookup: Mask) -> u64? {
   proved require 0 <= place < 160
   spec had = (old self).choices()[place]
-  claim (result is none) == is_emptied(had, allowed)
+  claim (result is none) == is_emptied(had, lookup)
   claim if result is some(bit) { bit <= 1 }
   claim if result is some(bit) {
-    bit == loses(had, allowed)
-      and @choices() == (old self).choices().with_item_at(place, had & allowed)
+    bit == loses(had, lookup)
+      and @choices() == (old self).choices().with_item_at(place, had & lookup)
   }
 
   before = @masks[place].mask()
-  after = before & allowed
+  after = before & lookup
   if after == 0 and before != 0 { return none }
   @masks[place].set(after)
   u64(after < before)

@@ -49,15 +49,15 @@ spec fn Board.follows<bytes>(self, earlier: Board<bytes>) -> Bool {
 
 // Choices fit beside a square if they're within its lookup, and can't otherwise, however it
 // shrinks.
-proof fn what_fits(here: Mask, side: Side, allowed: Mask, sample: Grid) {
-  require every b in 0..64 { has_bit(allowed, b) == may_lie(b, side, here, sample) }
+proof fn what_fits(here: Mask, side: Side, lookup: Mask, sample: Grid) {
+  require every b in 0..64 { has_bit(lookup, b) == may_lie(b, side, here, sample) }
   claim every there: Mask {
-    if is_subset(there, allowed) { fits(here, side, there, sample) }
+    if is_subset(there, lookup) { fits(here, side, there, sample) }
   }
 
   claim every fewer: Mask {
     every there: Mask {
-      if is_subset(fewer, here) and fits(fewer, side, there, sample) { is_subset(there, allowed) }
+      if is_subset(fewer, here) and fits(fewer, side, there, sample) { is_subset(there, lookup) }
     }
   }
 }
@@ -83,19 +83,13 @@ proof fn stays_queued(trail: [Change], change: Change, from: Int) {
   }
 }
 
-// Leaving a square only the allowed choices is the first step of a restriction.
-proof fn starts_restriction(
-  choices: [Mask],
-  square: Int,
-  allowed: Mask,
-  stride: Int,
-  sample: Grid,
-) {
+// Leaving a square only the choices in the mask is the first step of a restriction.
+proof fn starts_restriction(choices: [Mask], square: Int, mask: Mask, stride: Int, sample: Grid) {
   require 0 <= square < choices.size, choices[square] != 0
 
-  spec fewer = choices[square] & allowed
+  spec fewer = choices[square] & mask
   spec start = choices.with_item_at(square, fewer)
-  claim is_subset(fewer, allowed) and fewer <= choices[square]
+  claim is_subset(fewer, mask) and fewer <= choices[square]
   claim if fewer != 0 { is_narrowing(start, choices) }
   claim if fewer != 0 and is_stable(choices, stride, sample) {
     every other in 0..choices.size {
@@ -104,7 +98,7 @@ proof fn starts_restriction(
   }
 
   claim every other: [Mask] {
-    if is_narrowing(other, choices) and is_subset(other[square], allowed) {
+    if is_narrowing(other, choices) and is_subset(other[square], mask) {
       fewer != 0 and is_narrowing(other, start)
     }
   }

@@ -431,13 +431,13 @@ proof fn restricts(
   before: [Mask],
   view: View,
   on_rim: Places,
-  allowed: Mask,
+  mask: Mask,
   sample: Grid,
 ) {
   spec stride = view.layout.stride()
 
-  require 0 <= view.center < before.size, before[view.center] & allowed != 0
-  require start == before.with_item_at(view.center, before[view.center] & allowed)
+  require 0 <= view.center < before.size, before[view.center] & mask != 0
+  require start == before.with_item_at(view.center, before[view.center] & mask)
   require is_narrowing(pasted, start), is_narrowing(after, pasted)
   require every square in 0..before.size {
     if square == view.center or is_stable_at(start, square, stride, sample) {
@@ -451,9 +451,9 @@ proof fn restricts(
     }
   }
 
-  claim is_narrowing(after, before) and is_subset(after[view.center], allowed)
+  claim is_narrowing(after, before) and is_subset(after[view.center], mask)
   claim if is_stable(before, stride, sample) { is_stable(after, stride, sample) }
 
-  starts_restriction(before, view.center, allowed, stride, sample)
+  starts_restriction(before, view.center, mask, stride, sample)
   fitting.narrows_twice(after, pasted, start)
 }

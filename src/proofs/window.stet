@@ -2,9 +2,9 @@
 // narrowing its neighbours, to a wave of places, to the waves in turn.
 part of window
 
-spec fn is_emptied(choices: Mask, allowed: Mask) -> Bool { choices & allowed == 0 and choices != 0 }
+spec fn is_emptied(choices: Mask, lookup: Mask) -> Bool { choices & lookup == 0 and choices != 0 }
 
-spec fn loses(choices: Mask, allowed: Mask) -> Int { Int(choices & allowed != choices) }
+spec fn loses(choices: Mask, lookup: Mask) -> Int { Int(choices & lookup != choices) }
 
 spec fn narrowed(place: Int, choices: [Mask], around: Around) -> [Mask] {
   require side <= place < choices.size - side
