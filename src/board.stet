@@ -1,9 +1,10 @@
 // A quilt in the making: the choices that each square has left, and how a change spreads.
-part proofs/board, proofs/impose, proofs/inland, proofs/unpick, proofs/view
+part proofs/board, proofs/impose, proofs/unpick, proofs/view
 
 import ./allowed { Allowed }
 import ./fitting { fits, is_narrowing, is_stable, is_stable_at, is_subset, neighbour, weight }
 import ./grid { Grid, Side }
+import ./inland { Inland, no_room_inland, only_frame_spreads }
 import ./layout { Area, Layout, margin }
 import ./packed { Packed, can_hold }
 import ./patch { Mask, Patch }
@@ -17,10 +18,6 @@ pub type Square = Size
 
 // A square that has shrunk, and the choices that it had until then.
 data Change { square: Square, before: Mask }
-
-// The patches that can have others of them on every side. They're all that a square can be if it
-// has `depth` or more squares between it and each edge of the quilt.
-data Inland { choices: Mask, depth: Size }
 
 // It's padded with squares that have no choices, above, below and between the rows. They have
 // nothing to lose, so a change stops at them, and the hot loop needs no test for the quilt's edges.
@@ -52,6 +49,13 @@ pub spec fn Board.is_ready(self, sample: Grid) -> Bool {
     and @is_for(sample)
     and is_narrowing(@choices(), @full())
     and is_stable(@choices(), @width + 1, sample)
+}
+
+// What the board worked out when it was opened is right for this sample.
+spec fn Board.is_for(self, sample: Grid) -> Bool {
+  @every_patch == sample.patches_used()
+    and @every_patch != 0
+    and @inland.is_right(@every_patch, @layout(), sample)
 }
 
 // The choices before any were crossed off.
@@ -182,39 +186,6 @@ fn Board.lay_out<bytes>(edit self, unions: Unions<bytes>) -> Bool {
   }
 
   true
-}
-
-fn Inland.of<bytes>(every_patch: Mask, unions: Unions<bytes>, layout: ProofOnly<Layout>) -> Inland {
-  proved require can_hold<bytes>(every_patch) and every_patch != 0
-  claim never panics
-  claim result.choices <= every_patch
-  claim result.is_right(every_patch, layout, unions.sample)
-
-  var inland = every_patch, depth: Size = 0
-  loop {
-    decreases inland
-    invariant inland <= every_patch and is_subset(inland, every_patch)
-    invariant depth > 0 or inland == every_patch
-    invariant depth + inland.count_ones() <= 64
-
-    // However crossing off ends, a square at this depth has no other choices.
-    invariant is_all_inland(inland, depth, every_patch, layout, unions.sample)
-
-    Around { right, below, left, above } = unions.around(Packed.of<bytes>(inland))
-    fewer = inland & right & below & left & above
-    proof one_deeper(
-      inland,
-      fewer,
-      Around { right, below, left, above },
-      depth,
-      every_patch,
-      layout,
-      unions.sample,
-    )
-    proof fitting.subset_counts_less(fewer, inland)
-    if fewer == inland { return Inland { choices: inland, depth } }
-    (inland, depth) = (fewer, depth + 1)
-  }
 }
 
 pub spec fn Board.layout(self) -> Layout { Layout { width: @width, height: @height } }

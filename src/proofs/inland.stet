@@ -1,21 +1,5 @@
 // Why it's safe to fill the middle of a board with the inland choices, and not spread them.
-part of board
-
-// What the board worked out when it was opened is right for this sample.
-spec fn Board.is_for(self, sample: Grid) -> Bool {
-  @every_patch == sample.patches_used()
-    and @every_patch != 0
-    and @inland.is_right(@every_patch, @layout(), sample)
-}
-
-// The inland choices fit beside each other, and no square that deep can have any other.
-spec fn Inland.is_right(self, every_patch: Mask, layout: Layout, sample: Grid) -> Bool {
-  opaque
-  is_subset(@choices, every_patch)
-    and (@depth > 0 or @choices == every_patch)
-    and (every side: Side { fits(@choices, side, @choices, sample) })
-    and is_all_inland(@choices, @depth, every_patch, layout, sample)
-}
+part of inland
 
 // However crossing off ends, the squares at this depth have only these choices.
 spec fn is_all_inland(
@@ -108,7 +92,7 @@ proof fn fits_from(
   prove is_stable_at(other, next, layout.stride(), sample)
 }
 
-proof fn no_room_inland(every_patch: Mask, depth: Size, layout: Layout, sample: Grid) {
+pub proof fn no_room_inland(every_patch: Mask, depth: Size, layout: Layout, sample: Grid) {
   require every_patch != 0, min(layout.width, layout.height) > 2 * depth
   require is_all_inland(0, depth, every_patch, layout, sample)
   claim every other: [Mask] {
@@ -120,7 +104,7 @@ proof fn no_room_inland(every_patch: Mask, depth: Size, layout: Layout, sample: 
 }
 
 // Filling the middle loses nothing, and leaves nothing to cross off around the squares inside it.
-proof fn only_frame_spreads(
+pub proof fn only_frame_spreads(
   start: [Mask],
   inland: Inland,
   every_patch: Mask,
