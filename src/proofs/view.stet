@@ -364,7 +364,8 @@ proof fn View.pastes(self, place: Int, offsets: [Int]) {
   @from_place(place)
 }
 
-// The same, for a change that starts at the center.
+// Narrowing the window's center is narrowing its square on the board, but for the squares on the
+// rim.
 proof fn View.narrows_center(
   self,
   outcome: Outcome,
