@@ -1,4 +1,5 @@
 import random
+import ./palette { Palette }
 import ./plain
 import ./plain_search
 import ./sample
@@ -11,12 +12,21 @@ fn Board.masks(self) -> List<Mask> {
 
 fn Board.listed(self) -> plain.Choices { @masks().map(mask => plain.listed(mask)) }
 
+// A plan of this size that leaves every square to the search.
+fn anything(given: Grid, width: Int, height: Int) -> Allowed {
+  Allowed.new(Plan { width, height, seed: 0 }, Palette.of(given), given)
+}
+
+fn open_board<bytes>(width: Int, height: Int, unions: Unions<bytes>) -> Board<bytes>? {
+  Board.open(anything(unions.sample, width, height), unions)
+}
+
 fn unions_of(rows: Str) -> Unions<8> { Unions.new<8>(sample.parse(rows).grid) }
 
 test "a patch that's only on the sample's edge can only be on the quilt's" {
-  expect Board.open(4, 1, unions_of("abbc"))?.listed() == [[0, 1], [1], [1], [1, 2]]
-  expect Board.open(3, 1, unions_of("ab")) is none
-  expect Board.open(1, 2, unions_of("aa")) is none
+  expect open_board(4, 1, unions_of("abbc"))?.listed() == [[0, 1], [1], [1], [1, 2]]
+  expect open_board(3, 1, unions_of("ab")) is none
+  expect open_board(1, 2, unions_of("aa")) is none
 }
 
 test "a board that's large enough to have a middle opens as the plain one does" (seed: u64) {
@@ -25,13 +35,13 @@ test "a board that's large enough to have a middle opens as the plain one does" 
   (width, height) = (rng.between(3, 11), rng.between(3, 11))
   rules = plain_search.Rules.new(given, width, height)
   full = List.filled(width * height, given.patches_used())
-  expect Board.open(width, height, Unions.new<8>(given))?.masks()
+  expect open_board(width, height, Unions.new<8>(given))?.masks()
     == rules.spread(full, rules.within(11, 0, 0))
 }
 
 test "one choice can decide a whole board" {
   unions = unions_of("ab\nba")
-  var board = Board.open(31, 20, unions) else panic("checks fit any board")
+  var board = open_board(31, 20, unions) else panic("checks fit any board")
   expect board.restrict(board.square_at(15, 10), 0b10, unions)
   for index, choices in board.listed() { expect choices == [Patch((index % 31 + index / 31) % 2)] }
 }
@@ -44,7 +54,7 @@ fn compare_with_plain(seed: u64, most_kinds: Int) -> Int {
   (unions, seams) = (Unions.new<8>(given), plain.seams_of(given))
   (width, height) = (rng.between(1, 5), rng.between(1, 5))
 
-  opened = Board.open(width, height, unions)
+  opened = open_board(width, height, unions)
   expect opened?.listed()
     == plain.propagate(plain.every_choice(given, width * height), width, seams)
   var board = opened else return 0
@@ -81,7 +91,7 @@ test "a dead end that's found while spreading is undone" {
 test "a change that spreads past the window is exact, and is undone at a dead end" {
   given = sample.parse(trails.utf8_lossy()).grid
   (unions, rules) = (Unions.new<3>(given), plain_search.Rules.new(given, 15, 14))
-  var board = Board.open(15, 14, unions) else panic("trails fit any board")
+  var board = open_board(15, 14, unions) else panic("trails fit any board")
   var rng = random.new(1), far_dead_ends = 0, far_changes = 0
   for step in 0..3000 {
     (x, y) = (rng.below(15), rng.below(14))
@@ -109,7 +119,7 @@ test "unpicking gives back the choices that fit, and only within its radius" (se
   given = plain.random_sample(edit rng, 12)
   unions = Unions.new<8>(given)
   (width, height) = (rng.between(1, 7), rng.between(1, 7))
-  var board = Board.open(width, height, unions) else return
+  var board = open_board(width, height, unions) else return
   for _ in 0..60 {
     _ = board.restrict(board.square_at(rng.below(width), rng.below(height)), rng.next(), unions)
   }
@@ -129,7 +139,7 @@ test "unpicking gives back the choices that fit, and only within its radius" (se
 test "so does unpicking a large board, whether or not the hole fits in a window" {
   given = sample.parse(trails.utf8_lossy()).grid
   (unions, rules) = (Unions.new<3>(given), plain_search.Rules.new(given, 15, 14))
-  var board = Board.open(15, 14, unions) else panic("trails fit any board")
+  var board = open_board(15, 14, unions) else panic("trails fit any board")
   var rng = random.new(1)
   for step in 0..140 {
     for _ in 0..50 {

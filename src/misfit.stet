@@ -30,7 +30,7 @@ pub simd fn first<bytes>(allowed: Allowed, unions: Unions<bytes>) -> (Size, Size
 
   plan = allowed.plan
   if plan.kept.height == 0 { return none }
-  var board = try Board.as_allowed(allowed.keeping_first(0), unions)
+  var board = try Board.open(allowed.keeping_first(0), unions)
   for at, square in plan.kept.squares {
     invariant board.layout() == plan.layout() and board.is_ready(unions.sample)
     invariant is_board_for(board.choices(), allowed.keeping_first(at), unions.sample)

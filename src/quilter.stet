@@ -216,7 +216,7 @@ fn Quilter.start<bytes>(sample: Grid, take allowed: Allowed) -> Quilter<bytes> {
 
   Plan { seed, retries, .. } = allowed.plan
   unions = Unions.new<bytes>(sample)
-  board = Board.as_allowed(allowed, unions) else {
+  board = Board.open(allowed, unions) else {
     (x, y) = misfit.first(allowed, unions) else fail Failure.impossible
     fail Failure.misfit(x, y)
   }
