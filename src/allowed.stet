@@ -97,6 +97,29 @@ pub proof fn Allowed.admits_fewer(self, fewer: [Mask], choices: [Mask]) {
   claim @admits(fewer)
 }
 
+// These choices, less those that the plan rules out.
+pub spec fn Allowed.applied_to(self, choices: [Mask]) -> [Mask] {
+  opaque
+
+  claim result.size == choices.size
+  claim every square in 0..choices.size { result[square] == choices[square] & @at_square(square) }
+
+  range_list(0, choices.size).map(square => choices[square] & @at_square(square))
+}
+
+// `example` shows that the plan leaves each square something.
+pub proof fn Allowed.admits_within(self, fewer: [Mask], example: [Mask], choices: [Mask]) {
+  require @admits(example), is_narrowing(example, choices)
+  claim is_narrowing(fewer, @applied_to(choices))
+    == (is_narrowing(fewer, choices) and @admits(fewer))
+
+  prove every square in 0..choices.size {
+    (choices[square] & @at_square(square) == 0) == (choices[square] == 0)
+  } by {
+    fitting.subset_is_smaller(example[square], choices[square] & @at_square(square))
+  }
+}
+
 // It has this mask at one square, which is within what `wider` has. They're the same elsewhere.
 pub spec fn Allowed.narrows(self, wider: Allowed, square: Int, mask: Mask) -> Bool {
   is_subset(mask, wider.at_square(square)) and every other: Int {

@@ -96,7 +96,7 @@ test "a change that spreads past the window is exact, and is undone at a dead en
   for step in 0..3000 {
     (x, y) = (rng.below(15), rng.below(14))
     square = board.square_at(x, y)
-    if step % 40 == 0 { board.unpick(square, 5, unions) }
+    if step % 40 == 0 { board.unpick(square, 5, anything(given, 15, 14), unions) }
     before = board.masks()
     picked = patch.only(rng.choice(plain.listed(before[y * 15 + x])) else panic("it has choices"))
     board.copy_to_window(square)
@@ -132,7 +132,7 @@ test "unpicking gives back the choices that fit, and only within its radius" (se
     }
   }
 
-  board.unpick(board.square_at(x, y), radius, unions)
+  board.unpick(board.square_at(x, y), radius, anything(given, width, height), unions)
   expect board.listed() == plain.propagate(expected, width, plain.seams_of(given))
 }
 
@@ -149,7 +149,7 @@ test "so does unpicking a large board, whether or not the hole fits in a window"
     (x, y, radius) = (rng.below(15), rng.below(14), step % 7)
     var refilled = board.masks()
     for near in rules.within(radius, x, y) { refilled[near] = given.patches_used() }
-    board.unpick(board.square_at(x, y), radius, unions)
+    board.unpick(board.square_at(x, y), radius, anything(given, 15, 14), unions)
     expect board.masks() == rules.spread(refilled, rules.within(15, x, y))
   }
 }

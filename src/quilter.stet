@@ -380,13 +380,13 @@ inline fn Quilter.restrict(edit self, square: Square, mask: Mask) -> Bool {
 
 spec fn Quilter.has_unpicked(self, before: [Mask], center: Int, radius: Int) -> Bool {
   opaque
-  board.is_unpicked_as_allowed(
+  board.is_unpicked(
     @board.choices(),
     before,
-    @allowed,
+    @board.layout(),
     center,
     radius,
-    @board.full(),
+    @allowed.applied_to(@board.full()),
     @unions.sample,
   )
 }
@@ -420,7 +420,7 @@ inline fn Quilter.unpick(edit self, center: Square, radius: Size) {
     }
   }
 
-  @board.unpick_as_allowed(center, radius, @allowed, @unions)
+  @board.unpick(center, radius, @allowed, @unions)
   proof layout.finds(center)
   proof @ranking.follows_gains(center, before, @board.counts)
   @ranking.tidy(@board.counts)

@@ -1,16 +1,16 @@
 // Unpicks a hole in the board, so that its squares can be settled again.
 part of board
 
-// Squares outside the hole are as they were, and none has lost a choice. Any stable board that
-// gives those squares no more than they had is within this one, so the hole has all that can fit
-// there.
+// Squares outside the hole are as they were, and none has lost a choice. Any stable narrowing of
+// `most` that gives those squares no more than they had is within this board, so the hole has all
+// of `most` that can fit there.
 pub spec fn is_unpicked(
   after: [Mask],
   before: [Mask],
   layout: Layout,
   center: Int,
   radius: Int,
-  full: [Mask],
+  most: [Mask],
   sample: Grid,
 ) -> Bool {
   is_narrowing(before, after)
@@ -18,7 +18,7 @@ pub spec fn is_unpicked(
       layout.is_near(square, center, radius) or after[square] == before[square]
     })
     and every other: [Mask] {
-      if could_fill(other, before, layout, center, radius, full, sample) {
+      if could_fill(other, before, layout, center, radius, most, sample) {
         is_narrowing(other, after)
       }
     }
@@ -30,10 +30,10 @@ spec fn could_fill(
   layout: Layout,
   center: Int,
   radius: Int,
-  full: [Mask],
+  most: [Mask],
   sample: Grid,
 ) -> Bool {
-  is_narrowing(other, full)
+  is_narrowing(other, most)
     and is_stable(other, layout.stride(), sample)
     and other.size == before.size
     and every square in 0..before.size {
@@ -41,10 +41,92 @@ spec fn could_fill(
     }
 }
 
-// Gives the squares within a radius every choice that fits what's around them. The others don't
-// change.
-pub inline fn Board.unpick<bytes>(edit self, center: Square, radius: Size, unions: Unions<bytes>) {
+// Gives the squares within a radius every choice that the plan allows and that fits what's around
+// them. The others don't change.
+pub inline fn Board.unpick<bytes>(
+  edit self,
+  center: Square,
+  radius: Size,
+  allowed: Allowed,
+  unions: Unions<bytes>,
+) {
+  spec before = (old self).choices()
   proved require @is_ready(unions.sample) and @layout().has(center) and radius < 1 << 48
+  proved require @layout() == allowed.plan.layout() and allowed.admits(@choices())
+  claim never panics
+  claim @is_ready(unions.sample) and allowed.admits(@choices())
+  claim is_unpicked(
+    @choices(),
+    before,
+    @layout(),
+    center,
+    radius,
+    allowed.applied_to(@full()),
+    unions.sample,
+  )
+
+  if radius + 1 < places.reach {
+    @reopen_in_window(center, radius, unions)
+  } else {
+    @reopen_in_place(center, radius, unions)
+  }
+
+  spec refilled = @choices()
+  has_settled = @impose(allowed, @area_around(center, radius), unions)
+  proof imposes_on_hole(
+    @choices(),
+    refilled,
+    before,
+    allowed,
+    center,
+    radius,
+    @full(),
+    unions.sample,
+  )
+
+  // The choices that the hole had before fitted together, so those at least are left.
+  if not has_settled { panic("unpicking led to a dead end") }
+}
+
+// Gives a hole of any size every choice that fits, by spreading on the board itself.
+inline fn Board.reopen_in_place<bytes>(
+  edit self,
+  center: Square,
+  radius: Size,
+  unions: Unions<bytes>,
+) {
+  proved require @is_ready(unions.sample) and @layout().has(center) and radius < 1 << 48
+  claim never panics
+  claim @is_ready(unions.sample)
+  claim is_unpicked(
+    @choices(),
+    (old self).choices(),
+    @layout(),
+    center,
+    radius,
+    @full(),
+    unions.sample,
+  )
+
+  spec view = @view(center)
+  spec before = @choices()
+  @refill(@area_around(center, radius), @every_patch)
+  spec start = @choices()
+  proof refills(start, before, view, radius, @every_patch, @every_patch, @inland, unions.sample)
+  has_settled = @spread_from(@area_around(center, radius + 1), unions)
+  if not has_settled { panic("unpicking led to a dead end") }
+  proof unpicks(@choices(), start, before, view, radius, @every_patch, unions.sample)
+}
+
+// Gives a small hole every choice that fits, by spreading in the window, which is quicker. The hole
+// and the squares next to it have to be inside the window's rim.
+inline fn Board.reopen_in_window<bytes>(
+  edit self,
+  center: Square,
+  radius: Size,
+  unions: Unions<bytes>,
+) {
+  proved require @is_ready(unions.sample) and @layout().has(center) and radius + 1 < places.reach
   claim never panics
   claim @is_ready(unions.sample)
   claim is_unpicked(
@@ -61,18 +143,6 @@ pub inline fn Board.unpick<bytes>(edit self, center: Square, radius: Size, union
   rimmed = @area_around(center, radius + 1)
   spec view = @view(center)
   spec before = @choices()
-
-  // The choices that they had before fitted together, so those at least are left.
-  if radius + 1 >= places.reach {
-    @refill(hole, @every_patch)
-    spec start = @choices()
-    proof refills(start, before, view, radius, @every_patch, @every_patch, @inland, unions.sample)
-    has_settled = @spread_from(rimmed, unions)
-    if not has_settled { panic("unpicking led to a dead end") }
-    proof unpicks(@choices(), start, before, view, radius, @every_patch, unions.sample)
-    return
-  }
-
   (x, y) = @place_of(center)
   refilled = Places.of(in_window(hole, x, y))
   var from = Places.of(in_window(rimmed, x, y)), choices = @every_patch
@@ -108,37 +178,6 @@ pub inline fn Board.unpick<bytes>(edit self, center: Square, radius: Size, union
   )
   if outcome is :dead_end { panic("unpicking led to a dead end") }
   @copy_from_window(center, refilled)
-}
-
-// Does the same, but gives back no choice that the plan rules out.
-pub inline fn Board.unpick_as_allowed<bytes>(
-  edit self,
-  center: Square,
-  radius: Size,
-  allowed: Allowed,
-  unions: Unions<bytes>,
-) {
-  spec before = (old self).choices()
-  proved require @is_ready(unions.sample) and @layout().has(center) and radius < 1 << 48
-  proved require @layout() == allowed.plan.layout() and allowed.admits(@choices())
-  claim never panics
-  claim @is_ready(unions.sample) and allowed.admits(@choices())
-  claim is_unpicked_as_allowed(@choices(), before, allowed, center, radius, @full(), unions.sample)
-
-  @unpick(center, radius, unions)
-  spec refilled = @choices()
-  has_settled = @impose(allowed, @area_around(center, radius), unions)
-  proof imposes_on_hole(
-    @choices(),
-    refilled,
-    before,
-    allowed,
-    center,
-    radius,
-    @full(),
-    unions.sample,
-  )
-  if not has_settled { panic("unpicking led to a dead end") }
 }
 
 // Returns the squares of the quilt that are at most `radius` rows and columns from this one.

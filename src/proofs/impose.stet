@@ -46,28 +46,6 @@ proof fn ways_last(fewest: [Mask], fewer: [Mask], choices: [Mask], allowed: Allo
   claim if has_no_way(fewer, allowed, sample) { has_no_way(choices, allowed, sample) }
 }
 
-// It's like `is_unpicked`, but the hole need only have what the plan allows of all that can fit.
-pub spec fn is_unpicked_as_allowed(
-  after: [Mask],
-  before: [Mask],
-  allowed: Allowed,
-  center: Int,
-  radius: Int,
-  full: [Mask],
-  sample: Grid,
-) -> Bool {
-  layout = allowed.plan.layout()
-  is_narrowing(before, after)
-    and (every square in 0..before.size {
-      layout.is_near(square, center, radius) or after[square] == before[square]
-    })
-    and every other: [Mask] {
-      if could_fill(other, before, layout, center, radius, full, sample) and allowed.admits(other) {
-        is_narrowing(other, after)
-      }
-    }
-}
-
 // The board from before the hole was unpicked is a way, so none of its choices is lost.
 proof fn imposes_on_hole(
   after: [Mask],
@@ -81,12 +59,27 @@ proof fn imposes_on_hole(
 ) {
   require is_unpicked(refilled, before, allowed.plan.layout(), center, radius, full, sample)
   require allowed.admits(before), is_stable(before, allowed.plan.width + 1, sample)
+  require is_narrowing(before, full)
+
+  spec layout = allowed.plan.layout()
+  spec most = allowed.applied_to(full)
   claim not has_no_way(refilled, allowed, sample)
   claim if loses_no_way(after, refilled, allowed, sample) {
-    is_unpicked_as_allowed(after, before, allowed, center, radius, full, sample)
+    is_unpicked(after, before, layout, center, radius, most, sample)
   }
 
   if loses_no_way(after, refilled, allowed, sample) {
     fitting.narrows_twice(before, after, refilled)
+    prove every other: [Mask] {
+      if could_fill(other, before, layout, center, radius, most, sample) {
+        is_narrowing(other, after)
+      }
+    } by {
+      if could_fill(other, before, layout, center, radius, most, sample) {
+        allowed.admits_within(other, before, full)
+        prove could_fill(other, before, layout, center, radius, full, sample)
+        prove is_way(other, refilled, allowed, sample)
+      }
+    }
   }
 }
