@@ -14,7 +14,7 @@ import ./packed { Packed, can_hold }
 import ./patch { Mask, Patch }
 import ./places { Part, Places }
 import ./plan { Plan }
-import ./unions { Around, Unions, is_around, may_lie }
+import ./unions { Around, Unions }
 import ./window { Outcome, Window, are_live, has_spread, is_fenced, is_inner, is_stable_inside }
 
 // A square's place in the board's list. Squares are in reading order, with gaps between the rows.

@@ -96,17 +96,17 @@ pub spec fn has_restricted(
   }
 }
 
-// Crossing off what's not in a lookup leaves choices that fit, and takes none that could ever fit.
-pub proof fn leaves_what_fits(here: Mask, side: Side, lookup: Mask, there: Mask, sample: Grid) {
+// Choices fit beside a square if they're within its lookup, and can't otherwise, however it
+// shrinks.
+pub proof fn what_fits(here: Mask, side: Side, lookup: Mask, sample: Grid) {
   require is_beside(lookup, side, here, sample)
-  claim is_subset(there & lookup, there) and fits(here, side, there & lookup, sample)
-  claim every fewer_here: Mask {
-    every fewer_there: Mask {
-      if is_subset(fewer_here, here)
-          and is_subset(fewer_there, there)
-          and fits(fewer_here, side, fewer_there, sample) {
-        is_subset(fewer_there, there & lookup)
-      }
+  claim every there: Mask {
+    if is_subset(there, lookup) { fits(here, side, there, sample) }
+  }
+
+  claim every fewer: Mask {
+    every there: Mask {
+      if is_subset(fewer, here) and fits(fewer, side, there, sample) { is_subset(there, lookup) }
     }
   }
 }

@@ -192,10 +192,10 @@ inline fn Board.narrow_neighbours<bytes>(edit self, square: Square, unions: Unio
   stride = @width + 1
   Around { right, below, left, above } = unions.around(@masks[square])
   spec here = @choices()[square]
-  proof what_fits(here, :right, right, unions.sample)
-  proof what_fits(here, :below, below, unions.sample)
-  proof what_fits(here, :left, left, unions.sample)
-  proof what_fits(here, :above, above, unions.sample)
+  proof fitting.what_fits(here, :right, right, unions.sample)
+  proof fitting.what_fits(here, :below, below, unions.sample)
+  proof fitting.what_fits(here, :left, left, unions.sample)
+  proof fitting.what_fits(here, :above, above, unions.sample)
   spec start = @choices()
 
   // Any other way of crossing off leaves each neighbour within its lookup too.

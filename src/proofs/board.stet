@@ -47,21 +47,6 @@ spec fn Board.follows<bytes>(self, earlier: Board<bytes>) -> Bool {
     })
 }
 
-// Choices fit beside a square if they're within its lookup, and can't otherwise, however it
-// shrinks.
-proof fn what_fits(here: Mask, side: Side, lookup: Mask, sample: Grid) {
-  require every b in 0..64 { has_bit(lookup, b) == may_lie(b, side, here, sample) }
-  claim every there: Mask {
-    if is_subset(there, lookup) { fits(here, side, there, sample) }
-  }
-
-  claim every fewer: Mask {
-    every there: Mask {
-      if is_subset(fewer, here) and fits(fewer, side, there, sample) { is_subset(there, lookup) }
-    }
-  }
-}
-
 proof fn can_hold_patches<bytes>(every_patch: Mask, unions: Unions<bytes>) {
   require every bit in 0..64 { has_bit(every_patch, bit) == unions.sample.has_patch(bit) }
   claim can_hold<bytes>(every_patch)

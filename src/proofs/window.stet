@@ -59,10 +59,10 @@ proof fn step_by_lookup(place: Int, choices: [Mask], around: Around, sample: Gri
     is_step(place, u64(bits), choices, narrowed(place, choices, around), sample)
   }
 
-  fitting.leaves_what_fits(choices[place], :below, around.below, choices[place + side], sample)
-  fitting.leaves_what_fits(choices[place], :right, around.right, choices[place + 1], sample)
-  fitting.leaves_what_fits(choices[place], :left, around.left, choices[place - 1], sample)
-  fitting.leaves_what_fits(choices[place], :above, around.above, choices[place - side], sample)
+  fitting.what_fits(choices[place], :below, around.below, sample)
+  fitting.what_fits(choices[place], :right, around.right, sample)
+  fitting.what_fits(choices[place], :left, around.left, sample)
+  fitting.what_fits(choices[place], :above, around.above, sample)
   after = narrowed(place, choices, around)
   prove every other: [Mask] {
     if choices[place] != 0
