@@ -4,11 +4,11 @@ part proofs/border, proofs/quilter
 import random
 import ./allowed { Allowed }
 import ./board { Board, Square, has_no_board, is_counted, is_quilt_of, is_settled }
-import ./clash { Clash }
+import ./clash
+import ./failure { Failure, border_meets_itself, is_impossible }
 import ./fitting { fits, is_narrowing, is_stable, is_stable_at, is_subset, neighbour, weight }
 import ./grid { Grid, Side }
 import ./layout { Layout }
-import ./misfit
 import ./palette { Palette }
 import ./patch { Mask, Patch }
 import ./plan { Plan }
@@ -17,34 +17,6 @@ import ./retries { Retries }
 import ./seams
 import ./unions { Unions }
 import ./weights { Weights }
-
-pub type Failure =
-  | impossible                  // No quilt that meets the plan has only the sample's seams.
-  | clash(Clash)                // There's none, and this kept square is why.
-  | misfit(x: Size, y: Size)    // There's none with this kept square and those before it.
-  | bad_border(Patch)           // There's none of any size with a border of this patch.
-  | dead_end(x: Size, y: Size)  // The search gave up here. Another seed may do better.
-
-pub fn Failure.message(self, plan: Plan) -> LogLine {
-  match self {
-    :impossible if plan.allows_anything() =>
-      "no quilt of that size can be made from this sample's seams"
-    :impossible if plan.border is not none => "no quilt of that size can be made from this sample's seams, with that --border and any kept squares or edge; the seams within and beside a border have to be in the sample too"
-    :impossible => "no quilt of that size can be made from this sample's seams, with the kept squares or edge that you asked for"
-    :clash(found) => "{found}"
-    :misfit(x, y) => "no quilt can keep row {y + 1}, column {x + 1} of the kept file: it doesn't fit with what else you asked for; try --redo round it"
-    :bad_border(kind) => "there's no quilt, because patch {patch.name(kind)} can't be a border: a border's seams have to be in the sample, which never has that patch both beside and below itself"
-    :dead_end(x, y) =>
-      "gave up at a dead end near row {y + 1}, column {x + 1}; try another --seed or more --retries"
-  }
-}
-
-// No quilt that meets the plan has only the sample's patches and seams.
-pub spec fn is_impossible(plan: Plan, sample: Grid) -> Bool {
-  every quilt: Grid {
-    if plan.is_met_by(quilt) { not quilt.is_in_style_of(sample) }
-  }
-}
 
 // It uses no ports, so the quilt depends on nothing but the sample and the plan.
 pub fn grow(sample: Grid, plan: Plan) -> Grid uses nothing {
@@ -88,15 +60,7 @@ pub fn grow(sample: Grid, plan: Plan) -> Grid uses nothing {
   claim if fails :dead_end(x, y) { Retries.spend(_, x, y) returned none }
   claim before Retries.spend(budget, _, _) { budget.limit == plan.retries }
 
-  if clash.first(plan, sample) is some(found) {
-    proof clash_rules_out_quilts(found, plan, sample)
-    fail Failure.clash(found)
-  }
-
-  if plan.border is some(border) and not border.can_meet_itself(sample) {
-    proof border_rules_out_quilts(plan, sample)
-    fail Failure.bad_border(border.kind)
-  }
+  if failure.at_a_glance(plan, sample) is some(reason) { fail reason }
 
   palette = Palette.of(sample)
   allowed = Allowed.new(plan, palette, sample)
@@ -134,16 +98,20 @@ simd fn search<bytes>(palette: Palette, take allowed: Allowed, sample: ProofOnly
   proved require palette.originals.size <= 8 * bytes and allowed.is_for(palette, sample)
   claim never panics
   claim if succeeds { result.width == plan.width and result.height == plan.height }
-  claim (fails :impossible | :misfit(_, _)) == has_no_board(old allowed, palette.sample)
-  claim if fails :impossible { has_no_board((old allowed).keeping_first(0), palette.sample) }
-  claim if fails :misfit(x, y) { misfit.is_first(x, y, old allowed, palette.sample) }
-  claim never fails :clash(_) | :bad_border(_)
+  claim if fails Failure(reason) and reason is not :dead_end(_, _) {
+    reason.explains_no_board(old allowed, palette.sample)
+  } else {
+    not has_no_board(old allowed, palette.sample)
+  }
+
   claim if fails :dead_end(x, y) { Retries.spend(_, x, y) returned none }
   claim if succeeds {
     is_from_palette(result, palette) and plan.allows_pattern(result, sample)
   }
 
-  var quilter = Quilter.start<bytes>(palette.sample, allowed)
+  unions = Unions.new<bytes>(palette.sample)
+  opened = Board.open(allowed, unions) else fail failure.of_no_board(allowed, unions)
+  var quilter = Quilter.start(opened, allowed, unions)
   while quilter.next_square() is some(square) {
     decreases (quilter.retries_left(), weight(quilter.board.choices()))
     invariant quilter.is_ready() and quilter.board.layout() == plan.layout()
@@ -187,46 +155,36 @@ spec fn Quilter.has_sound_board(self) -> Bool {
 // This holds before every step of the search.
 spec fn Quilter.is_ready(self) -> Bool { @has_sound_board() and @ranking.tracks(@board.counts) }
 
-fn Quilter.start<bytes>(sample: Grid, take allowed: Allowed) -> Quilter<bytes> {
+fn Quilter.start<bytes>(
+  take board: Board<bytes>,
+  take allowed: Allowed,
+  take unions: Unions<bytes>,
+) -> Quilter<bytes> {
   spec plan = (old allowed).plan
-  proved require every each_patch in sample.patches { each_patch < 8 * bytes }
+  spec sample = (old unions).sample
+  proved require board.layout() == plan.layout()
+  proved require board.is_ready(sample) and allowed.admits(board.choices())
   claim never panics
-  claim if succeeds {
-    result.board.width == plan.width and result.board.height == plan.height
-  }
-
-  claim if succeeds {
-    result.is_ready()
-      and result.unions.sample == sample
-      and result.weights.patches == sample.patches
-      and result.allowed == old allowed
-  }
+  claim result.board.width == plan.width and result.board.height == plan.height
+  claim result.is_ready()
+    and result.unions.sample == sample
+    and result.weights.patches == sample.patches
+    and result.allowed == old allowed
 
   // Each block starts with all the retries that were asked for.
-  claim if succeeds {
-    result.retries.limit == plan.retries and every x: Size {
-      every y: Size { result.retries.left_at(x, y) == plan.retries }
-    }
+  claim result.retries.limit == plan.retries and every x: Size {
+    every y: Size { result.retries.left_at(x, y) == plan.retries }
   }
-
-  claim fails == has_no_board(old allowed, sample)
-  claim if fails { fails :impossible | :misfit(_, _) }
-  claim if fails :impossible { has_no_board((old allowed).keeping_first(0), sample) }
-  claim if fails :misfit(x, y) { misfit.is_first(x, y, old allowed, sample) }
 
   Plan { seed, retries, .. } = allowed.plan
-  unions = Unions.new<bytes>(sample)
-  board = Board.open(allowed, unions) else {
-    (x, y) = misfit.first(allowed, unions) else fail Failure.impossible
-    fail Failure.misfit(x, y)
-  }
-
-  ranking = Ranking.new(u8(sample.patches_used().count_ones()))
-  proof starts_high_enough(board.counts, board.choices(), plan.layout(), sample.patches_used())
+  every_patch = unions.sample.patches_used()
+  ranking = Ranking.new(u8(every_patch.count_ones()))
+  proof starts_high_enough(board.counts, board.choices(), plan.layout(), every_patch)
   prove ranking.tracks(board.counts)  // Without this, the proof needs a long search.
+  weights = Weights.new<bytes>(unions.sample)
   Quilter {
     unions,
-    weights: Weights.new<bytes>(sample),
+    weights,
     allowed,
     board,
     ranking,

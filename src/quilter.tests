@@ -141,7 +141,9 @@ test "a hopeless search gives up, and doesn't say that it's proved impossible" {
 test "before each step, nothing more can shrink, and the next square has the most choices" {
   given = grid_of(awkward)
   plan = Plan { width: 12, height: 12, seed: u64(each(0..2)) }
-  var quilter = Quilter.start<2>(given, Allowed.new(plan, Palette.of(given), given))
+  (allowed, unions) = (Allowed.new(plan, Palette.of(given), given), Unions.new<2>(given))
+  opened = Board.open(allowed, unions) else panic("it has quilts of this size")
+  var quilter = Quilter.start(opened, allowed, unions)
   loop {
     squares = List.filled_by(144, i => quilter.board.square_at(i % 12, i / 12))
     choices = squares.map(square => plain.listed(quilter.board.choices_at(square)))

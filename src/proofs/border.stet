@@ -2,27 +2,6 @@
 // it.
 part of quilter
 
-spec fn border_meets_itself(plan: Plan, sample: Grid) -> Bool {
-  around = plan.border else return true
-  every side: Side { sample.has_seam(around.kind, side, around.kind) }
-}
-
-// The top left corner has more of the border both beside and below it.
-proof fn border_rules_out_quilts(plan: Plan, sample: Grid) {
-  require not border_meets_itself(plan, sample)
-  claim is_impossible(plan, sample)
-
-  kind = plan.border?.kind else return
-  prove every quilt: Grid {
-    if plan.is_met_by(quilt) { not quilt.is_in_style_of(sample) }
-  } by {
-    if plan.is_met_by(quilt) {
-      prove quilt.is_seam(0, 0, kind, :right, kind) and quilt.is_seam(1, 0, kind, :left, kind)
-      prove quilt.is_seam(0, 0, kind, :below, kind) and quilt.is_seam(0, 1, kind, :above, kind)
-    }
-  }
-}
-
 // Each seam is within the pattern, within the border, or between the two.
 proof fn pattern_makes_quilt(pattern: Grid, quilt: Grid, plan: Plan, sample: Grid) {
   require plan.allows_pattern(pattern, sample), pattern.is_in_style_of(sample)

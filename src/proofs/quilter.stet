@@ -69,24 +69,6 @@ proof fn pattern_is_allowed(
   }
 }
 
-// A quilt with that kept square would break the edge too, or have the same seam.
-proof fn clash_rules_out_quilts(found: Clash, plan: Plan, sample: Grid) {
-  require found.reason.is_true_of(found.x, found.y, plan, sample)
-  claim is_impossible(plan, sample)
-
-  (x, y) = (plan.depth() + plan.kept_left() + found.x, plan.depth() + plan.kept_top() + found.y)
-  prove every quilt: Grid {
-    if plan.is_met_by(quilt) { not quilt.is_in_style_of(sample) }
-  } by {
-    if plan.is_met_by(quilt) {
-      prove quilt.get(x, y) == plan.kept.get(found.x, found.y)
-      if found.reason is :lacks_seam(kind, side, next) {
-        prove quilt.get(x + side.dx, y + side.dy) == next
-      }
-    }
-  }
-}
-
 // The new number of the patch that the quilt has at a square.
 spec fn number_at(quilt: Grid, layout: Layout, palette: Palette, square: Int) -> Int {
   opaque
