@@ -1,45 +1,26 @@
 // Finds a kept square that rules out every quilt, because it breaks the edge or makes a seam that
 // the sample lacks with a kept neighbour. Columns and rows here are the kept file's.
+import ./culprit { Culprit, Reason }
 import ./grid { Grid, Side }
-import ./patch { Patch }
+import ./patch
 import ./plan { Plan }
 import ./seams { Neighbours }
 
-pub type Reason = breaks_edge(Patch) | lacks_seam(Patch, Side, Patch)
-
-pub data Clash { x: Size, y: Size, reason: Reason }
-
-pub Clash is Shown {
-  fn text(self) -> LogLine {
-    why: LogLine = match @reason {
-      :breaks_edge(kind) => "it's on the edge, and --edge doesn't allow patch {patch.name(kind)}"
-      :lacks_seam(kind, side, next) => "the sample has no seam with patch {patch.name(next)} {in_words(side)} patch {patch.name(kind)}"
-    }
-
-    "no quilt can keep row {@y + 1}, column {@x + 1} of the kept file: {why}"
-  }
-}
-
-table in_words(side: Side) -> LogLine {
-  :right => "to the right of"
-  :below => "below"
-  :left  => "to the left of"
-  :above => "above"
-}
-
-pub spec fn Reason.is_true_of(self, x: Size, y: Size, plan: Plan, sample: Grid) -> Bool {
-  match self {
+// The square clashes, for that reason.
+pub spec fn is_clash(reason: Reason, x: Size, y: Size, plan: Plan, sample: Grid) -> Bool {
+  match reason {
     :breaks_edge(kind) => plan.kept.get(x, y) == kind
       and not plan.edge_allows(plan.kept_left() + x, plan.kept_top() + y, kind)
     :lacks_seam(kind, side, next) => plan.kept.get(x, y) == kind
       and plan.kept.get(x + side.dx, y + side.dy) == next
       and not sample.has_seam(kind, side, next)
+    :misfit => false
   }
 }
 
 pub spec fn is_clear(x: Size, y: Size, plan: Plan, sample: Grid) -> Bool {
   opaque
-  every reason: Reason { not reason.is_true_of(x, y, plan, sample) }
+  every reason: Reason { not is_clash(reason, x, y, plan, sample) }
 }
 
 pub spec fn is_all_clear(plan: Plan, sample: Grid) -> Bool {
@@ -48,19 +29,19 @@ pub spec fn is_all_clear(plan: Plan, sample: Grid) -> Bool {
   }
 }
 
-// Its reason is true, and no square before it in reading order has one.
-pub spec fn Clash.is_first(self, plan: Plan, sample: Grid) -> Bool {
-  @reason.is_true_of(@x, @y, plan, sample) and every y in 0..plan.kept.height {
+// It clashes for the reason that it gives, and no square before it in reading order clashes.
+pub spec fn is_first(found: Culprit, plan: Plan, sample: Grid) -> Bool {
+  is_clash(found.reason, found.x, found.y, plan, sample) and every y in 0..plan.kept.height {
     every x in 0..plan.kept.width {
-      if y < @y or (y == @y and x < @x) { is_clear(x, y, plan, sample) }
+      if y < found.y or (y == found.y and x < found.x) { is_clear(x, y, plan, sample) }
     }
   }
 }
 
-pub fn first(plan: Plan, sample: Grid) -> Clash? {
+pub fn first(plan: Plan, sample: Grid) -> Culprit? {
   claim never panics
   claim if result is some(found) {
-    found.is_first(plan, sample)
+    is_first(found, plan, sample)
   } else {
     is_all_clear(plan, sample)
   }
@@ -75,7 +56,7 @@ pub fn first(plan: Plan, sample: Grid) -> Clash? {
   for y in 0..plan.kept.height {
     for x in 0..plan.kept.width {
       if reason_at(x, y, plan, partners, proof_only(sample)) is some(reason) {
-        return Clash { x, y, reason }
+        return Culprit { x, y, reason }
       }
     }
   }
@@ -101,7 +82,7 @@ fn reason_at(
 
   claim never panics
   claim if result is some(reason) {
-    reason.is_true_of(x, y, plan, sample)
+    is_clash(reason, x, y, plan, sample)
   } else {
     is_clear(x, y, plan, sample)
   }

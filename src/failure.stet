@@ -3,7 +3,8 @@ part proofs/failure
 
 import ./allowed { Allowed }
 import ./board { has_no_board }
-import ./clash { Clash }
+import ./clash
+import ./culprit { Culprit }
 import ./grid { Grid, Side }
 import ./misfit
 import ./patch { Patch }
@@ -12,8 +13,7 @@ import ./unions { Unions }
 
 pub type Failure =
   | impossible                  // No quilt that meets the plan has only the sample's seams.
-  | clash(Clash)                // There's none, and this kept square is why.
-  | misfit(x: Size, y: Size)    // There's none with this kept square and those before it.
+  | kept_square(Culprit)        // There's none, and this kept square is why.
   | bad_border(Patch)           // There's none of any size with a border of this patch.
   | dead_end(x: Size, y: Size)  // The search gave up here. Another seed may do better.
 
@@ -23,8 +23,7 @@ pub fn Failure.message(self, plan: Plan) -> LogLine {
       "no quilt of that size can be made from this sample's seams"
     :impossible if plan.border is not none => "no quilt of that size can be made from this sample's seams, with that --border and any kept squares or edge; the seams within and beside a border have to be in the sample too"
     :impossible => "no quilt of that size can be made from this sample's seams, with the kept squares or edge that you asked for"
-    :clash(found) => "{found}"
-    :misfit(x, y) => "no quilt can keep row {y + 1}, column {x + 1} of the kept file: it doesn't fit with what else you asked for; try --redo round it"
+    :kept_square(found) => "{found}"
     :bad_border(kind) => "there's no quilt, because patch {patch.name(kind)} can't be a border: a border's seams have to be in the sample, which never has that patch both beside and below itself"
     :dead_end(x, y) =>
       "gave up at a dead end near row {y + 1}, column {x + 1}; try another --seed or more --retries"
@@ -50,7 +49,7 @@ pub fn at_a_glance(plan: Plan, sample: Grid) -> Failure? {
 
   if clash.first(plan, sample) is some(found) {
     proof clash_rules_out_quilts(found, plan, sample)
-    return :clash(found)
+    return :kept_square(found)
   }
 
   if plan.border is some(border) and not border.can_meet_itself(sample) {
@@ -64,9 +63,9 @@ pub fn at_a_glance(plan: Plan, sample: Grid) -> Failure? {
 // It names the kept square that's in the way, or else there's no board even with nothing kept.
 pub spec fn Failure.explains_no_board(self, allowed: Allowed, sample: Grid) -> Bool {
   has_no_board(allowed, sample) and match self {
-    :misfit(x, y) => misfit.is_first(x, y, allowed, sample)
+    :kept_square(found) => misfit.is_first(found, allowed, sample)
     :impossible => has_no_board(allowed.keeping_first(0), sample)
-    :clash(_) | :bad_border(_) | :dead_end(_, _) => false
+    :bad_border(_) | :dead_end(_, _) => false
   }
 }
 
@@ -76,6 +75,6 @@ pub fn of_no_board<bytes>(allowed: Allowed, unions: Unions<bytes>) -> Failure {
   claim never panics
   claim result.explains_no_board(allowed, unions.sample)
 
-  (x, y) = misfit.first(allowed, unions) else return :impossible
-  :misfit(x, y)
+  found = misfit.first(allowed, unions) else return :impossible
+  :kept_square(found)
 }

@@ -4,26 +4,28 @@ part proofs/misfit
 
 import ./allowed { Allowed }
 import ./board { Board, has_no_board, is_board_for, is_way }
+import ./culprit { Culprit }
 import ./fitting { is_narrowing, is_stable, is_subset }
 import ./grid { Grid }
 import ./patch { Mask }
 import ./unions { Unions }
 
 // There's no board with this kept square and those before it, but there is with just those.
-pub spec fn is_first(x: Size, y: Size, allowed: Allowed, sample: Grid) -> Bool {
-  earlier = y * allowed.plan.kept.width + x
-  allowed.plan.kept.get(x, y) is not none
+pub spec fn is_first(found: Culprit, allowed: Allowed, sample: Grid) -> Bool {
+  earlier = found.y * allowed.plan.kept.width + found.x
+  found.reason is :misfit
+    and allowed.plan.kept.get(found.x, found.y) is not none
     and has_no_board(allowed.keeping_first(earlier + 1), sample)
     and not has_no_board(allowed.keeping_first(earlier), sample)
 }
 
 // It starts with the edge and the border, and adds the kept squares in reading order. Returns none
 // if no kept square is to blame.
-pub simd fn first<bytes>(allowed: Allowed, unions: Unions<bytes>) -> (Size, Size)? {
+pub simd fn first<bytes>(allowed: Allowed, unions: Unions<bytes>) -> Culprit? {
   proved require has_no_board(allowed, unions.sample)
   claim never panics
-  claim if result is some((x, y)) {
-    is_first(x, y, allowed, unions.sample)
+  claim if result is some(found) {
+    is_first(found, allowed, unions.sample)
   } else {
     has_no_board(allowed.keeping_first(0), unions.sample)
   }
@@ -47,7 +49,7 @@ pub simd fn first<bytes>(allowed: Allowed, unions: Unions<bytes>) -> (Size, Size
     (here, mask) = (board.square_at(column, row), allowed.at(column, row))
     does_fit = board.restrict(here, mask, unions)
     proof adds_square(does_fit, board.choices(), before, allowed, at, here, mask, unions.sample)
-    if not does_fit { return (x, y) }
+    if not does_fit { return Culprit { x, y, reason: :misfit } }
   }
 
   proof keeps_all(board.choices(), allowed, unions.sample)

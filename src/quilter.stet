@@ -35,16 +35,21 @@ pub fn grow(sample: Grid, plan: Plan) -> Grid uses nothing {
   claim if succeeds { plan.is_met_by(result) }
   claim if fails :impossible { is_impossible(plan, sample) }
 
-  // If any kept square clashes, it names the first. Then there really is no quilt.
-  claim if not clash.is_all_clear(plan, sample) { fails :clash(_) }
-  claim if fails :clash(found) { found.is_first(plan, sample) and is_impossible(plan, sample) }
+  // If any kept square clashes, it names the first.
+  claim if not clash.is_all_clear(plan, sample) {
+    fails :kept_square(found) and clash.is_first(found, plan, sample)
+  }
 
-  // Any other square that it names is kept, and no quilt has both it and the kept squares before
-  // it.
-  claim if fails :misfit(x, y) {
-    plan.kept.get(x, y) is not none
-      and is_impossible(plan.keeping_first(y * plan.kept.width + x + 1), sample)
-      and is_impossible(plan, sample)
+  // When it names a square, there really is no quilt. If that isn't for a clash, the square is
+  // kept, and no quilt has both it and the kept squares before it.
+  claim if fails :kept_square(found) {
+    is_impossible(plan, sample)
+      and if found.reason is :misfit {
+        plan.kept.get(found.x, found.y) is not none
+          and is_impossible(plan.keeping_first(found.y * plan.kept.width + found.x + 1), sample)
+      } else {
+        clash.is_first(found, plan, sample)
+      }
   }
 
   // It only leaves the cause unnamed if that's neither a kept square nor the border's patch.

@@ -160,7 +160,7 @@ test "before each step, nothing more can shrink, and the next square has the mos
 fn outcome_of(given: Grid, plan: Plan) -> Outcome {
   quilt = grow(given, plan) catch failure {
     return match failure {
-      :impossible | :clash(_) | :misfit(_, _) | :bad_border(_) => :impossible
+      :impossible | :kept_square(_) | :bad_border(_) => :impossible
       :dead_end(x, y) => :dead_end(x, y)
     }
   }

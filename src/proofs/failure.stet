@@ -2,8 +2,8 @@
 part of failure
 
 // A quilt with that kept square would break the edge too, or have the same seam.
-proof fn clash_rules_out_quilts(found: Clash, plan: Plan, sample: Grid) {
-  require found.reason.is_true_of(found.x, found.y, plan, sample)
+proof fn clash_rules_out_quilts(found: Culprit, plan: Plan, sample: Grid) {
+  require clash.is_clash(found.reason, found.x, found.y, plan, sample)
   claim is_impossible(plan, sample)
 
   (x, y) = (plan.depth() + plan.kept_left() + found.x, plan.depth() + plan.kept_top() + found.y)
