@@ -22,17 +22,13 @@ import ./weights { Weights }
 pub fn grow(sample: Grid, plan: Plan) -> Grid uses nothing {
   claim never panics
   claim terminates
-  claim if succeeds {
-    result.width == plan.width + 2 * plan.depth()
-      and result.height == plan.height + 2 * plan.depth()
-  }
 
-  claim if succeeds {
-    every side: Side { result.seams_are_in(sample, side) }
-  }
-
+  // A quilt has only the sample's patches and seams, and the size, border, kept squares and edge
+  // that were asked for.
   claim if succeeds { result.is_in_style_of(sample) }
   claim if succeeds { plan.is_met_by(result) }
+
+  // It only says that there's none if that's so.
   claim if fails :impossible { is_impossible(plan, sample) }
 
   // If any kept square clashes, it names the first.
