@@ -35,7 +35,7 @@ pub type Board<bytes> {
   // The changes that are being spread. It's both the queue of work and the log for undoing it.
   trail: List<Change>,
   window: Window<bytes>,
-  offsets: [Int; 128],  // from the center of a window to each of its places
+  offsets: [Int; places.capacity],  // from the center of a window to each of its places
 }
   claim @masks.size == Layout { width: @width, height: @height }.size()
   claim are_offsets(@offsets, @width + 1)

@@ -3,8 +3,13 @@
 // The places are in reading order. The side is odd, so even and odd places alternate as the squares
 // of a chessboard do, and all of a place's neighbours are in the other word.
 
+// A window has this many squares each way from its center. Any more wouldn't fit in two words.
 pub const reach = 5
 pub const side = 2 * reach + 1
+pub const count = side * side
+
+// The two words have a bit for each of this many places, so the last few are past the window.
+pub const capacity = 2 * 64
 
 // Bit b of `even` is place 2b, and that of `odd` is the place after it.
 pub data Places { even: u64, odd: u64 }
@@ -61,18 +66,21 @@ fn select(is_chosen: fn(Int) -> Bool) -> Places {
 pub fn Places.all() -> Places { select(_ => true) }
 
 pub inline fn Places.of(part: Part) -> Places {
-  claim every place in 0..128 { result.has(place) == part.has(place) }
+  claim every place in 0..capacity { result.has(place) == part.has(place) }
 
-  prove every place in 0..128 {
+  prove every place in 0..capacity {
     left_of[part.left].has(place) == (place % side < part.left)
   } by bits
 
-  prove every place in 0..128 {
+  prove every place in 0..capacity {
     left_of[part.right].has(place) == (place % side < part.right)
   } by bits
 
-  prove every place in 0..128 { above[part.top].has(place) == (place / side < part.top) } by bits
-  prove every place in 0..128 {
+  prove every place in 0..capacity {
+    above[part.top].has(place) == (place / side < part.top)
+  } by bits
+
+  prove every place in 0..capacity {
     above[part.bottom].has(place) == (place / side < part.bottom)
   } by bits
 
@@ -81,13 +89,15 @@ pub inline fn Places.of(part: Part) -> Places {
 }
 
 pub inline fn Places.within(self, other: Places) -> Places {
-  claim every place in 0..128 { result.has(place) == (@has(place) and other.has(place)) } by bits
+  claim every place in 0..capacity {
+    result.has(place) == (@has(place) and other.has(place))
+  } by bits
 
   Places { even: @even & other.even, odd: @odd & other.odd }
 }
 
 pub inline fn Places.without(self, other: Places) -> Places {
-  claim every place in 0..128 {
+  claim every place in 0..capacity {
     result.has(place) == (@has(place) and not other.has(place))
   } by bits
 
@@ -97,21 +107,21 @@ pub inline fn Places.without(self, other: Places) -> Places {
 pub spec fn Places.joined(self, other: Places) -> Places {
   opaque
 
-  claim every place in 0..160 { result.has(place) == (@has(place) or other.has(place)) } by bits
+  claim every place: Int { result.has(place) == (@has(place) or other.has(place)) } by bits
 
   Places { even: @even | other.even, odd: @odd | other.odd }
 }
 
 pub inline fn Places.is_empty(self) -> Bool {
-  claim result == every place in 0..128 { not @has(place) } by bits
+  claim result == every place in 0..capacity { not @has(place) } by bits
 
   @even | @odd == 0
 }
 
 // Takes out one of the places, the even ones first.
 pub inline fn Places.pop(edit self) -> Int? {
-  claim if result is some(popped) { 0 <= popped < 128 and (old self).has(popped) }
-  claim every place in 0..128 { @has(place) == ((old self).has(place) and result != place) }
+  claim if result is some(popped) { 0 <= popped < capacity and (old self).has(popped) }
+  claim every place in 0..capacity { @has(place) == ((old self).has(place) and result != place) }
   claim if result is none {
     @is_empty()
   } else {
@@ -140,7 +150,7 @@ pub inline fn pop_bit(edit word: u64) -> Int {
 test "a part has just the places in its rows and columns" (part: Part) {
   var listed = List<Int>(), rest = Places.of(part)
   while rest.pop() is some(place) { listed.push(place) }
-  expect listed.sorted() == List.filled_by(side * side, place => place).filter(place => {
+  expect listed.sorted() == List.filled_by(count, place => place).filter(place => {
     part.left <= place % side < part.right and part.top <= place / side < part.bottom
   })
 }

@@ -17,15 +17,27 @@ pub const center = reach * side + reach
 // Rows are copied in whole vectors, so each takes one square too many.
 pub const row_room = side + 1
 
+// A window's list is this long. A word's bits are counted from `side + 1` places in, and a
+// neighbour is up to `side` further, so this covers any bit and the hot loop's indexes need no
+// guards. It's rounded up to a whole number of vectors.
+pub const room = (places.capacity + 2 * side + 1 + 31) / 32 * 32
+
+// In either word, the places inside the rim are among the bits from `first_bit` up to `end_bit`.
+const first_bit = (side + 1) / 2
+const end_bit = side * (side - 1) / 2
+const inner_bits = end_bit - first_bit
+
+// A place's four neighbours are all in one word, where they're spread over this many bits.
+const neighbour_bits = side + 1
+
 pub type Outcome =
   | dead_end
   // Those on the rim have yet to narrow their neighbours, which aren't all in the window.
   | narrowed(inside: Places, on_rim: Places)
 
-// It's long enough for the neighbours of any bit, so that the hot loop's indexes need no guards.
-pub type Window<bytes> { pub masks: [Packed<bytes>; 160] }
+pub type Window<bytes> { pub masks: [Packed<bytes>; room] }
 
-pub fn Window.new<bytes>() -> Window<bytes> { Window { masks: [Packed.of<bytes>(0); 160] } }
+pub fn Window.new<bytes>() -> Window<bytes> { Window { masks: [Packed.of<bytes>(0); room] } }
 
 const rim =
   Places.all().without(Places.of(Part { left: 1, top: 1, right: side - 1, bottom: side - 1 }))
@@ -41,9 +53,9 @@ pub spec fn is_inner(place: Int) -> Bool {
 // is beyond that. The live places have choices, and a change can't get from them to any other
 // place.
 pub spec fn is_fenced(choices: [Mask], live: [Bool]) -> Bool {
-  choices.size == 160 and live.size == 160 and every place in 0..160 {
+  choices.size == room and live.size == room and every place in 0..room {
     if live[place] {
-      place < side * side
+      place < places.count
         and choices[place] != 0
         and (not is_inner(place) or every to: Side {
           live[neighbour(place, to, side)] or choices[neighbour(place, to, side)] == 0
@@ -53,7 +65,7 @@ pub spec fn is_fenced(choices: [Mask], live: [Bool]) -> Bool {
 }
 
 pub spec fn are_live(some_places: Places, live: [Bool]) -> Bool {
-  live.size == 160 and every place in 0..128 {
+  live.size == room and every place in 0..places.capacity {
     if some_places.has(place) { live[place] }
   }
 }
@@ -87,10 +99,10 @@ pub spec fn has_spread(
           inside.has(place) or on_rim.has(place)
         }
       })
-      and (every place in 0..128 {
+      and (every place in 0..places.capacity {
         if inside.has(place) { is_stable_at(after, place, side, sample) }
       })
-      and (every place in 0..128 {
+      and (every place in 0..places.capacity {
         not (if is_inner(place) { on_rim } else { inside }).has(place)
       })
       and (every other: [Mask] {
@@ -104,7 +116,7 @@ pub spec fn has_spread(
 pub inline fn Window.refill<bytes>(edit self, hole: Places, choices: Mask) {
   claim never panics
   claim if packed.can_hold<bytes>(choices) {
-    every place in 0..160 {
+    every place in 0..room {
       @choices()[place] == if hole.has(place) { choices } else { (old self).choices()[place] }
     }
   }
@@ -112,12 +124,12 @@ pub inline fn Window.refill<bytes>(edit self, hole: Places, choices: Mask) {
   var rest = hole
   while rest.pop() is some(popped) {
     decreases (rest.even, rest.odd)
-    invariant every place in 0..128 {
+    invariant every place in 0..places.capacity {
       if rest.has(place) { hole.has(place) }
     }
 
     invariant if packed.can_hold<bytes>(choices) {
-      every place in 0..160 {
+      every place in 0..room {
         @choices()[place]
           == if hole.has(place) and not rest.has(place) {
             choices
@@ -155,7 +167,7 @@ pub inline fn Window.narrow<bytes>(
 }
 
 pub inline fn only_center() -> Places {
-  claim every place in 0..160 { result.has(place) == (place == center) } by bits
+  claim every place in 0..room { result.has(place) == (place == center) } by bits
 
   Places { even: u64(1) << (center / 2), odd: 0 }
 }
@@ -199,27 +211,28 @@ pub inline fn Window.spread<bytes>(
   :narrowed(inside, on_rim)
 }
 
-// Has each of these places narrow its neighbours. Returns those that shrank, or none at a dead end.
+// Has each of the word's places narrow its neighbours. Returns those that shrank, or none at a dead
+// end.
 inline fn Window.wave<bytes, parity>(
   edit self,
-  places: u64,
+  word: u64,
   unions: Unions<bytes>,
   live: ProofOnly<List<Bool>>,
 ) -> u64? {
-  require places < 1 << 55
-  proved require places < 1 << 55 and is_fenced(@choices(), live) and can_go(places, parity, live)
+  require word < 1 << end_bit
+  proved require word < 1 << end_bit and is_fenced(@choices(), live) and can_go(word, parity, live)
   claim never panics
-  claim is_wave(parity, places, result, (old self).choices(), @choices(), live, unions.sample)
+  claim is_wave(parity, word, result, (old self).choices(), @choices(), live, unions.sample)
 
   // Bits are counted from the first place inside the rim, so that no neighbour's is negative.
   first = side + 1 + parity
-  var rest = places >> (first / 2), shrunk = u64(0)
+  var rest = word >> first_bit, shrunk = u64(0)
   spec start = @choices()
-  proof starts_wave(parity, places, start, live, unions.sample)
+  proof starts_wave(parity, word, start, live, unions.sample)
   while rest != 0 {
     decreases rest
-    invariant rest < 1 << 49 and shrunk < 1 << 62
-    invariant is_midway(parity, places, rest, shrunk, start, @choices(), live, unions.sample)
+    invariant rest < 1 << inner_bits and shrunk < 1 << (inner_bits + neighbour_bits)
+    invariant is_midway(parity, word, rest, shrunk, start, @choices(), live, unions.sample)
 
     spec before = @choices()
     spec waiting = rest
@@ -227,7 +240,7 @@ inline fn Window.wave<bytes, parity>(
     sides = @narrow_neighbours(first + 2 * bit, unions)
     proof after_place(
       parity,
-      places,
+      word,
       waiting,
       rest,
       bit,
@@ -242,30 +255,33 @@ inline fn Window.wave<bytes, parity>(
     shrunk |= (try sides) << bit
   }
 
-  proof ends_wave(parity, places, shrunk, start, @choices(), live, unions.sample)
+  proof ends_wave(parity, word, shrunk, start, @choices(), live, unions.sample)
   shrunk << parity
 }
 
 // Returns a bit for each neighbour that shrank, counted from the one above, or none at a dead end.
 inline fn Window.narrow_neighbours<bytes>(edit self, place: Int, unions: Unions<bytes>) -> u64? {
-  proved require side < place < side * side
+  proved require side < place < places.count
   claim never panics
-  claim if result is some(sides) { sides < 1 << 12 }
+  claim if result is some(sides) { sides < 1 << neighbour_bits }
   claim is_step(place, result, (old self).choices(), @choices(), unions.sample)
 
   Around { right, below, left, above } = unions.around(@masks[place])
   proof step_by_lookup(place, @choices(), Around { right, below, left, above }, unions.sample)
+
+  // A word has every second place, so it's `reach` bits from the one below to the one on the right,
+  // one more to the one on the left, and `reach` again to the one above.
   var sides = try @shrink(place + side, below)
-  sides = sides * 32 + try @shrink(place + 1, right)
+  sides = sides * (1 << reach) + try @shrink(place + 1, right)
   sides = sides * 2 + try @shrink(place - 1, left)
-  sides = sides * 32 + try @shrink(place - side, above)
+  sides = sides * (1 << reach) + try @shrink(place - side, above)
   sides
 }
 
 // Returns 1 if the place lost choices and 0 if not, which is too hard to predict to branch on. It
 // returns none if it lost its last. The board's padding has none to lose.
 inline fn Window.shrink(edit self, place: Int, lookup: Mask) -> u64? {
-  proved require 0 <= place < 160
+  proved require 0 <= place < room
   spec had = (old self).choices()[place]
   claim (result is none) == is_emptied(had, lookup)
   claim if result is some(bit) { bit <= 1 }

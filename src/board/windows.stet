@@ -2,10 +2,10 @@
 // changed.
 part of board
 
-fn window_offsets(stride: Size) -> [Int; 128] {
+fn window_offsets(stride: Size) -> [Int; places.capacity] {
   claim are_offsets(result, stride)
 
-  var offsets = [0; 128]
+  var offsets = [0; places.capacity]
   for place in 0..offsets.size {
     (x, y) = (place % places.side, place / places.side)
     offsets[place] = (y - places.reach) * stride + x - places.reach

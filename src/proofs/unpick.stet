@@ -129,7 +129,7 @@ proof fn unpicks(
 
 // These are the live places within a radius of the center.
 spec fn View.holds_near(self, near: Places, radius: Int) -> Bool {
-  every place in 0..128 {
+  every place in 0..places.capacity {
     near.has(place)
       == (@live()[place]
         and -radius <= place % places.side - places.reach <= radius
@@ -150,7 +150,7 @@ spec fn is_refilled_in_window(
 ) -> Bool {
   opaque
 
-  require filled.size == 160
+  require filled.size == window.room
 
   start = view.pasted(before, filled, hole)
   is_refilled(start, before, view, radius, every_patch, sample)
@@ -184,12 +184,12 @@ proof fn refills_in_window(
     is_stable(before, layout.stride(), sample)
   require layout.has(view.center),
     view.shows(copied, before),
-    copied.size == 160,
-    filled.size == 160
+    copied.size == window.room,
+    filled.size == window.room
   require 0 <= radius < places.reach - 1,
     view.holds_near(hole, radius),
     view.holds_near(rimmed, radius + 1)
-  require every place in 0..160 {
+  require every place in 0..window.room {
     filled[place] == if hole.has(place) { choices } else { copied[place] }
   }
 
@@ -232,7 +232,7 @@ proof fn unpicks_in_window(
   every_patch: Mask,
   sample: Grid,
 ) {
-  require view.layout.has(view.center), filled.size == 160, spread.size == 160
+  require view.layout.has(view.center), filled.size == window.room, spread.size == window.room
   require is_refilled_in_window(hole, from, filled, before, view, radius, every_patch, sample)
   require has_spread(outcome, filled, spread, from, view.live(), sample)
 

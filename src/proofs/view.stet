@@ -18,12 +18,13 @@ spec fn View.y(self, place: Int) -> Int {
 spec fn View.live(self) -> [Bool] {
   opaque
 
-  claim result.size == 160
-  claim every place in 0..160 {
-    result[place] == (place < 121 and @layout.has_place(@x(place), @y(place)))
+  claim result.size == window.room
+  claim every place in 0..window.room {
+    result[place] == (place < places.count and @layout.has_place(@x(place), @y(place)))
   }
 
-  range_list(0, 160).map(place => place < 121 and @layout.has_place(@x(place), @y(place)))
+  range_list(0, window.room)
+    .map(place => place < places.count and @layout.has_place(@x(place), @y(place)))
 }
 
 spec fn offset(place: Int, stride: Int) -> Int {
@@ -33,7 +34,8 @@ spec fn offset(place: Int, stride: Int) -> Int {
 
 spec fn are_offsets(offsets: [Int], stride: Int) -> Bool {
   opaque
-  offsets.size == 128 and every place in 0..128 { offsets[place] == offset(place, stride) }
+  offsets.size == places.capacity
+    and every place in 0..places.capacity { offsets[place] == offset(place, stride) }
 }
 
 spec fn View.square(self, place: Int) -> Int { @center + offset(place, @layout.stride()) }
@@ -53,12 +55,14 @@ spec fn View.is_at(self, square: Int, some_places: Places) -> Bool {
 
 // Whether the place has a square of the quilt, or of the padding that's next to it.
 spec fn View.matters(self, place: Int) -> Bool {
-  0 <= place < 121 and -1 <= @x(place) <= @layout.width and -1 <= @y(place) <= @layout.height
+  0 <= place < places.count
+    and -1 <= @x(place) <= @layout.width
+    and -1 <= @y(place) <= @layout.height
 }
 
 spec fn View.shows(self, copied: [Mask], choices: [Mask]) -> Bool {
   opaque
-  copied.size == 160 and @shows_up_to(121, copied, choices)
+  copied.size == window.room and @shows_up_to(places.count, copied, choices)
 }
 
 spec fn View.shows_up_to(self, end: Int, copied: [Mask], choices: [Mask]) -> Bool {
@@ -75,7 +79,7 @@ spec fn View.shows_up_to(self, end: Int, copied: [Mask], choices: [Mask]) -> Boo
 spec fn View.pasted(self, choices: [Mask], copied: [Mask], changed: Places) -> [Mask] {
   opaque
 
-  require copied.size == 160
+  require copied.size == window.room
   claim result.size == choices.size
   claim every square in 0..choices.size {
     result[square] == if @is_at(square, changed) { copied[@place(square)] } else { choices[square] }
@@ -132,7 +136,7 @@ proof fn View.is_fenced(self, copied: [Mask], choices: [Mask]) {
   require @layout.has(@center), @layout.is_padded(choices), @shows(copied, choices)
   claim is_fenced(copied, @live())
 
-  prove every place in 0..160 {
+  prove every place in 0..window.room {
     if @matters(place) { (copied[place] != 0) == @live()[place] }
   } by {
     if @matters(place) { @from_place(place) }
@@ -142,11 +146,11 @@ proof fn View.is_fenced(self, copied: [Mask], choices: [Mask]) {
 // A change to a square and to its place leaves the window showing the board.
 proof fn View.shows_pasted(self, before: [Mask], after: [Mask], changed: Places, choices: [Mask]) {
   require @layout.has(@center), @shows(before, choices), choices.size == @layout.size()
-  require are_live(changed, @live()), after.size == 160, before.size == 160
-  require every place in 0..160 { changed.has(place) or after[place] == before[place] }
+  require are_live(changed, @live()), after.size == window.room, before.size == window.room
+  require every place in 0..window.room { changed.has(place) or after[place] == before[place] }
   claim @shows(after, @pasted(choices, after, changed))
 
-  prove every place in 0..121 {
+  prove every place in 0..places.count {
     if @matters(place) {
       0 <= @square(place) < choices.size
         and after[place] == @pasted(choices, after, changed)[@square(place)]
@@ -174,9 +178,9 @@ proof fn View.is_as_stable(self, place: Int, copied: [Mask], choices: [Mask], sa
 spec fn View.onto(self, other: [Mask], copied: [Mask]) -> [Mask] {
   opaque
 
-  require copied.size == 160
-  claim result.size == 160
-  claim every place in 0..160 {
+  require copied.size == window.room
+  claim result.size == window.room
+  claim every place in 0..window.room {
     result[place]
       == if @live()[place] and 0 <= @square(place) < other.size {
         other[@square(place)]
@@ -185,7 +189,7 @@ spec fn View.onto(self, other: [Mask], copied: [Mask]) -> [Mask] {
       }
   }
 
-  range_list(0, 160).map(place => {
+  range_list(0, window.room).map(place => {
     if @live()[place] and 0 <= @square(place) < other.size {
       other[@square(place)]
     } else {
@@ -199,7 +203,7 @@ proof fn View.shows_other(self, other: [Mask], copied: [Mask], choices: [Mask], 
   require @layout.has(@center),
     @layout.is_padded(choices),
     @shows(copied, choices),
-    copied.size == 160
+    copied.size == window.room
   require is_narrowing(other, choices), is_stable(other, @layout.stride(), sample)
 
   spec seen = @onto(other, copied)
@@ -207,7 +211,7 @@ proof fn View.shows_other(self, other: [Mask], copied: [Mask], choices: [Mask], 
     and is_narrowing(seen, copied)
     and is_stable_inside(seen, @live(), sample)
 
-  prove every place in 0..121 {
+  prove every place in 0..places.count {
     if @matters(place) {
       0 <= @square(place) < other.size and seen[place] == other[@square(place)]
     }
@@ -215,7 +219,7 @@ proof fn View.shows_other(self, other: [Mask], copied: [Mask], choices: [Mask], 
     if @matters(place) { @from_place(place) }
   }
 
-  prove every place in 0..160 {
+  prove every place in 0..window.room {
     if @live()[place] and is_inner(place) { is_stable_at(seen, place, places.side, sample) }
   } by {
     if @live()[place] and is_inner(place) { @is_as_stable(place, seen, other, sample) }
@@ -234,7 +238,7 @@ proof fn View.meets_dead_end(
   require @layout.has(@center),
     @layout.is_padded(choices),
     @shows(before, choices),
-    before.size == 160
+    before.size == window.room
   require has_spread(:dead_end, before, after, from, @live(), sample)
   claim every other: [Mask] {
     not (is_narrowing(other, choices) and is_stable(other, @layout.stride(), sample))
@@ -259,13 +263,13 @@ proof fn View.spreads(
   require @layout.has(@center),
     @layout.is_padded(choices),
     @shows(before, choices),
-    before.size == 160,
-    after.size == 160
+    before.size == window.room,
+    after.size == window.room
   require has_spread(:narrowed(inside, on_rim), before, after, from, @live(), sample)
 
   spec spread = @pasted(choices, after, inside.joined(on_rim))
   claim are_live(inside, @live()) and are_live(on_rim, @live())
-  claim every place in 0..128 {
+  claim every place in 0..places.capacity {
     if from.has(place) { inside.has(place) or on_rim.has(place) }
   }
 
@@ -335,8 +339,8 @@ spec fn View.is_pasting(
   changed: Places,
 ) -> Bool {
   now.size == choices.size
-    and copied.size == 160
-    and (every place in 0..128 {
+    and copied.size == window.room
+    and (every place in 0..places.capacity {
       if rest.has(place) { changed.has(place) }
     })
     and every square in 0..now.size {
@@ -352,10 +356,10 @@ spec fn View.is_pasting(
 // A live place's offset leads to its square, and no other square has that place.
 proof fn View.pastes(self, place: Int, offsets: [Int]) {
   require @layout.has(@center),
-    0 <= place < 128,
+    0 <= place < places.capacity,
     @live()[place],
     are_offsets(offsets, @layout.stride())
-  claim offsets.size == 128 and @center + offsets[place] == @square(place)
+  claim offsets.size == places.capacity and @center + offsets[place] == @square(place)
   claim 0 <= @square(place) < @layout.size() and @layout.has(@square(place))
   claim every square in 0..@layout.size() {
     (@covers(square) and @place(square) == place) == (square == @square(place))
@@ -379,7 +383,7 @@ proof fn View.narrows_center(
     @layout.is_padded(choices),
     @shows(copied, choices),
     0 <= @center < choices.size
-  require fewer != 0, copied.size == 160, after.size == 160
+  require fewer != 0, copied.size == window.room, after.size == window.room
   require has_spread(
     outcome,
     copied.with_item_at(window.center, fewer),

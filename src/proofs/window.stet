@@ -28,7 +28,7 @@ spec fn is_step(place: Int, sides: u64?, before: [Mask], after: [Mask], sample: 
       }
     })
     and (if sides is some(bits) {
-      bits < 1 << 12
+      bits < 1 << neighbour_bits
         and is_narrowing(after, before)
         and is_stable_at(after, place, side, sample)
         and every near in 0..before.size {
@@ -41,15 +41,17 @@ spec fn is_step(place: Int, sides: u64?, before: [Mask], after: [Mask], sample: 
 }
 
 proof fn step_by_lookup(place: Int, choices: [Mask], around: Around, sample: Grid) {
-  require choices.size == 160, side < place < side * side, is_around(around, choices[place], sample)
+  require choices.size == room,
+    side < place < places.count,
+    is_around(around, choices[place], sample)
 
   spec is_dead_end = is_emptied(choices[place + side], around.below)
     or is_emptied(choices[place + 1], around.right)
     or is_emptied(choices[place - 1], around.left)
     or is_emptied(choices[place - side], around.above)
-  spec bits = 2048 * loses(choices[place + side], around.below)
-    + 64 * loses(choices[place + 1], around.right)
-    + 32 * loses(choices[place - 1], around.left)
+  spec bits = (1 << side) * loses(choices[place + side], around.below)
+    + (1 << (reach + 1)) * loses(choices[place + 1], around.right)
+    + (1 << reach) * loses(choices[place - 1], around.left)
     + loses(choices[place - side], around.above)
   claim every after: [Mask] {
     if is_dead_end { is_step(place, none, choices, after, sample) }
@@ -94,7 +96,7 @@ proof fn step_by_lookup(place: Int, choices: [Mask], around: Around, sample: Gri
       loses(choices[place - side], around.above),
     )
     prove is_narrowing(after, choices) and is_stable_at(after, place, side, sample)
-    prove every near in 0..160 {
+    prove every near in 0..room {
       (after[near] != choices[near]) == has_place(u64(bits), place - side, near)
     }
 
@@ -107,19 +109,19 @@ proof fn step_by_lookup(place: Int, choices: [Mask], around: Around, sample: Gri
 
 proof fn four_bits(bits: u64, below: Int, right: Int, left: Int, above: Int) {
   require 0 <= below <= 1, 0 <= right <= 1, 0 <= left <= 1, 0 <= above <= 1
-  require bits == 2048 * below + 64 * right + 32 * left + above
+  require bits == (1 << side) * below + (1 << (reach + 1)) * right + (1 << reach) * left + above
   claim every bit in 0..64 {
     has_bit(bits, bit)
-      == (bit == 11 and below == 1
-        or bit == 6 and right == 1
-        or bit == 5 and left == 1
+      == (bit == side and below == 1
+        or bit == reach + 1 and right == 1
+        or bit == reach and left == 1
         or bit == 0 and above == 1)
   } by bits
 }
 
 // The word's places are live, and inside the rim.
 spec fn can_go(word: u64, parity: Int, live: [Bool]) -> Bool {
-  0 <= parity <= 1 and live.size == 160 and every place in 0..160 {
+  0 <= parity <= 1 and live.size == room and every place in 0..room {
     if has_place(word, parity, place) { live[place] and is_inner(place) }
   }
 }
@@ -139,11 +141,11 @@ spec fn is_midway(
   is_fenced(before, live)
     and can_go(word, parity, live)
     and is_narrowing(after, before)
-    and (every place in 0..160 {
+    and (every place in 0..room {
       (after[place] != before[place]) == has_place(shrunk, 1 + parity, place)
         and (after[place] == before[place] or live[place])
     })
-    and (every place in 0..160 {
+    and (every place in 0..room {
       if has_place(rest, side + 1 + parity, place) {
         has_place(word, parity, place)
       } else {
@@ -176,7 +178,7 @@ spec fn is_wave(
       }
     })
     and (if shrunk is some(bits) {
-      is_narrowing(after, before) and every place in 0..160 {
+      is_narrowing(after, before) and every place in 0..room {
         (after[place] != before[place]) == has_place(bits, 1 - parity, place)
           and (after[place] == before[place] or live[place])
           and (not has_place(word, parity, place) or is_stable_at(after, place, side, sample))
@@ -188,7 +190,7 @@ spec fn is_wave(
 
 proof fn starts_wave(parity: Int, word: u64, before: [Mask], live: [Bool], sample: Grid) {
   require is_fenced(before, live), can_go(word, parity, live)
-  claim is_midway(parity, word, word >> 6, 0, before, before, live, sample)
+  claim is_midway(parity, word, word >> first_bit, 0, before, before, live, sample)
 }
 
 proof fn after_place(
@@ -205,7 +207,7 @@ proof fn after_place(
   live: [Bool],
   sample: Grid,
 ) {
-  require 0 <= bit < 49, has_bit(waiting, bit)
+  require 0 <= bit < inner_bits, has_bit(waiting, bit)
   require every k in 0..64 { has_bit(rest, k) == (has_bit(waiting, k) and k != bit) }
   require is_midway(parity, word, waiting, shrunk, start, before, live, sample)
   require is_step(side + 1 + parity + 2 * bit, sides, before, after, sample)
@@ -229,12 +231,12 @@ proof fn after_place(
     joined = shrunk | (bits <<% bit)
     fitting.narrows_twice(after, before, start)
     fitting.stays_stable(after, before, side, sample)
-    prove every near in 0..160 {
+    prove every near in 0..room {
       has_place(joined, 1 + parity, near)
         == (has_place(shrunk, 1 + parity, near) or has_place(bits, place - side, near))
     }
 
-    prove every near in 0..160 {
+    prove every near in 0..room {
       (after[near] != start[near]) == has_place(joined, 1 + parity, near)
     }
   }
@@ -250,7 +252,7 @@ proof fn ends_wave(
   sample: Grid,
 ) {
   require 0 <= parity <= 1,
-    shrunk < 1 << 62,
+    shrunk < 1 << (inner_bits + neighbour_bits),
     is_midway(parity, word, 0, shrunk, before, after, live, sample)
   claim is_wave(parity, word, shrunk <<% parity, before, after, live, sample)
 }
@@ -278,10 +280,10 @@ spec fn is_spreading(
   is_fenced(start, live)
     and is_narrowing(now, start)
     and are_live(changed, live)
-    and (every place in 0..160 {
+    and (every place in 0..room {
       if from.has(place) or next.has(place) or now[place] != start[place] { changed.has(place) }
     })
-    and (every place in 0..160 {
+    and (every place in 0..room {
       if changed.has(place) and is_inner(place) and not next.has(place) {
         is_stable_at(now, place, side, sample)
       }
@@ -294,8 +296,8 @@ spec fn is_spreading(
 }
 
 proof fn off_the_rim(next: Places) {
-  claim every place in 0..128 { rim.has(place) == not is_inner(place) } by bits
-  claim every place in 0..160 {
+  claim every place in 0..places.capacity { rim.has(place) == not is_inner(place) } by bits
+  claim every place in 0..room {
     has_place(next.even & ~rim.even, 0, place)
         == (has_place(next.even, 0, place) and is_inner(place))
       and has_place(next.odd & ~rim.odd, 1, place)
@@ -380,7 +382,7 @@ proof fn after_wave(
 
 proof fn joined_places(a: u64, b: u64, parity: Int) {
   require 0 <= parity <= 1
-  claim every place in 0..160 {
+  claim every place in 0..room {
     has_place(a | b, parity, place) == (has_place(a, parity, place) or has_place(b, parity, place))
   } by bits
 }
