@@ -9,7 +9,7 @@ import ./allowed { Allowed }
 import ./fitting { fits, is_narrowing, is_stable, is_stable_at, is_subset, neighbour, weight }
 import ./grid { Grid, Side }
 import ./inland { Inland, no_room_inland, only_frame_spreads }
-import ./layout { Area, Layout, margin }
+import ./layout { Area, Layout, margin, most_squares }
 import ./packed { Packed, can_hold }
 import ./patch { Mask, Patch }
 import ./places { Part, Places }

@@ -1,5 +1,6 @@
 // The plain border of --border, which surrounds the pattern.
 import ./grid { Grid, Side }
+import ./layout { most_squares }
 import ./patch { Mask, Patch }
 import ./seams
 
@@ -51,7 +52,7 @@ pub proof fn Border.reads_square(self, pattern: Grid, quilt: Grid, x: Int, y: In
 }
 
 pub fn Border.surround(self, pattern: Grid) -> Grid {
-  proved require (pattern.width + 2 * @depth) * (pattern.height + 2 * @depth) <= 1 << 48
+  proved require (pattern.width + 2 * @depth) * (pattern.height + 2 * @depth) <= most_squares
   claim never panics
   claim @surrounds(pattern, result)
 

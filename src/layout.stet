@@ -7,6 +7,9 @@ import ./fitting { neighbour }
 import ./grid { Side }
 import ./patch { Mask }
 
+// No list can be longer than this, so it's the most squares that a board or a quilt can have.
+pub const most_squares = 1 << 48
+
 // The list has this many spare places at each end, where a window's row can overhang the padding.
 pub const margin = 8
 

@@ -2,7 +2,7 @@
 import ./border { Border }
 import ./grid { Grid }
 import ./kept { Kept }
-import ./layout { Layout }
+import ./layout { Layout, most_squares }
 import ./patch { Mask, Patch }
 
 pub type Length = Int where 1 <= it, "has to be at least 1"
@@ -26,7 +26,7 @@ pub data Plan {
 
 // Whether a list can be long enough for the board and its padding. Memory runs out well before it.
 pub fn can_be_held(width: Length, height: Length) -> Bool {
-  (i128(width) + 1) * (i128(height) + 2) <= 1 << 48
+  (i128(width) + 1) * (i128(height) + 2) <= most_squares
 }
 
 // The whole quilt has the same limit as its pattern.

@@ -8,7 +8,7 @@ import ./clash
 import ./failure { Failure, border_meets_itself, is_impossible }
 import ./fitting { fits, is_narrowing, is_stable, is_stable_at, is_subset, neighbour, weight }
 import ./grid { Grid, Side }
-import ./layout { Layout }
+import ./layout { Layout, most_squares }
 import ./palette { Palette }
 import ./patch { Mask, Patch }
 import ./plan { Plan }
@@ -352,7 +352,7 @@ spec fn Quilter.has_unpicked(self, before: [Mask], center: Int, radius: Int) -> 
 
 inline fn Quilter.unpick(edit self, center: Square, radius: Size) {
   proved require @has_sound_board() and @ranking.can_watch(@board.counts)
-  proved require @board.layout().has(center) and radius < 1 << 48
+  proved require @board.layout().has(center) and radius < most_squares
   claim never panics
   claim @board.layout() == (old self).board.layout() and @is_ready()
   claim @has_unpicked((old self).board.choices(), center, radius)

@@ -8,12 +8,13 @@
 part proofs/ranking
 
 import masks
+import ./layout { most_squares }
 import ./places { pop_bit }
 
 // A square's count and place as one number, which is higher for the square that's to go first.
 type Rank = Int
 
-const place_bits = 52  // A list has no more than 2^48 items.
+const place_bits = 52  // Any place up to `most_squares` fits in these.
 
 // The list is read for every pick, so past this size it's emptied into a heap.
 const most_recent = 128
@@ -295,7 +296,7 @@ fn Ranking.best_waiting(edit self, counts: [u8]) -> Size? {
 
 fn Ranking.wait(edit self, now: Rank, counts: ProofOnly<List<u8>>) {
   proved require are_entries(@waiting.items(), @sweep(), counts) and square_of(now) < counts.size
-  proved require now < 1 << 62 and (@level > 1 or now <= @sweep()) and @cursor <= 1 << 48
+  proved require now < 1 << 62 and (@level > 1 or now <= @sweep()) and @cursor <= most_squares
   claim never panics
   claim are_entries(@waiting.items(), @sweep(), counts)
   claim total(@waiting.items())
@@ -315,7 +316,7 @@ inline fn Ranking.sweep(self) -> Rank { rank(@level, @cursor) }
 fn is_higher(a: Rank, b: Rank) -> Bool { a > b }
 
 inline fn rank(count: u8, square: Size) -> Rank {
-  claim if square <= 1 << 48 { square_of(result) == square }
+  claim if square <= most_squares { square_of(result) == square }
 
   (Int(count) << place_bits) - square
 }

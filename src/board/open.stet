@@ -22,9 +22,9 @@ pub fn Board.open<bytes>(allowed: Allowed, unions: Unions<bytes>) -> Board<bytes
 // Returns a board on which no square has any choices yet.
 fn Board.blank<bytes>(width: Size, height: Size, unions: Unions<bytes>) -> Board<bytes> {
   spec layout = Layout { width, height }
-  proved require (width + 1) * (height + 2) <= 1 << 48
+  proved require (width + 1) * (height + 2) <= most_squares
   claim never panics
-  claim layout.size() <= 1 << 48
+  claim layout.size() <= most_squares
   claim result.layout() == layout and result.trail.is_empty() and result.is_for(unions.sample)
   claim every square in 0..result.masks.size { result.choices()[square] == 0 }
 

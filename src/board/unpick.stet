@@ -51,7 +51,7 @@ pub inline fn Board.unpick<bytes>(
   unions: Unions<bytes>,
 ) {
   spec before = (old self).choices()
-  proved require @is_ready(unions.sample) and @layout().has(center) and radius < 1 << 48
+  proved require @is_ready(unions.sample) and @layout().has(center) and radius < most_squares
   proved require @layout() == allowed.plan.layout() and allowed.admits(@choices())
   claim never panics
   claim @is_ready(unions.sample) and allowed.admits(@choices())
@@ -95,7 +95,7 @@ inline fn Board.reopen_in_place<bytes>(
   radius: Size,
   unions: Unions<bytes>,
 ) {
-  proved require @is_ready(unions.sample) and @layout().has(center) and radius < 1 << 48
+  proved require @is_ready(unions.sample) and @layout().has(center) and radius < most_squares
   claim never panics
   claim @is_ready(unions.sample)
   claim is_unpicked(
@@ -182,7 +182,7 @@ inline fn Board.reopen_in_window<bytes>(
 
 // Returns the squares of the quilt that are at most `radius` rows and columns from this one.
 pub fn Board.area_around(self, square: Square, radius: Size) -> Area {
-  proved require @layout().has(square) and radius <= 1 << 48
+  proved require @layout().has(square) and radius <= most_squares
   claim never panics
   claim @layout().has_area(result)
   claim every near in 0..@layout().size() {

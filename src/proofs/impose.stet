@@ -17,7 +17,8 @@ pub spec fn has_no_way(choices: [Mask], allowed: Allowed, sample: Grid) -> Bool 
 pub spec fn has_no_board(allowed: Allowed, sample: Grid) -> Bool {
   opaque
   layout = allowed.plan.layout()
-  layout.size() <= 1 << 48 and has_no_way(layout.filled(sample.patches_used()), allowed, sample)
+  layout.size() <= most_squares
+    and has_no_way(layout.filled(sample.patches_used()), allowed, sample)
 }
 
 // Crossing off from a full board, down to what's allowed, leaves just these choices.
@@ -25,7 +26,7 @@ pub spec fn is_board_for(choices: [Mask], allowed: Allowed, sample: Grid) -> Boo
   opaque
   layout = allowed.plan.layout()
   full = layout.filled(sample.patches_used())
-  layout.size() <= 1 << 48
+  layout.size() <= most_squares
     and is_way(choices, full, allowed, sample)
     and loses_no_way(choices, full, allowed, sample)
 }

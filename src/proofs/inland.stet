@@ -1,6 +1,9 @@
 // Why it's safe to fill the middle of a board with the inland choices, and not spread them.
 part of inland
 
+// A depth is a Size, so it has to be below this for there to be one that's deeper.
+const largest_size = 1 << 56
+
 // However crossing off ends, the squares at this depth have only these choices.
 spec fn is_all_inland(
   choices: Mask,
@@ -34,7 +37,7 @@ proof fn one_deeper(
   require fewer == choices & around.right & around.below & around.left & around.above
   claim is_subset(fewer, choices)
   claim every side: Side { fits(choices, side, fewer, sample) }
-  claim if depth < 1 << 56 { is_all_inland(fewer, depth + 1, every_patch, layout, sample) }
+  claim if depth < largest_size { is_all_inland(fewer, depth + 1, every_patch, layout, sample) }
 
   prove every bit in 0..64 {
     has_bit(fewer, bit)
@@ -45,7 +48,7 @@ proof fn one_deeper(
         and has_bit(around.above, bit))
   } by bits
 
-  if depth < 1 << 56 {
+  if depth < largest_size {
     prove every other: [Mask] {
       if is_narrowing(other, layout.filled(every_patch))
           and is_stable(other, layout.stride(), sample) {
@@ -77,7 +80,7 @@ proof fn fits_from(
   layout: Layout,
   sample: Grid,
 ) {
-  require side.dx == -back.dx, side.dy == -back.dy, depth < 1 << 56
+  require side.dx == -back.dx, side.dy == -back.dy, depth < largest_size
   require layout.is_padded(other), is_stable(other, layout.stride(), sample)
   require 0 <= square < other.size, layout.is_inland(square, depth + 1)
   require every at in 0..other.size {
@@ -113,7 +116,7 @@ pub proof fn only_frame_spreads(
 ) {
   require every_patch != 0,
     inland.choices != 0,
-    inland.depth < 1 << 56,
+    inland.depth < largest_size,
     inland.is_right(every_patch, layout, sample)
   require start.size == layout.size()
   require every square in 0..start.size {

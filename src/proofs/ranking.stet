@@ -31,7 +31,7 @@ spec fn total(entries: [Rank]) -> Int {
 
 // Each square that's ahead of the sweep is in the list or the heap.
 spec fn Ranking.covers_ahead(self, counts: [u8]) -> Bool {
-  counts.size <= 1 << 48
+  counts.size <= most_squares
     and @level >= 1
     and @cursor <= counts.size
     and (@level > 1 or (@recent.is_empty() and @waiting.is_empty()))

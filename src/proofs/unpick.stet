@@ -20,7 +20,7 @@ spec fn is_refilled(
   sample: Grid,
 ) -> Bool {
   spec full = view.layout.filled(every_patch)
-  before.size <= 1 << 48
+  before.size <= most_squares
     and is_stable(before, view.layout.stride(), sample)
     and is_narrowing(before, start)
     and is_narrowing(start, full)
@@ -48,7 +48,9 @@ proof fn refills(
   spec layout = view.layout
   spec is_inland_fill = choices == inland.choices and is_inland_hole(view, radius, inland.depth)
 
-  require every_patch != 0, inland.is_right(every_patch, layout, sample), before.size <= 1 << 48
+  require every_patch != 0,
+    inland.is_right(every_patch, layout, sample),
+    before.size <= most_squares
   require is_narrowing(before, layout.filled(every_patch)),
     is_stable(before, layout.stride(), sample)
   require choices == every_patch or is_inland_fill
@@ -179,7 +181,9 @@ proof fn refills_in_window(
 ) {
   spec layout = view.layout
 
-  require every_patch != 0, inland.is_right(every_patch, layout, sample), before.size <= 1 << 48
+  require every_patch != 0,
+    inland.is_right(every_patch, layout, sample),
+    before.size <= most_squares
   require is_narrowing(before, layout.filled(every_patch)),
     is_stable(before, layout.stride(), sample)
   require layout.has(view.center),
