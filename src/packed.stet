@@ -1,12 +1,13 @@
 // A mask in no more memory than it needs, which is how the board and the window hold them.
 import ./patch { Mask }
 
-// For masks that fit in 2, 3, 4, 5 or 8 `bytes`. Three are stored as four, which take one load.
-pub type Packed<bytes> { stored: [u8; max(bytes, min(2 * bytes - 2, 4))] }
+// For masks that fit in 2, 3, 4, 5 or 8 `bytes`. Three are stored as four, which take one load, and
+// the others as they are. That's worked out here since an array's size can't call a function.
+pub type Packed<bytes> { stored: [u8; max(bytes, min(2 * bytes - 2, 4))] = zeros() }
 
-pub spec fn can_hold<bytes>(mask: Mask) -> Bool {
-  mask < 1 << (8 * max(bytes, min(2 * bytes - 2, 4)))
-}
+inline fn zeros<size>() -> [u8; size] { [0; size] }
+
+pub spec fn can_hold<bytes>(mask: Mask) -> Bool { mask < 1 << (8 * Packed<bytes> {}.stored.size) }
 
 pub spec fn unpacked<bytes>(masks: [Packed<bytes>]) -> [Mask] {
   opaque
@@ -20,7 +21,7 @@ pub spec fn unpacked<bytes>(masks: [Packed<bytes>]) -> [Mask] {
 pub inline fn Packed.of<bytes>(mask: Mask) -> Packed<bytes> {
   claim if can_hold<bytes>(mask) { result.mask() == mask }
 
-  var packed = Packed<bytes> { stored: [0; max(bytes, min(2 * bytes - 2, 4))] }
+  var packed = Packed<bytes> {}
   packed.set(mask)
   packed
 }

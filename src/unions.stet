@@ -13,12 +13,13 @@ import ./seams { Neighbours }
 // A mask for each side. As an array it would be put in a vector, and taking that apart is slow.
 pub data Around { right: Mask, below: Mask, left: Mask, above: Mask }
 
-// For a sample whose masks fit in that many `bytes`. An entry's four masks are packed into one,
-// two or four words, so that narrow masks take fewer loads.
-pub type Unions<bytes> {
-  pub readonly sample: Grid,
-  words: Box<[[[u64; 256]; bytes]; 1 << min((bytes - 1) / 2, 2)]>,
-}
+// There's an entry for each value of each of a mask's bytes. Its four masks are packed into as few
+// words as they fit in, so that narrow masks take fewer loads: one word for 2 `bytes`, two for 3 or
+// 4, and otherwise four. That's worked out here since an array's size can't call a function.
+type Words<bytes> = [[[u64; 256]; bytes]; 1 << min((bytes - 1) / 2, 2)]
+
+// For a sample whose masks fit in that many `bytes`.
+pub type Unions<bytes> { pub readonly sample: Grid, words: Box<Words<bytes>> }
   claim has_only_patches_below(8 * bytes, @sample)
   claim every byte in 0..bytes {
     every value in 0..256 { is_right_entry(@words, byte, value, @sample) }
@@ -49,7 +50,7 @@ pub fn Unions.new<bytes>(take sample: Grid) -> Unions<bytes> {
   below = seams.neighbours(sample, :below)
   left = seams.neighbours(sample, :left)
   above = seams.neighbours(sample, :above)
-  var words = Box.of([[[u64(0); 256]; bytes]; 1 << min((bytes - 1) / 2, 2)])
+  var words: Box<Words<bytes>> = Box.of(blank_words())
   for byte in 0..bytes {
     invariant every earlier in 0..byte {
       every v in 0..256 { is_right_entry(words, earlier, v, sample) }
@@ -101,6 +102,8 @@ fn unions_of(neighbours: Neighbours, byte: Int) -> [Mask; 256] {
   unions
 }
 
+inline fn blank_words<bytes, count>() -> [[[u64; 256]; bytes]; count] { [[[0; 256]; bytes]; count] }
+
 inline fn store<bytes, count>(
   edit words: [[[u64; 256]; bytes]; count],
   byte: Int,
@@ -138,23 +141,24 @@ pub inline fn Unions.around<bytes>(self, choices: Packed<bytes>) -> Around {
 inline fn Unions.beside<bytes>(self, choices: Packed<bytes>, side: Side) -> Mask {
   claim is_beside(result, side, choices.mask(), @sample)
 
+  count = @words.size
   var found: u64 = 0
   for byte in 0..bytes {
     // So far, it's the answer for just the choices in the bytes that have been looked up.
     invariant is_beside(
-      unpack<bytes>(found, side),
+      unpack(found, side, count),
       side,
       first_bytes(choices.mask(), byte),
       @sample,
     )
 
-    entry = @words[word_of<bytes>(side)][byte][choices.byte(byte)]
+    entry = @words[word_of(side, count)][byte][choices.byte(byte)]
     proof one_more_byte(choices.mask(), byte, choices.byte(byte))
-    proof unpacks_or<bytes>(found, entry, side)
+    proof unpacks_or(found, entry, side, count)
     proof unions_join(
-      unpack<bytes>(found, side),
+      unpack(found, side, count),
       first_bytes(choices.mask(), byte),
-      unpack<bytes>(entry, side),
+      unpack(entry, side, count),
       in_place(choices.byte(byte), byte),
       side,
       @sample,
@@ -162,17 +166,16 @@ inline fn Unions.beside<bytes>(self, choices: Packed<bytes>, side: Side) -> Mask
     found |= entry
   }
 
-  proof other_bytes_add_nothing(unpack<bytes>(found, side), side, choices.mask(), bytes, @sample)
-  unpack<bytes>(found, side)
+  proof other_bytes_add_nothing(unpack(found, side, count), side, choices.mask(), bytes, @sample)
+  unpack(found, side, count)
 }
 
-// How many bits an entry has for each side's mask.
-inline fn packed_bits<bytes>() -> Int { 16 << min((bytes - 1) / 2, 2) }
+// How many bits an entry of `count` words has for each of the four sides' masks.
+inline fn packed_bits(count: Int) -> Int { 64 * count / 4 }
 
 // Which of an entry's words has this side's mask.
-inline fn word_of<bytes>(side: Side) -> Int { Int(side) * packed_bits<bytes>() / 64 }
+inline fn word_of(side: Side, count: Int) -> Int { Int(side) * packed_bits(count) / 64 }
 
-inline fn unpack<bytes>(word: u64, side: Side) -> Mask {
-  (word >> (Int(side) * packed_bits<bytes>() % 64))
-    & (u64.max_value() >> (64 - packed_bits<bytes>()))
+inline fn unpack(word: u64, side: Side, count: Int) -> Mask {
+  (word >> (Int(side) * packed_bits(count) % 64)) & (u64.max_value() >> (64 - packed_bits(count)))
 }

@@ -13,7 +13,7 @@ spec fn is_right_entry<bytes, count>(
 ) -> Bool {
   every side: Side {
     is_beside(
-      unpack<bytes>(words[word_of<bytes>(side)][byte][value], side),
+      unpack(words[word_of(side, count)][byte][value], side, count),
       side,
       in_place(value, byte),
       sample,
@@ -56,8 +56,9 @@ proof fn bits_of_or(a: Mask, b: Mask) {
   claim every bit in 0..64 { has_bit(a | b, bit) == (has_bit(a, bit) or has_bit(b, bit)) } by bits
 }
 
-proof fn unpacks_or<bytes>(a: u64, b: u64, side: Side) {
-  claim unpack<bytes>(a | b, side) == unpack<bytes>(a, side) | unpack<bytes>(b, side)
+proof fn unpacks_or(a: u64, b: u64, side: Side, count: Int) {
+  require count is 1 | 2 | 4
+  claim unpack(a | b, side, count) == unpack(a, side, count) | unpack(b, side, count)
 }
 
 // What may lie beside either of two sets of choices is what may lie beside their union.
