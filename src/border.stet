@@ -78,7 +78,7 @@ pub fn Border.surround(self, pattern: Grid) -> Grid {
   Grid { width, height, patches }
 }
 
-pub type Error = malformed | no_depth | not_in_sample(Patch) | too_large
+pub type Error = malformed | no_depth | not_in_sample(Patch)
 
 pub Error is Shown {
   fn text(self) -> LogLine {
@@ -87,7 +87,6 @@ pub Error is Shown {
         "--border takes one letter or digit, a comma and a number in plain digits, as in a,3"
       :no_depth => "--border has to be at least 1 square deep"
       :not_in_sample(kind) => "--border: patch {patch.name(kind)} is in none of the sample's rows"
-      :too_large => "--border makes the quilt too large to be held in memory"
     }
   }
 }

@@ -4,10 +4,11 @@ import io
 import ./border
 import ./edge
 import ./kept { Kept }
-import ./plan { Length, Plan, can_be_held, can_hold_border, default_retries }
+import ./plan { Plan, default_retries }
 import ./quilter
 import ./redo
 import ./sample
+import ./size { Length }
 import ./svg
 
 const default_length = 32
@@ -26,11 +27,8 @@ data Options {
   border: Text?,
   svg: Bool,  // print a picture, instead of a letter for each patch
 }
-  where keep is not none or can_be_held(width else default_length, height else default_length),
-    "a quilt of that size can't be held in memory",
-    keep?.text() != "-" or sample.text() != "-",
-    "the sample and --keep can't both be standard input",
-    keep is not none or redo.is_empty(), "--redo needs --keep"
+  where keep?.text() != "-" or sample.text() != "-",
+    "the sample and --keep can't both be standard input"
 
 Options is cli.Cli {
   sample as "SAMPLE",
@@ -47,17 +45,20 @@ const no_quilt: u8 = 1
 const bad_input: u8 = 2
 const output_lost: u8 = 3
 
-// With --keep, the size isn't known until that file has been read.
-type BadSize = too_narrow(least: Size) | too_short(least: Size) | too_large
+fn read_options() -> Options {
+  options = cli.read<Options>("quilt", reject_repeats: true)
+  if options.keep is not none { return options }
 
-BadSize is Shown {
-  fn text(self) -> LogLine {
-    match self {
-      :too_narrow(least) => "--width is smaller than the kept file's, which is {least}"
-      :too_short(least) => "--height is smaller than the kept file's, which is {least}"
-      :too_large => "a quilt of that size can't be held in memory"
-    }
-  }
+  // With no kept file the size is known already, so it's refused before anything is read.
+  (width, height) = options.size_with(none)
+  size.check(width, height) catch e { fail cli.invalid("quilt", "{e}") }
+  if not options.redo.is_empty() { fail cli.invalid("quilt", "--redo needs --keep") }
+  options
+}
+
+// The pattern's width and height.
+fn Options.size_with(self, to_keep: Kept?) -> (Length, Length) {
+  (@width else to_keep?.width else default_length, @height else to_keep?.height else default_length)
 }
 
 fn read_text(file: cli.FileOrDash) -> Text {
@@ -76,15 +77,11 @@ fn plan_of(options: Options, given: sample.Sample) -> Plan {
   on_edge = options.edge.map(letters => edge.parse(letters, in_sample))
   around = options.border.map(text => border.parse(text, in_sample))
   to_keep = options.keep.map(file => kept.parse(read_text(file), in_sample))
-  width = options.width else to_keep?.width else default_length
-  height = options.height else to_keep?.height else default_length
+  (width, height) = options.size_with(to_keep)
   var squares = to_keep else Kept {}
   for rectangle in options.redo { redo.apply(rectangle, edit squares) }
 
-  if width < squares.width { fail BadSize.too_narrow(squares.width) }
-  if height < squares.height { fail BadSize.too_short(squares.height) }
-  if not can_be_held(width, height) { fail BadSize.too_large }
-  if not can_hold_border(width, height, around) { fail border.Error.too_large }
+  size.check(width, height, squares, around)
 
   seed = options.seed else new_seed()
   Plan {
@@ -99,7 +96,7 @@ fn plan_of(options: Options, given: sample.Sample) -> Plan {
 }
 
 fn main() -> u8 {
-  options = cli.read<Options>("quilt", reject_repeats: true) catch e { return cli.report(e) }
+  options = read_options() catch e { return cli.report(e) }
   given = sample.parse(read_text(options.sample)) catch e {
     return io.report(bad_input, "quilt: {e}")
   }

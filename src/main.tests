@@ -394,12 +394,6 @@ test "of two mistakes in the input, the same one is always reported" with scenar
   })
 }
 
-test "the limit with a border is exactly the one without" {
-  expect can_be_held(16_777_214, 16_777_214) and not can_be_held(16_777_215, 16_777_215)
-  expect can_hold_border(32, 32, border.Border { kind: 0, depth: 8_388_591 })
-  expect not can_hold_border(33, 33, border.Border { kind: 0, depth: 8_388_591 })
-}
-
 fn given_twice(option: Str) -> CommandResult { refusal(2, "{option} was given twice (see --help)") }
 
 test "an option that takes a value is refused if it's given twice" with scenarios {

@@ -2,10 +2,9 @@
 import ./border { Border }
 import ./grid { Grid }
 import ./kept { Kept }
-import ./layout { Layout, most_squares }
+import ./layout { Layout }
 import ./patch { Mask, Patch }
-
-pub type Length = Int where 1 <= it, "has to be at least 1"
+import ./size { Length, can_be_held, can_hold_border }
 
 pub const default_retries = 1000
 
@@ -23,19 +22,6 @@ pub data Plan {
     kept.width <= width,
     kept.height <= height,
     can_hold_border(width, height, border)
-
-// Whether a list can be long enough for the board and its padding. Memory runs out well before it.
-pub fn can_be_held(width: Length, height: Length) -> Bool {
-  (i128(width) + 1) * (i128(height) + 2) <= most_squares
-}
-
-// The whole quilt has the same limit as its pattern.
-pub fn can_hold_border(width: Length, height: Length, around: Border?) -> Bool {
-  require can_be_held(width, height)
-
-  Border { depth, .. } = around else return true
-  can_be_held(width + 2 * depth, height + 2 * depth)
-}
 
 pub spec fn Plan.layout(self) -> Layout { Layout { width: @width, height: @height } }
 
