@@ -1,7 +1,7 @@
 // The plain border of --border, which surrounds the pattern.
 import ./grid { Grid, Side }
 import ./layout { most_squares }
-import ./patch { Mask, Patch }
+import ./patch { Mask, NotInSample, Patch }
 import ./seams
 
 pub data Border { kind: Patch, depth: Size } where depth >= 1
@@ -78,7 +78,7 @@ pub fn Border.surround(self, pattern: Grid) -> Grid {
   Grid { width, height, patches }
 }
 
-pub type Error = malformed | no_depth | not_in_sample(Patch)
+pub type Error = malformed | no_depth | not_in_sample(NotInSample)
 
 pub Error is Shown {
   fn text(self) -> LogLine {
@@ -86,7 +86,7 @@ pub Error is Shown {
       :malformed =>
         "--border takes one letter or digit, a comma and a number in plain digits, as in a,3"
       :no_depth => "--border has to be at least 1 square deep"
-      :not_in_sample(kind) => "--border: patch {patch.name(kind)} is in none of the sample's rows"
+      :not_in_sample(missing) => "--border: {missing}"
     }
   }
 }
@@ -99,6 +99,6 @@ pub fn parse(text: Str, in_sample: Mask) -> Border {
   // A depth that's clamped is still too large for any quilt, and is refused as that.
   depth = digits.parse_size_clamped() else fail Error.malformed
   if depth == 0 { fail Error.no_depth }
-  if not patch.has(in_sample, kind) { fail Error.not_in_sample(kind) }
+  patch.check_in_sample(kind, in_sample) catch missing { fail Error.not_in_sample(missing) }
   Border { kind, depth }
 }

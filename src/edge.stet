@@ -1,14 +1,14 @@
 // Reads the letters of --edge.
-import ./patch { Mask, Patch }
+import ./patch { Mask, NotInSample }
 
-pub type Error = empty | bad_name | not_in_sample(Patch)
+pub type Error = empty | bad_name | not_in_sample(NotInSample)
 
 pub Error is Shown {
   fn text(self) -> LogLine {
     match self {
       :empty => "--edge needs at least one patch"
       :bad_name => "--edge takes only the names of patches: a to z, A to Z or 0 to 9"
-      :not_in_sample(kind) => "--edge: patch {patch.name(kind)} is in none of the sample's rows"
+      :not_in_sample(missing) => "--edge: {missing}"
     }
   }
 }
@@ -18,7 +18,7 @@ pub fn parse(letters: Str, in_sample: Mask) -> Mask {
   var edge: Mask = 0
   for letter in letters.chars {
     kind = patch.named(letter) else fail Error.bad_name
-    if not patch.has(in_sample, kind) { fail Error.not_in_sample(kind) }
+    patch.check_in_sample(kind, in_sample) catch missing { fail Error.not_in_sample(missing) }
     edge = patch.with_patch(edge, kind)
   }
 

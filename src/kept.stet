@@ -4,7 +4,7 @@
 //     .bc.
 //     defg
 import ./layout { Area }
-import ./patch { Mask, Patch }
+import ./patch { Mask, NotInSample, Patch }
 import ./sample
 
 // The squares are in reading order, with none for a dot. Without a kept file there are no squares.
@@ -46,13 +46,13 @@ pub fn Kept.clear(edit self, area: Area) {
   }
 }
 
-pub type Problem = bad_name | uneven_row | not_in_sample(Patch)
+pub type Problem = bad_name | uneven_row | not_in_sample(NotInSample)
 
 fn Problem.message(self) -> LogLine {
   match self {
     :bad_name => "a row has only dots and the names of patches: a to z, A to Z or 0 to 9"
     :uneven_row => "this row isn't as long as the first"
-    :not_in_sample(kind) => "patch {patch.name(kind)} is in none of the sample's rows"
+    :not_in_sample(missing) => "{missing}"
   }
 }
 
@@ -87,6 +87,6 @@ pub fn parse(text: Str, in_sample: Mask) -> Kept {
 fn parse_square(letter: Char, in_sample: Mask) -> Patch? {
   if letter == '.' { return none }
   kind = patch.named(letter) else fail Problem.bad_name
-  if not patch.has(in_sample, kind) { fail Problem.not_in_sample(kind) }
+  patch.check_in_sample(kind, in_sample) catch missing { fail Problem.not_in_sample(missing) }
   kind
 }

@@ -11,7 +11,7 @@ test "comments, blank lines, indentation and Windows line ends are passed over" 
 test "a mistake is reported with its line" {
   expect parse("ab\n\n...\n", abc) fails Error.at_line(3, :uneven_row)
   expect parse("ab\na\n", abc) fails Error.at_line(2, :uneven_row)
-  expect parse("# a\nab\nad\n", abc) fails Error.at_line(3, :not_in_sample(3))
+  expect parse("# a\nab\nad\n", abc) fails Error.at_line(3, :not_in_sample(NotInSample { kind: 3 }))
   expect parse(each("", " \n", "# ab\n"), abc) fails Error.no_rows
 }
 

@@ -54,6 +54,17 @@ pub inline fn with_patch(mask: Mask, patch: Patch) -> Mask {
   mask | only(patch)
 }
 
+pub data NotInSample { kind: Patch }
+
+pub NotInSample is Shown {
+  fn text(self) -> LogLine { "patch {name(@kind)} is in none of the sample's rows" }
+}
+
+// An option or a kept file can only name a patch that the sample's rows have.
+pub fn check_in_sample(kind: Patch, in_sample: Mask) {
+  if not has(in_sample, kind) { fail NotInSample { kind } }
+}
+
 test "each patch has a name of its own" {
   patch = Patch(each(0..kinds))
   expect named(name(patch)) == patch
