@@ -5,7 +5,7 @@
 //     defg
 import ./layout { Area }
 import ./patch { Mask, NotInSample, Patch }
-import ./sample
+import ./rows { Rows, Uneven }
 
 // The squares are in reading order, with none for a dot. Without a kept file there are no squares.
 pub data Kept { width: Size = 0, height: Size = 0, squares: List<Patch?> = [] }
@@ -51,7 +51,7 @@ pub type Problem = bad_name | uneven_row | not_in_sample(NotInSample)
 fn Problem.message(self) -> LogLine {
   match self {
     :bad_name => "a row has only dots and the names of patches: a to z, A to Z or 0 to 9"
-    :uneven_row => "this row isn't as long as the first"
+    :uneven_row => rows.uneven_message
     :not_in_sample(missing) => "{missing}"
   }
 }
@@ -68,18 +68,17 @@ pub Error is Shown {
 }
 
 pub fn parse(text: Str, in_sample: Mask) -> Kept {
-  var width: Size = 0, height: Size = 0, squares = List<Patch?>()
-  sample.each_line(text, (number, row) => {
-    for letter in row.chars {
-      square = parse_square(letter, in_sample) catch problem { fail Error.at_line(number, problem) }
-      squares.push(square)
+  var so_far = Rows<Patch?> {}
+  rows.each_line(text, (number, row) => {
+    so_far.add(row, letter => parse_square(letter, in_sample)) catch e {
+      match e {
+        Problem(problem) => fail Error.at_line(number, problem)
+        Uneven(_) => fail Error.at_line(number, :uneven_row)
+      }
     }
-
-    if height == 0 { width = row.size }
-    if row.size != width { fail Error.at_line(number, :uneven_row) }
-    height += 1
   })
 
+  Rows { width, height, squares } = take so_far
   if height == 0 { fail Error.no_rows }
   Kept { width, height, squares }
 }

@@ -10,6 +10,7 @@
 import ./grid { Grid }
 import ./look { Colour, Figure, Look, Shape, Turn }
 import ./patch { Patch }
+import ./rows { Rows, Uneven }
 
 pub data Sample { grid: Grid, looks: Map<Patch, Look> }
 
@@ -19,7 +20,7 @@ pub fn Sample.look_of(self, each_patch: Patch) -> Look {
 
 pub table Problem | message: LogLine {
   bad_name        | "a patch's name is one letter or digit: a to z, A to Z or 0 to 9"
-  uneven_row      | "this row isn't as long as the first"
+  uneven_row      | rows.uneven_message
   bad_line        | "expected a row with no spaces, or a line that begins with fabric or patch"
   bad_fabric      | "expected fabric NAME #RRGGBB"
   bad_patch       | "expected patch NAME plain FABRIC, or patch NAME SHAPE FABRIC GROUND [TURN]"
@@ -42,30 +43,20 @@ pub Error is Shown {
 
 // What has been read so far.
 type Reader {
-  width: Size = 0,
-  height: Size = 0,
-  patches: List<Patch> = [],
+  rows: Rows<Patch> = Rows {},
   fabrics: Map<Text, Colour> = Map(),
   looks: Map<Patch, Look> = Map(),
 }
 
-// Passes on each line that isn't blank or a comment, trimmed, with its number in the file.
-pub fn each_line<E>(text: Str, handle: fn(Int, Str) fails E) {
-  for index, untrimmed in text.trim_prefix("\u{feff}").lines() {
-    line = untrimmed.trim()
-    if not (line.is_empty() or line.starts_with("#")) { handle(index + 1, line) }
-  }
-}
-
 pub fn parse(text: Str) -> Sample {
   var reader = Reader {}
-  each_line(text, (number, line) => {
+  rows.each_line(text, (number, line) => {
     reader.read_line(line) catch problem { fail Error.at_line(number, problem) }
   })
 
-  if reader.height == 0 { fail Error.no_rows }
-  grid = Grid { width: reader.width, height: reader.height, patches: reader.patches }
-  Sample { grid, looks: reader.looks }
+  Rows { width, height, squares } = take reader.rows
+  if height == 0 { fail Error.no_rows }
+  Sample { grid: Grid { width, height, patches: squares }, looks: reader.looks }
 }
 
 fn Reader.read_line(edit self, line: Str) {
@@ -79,14 +70,10 @@ fn Reader.read_line(edit self, line: Str) {
 }
 
 fn Reader.read_row(edit self, row: Str) {
-  for letter in row.chars {
-    @patches.push(patch.named(letter) else fail Problem.bad_name)
-  }
-
-  if @height == 0 { @width = row.size }
-  if row.size != @width { fail Problem.uneven_row }
-  @height += 1
+  @rows.add(row, parse_patch) catch Uneven(_) { fail Problem.uneven_row }
 }
+
+fn parse_patch(letter: Char) -> Patch { patch.named(letter) else fail Problem.bad_name }
 
 fn Reader.read_fabric(edit self, words: [Str]) {
   [name, colour] = words else fail Problem.bad_fabric
@@ -96,7 +83,7 @@ fn Reader.read_fabric(edit self, words: [Str]) {
 
 fn Reader.read_patch(edit self, name: Str, words: [Str]) {
   [letter] = name.char_list() else fail Problem.bad_name
-  described = patch.named(letter) else fail Problem.bad_name
+  described = parse_patch(letter)
   if @looks.has(described) { fail Problem.repeated }
   @looks[described] = match words {
     ["plain", ground] => Look { ground: @fabric(ground) }
