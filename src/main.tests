@@ -27,6 +27,25 @@ fn refusal(exit_code: u8, message: Str) -> CommandResult {
   CommandResult { exit_code, stderr: "quilt: {message}\n" }
 }
 
+fn given_twice(option: Str) -> CommandResult { refusal(2, "{option} was given twice (see --help)") }
+
+fn cant_keep(row: Int, column: Int, why: Str) -> CommandResult {
+  refusal(1, "no quilt can keep row {row}, column {column} of the kept file: {why}")
+}
+
+// The kept square there is an `a`, and the sample never has `next` to the right of one.
+fn clash_on_right(row: Int, column: Int, next: Char) -> CommandResult {
+  cant_keep(row, column, "the sample has no seam with patch {next} to the right of patch a")
+}
+
+fn in_the_way(row: Int, column: Int) -> CommandResult {
+  cant_keep(row, column, "it doesn't fit with what else you asked for; try --redo round it")
+}
+
+const not_as_asked = "no quilt of that size can be made from this sample's seams, with the kept squares or edge that you asked for"
+
+// --- Samples ---
+
 test "a sample comes from a file or from standard input" with scenarios {
   with_tool(() => {
     expect run_command("checks -W 4 -H 2 --seed 1") == CommandResult { stdout: "baba\nabab\n" }
@@ -43,6 +62,22 @@ test "a sample that can't be read is refused" with scenarios {
   })
 }
 
+test "a blank line doesn't split a sample" with scenarios {
+  with_tool(() => {
+    expect run_command("- -W 1 -H 2 -s 8", input: "aa\n\nbb\n")
+      == CommandResult { stdout: "a\nb\n" }
+  })
+}
+
+test "describing a patch that's in no row does nothing" with scenarios {
+  with_tool(() => {
+    described = run_command("- -s 1 --svg", input: "fabric red #ff0000\npatch A plain red\nab\nba")
+    expect described.exit_code == 0 and described == run_command("checks -s 1 --svg")
+  })
+}
+
+// --- Seeds ---
+
 test "a new seed is reported, and gives the same quilt again" with scenarios {
   with_tool(() => {
     rows = "aaaa\nabba\nabba\naaaa"
@@ -50,33 +85,6 @@ test "a new seed is reported, and gives the same quilt again" with scenarios {
     option = first.stderr.trim().trim_prefix("quilt: using ")
     expect first.stdout.size == 32 * 33
     expect run_command("- {option}", input: rows) == CommandResult { stdout: first.stdout }
-  })
-}
-
-test "an impossible quilt is a failure, and nothing is printed" with scenarios {
-  with_tool(() => {
-    expect run_command("- -s 1", input: "ab")
-      == refusal(1, "no quilt of that size can be made from this sample's seams")
-  })
-}
-
-test "a size or a seed that's out of range is refused" with scenarios {
-  with_tool(() => {
-    huge = Int.max_value()
-    for options in ["-W 0", "-H -1", "-s -1", "-W {huge}", "-W {huge} -H {huge}"] {
-      result = run_command("checks {options}")
-      expect (result.exit_code, result.stdout) == (2, "")
-    }
-  })
-}
-
-test "running out of retries is a failure, and nothing is printed" with scenarios {
-  with_tool(() => {
-    expect run_command("awkward -W 12 -H 12 -s 1").exit_code == 0
-    expect run_command("awkward -W 12 -H 12 -s 1 --retries 0") == refusal(
-      1,
-      "gave up at a dead end near row 3, column 3; try another --seed or more --retries",
-    )
   })
 }
 
@@ -103,69 +111,7 @@ test "a seed gives the same quilt, or the same dead end, in every version" with 
   })
 }
 
-test "the picture is of the same quilt as the letters" with scenarios {
-  with_tool(() => {
-    expect run_command("checks -W 3 -H 1 -s 1").stdout == "bab\n"
-    expect run_command("checks -W 3 -H 1 -s 1 --svg").stdout
-      .contains(`<use href="#p1" x="0"/><use href="#p0" x="24"/><use href="#p1" x="48"/></g>`)
-  })
-}
-
-test "a picture has the sample's fabrics and shapes" with scenarios {
-  with_tool(() => {
-    fabrics = "fabric navy #23395b\nfabric cream #f6efdf\n"
-    described = fabrics + "patch a plain cream\npatch b fan navy cream 270\nab\n"
-    expect run_command("- -W 2 -H 1 -s 3 --svg", input: described).stdout.lines() == [
-      `<svg xmlns="http://www.w3.org/2000/svg" viewBox="-12 -12 72 48">`,
-      `<defs>`,
-      `<g id="p0"><rect width="24" height="24" shape-rendering="crispEdges" fill="#f6efdf"/></g>`,
-      `<g id="p1"><rect width="24" height="24" shape-rendering="crispEdges" fill="#f6efdf"/><path d="M0 0H24A24 24 0 0 1 0 24Z" fill="#23395b" transform="rotate(270 12 12)"/></g>`,
-      `</defs>`,
-      `<rect x="-12" y="-12" width="72" height="48" rx="4" fill="#3b3340"/>`,
-      `<g transform="translate(0 0)"><use href="#p0" x="0"/><use href="#p1" x="24"/></g>`,
-      `<path d="M24 0V24" fill="none" stroke="#888888" stroke-opacity="0.4" stroke-dasharray="3 3"/>`,
-      `</svg>`,
-    ]
-  })
-}
-
-fn in_the_way(row: Int, column: Int) -> CommandResult {
-  refusal(
-    1,
-    "no quilt can keep row {row}, column {column} of the kept file: it doesn't fit with what else you asked for; try --redo round it",
-  )
-}
-
-const not_as_asked = "no quilt of that size can be made from this sample's seams, with the kept squares or edge that you asked for"
-
-test "an edge has only the patches that were allowed" with scenarios {
-  with_tool(() => {
-    expect run_command("pinwheel --edge o -W 6 -H 3 -s 2")
-      == CommandResult { stdout: "oooooo\noooooo\noooooo\n" }
-    expect run_command("pinwheel --edge dbcab -W 2 -H 2 -s 2")
-      == CommandResult { stdout: "ab\ncd\n" }
-    expect run_command("checks --edge b -W 1 -H 1 -s 2") == CommandResult { stdout: "b\n" }
-    expect run_command("checks --edge b -s 2") == refusal(1, not_as_asked)
-  })
-}
-
-test "an edge that's empty, or isn't of the sample's patches, is refused" with scenarios {
-  with_tool(() => {
-    expect run_command("checks --edge=") == refusal(2, "--edge needs at least one patch")
-    expect run_command("checks --edge a,b")
-      == refusal(2, "--edge takes only the names of patches: a to z, A to Z or 0 to 9")
-    expect run_command("- --edge az", input: "fabric red #ff0000\npatch z plain red\naa")
-      == refusal(2, "--edge: patch z is in none of the sample's rows")
-  })
-}
-
-test "a kept file sits in the middle, with odd spares on the right and at the bottom"
-    with scenarios {
-  with_tool(() => {
-    expect run_command("nines --keep off-centre -W 5 -H 4 -s 1")
-      == CommandResult { stdout: "cabca\nfdefd\nighig\ncabca\n" }
-  })
-}
+// --- Sizes ---
 
 test "a size that isn't given is the kept file's" with scenarios {
   with_tool(() => {
@@ -175,10 +121,47 @@ test "a size that isn't given is the kept file's" with scenarios {
   })
 }
 
-test "a picture has the kept squares too" with scenarios {
+test "a size or a seed that's out of range is refused" with scenarios {
   with_tool(() => {
-    expect run_command("checks --keep - -s 1 --svg", input: "a..").stdout
-      .contains(`<use href="#p0" x="0"/><use href="#p1" x="24"/><use href="#p0" x="48"/></g>`)
+    huge = Int.max_value()
+    for options in ["-W 0", "-H -1", "-s -1", "-W {huge}", "-W {huge} -H {huge}"] {
+      result = run_command("checks {options}")
+      expect (result.exit_code, result.stdout) == (2, "")
+    }
+  })
+}
+
+test "a size that's too small for the kept file, or too large with it, is refused" with scenarios {
+  with_tool(() => {
+    expect run_command("checks --keep - -W 2", input: "...\n...")
+      == refusal(2, "--width is smaller than the kept file's, which is 3")
+    expect run_command("checks --keep - -H 1", input: "...\n...")
+      == refusal(2, "--height is smaller than the kept file's, which is 2")
+    expect run_command("checks --keep checks -W {Int.max_value()}")
+      == refusal(2, "a quilt of that size can't be held in memory")
+  })
+}
+
+test "a border is refused if it makes the quilt too large" with scenarios {
+  with_tool(() => {
+    too_large = refusal(2, "--border makes the quilt too large to be held in memory")
+    for depth in ["8388592", "{Int.max_value()}", "9".repeat(40)] {
+      expect run_command("pinwheel --border o,{depth}") == too_large
+    }
+
+    expect run_command("pinwheel --keep - -W {1 << 46} --border o,1", input: "o") == too_large
+    expect run_command("pinwheel --keep - -W {Int.max_value()} --border o,1", input: "o")
+      == refusal(2, "a quilt of that size can't be held in memory")
+  })
+}
+
+// --- Kept squares ---
+
+test "a kept file sits in the middle, with odd spares on the right and at the bottom"
+    with scenarios {
+  with_tool(() => {
+    expect run_command("nines --keep off-centre -W 5 -H 4 -s 1")
+      == CommandResult { stdout: "cabca\nfdefd\nighig\ncabca\n" }
   })
 }
 
@@ -203,16 +186,7 @@ test "a kept file that can't be read is refused" with scenarios {
   })
 }
 
-test "a size that's too small for the kept file, or too large with it, is refused" with scenarios {
-  with_tool(() => {
-    expect run_command("checks --keep - -W 2", input: "...\n...")
-      == refusal(2, "--width is smaller than the kept file's, which is 3")
-    expect run_command("checks --keep - -H 1", input: "...\n...")
-      == refusal(2, "--height is smaller than the kept file's, which is 2")
-    expect run_command("checks --keep checks -W {Int.max_value()}")
-      == refusal(2, "a quilt of that size can't be held in memory")
-  })
-}
+// --- Redoing ---
 
 test "rectangles of a kept file are grown again" with scenarios {
   with_tool(() => {
@@ -241,27 +215,30 @@ test "a rectangle has to be inside a kept file, and not just inside the quilt" w
   })
 }
 
-test "a kept square that clashes is named, unless it's redone" with scenarios {
+// --- Edges ---
+
+test "an edge has only the patches that were allowed" with scenarios {
   with_tool(() => {
-    rows = "# Half a pinwheel\noooo\nooao\n....\n"
-    expect run_command("pinwheel --keep - -W 8 -H 7 -s 5", input: rows) == refusal(
-      1,
-      "no quilt can keep row 2, column 3 of the kept file: the sample has no seam with patch o to the right of patch a",
-    )
-    expect run_command("pinwheel --keep - -W 8 -H 7 -s 5 --redo 2,4,2,4", input: rows).exit_code
-      == 0
-    expect run_command("pinwheel --keep - -W 3 -s 5", input: rows).exit_code == 2
+    expect run_command("pinwheel --edge o -W 6 -H 3 -s 2")
+      == CommandResult { stdout: "oooooo\noooooo\noooooo\n" }
+    expect run_command("pinwheel --edge dbcab -W 2 -H 2 -s 2")
+      == CommandResult { stdout: "ab\ncd\n" }
+    expect run_command("checks --edge b -W 1 -H 1 -s 2") == CommandResult { stdout: "b\n" }
+    expect run_command("checks --edge b -s 2") == refusal(1, not_as_asked)
   })
 }
 
-test "a kept square that breaks the edge is named" with scenarios {
+test "an edge that's empty, or isn't of the sample's patches, is refused" with scenarios {
   with_tool(() => {
-    expect run_command("pinwheel --keep - --edge o -s 4", input: "ooo\noab\n...\n") == refusal(
-      1,
-      "no quilt can keep row 2, column 3 of the kept file: it's on the edge, and --edge doesn't allow patch b",
-    )
+    expect run_command("checks --edge=") == refusal(2, "--edge needs at least one patch")
+    expect run_command("checks --edge a,b")
+      == refusal(2, "--edge takes only the names of patches: a to z, A to Z or 0 to 9")
+    expect run_command("- --edge az", input: "fabric red #ff0000\npatch z plain red\naa")
+      == refusal(2, "--edge: patch z is in none of the sample's rows")
   })
 }
+
+// --- Borders ---
 
 test "a border is extra to the size, whether that's given or not" with scenarios {
   with_tool(() => {
@@ -285,65 +262,22 @@ test "the edge, kept squares and rectangles are about the pattern inside a borde
   })
 }
 
-test "a picture has the border too, even if its patch isn't in the pattern" with scenarios {
+test "all of a kept file is pattern, so --border adds another round a saved one" with scenarios {
   with_tool(() => {
-    bordered = run_command("pinwheel --keep - -s 1 --border o,1 --svg", input: "ab\ncd\n")
-    expect bordered.exit_code == 0
-    expect bordered == run_command("pinwheel --keep pinwheel -s 1 --svg")
+    expect run_command("pinwheel --keep pinwheel -s 1 --border o,1")
+      == CommandResult { stdout: "oooooo\noooooo\nooaboo\noocdoo\noooooo\noooooo\n" }
   })
 }
 
 test "rows and columns in messages don't count the border" with scenarios {
   with_tool(() => {
     rows = ".....\n.aa..\n.....\n.....\n"
-    expect run_command("pinwheel --keep - -s 6 --border o,3", input: rows) == refusal(
-      1,
-      "no quilt can keep row 2, column 2 of the kept file: the sample has no seam with patch a to the right of patch a",
-    )
+    expect run_command("pinwheel --keep - -s 6 --border o,3", input: rows)
+      == clash_on_right(2, 2, 'a')
 
     gave_up = run_command("trails -s 1 --retries 0 --edge a")
     expect gave_up.stderr.contains("gave up at a dead end near row")
     expect run_command("trails -s 1 --retries 0 --edge a --border a,5") == gave_up
-  })
-}
-
-test "there's no quilt if its border would make a seam that the sample lacks" with scenarios {
-  with_tool(() => {
-    impossible = refusal(
-      1,
-      "no quilt of that size can be made from this sample's seams, with that --border and any kept squares or edge; the seams within and beside a border have to be in the sample too",
-    )
-    expect run_command("pinwheel --keep - -s 1 --border o,1", input: "ab\n") == in_the_way(1, 1)
-    expect run_command("pinwheel -W 1 -H 1 --edge a -s 1 --border o,1") == impossible
-    expect run_command("pinwheel --keep - -W 3 -H 3 --edge abcd --border o,1 -s 5", input: "a\n")
-      == impossible
-  })
-}
-
-test "a patch that can never be a border is named, whatever else was asked for" with scenarios {
-  with_tool(() => {
-    no_border = refusal(
-      1,
-      "there's no quilt, because patch a can't be a border: a border's seams have to be in the sample, which never has that patch both beside and below itself",
-    )
-    expect run_command("checks -W 1 -H 1 -s 1 --border a,1") == no_border
-    expect run_command("pinwheel --keep - -s 7 --border a,1", input: "o\n") == no_border
-
-    // Each of these lacks just one of the two seams, and has no quilt of this size anyway.
-    for rows in ["aa", "a\na"] {
-      expect run_command("- -s 1 --border a,1", input: rows) == no_border
-    }
-
-    expect run_command("pinwheel --keep pinwheel -W 3 -s 1 --border a,1").exit_code == 2
-  })
-}
-
-test "a kept square that clashes is named, even if the border is impossible too" with scenarios {
-  with_tool(() => {
-    for around in ["o,1", "a,1"] {
-      expect run_command("pinwheel --keep - -s 1 --border {around}", input: "d..\n.aa\n").stderr
-        .contains("no quilt can keep row 2, column 2")
-    }
   })
 }
 
@@ -362,39 +296,50 @@ test "a bad border is refused" with scenarios {
   })
 }
 
-test "a border is refused if it makes the quilt too large" with scenarios {
-  with_tool(() => {
-    too_large = refusal(2, "--border makes the quilt too large to be held in memory")
-    for depth in ["8388592", "{Int.max_value()}", "9".repeat(40)] {
-      expect run_command("pinwheel --border o,{depth}") == too_large
-    }
+// --- Pictures ---
 
-    expect run_command("pinwheel --keep - -W {1 << 46} --border o,1", input: "o") == too_large
-    expect run_command("pinwheel --keep - -W {Int.max_value()} --border o,1", input: "o")
-      == refusal(2, "a quilt of that size can't be held in memory")
+test "the picture is of the same quilt as the letters" with scenarios {
+  with_tool(() => {
+    expect run_command("checks -W 3 -H 1 -s 1").stdout == "bab\n"
+    expect run_command("checks -W 3 -H 1 -s 1 --svg").stdout
+      .contains(`<use href="#p1" x="0"/><use href="#p0" x="24"/><use href="#p1" x="48"/></g>`)
   })
 }
 
-test "of two mistakes in the input, the same one is always reported" with scenarios {
+test "a picture has the sample's fabrics and shapes" with scenarios {
   with_tool(() => {
-    // Without --keep, the size is checked before anything is read.
-    huge = "-W 20000000 -H 20000000"
-    too_large = refusal(2, "a quilt of that size can't be held in memory (see --help)")
-    expect run_command("pinwheel {huge} --border z,1 -s 6") == too_large
-    expect run_command("missing {huge} --redo 1,1,1,1") == too_large
-
-    expect run_command("pinwheel --keep - {huge} --border z,1", input: "o")
-      == refusal(2, "--border: patch z is in none of the sample's rows")
-    expect run_command("pinwheel --keep - -W 2 -H 1 --border o,99999999 -s 7", input: "ooo\nooo\n")
-      == refusal(2, "--width is smaller than the kept file's, which is 3")
-
-    rows = "# Too short, and from another sample\nooo\n\noz\n"
-    expect run_command("pinwheel --keep - -s 8", input: rows)
-      == refusal(2, "line 4 of the kept file: patch z is in none of the sample's rows")
+    fabrics = "fabric navy #23395b\nfabric cream #f6efdf\n"
+    described = fabrics + "patch a plain cream\npatch b fan navy cream 270\nab\n"
+    expect run_command("- -W 2 -H 1 -s 3 --svg", input: described).stdout.lines() == [
+      `<svg xmlns="http://www.w3.org/2000/svg" viewBox="-12 -12 72 48">`,
+      `<defs>`,
+      `<g id="p0"><rect width="24" height="24" shape-rendering="crispEdges" fill="#f6efdf"/></g>`,
+      `<g id="p1"><rect width="24" height="24" shape-rendering="crispEdges" fill="#f6efdf"/><path d="M0 0H24A24 24 0 0 1 0 24Z" fill="#23395b" transform="rotate(270 12 12)"/></g>`,
+      `</defs>`,
+      `<rect x="-12" y="-12" width="72" height="48" rx="4" fill="#3b3340"/>`,
+      `<g transform="translate(0 0)"><use href="#p0" x="0"/><use href="#p1" x="24"/></g>`,
+      `<path d="M24 0V24" fill="none" stroke="#888888" stroke-opacity="0.4" stroke-dasharray="3 3"/>`,
+      `</svg>`,
+    ]
   })
 }
 
-fn given_twice(option: Str) -> CommandResult { refusal(2, "{option} was given twice (see --help)") }
+test "a picture has the kept squares too" with scenarios {
+  with_tool(() => {
+    expect run_command("checks --keep - -s 1 --svg", input: "a..").stdout
+      .contains(`<use href="#p0" x="0"/><use href="#p1" x="24"/><use href="#p0" x="48"/></g>`)
+  })
+}
+
+test "a picture has the border too, even if its patch isn't in the pattern" with scenarios {
+  with_tool(() => {
+    bordered = run_command("pinwheel --keep - -s 1 --border o,1 --svg", input: "ab\ncd\n")
+    expect bordered.exit_code == 0
+    expect bordered == run_command("pinwheel --keep pinwheel -s 1 --svg")
+  })
+}
+
+// --- Repeated options, and several mistakes at once ---
 
 test "an option that takes a value is refused if it's given twice" with scenarios {
   with_tool(() => {
@@ -418,6 +363,79 @@ test "--svg takes no value, so it can be repeated" with scenarios {
   with_tool(() => {
     twice = run_command("checks -s 1 --svg --svg")
     expect twice.exit_code == 0 and twice == run_command("checks -s 1 --svg")
+  })
+}
+
+test "of two mistakes in the input, the same one is always reported" with scenarios {
+  with_tool(() => {
+    // Without --keep, the size is checked before anything is read.
+    huge = "-W 20000000 -H 20000000"
+    too_large = refusal(2, "a quilt of that size can't be held in memory (see --help)")
+    expect run_command("pinwheel {huge} --border z,1 -s 6") == too_large
+    expect run_command("missing {huge} --redo 1,1,1,1") == too_large
+
+    expect run_command("pinwheel --keep - {huge} --border z,1", input: "o")
+      == refusal(2, "--border: patch z is in none of the sample's rows")
+    expect run_command("pinwheel --keep - -W 2 -H 1 --border o,99999999 -s 7", input: "ooo\nooo\n")
+      == refusal(2, "--width is smaller than the kept file's, which is 3")
+
+    rows = "# Too short, and from another sample\nooo\n\noz\n"
+    expect run_command("pinwheel --keep - -s 8", input: rows)
+      == refusal(2, "line 4 of the kept file: patch z is in none of the sample's rows")
+  })
+}
+
+// --- Why there's no quilt, in the order that the reasons are looked for ---
+
+test "a kept square that clashes is named, unless it's redone" with scenarios {
+  with_tool(() => {
+    rows = "# Half a pinwheel\noooo\nooao\n....\n"
+    expect run_command("pinwheel --keep - -W 8 -H 7 -s 5", input: rows) == clash_on_right(2, 3, 'o')
+    expect run_command("pinwheel --keep - -W 8 -H 7 -s 5 --redo 2,4,2,4", input: rows).exit_code
+      == 0
+    expect run_command("pinwheel --keep - -W 3 -s 5", input: rows).exit_code == 2
+  })
+}
+
+test "a kept square that breaks the edge is named" with scenarios {
+  with_tool(() => {
+    expect run_command("pinwheel --keep - --edge o -s 4", input: "ooo\noab\n...\n")
+      == cant_keep(2, 3, "it's on the edge, and --edge doesn't allow patch b")
+  })
+}
+
+test "a kept square that clashes is named, even if the border is impossible too" with scenarios {
+  with_tool(() => {
+    for around in ["o,1", "a,1"] {
+      expect run_command("pinwheel --keep - -s 1 --border {around}", input: "d..\n.aa\n").stderr
+        .contains("no quilt can keep row 2, column 2")
+    }
+  })
+}
+
+test "a clash is named ahead of an earlier square that's in the way" with scenarios {
+  with_tool(() => {
+    expect run_command("pinwheel --keep - -s 6", input: "a...\n.a..\n..a.\n") == in_the_way(2, 2)
+    expect run_command("pinwheel --keep - -s 6", input: "a...\n.a..\n..aa\n")
+      == clash_on_right(3, 3, 'a')
+  })
+}
+
+test "a patch that can never be a border is named, whatever else was asked for" with scenarios {
+  with_tool(() => {
+    no_border = refusal(
+      1,
+      "there's no quilt, because patch a can't be a border: a border's seams have to be in the sample, which never has that patch both beside and below itself",
+    )
+    expect run_command("checks -W 1 -H 1 -s 1 --border a,1") == no_border
+    expect run_command("pinwheel --keep - -s 7 --border a,1", input: "o\n") == no_border
+
+    // Each of these lacks just one of the two seams, and has no quilt of this size anyway.
+    for rows in ["aa", "a\na"] {
+      expect run_command("- -s 1 --border a,1", input: rows) == no_border
+    }
+
+    expect run_command("pinwheel --keep pinwheel -W 3 -s 1 --border a,1").exit_code == 2
   })
 }
 
@@ -448,16 +466,6 @@ test "a square that's redone is never in the way" with scenarios {
   })
 }
 
-test "a clash is named ahead of an earlier square that's in the way" with scenarios {
-  with_tool(() => {
-    expect run_command("pinwheel --keep - -s 6", input: "a...\n.a..\n..a.\n") == in_the_way(2, 2)
-    expect run_command("pinwheel --keep - -s 6", input: "a...\n.a..\n..aa\n") == refusal(
-      1,
-      "no quilt can keep row 3, column 3 of the kept file: the sample has no seam with patch a to the right of patch a",
-    )
-  })
-}
-
 test "no square is named if there's no quilt even with nothing kept" with scenarios {
   with_tool(() => {
     expect run_command("- --keep off-centre -W 5 -s 1", input: "def") == refusal(1, not_as_asked)
@@ -466,23 +474,32 @@ test "no square is named if there's no quilt even with nothing kept" with scenar
   })
 }
 
-test "all of a kept file is pattern, so --border adds another round a saved one" with scenarios {
+test "an impossible quilt is a failure, and nothing is printed" with scenarios {
   with_tool(() => {
-    expect run_command("pinwheel --keep pinwheel -s 1 --border o,1")
-      == CommandResult { stdout: "oooooo\noooooo\nooaboo\noocdoo\noooooo\noooooo\n" }
+    expect run_command("- -s 1", input: "ab")
+      == refusal(1, "no quilt of that size can be made from this sample's seams")
   })
 }
 
-test "a blank line doesn't split a sample" with scenarios {
+test "there's no quilt if its border would make a seam that the sample lacks" with scenarios {
   with_tool(() => {
-    expect run_command("- -W 1 -H 2 -s 8", input: "aa\n\nbb\n")
-      == CommandResult { stdout: "a\nb\n" }
+    impossible = refusal(
+      1,
+      "no quilt of that size can be made from this sample's seams, with that --border and any kept squares or edge; the seams within and beside a border have to be in the sample too",
+    )
+    expect run_command("pinwheel --keep - -s 1 --border o,1", input: "ab\n") == in_the_way(1, 1)
+    expect run_command("pinwheel -W 1 -H 1 --edge a -s 1 --border o,1") == impossible
+    expect run_command("pinwheel --keep - -W 3 -H 3 --edge abcd --border o,1 -s 5", input: "a\n")
+      == impossible
   })
 }
 
-test "describing a patch that's in no row does nothing" with scenarios {
+test "running out of retries is a failure, and nothing is printed" with scenarios {
   with_tool(() => {
-    described = run_command("- -s 1 --svg", input: "fabric red #ff0000\npatch A plain red\nab\nba")
-    expect described.exit_code == 0 and described == run_command("checks -s 1 --svg")
+    expect run_command("awkward -W 12 -H 12 -s 1").exit_code == 0
+    expect run_command("awkward -W 12 -H 12 -s 1 --retries 0") == refusal(
+      1,
+      "gave up at a dead end near row 3, column 3; try another --seed or more --retries",
+    )
   })
 }
