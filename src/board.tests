@@ -1,10 +1,8 @@
 import random
+import ./fixtures { grid_of, trails }
 import ./palette { Palette }
 import ./plain
 import ./plain_search
-import ./sample
-
-const trails: [u8] = embed "../samples/trails.txt"
 
 fn Board.masks(self) -> List<Mask> {
   List.filled_by(@width * @height, i => @choices_at(@square_at(i % @width, i / @width)))
@@ -21,7 +19,7 @@ fn open_board<bytes>(width: Int, height: Int, unions: Unions<bytes>) -> Board<by
   Board.open(anything(unions.sample, width, height), unions)
 }
 
-fn unions_of(rows: Str) -> Unions<8> { Unions.new<8>(sample.parse(rows).grid) }
+fn unions_of(rows: Str) -> Unions<8> { Unions.new<8>(grid_of(rows)) }
 
 test "a patch that's only on the sample's edge can only be on the quilt's" {
   expect open_board(4, 1, unions_of("abbc"))?.listed() == [[0, 1], [1], [1], [1, 2]]
@@ -48,7 +46,7 @@ test "one choice can decide a whole board" {
 
 // Restricts random squares of a random board, and compares it with the plain version each time.
 // Returns how many dead ends there were.
-fn compare_with_plain(seed: u64, most_kinds: Int) -> Int {
+fn check_restrictions(seed: u64, most_kinds: Int) -> Int {
   var rng = random.new(seed), dead_ends = 0
   given = plain.random_sample(edit rng, most_kinds)
   (unions, seams) = (Unions.new<8>(given), plain.seams_of(given))
@@ -77,19 +75,19 @@ fn compare_with_plain(seed: u64, most_kinds: Int) -> Int {
 }
 
 test "spreading leaves exactly the choices that checking one by one does" (seed: u64) {
-  _ = compare_with_plain(seed, if seed % 4 == 0 { 62 } else { 12 })
+  _ = check_restrictions(seed, if seed % 4 == 0 { 62 } else { 12 })
 }
 
 test "a dead end that's found while spreading is undone" {
   var dead_ends = 0
-  for seed in 0..300 { dead_ends += compare_with_plain(u64(seed), 24) }
+  for seed in 0..300 { dead_ends += check_restrictions(u64(seed), 24) }
   expect dead_ends >= 10
 }
 
 // Settles a board in a random order, which makes long chains of changes. The board is larger than a
 // window, so some of them pass its rim, and some of those then meet a dead end.
 test "a change that spreads past the window is exact, and is undone at a dead end" {
-  given = sample.parse(trails.utf8_lossy()).grid
+  given = trails()
   (unions, rules) = (Unions.new<3>(given), plain_search.Rules.new(given, 15, 14))
   var board = open_board(15, 14, unions) else panic("trails fit any board")
   var rng = random.new(1), far_dead_ends = 0, far_changes = 0
@@ -136,8 +134,8 @@ test "unpicking gives back the choices that fit, and only within its radius" (se
   expect board.listed() == plain.propagate(expected, width, plain.seams_of(given))
 }
 
-test "so does unpicking a large board, whether or not the hole fits in a window" {
-  given = sample.parse(trails.utf8_lossy()).grid
+test "unpicking a large board is exact, whether or not the hole fits in a window" {
+  given = trails()
   (unions, rules) = (Unions.new<3>(given), plain_search.Rules.new(given, 15, 14))
   var board = open_board(15, 14, unions) else panic("trails fit any board")
   var rng = random.new(1)

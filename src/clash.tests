@@ -1,12 +1,12 @@
+import ./fixtures { grid_of }
 import ./kept
 import ./patch { Mask }
-import ./sample
 
 const only_o: Mask = 1 << 14
 
 // The quilt is `spare` squares wider and higher than the rows.
 fn clash_in(rows: Str, edge: Mask? = none, spare: Size = 0) -> Text? {
-  given = sample.parse("oooo\noabo\nocdo\noooo").grid
+  given = grid_of("oooo\noabo\nocdo\noooo")
   squares = kept.parse(rows, given.patches_used())
   (width, height) = (squares.width + spare, squares.height + spare)
   found = try first(Plan { width, height, seed: 1, edge, kept: squares }, given)

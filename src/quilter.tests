@@ -1,10 +1,8 @@
 import ./border { Border }
+import ./fixtures { grid_of, trails }
 import ./kept
 import ./plain { letters }
 import ./plain_search { Outcome }
-import ./sample
-
-fn grid_of(rows: Str) -> Grid { sample.parse(rows).grid }
 
 // Every seam of a and b is here, and a is three times as common.
 const mostly_a = "aaaa\nabba\nabba\naaaa"
@@ -168,7 +166,7 @@ fn outcome_of(given: Grid, plan: Plan) -> Outcome {
   :finished(quilt)
 }
 
-fn compare_with_plain(given: Grid, plan: Plan) {
+fn expect_as_plain_search(given: Grid, plan: Plan) {
   expect outcome_of(given, plan) == plain_search.grow(given, plan)
 }
 
@@ -177,7 +175,7 @@ const samples = embed "../samples/"
 test "the samples give the plain search's quilts" {
   (_, text) = samples[each(0..samples.size)]
   (width, height) = each((22, 18), (3, 40), (40, 2))
-  compare_with_plain(grid_of(text.utf8_lossy()), Plan { width, height, seed: 1, retries: 70 })
+  expect_as_plain_search(grid_of(text.utf8_lossy()), Plan { width, height, seed: 1, retries: 70 })
 }
 
 // These show a quarter to a half of all possible seams, which is where dead ends are common.
@@ -193,13 +191,11 @@ test "generated samples give the plain search's quilts" (seed: u64) {
     retries: rng.below(10),
   }
 
-  compare_with_plain(Grid { width: side, height: side, patches }, plan)
+  expect_as_plain_search(Grid { width: side, height: side, patches }, plan)
 }
 
 // The renumbered patches differ from these, and an edge leaves the search many dead ends.
-const trails: [u8] = embed "../samples/trails.txt"
-
-fn upper_trails() -> Grid { grid_of(letters(grid_of(trails.utf8_lossy())).upper_ascii()) }
+fn upper_trails() -> Grid { grid_of(letters(trails()).upper_ascii()) }
 
 fn expect_allowed(quilt: Grid, given: Grid, plan: Plan) {
   for at, choices in plain.allowed_choices(given, plan) { expect choices.has(quilt.patches[at]) }
@@ -211,7 +207,7 @@ test "the edge outlasts unpicking" {
   plan = Plan { width: 16, height: 14, seed: u64(each(0..3)), edge: patch.only(26) }
   expect grow(given, Plan { ..plan, retries: 0 }) fails :dead_end(_, _)
   expect_allowed(grow(given, plan), given, plan)
-  compare_with_plain(given, plan)
+  expect_as_plain_search(given, plan)
 }
 
 test "kept squares outlast unpicking" {
@@ -228,7 +224,7 @@ test "kept squares outlast unpicking" {
 
   expect grow(given, Plan { ..plan, retries: 0 }) fails :dead_end(_, _)
   expect_allowed(grow(given, plan), given, plan)
-  compare_with_plain(given, plan)
+  expect_as_plain_search(given, plan)
 }
 
 // It may have an edge, a few kept squares, or both.
@@ -252,7 +248,9 @@ fn random_plan(edit rng: random.Rng, given: Grid, longest: Int) -> Plan {
 test "generated edges and kept squares give the plain search's quilts" (seed: u64) {
   var rng = random.new(seed)
   given = plain.random_sample(edit rng, 12)
-  for _ in 0..4 { compare_with_plain(given, random_plan(edit rng, given, 12)) }
+  for _ in 0..4 {
+    expect_as_plain_search(given, random_plan(edit rng, given, 12))
+  }
 }
 
 test "a quilt meets its plan, and a plan that's called impossible really is" {
@@ -295,7 +293,7 @@ test "the seams with a border outlast unpicking" {
 
   expect grow(given, Plan { ..plan, retries: 0 }) fails :dead_end(_, _)
   expect_bordered(grow(given, plan), given, plan)
-  compare_with_plain(given, plan)
+  expect_as_plain_search(given, plan)
 }
 
 test "a border's patch has to meet itself, both across and down" {
@@ -310,7 +308,7 @@ test "a bordered quilt has only the sample's seams, and one that's called imposs
     given = plain.random_sample(edit rng, 6)
     around = Border { kind: given.patches[rng.below(given.patches.size)], depth: rng.between(1, 3) }
     plan = Plan { ..random_plan(edit rng, given, 4), border: around }
-    compare_with_plain(given, plan)
+    expect_as_plain_search(given, plan)
     outcome = outcome_of(given, plan)
     if outcome is :finished(quilt) {
       expect_bordered(quilt, given, plan)

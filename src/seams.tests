@@ -1,6 +1,4 @@
-import ./sample
-
-fn grid_of(rows: Str) -> Grid { sample.parse(rows).grid }
+import ./fixtures { grid_of }
 
 test "seams are learnt on each side, and don't wrap around the edges" {
   rows = grid_of("ab\ncd")

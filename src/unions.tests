@@ -1,7 +1,7 @@
 import random
 import ./plain
 
-fn compare_with_plain<bytes>(sample: Grid, edit rng: random.Rng) {
+fn check_lookups<bytes>(sample: Grid, edit rng: random.Rng) {
   unions = Unions.new<bytes>(sample)
   known = plain.seams_of(sample)
   everything = (u64(1) << 62) - 1
@@ -18,13 +18,13 @@ fn compare_with_plain<bytes>(sample: Grid, edit rng: random.Rng) {
 
 test "a lookup gives what checking patches one by one does" (seed: u64) {
   var rng = random.new(seed)
-  compare_with_plain<8>(plain.random_sample(edit rng, 62), edit rng)
+  check_lookups<8>(plain.random_sample(edit rng, 62), edit rng)
 }
 
-test "so does a lookup of fewer bytes" (seed: u64) {
+test "a lookup of fewer than 8 bytes gives what checking one by one does" (seed: u64) {
   var rng = random.new(seed)
-  compare_with_plain<2>(plain.random_sample(edit rng, 16, below: 16), edit rng)
-  compare_with_plain<3>(plain.random_sample(edit rng, 24, below: 24), edit rng)
-  compare_with_plain<4>(plain.random_sample(edit rng, 32, below: 32), edit rng)
-  compare_with_plain<5>(plain.random_sample(edit rng, 40, below: 40), edit rng)
+  check_lookups<2>(plain.random_sample(edit rng, 16, below: 16), edit rng)
+  check_lookups<3>(plain.random_sample(edit rng, 24, below: 24), edit rng)
+  check_lookups<4>(plain.random_sample(edit rng, 32, below: 32), edit rng)
+  check_lookups<5>(plain.random_sample(edit rng, 40, below: 40), edit rng)
 }
