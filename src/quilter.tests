@@ -60,7 +60,7 @@ fn has_a_quilt(plan: Plan, given: Grid) -> Bool {
 // A small sample with many kinds shows few seams, so many sizes are impossible. These are large
 // enough for the board to fill its inland, and spread only a frame.
 test "a larger quilt that's called impossible really is" {
-  var rng = random.new(each(0..4)), impossible = 0, finished = 0
+  var rng = random.new(each(0..4)), tally = Tally {}
   for seed in 0..60 {
     patches = List.filled_by(9, _ => patch.Patch(rng.below(7)))
     given = Grid { width: 3, height: 3, patches }
@@ -71,17 +71,10 @@ test "a larger quilt that's called impossible really is" {
       retries: 5,
     }
 
-    outcome = outcome_of(given, plan)
-    if outcome is :impossible {
-      expect not has_a_quilt(plan, given)
-      impossible += 1
-    } else if outcome is :finished(_) {
-      expect has_a_quilt(plan, given)
-      finished += 1
-    }
+    tally.check(given, plan)
   }
 
-  expect impossible >= 10 and finished >= 5
+  expect tally.impossible >= 10 and tally.finished >= 5
 }
 
 // No patch of this sample can be more than two squares from an edge.
@@ -197,16 +190,11 @@ test "generated samples give the plain search's quilts" (seed: u64) {
 // The renumbered patches differ from these, and an edge leaves the search many dead ends.
 fn upper_trails() -> Grid { grid_of(letters(trails()).upper_ascii()) }
 
-fn expect_allowed(quilt: Grid, given: Grid, plan: Plan) {
-  for at, choices in plain.allowed_choices(given, plan) { expect choices.has(quilt.patches[at]) }
-  expect plain.seams_of(given).has_all(plain.seams_of(quilt))
-}
-
 test "the edge outlasts unpicking" {
   given = upper_trails()
   plan = Plan { width: 16, height: 14, seed: u64(each(0..3)), edge: patch.only(26) }
   expect grow(given, Plan { ..plan, retries: 0 }) fails :dead_end(_, _)
-  expect_allowed(grow(given, plan), given, plan)
+  expect_meets_plan(grow(given, plan), given, plan)
   expect_as_plain_search(given, plan)
 }
 
@@ -223,7 +211,7 @@ test "kept squares outlast unpicking" {
   }
 
   expect grow(given, Plan { ..plan, retries: 0 }) fails :dead_end(_, _)
-  expect_allowed(grow(given, plan), given, plan)
+  expect_meets_plan(grow(given, plan), given, plan)
   expect_as_plain_search(given, plan)
 }
 
@@ -254,32 +242,45 @@ test "generated edges and kept squares give the plain search's quilts" (seed: u6
 }
 
 test "a quilt meets its plan, and a plan that's called impossible really is" {
-  var rng = random.new(each(0..4)), impossible = 0, finished = 0
+  var rng = random.new(each(0..4)), tally = Tally {}
   for _ in 0..100 {
     given = plain.random_sample(edit rng, 6)
     plan = random_plan(edit rng, given, 4)
-    outcome = outcome_of(given, plan)
-    if outcome is :finished(quilt) {
-      expect_allowed(quilt, given, plan)
-      finished += 1
-    } else if outcome is not :dead_end(_, _) {
-      expect not has_a_quilt(plan, given)
-      impossible += 1
-    }
+    tally.check(given, plan)
   }
 
-  expect impossible >= 10 and finished >= 10
+  expect tally.impossible >= 10 and tally.finished >= 10
 }
 
-// Checks the whole quilt, with no help from the plain search.
-fn expect_bordered(quilt: Grid, given: Grid, plan: Plan) {
+// Checks the whole quilt and any border, with no help from the plain search.
+fn expect_meets_plan(quilt: Grid, given: Grid, plan: Plan) {
   Plan { width, height, .. } = plan
-  depth = plan.border?.depth else panic("it has a border")
+  depth = plan.border?.depth else 0
   rows = List.filled_by(height, y => copy quilt.row(depth + y)[depth..depth + width])
   pattern = Grid { width, height, patches: rows.flat_map(row => row) }
   expect quilt == plain.bordered(pattern, plan.border)
   expect plain.seams_of(given).has_all(plain.seams_of(quilt))
-  expect_allowed(pattern, given, Plan { ..plan, border: none })
+  for at, choices in plain.allowed_choices(given, Plan { ..plan, border: none }) {
+    expect choices.has(pattern.patches[at])
+  }
+}
+
+data Tally { impossible: Int = 0, finished: Int = 0 }
+
+// Grows a quilt, checks that the answer is true, and counts it. Giving up isn't counted.
+fn Tally.check(edit self, given: Grid, plan: Plan) {
+  match outcome_of(given, plan) {
+    :finished(quilt) => {
+      expect_meets_plan(quilt, given, plan)
+      expect has_a_quilt(plan, given)
+      @finished += 1
+    }
+    :impossible => {
+      expect not has_a_quilt(plan, given)
+      @impossible += 1
+    }
+    :dead_end(_, _) => {}
+  }
 }
 
 test "the seams with a border outlast unpicking" {
@@ -292,7 +293,7 @@ test "the seams with a border outlast unpicking" {
   }
 
   expect grow(given, Plan { ..plan, retries: 0 }) fails :dead_end(_, _)
-  expect_bordered(grow(given, plan), given, plan)
+  expect_meets_plan(grow(given, plan), given, plan)
   expect_as_plain_search(given, plan)
 }
 
@@ -303,23 +304,16 @@ test "a border's patch has to meet itself, both across and down" {
 }
 
 test "a bordered quilt has only the sample's seams, and one that's called impossible really is" {
-  var rng = random.new(each(0..4)), impossible = 0, finished = 0
+  var rng = random.new(each(0..4)), tally = Tally {}
   for _ in 0..200 {
     given = plain.random_sample(edit rng, 6)
     around = Border { kind: given.patches[rng.below(given.patches.size)], depth: rng.between(1, 3) }
     plan = Plan { ..random_plan(edit rng, given, 4), border: around }
     expect_as_plain_search(given, plan)
-    outcome = outcome_of(given, plan)
-    if outcome is :finished(quilt) {
-      expect_bordered(quilt, given, plan)
-      finished += 1
-    } else if outcome is not :dead_end(_, _) {
-      expect not has_a_quilt(plan, given)
-      impossible += 1
-    }
+    tally.check(given, plan)
   }
 
-  expect impossible >= 10 and finished >= 10
+  expect tally.impossible >= 10 and tally.finished >= 10
 }
 
 // Its kept file is part of another quilt, perhaps with a wrong square, and has a few dots or many.
