@@ -1,11 +1,8 @@
 #!/usr/bin/env python3
 """A seed still gives the quilt that it first did, to the byte, or gives up at the same square."""
 import hashlib
-import os
-import subprocess
-from pathlib import Path
 
-SAMPLES = Path(__file__).resolve().parent.parent / "samples"
+from quilts import run, square
 
 # These were recorded before the program was tuned. Ripples gives up on three of its seeds.
 RECORDED = [
@@ -22,8 +19,6 @@ RECORDED = [
 for name, side, seeds, options, expected in RECORDED:
     digest = hashlib.sha256()
     for seed in seeds:
-        size = ["--width", str(side), "--height", str(side)]
-        command = [os.environ["PROGRAM"], SAMPLES / f"{name}.txt", *size, "--seed", str(seed)]
-        run = subprocess.run(command + options, capture_output=True, timeout=60)
-        digest.update(bytes([run.returncode]) + run.stdout + run.stderr)
+        result = run(name, seed, square(side) + options)
+        digest.update(bytes([result.returncode]) + result.stdout + result.stderr)
     assert digest.hexdigest()[:16] == expected, (name, side, options, digest.hexdigest()[:16])
