@@ -88,6 +88,19 @@ test "a new seed is reported, and gives the same quilt again" with scenarios {
   })
 }
 
+test "the first example in README.md prints what it shows" with scenarios {
+  with_tool(() => {
+    expect run_command("pinwheel --width 12 --height 6 --seed 22").stdout.lines() == [
+      "oocdoaboaboo",
+      "ooooocdocdoo",
+      "aboooooooooo",
+      "cdoooooooooo",
+      "oooabooooooo",
+      "ooocdoooaboo",
+    ]
+  })
+}
+
 test "a seed gives the same quilt, or the same dead end, in every version" with scenarios {
   with_tool(() => {
     expect run_command("awkward -W 14 -H 12 -s 2").stdout.lines() == [
