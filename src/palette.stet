@@ -20,6 +20,7 @@ pub fn Palette.of(sample: Grid) -> Palette {
   used = sample.patches_used()
   var originals = List<Patch>(), numbers = [Patch(0); patch.kinds]
   for kind in 0..patch.kinds {
+    // The patches are numbered in their own order.
     invariant originals.size <= kind and is_rising(originals)
     invariant every original in originals { original < kind }
     invariant every earlier in 0..kind {

@@ -66,6 +66,8 @@ pub fn grow(sample: Grid, plan: Plan) -> Grid uses nothing {
   palette = Palette.of(sample)
   allowed = Allowed.new(plan, palette, sample)
   proof no_board_no_quilt(allowed, palette, sample)
+
+  // With only the first few kept squares too, no board means no quilt.
   prove every count: Size {
     if has_no_board(allowed.keeping_first(count), palette.sample) {
       is_impossible(plan.keeping_first(count), sample)

@@ -255,7 +255,6 @@ inline fn Window.wave<bytes, parity>(
     shrunk |= (try sides) << bit
   }
 
-  proof ends_wave(parity, word, shrunk, start, @choices(), live, unions.sample)
   shrunk << parity
 }
 

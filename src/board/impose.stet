@@ -30,6 +30,8 @@ pub simd fn Board.impose<bytes>(
     // So far, only choices that no allowed board could have are gone.
     invariant @is_ready(unions.sample)
       and loses_no_way(@choices(), (old self).choices(), allowed, unions.sample)
+
+    // Only the rows that are still to come may have a choice that the plan rules out.
     invariant every square in 0..@masks.size {
       (@layout().is_in(square, area) and @layout().row(square) >= y)
         or is_subset(@choices()[square], allowed.at_square(square))

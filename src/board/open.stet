@@ -68,6 +68,8 @@ fn Board.lay_out<bytes>(edit self, unions: Unions<bytes>) -> Bool {
   Inland { choices: inland, depth } = @inland
   thickness = depth + 1
   if min(@width, @height) <= 2 * thickness { return @spread_from(whole, unions) }
+
+  // The quilt is large enough to have an inland square.
   proof @layout().places(depth, depth)
   proof if inland == 0 {
     no_room_inland(@every_patch, depth, @layout(), unions.sample)

@@ -254,7 +254,6 @@ inline fn Board.shrink(edit self, square: Square, mask: Mask) -> Bool {
   // Whether it shrinks is hard to predict, so it's always recorded, and dropped if it didn't.
   @record(square, after)
   @trail.truncate(@trail.size - Int(after == before))
-  proof fitting.weighs_less(@choices(), (old self).choices())
   true
 }
 

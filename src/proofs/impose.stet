@@ -78,7 +78,6 @@ proof fn imposes_on_hole(
     } by {
       if could_fill(other, before, layout, center, radius, most, sample) {
         allowed.admits_within(other, before, full)
-        prove could_fill(other, before, layout, center, radius, full, sample)
         prove is_way(other, refilled, allowed, sample)
       }
     }

@@ -183,7 +183,6 @@ proof fn counts_fall(fewer: [Mask], choices: [Mask]) {
 proof fn starts_high_enough(counts: [u8], choices: [Mask], layout: Layout, every_patch: Mask) {
   require is_counted(counts, choices), is_narrowing(choices, layout.filled(every_patch))
   claim every square in 0..counts.size { counts[square] <= every_patch.count_ones() } by {
-    prove is_subset(choices[square], every_patch)
     fitting.subset_counts_less(choices[square], every_patch)
   }
 }
@@ -279,14 +278,12 @@ proof fn board_is_a_quilt(quilt: Grid, choices: [Mask], layout: Layout, palette:
       prove every at in 0..quilt.patches.size { sample.has_patch(quilt.patches[at]) } by {
         (x, y) = (at % quilt.width, at / quilt.width)
         reads_square(quilt, choices, layout, palette, x, y)
-        prove palette.sample.has_patch(choices[layout.square_at(x, y)].trailing_zeros())
       }
 
+      // The argument is the same on each side.
       has_only_its_seams(quilt, choices, layout, palette, sample, :right)
       has_only_its_seams(quilt, choices, layout, palette, sample, :below)
       has_only_its_seams(quilt, choices, layout, palette, sample, :left)
-
-      // It's the same on each side.
       has_only_its_seams(quilt, choices, layout, palette, sample, :above)
     }
   }

@@ -95,8 +95,6 @@ proof fn refills(
       }
     }
   }
-
-  prove is_narrowing(start, layout.filled(every_patch))
 }
 
 proof fn unpicks(
@@ -262,9 +260,7 @@ proof fn unpicks_in_window(
 
     // Only the hole has changed, so only it has to be copied back.
     unfold view.shows(spread, whole)
-    prove every square in 0..before.size { after[square] == whole[square] } by {
-      if view.covers(square) { view.from_square(square) }
-    }
+    prove every square in 0..before.size { after[square] == whole[square] }
 
     prove after == whole
     fitting.stays_stable(whole, start, view.layout.stride(), sample)

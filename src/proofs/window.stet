@@ -96,14 +96,6 @@ proof fn step_by_lookup(place: Int, choices: [Mask], around: Around, sample: Gri
       loses(choices[place - side], around.above),
     )
     prove is_narrowing(after, choices) and is_stable_at(after, place, side, sample)
-    prove every near in 0..room {
-      (after[near] != choices[near]) == has_place(u64(bits), place - side, near)
-    }
-
-    prove neighbour(place, :below, side) == place + side
-      and neighbour(place, :right, side) == place + 1
-    prove neighbour(place, :above, side) == place - side
-      and neighbour(place, :left, side) == place - 1
   }
 }
 
@@ -218,8 +210,6 @@ proof fn after_place(
 
   place = side + 1 + parity + 2 * bit
   unfold is_midway(parity, word, waiting, shrunk, start, before, live, sample)
-  unfold is_step(place, sides, before, after, sample)
-  prove has_place(waiting, side + 1 + parity, place)
   prove has_place(word, parity, place) and live[place] and is_inner(place) and before[place] != 0
   prove every other: [Mask] {
     if is_narrowing(other, start) and is_stable_inside(other, live, sample) {
@@ -240,21 +230,6 @@ proof fn after_place(
       (after[near] != start[near]) == has_place(joined, 1 + parity, near)
     }
   }
-}
-
-proof fn ends_wave(
-  parity: Int,
-  word: u64,
-  shrunk: u64,
-  before: [Mask],
-  after: [Mask],
-  live: [Bool],
-  sample: Grid,
-) {
-  require 0 <= parity <= 1,
-    shrunk < 1 << (inner_bits + neighbour_bits),
-    is_midway(parity, word, 0, shrunk, before, after, live, sample)
-  claim is_wave(parity, word, shrunk <<% parity, before, after, live, sample)
 }
 
 // Of the places that have changed, only those that are `next` have yet to narrow their neighbours.
